@@ -1,0 +1,65 @@
+// Every byte that crosses between a program and the kernel goes through this module, a page at a
+// time.
+
+import ../memory { Address, UserMemory, page_size }
+
+must not panic
+
+// A run of bytes in user space. Only `user_span` turns a program's pointer into one.
+pub type Span { pub readonly address: Address, pub readonly size: Size }
+  where address + size <= 1 << 56
+
+pub const empty_span = Span { address: 0, size: 0 }
+
+// Returns the bytes that a program's pointer and size name, unless the pointer is null or some of
+// them are outside user space. If there are no bytes, any pointer will do.
+pub fn user_span(pointer: u64, size: u64, user_end: Address) -> Span? {
+  claim (result is not none) == (size == 0 or (pointer != 0 and pointer + size <= user_end))
+  claim if result is some(span) { span.size == size and (size == 0 or span.address == pointer) }
+
+  if size == 0 { return empty_span }
+  if pointer == 0 or pointer > u64(user_end) or size > u64(user_end) - pointer { return none }
+  Span { address: Address(pointer), size: Size(size) }
+}
+
+// Returns what's left of a span after its first bytes.
+pub fn Span.after(self, count: Size) -> Span {
+  require count <= @size
+
+  Span { address: @address + count, size: @size - count }
+}
+
+// Returns how many of the span's bytes are in its first page.
+fn Span.size_in_first_page(self) -> Size { min(@size, page_size - @address % page_size) }
+
+// Fills `into` from the start of a span. Returns how many bytes came before the first missing page.
+pub fn copy_in<M: UserMemory>(edit memory: M, span: Span, edit into: [u8]) -> Size {
+  require into.size <= span.size
+  claim result <= into.size
+
+  var done = 0
+  while done < into.size {
+    rest = span.after(done)
+    end = min(done + rest.size_in_first_page(), into.size)
+    if not memory.load(rest.address, edit into[done..end]) { break }
+    done = end
+  }
+
+  done
+}
+
+// Writes `bytes` to the start of a span. Returns how many came before the first missing page.
+pub fn copy_out<M: UserMemory>(edit memory: M, span: Span, bytes: [u8]) -> Size {
+  require bytes.size <= span.size
+  claim result <= bytes.size
+
+  var done = 0
+  while done < bytes.size {
+    rest = span.after(done)
+    end = min(done + rest.size_in_first_page(), bytes.size)
+    if not memory.store(rest.address, bytes[done..end]) { break }
+    done = end
+  }
+
+  done
+}
