@@ -1,0 +1,51 @@
+// The words in which a kernel's author describes a call. `Op` and `Name` are the author's own
+// variants, with a case for each call and for each argument's name.
+
+pub module
+
+import ./core/kinds { Kind }
+import ./registers { argument_registers }
+
+// A row of the table. The arguments are checked in the order that they're listed.
+pub data Call<Op: Plain, Name: Plain> { number: u64, op: Op, arguments: List<Argument<Name>> = [] }
+
+pub type Argument<Name: Plain> { internal name: Name, internal place: Place, internal kind: Kind }
+
+// The size of a number or a pointer, in bytes.
+pub type Width = Int where it == 1 or it == 2 or it == 4 or it == 8
+
+// Where a program puts a number or a pointer.
+pub type Place { internal offset: Size, internal width: Width }
+
+// One of the argument registers, counting from 0. Give a C `int` a width of 4, since the rest of
+// its register may hold anything.
+pub fn register(position: Int, width: Width = 8) -> Place {
+  require 0 <= position < argument_registers
+
+  Place { offset: position * 8, width }
+}
+
+// A number in two's complement, from `low` to `high` inclusive.
+pub fn signed<Name: Plain>(
+  name: Name,
+  place: Place,
+  low: Int = Int.min_value(),
+  high: Int = Int.max_value(),
+) -> Argument<Name> {
+  Argument { name, place, kind: :number(:signed(low, high)) }
+}
+
+// A number with no sign, from `low` to `high` inclusive.
+pub fn unsigned<Name: Plain>(
+  name: Name,
+  place: Place,
+  low: u64 = 0,
+  high: u64 = u64.max_value(),
+) -> Argument<Name> {
+  Argument { name, place, kind: :number(:unsigned(low, high)) }
+}
+
+// A word in which only the `known` bits may be set. With none known, it's a reserved word.
+pub fn flags<Name: Plain>(name: Name, place: Place, known: u64) -> Argument<Name> {
+  Argument { name, place, kind: :number(:flags(known)) }
+}

@@ -1,0 +1,18 @@
+// What can be wrong with a table. These are the kernel author's mistakes, and not a program's.
+
+pub module
+
+pub table Problem   | explanation: Str {
+  number_used_twice | "another call has this number"
+  name_used_twice   | "another argument of this call has this name"
+  empty_range       | "its lowest value is above its highest"
+}
+
+pub data Mistake<Name: Plain> { call: u64, argument: Name?, problem: Problem }
+
+Mistake<Name: Plain + Shown> is Shown {
+  fn text(self) -> Text {
+    argument = if @argument is some(name) { ", argument {name}" } else { "" }
+    "call {@call}{argument}: {@problem.explanation}"
+  }
+}

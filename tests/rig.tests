@@ -1,0 +1,48 @@
+// What the tests share: a kernel with one call, and a program to make it.
+
+import callgate { Gate, Options, Request, Table }
+import callgate/arguments { Argument, Call }
+import callgate/memory { AddressSpace }
+import callgate/mistakes { Mistake, Problem }
+import callgate/outcome { Outcome, Reason, Refusal }
+import callgate/registers { x86_64 }
+
+pub type Op = only | other
+pub type Name = fd | offset | mode
+
+pub data Rig { gate: Gate<Op, Name>, space: AddressSpace }
+
+pub fn table_of(arguments: List<Argument<Name>>) -> Table<Op, Name> {
+  Table.new([Call { number: 1, op: Op.only, arguments }])
+}
+
+// The program has the pages at 0x1000 and 0x2000, and no others.
+pub fn Rig.new(arguments: List<Argument<Name>>) -> Rig {
+  var space = AddressSpace.new()
+  space.map(0x1000, 0x2000)
+  Rig { gate: Gate.new(table_of(arguments)), space }
+}
+
+pub fn Rig.call(
+  edit self,
+  arguments: [u64],
+  handler: fn(edit Request<Op, Name>, edit AddressSpace) -> Int,
+) -> Outcome<Name> {
+  var saved = x86_64.registers(1, arguments)
+  outcome = @gate.dispatch(edit saved, edit @space, handler)
+  expect Int.wrap(saved[0]) == outcome.return_value()
+  outcome
+}
+
+// Makes a call that mustn't reach its handler, and returns which argument was refused and why.
+pub fn Rig.refusal(edit self, arguments: [u64]) -> (Name, Reason) {
+  outcome = @call(arguments, (edit _, edit _) => panic("bad arguments reached the handler"))
+  :refused(refusal) = outcome else panic("the call wasn't refused")
+  (refusal.argument, refusal.reason)
+}
+
+// Returns what's wrong with a call's description.
+pub fn problem_with(arguments: List<Argument<Name>>) -> Problem? {
+  _ = table_of(arguments) catch mistake { return mistake.problem }
+  none
+}
