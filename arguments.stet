@@ -9,7 +9,12 @@ import ./registers { argument_registers }
 // A row of the table. The arguments are checked in the order that they're listed.
 pub data Call<Op: Plain, Name: Plain> { number: u64, op: Op, arguments: List<Argument<Name>> = [] }
 
-pub type Argument<Name: Plain> { internal name: Name, internal place: Place, internal kind: Kind }
+pub type Argument<Name: Plain> {
+  internal name: Name,
+  internal place: Place,
+  internal kind: Kind,
+  internal may_be_null: Bool = false,
+}
 
 // The size of a number or a pointer, in bytes.
 pub type Width = Int where it == 1 or it == 2 or it == 4 or it == 8
@@ -49,3 +54,17 @@ pub fn unsigned<Name: Plain>(
 pub fn flags<Name: Plain>(name: Name, place: Place, known: u64) -> Argument<Name> {
   Argument { name, place, kind: :number(:flags(known)) }
 }
+
+// A pointer to at most `max_length` bytes and then a zero. They needn't be UTF-8.
+pub fn string<Name: Plain>(name: Name, place: Place, max_length: Size) -> Argument<Name> {
+  Argument { name, place, kind: :string(max_length) }
+}
+
+// A pointer to pointers to strings, which end at a null one, as argv does. `max_size` limits all of
+// the strings together, including their zeros.
+pub fn string_list<Name: Plain>(name: Name, place: Place, max_size: Size) -> Argument<Name> {
+  Argument { name, place, kind: :string_list(max_size) }
+}
+
+// Lets a pointer be null. Its value is then empty, and `Request.is_null` tells the two apart.
+pub fn Argument.or_null(take self) -> Argument<Name> { Argument { ..self, may_be_null: true } }

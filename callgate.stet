@@ -7,14 +7,18 @@ part request
 
 import ./arguments { Call }
 import ./core/numbers { sign_extend }
-import ./core/plan { Plan, Step, plan_call, registers_size }
-import ./core/scratch { Scratch }
-import ./memory { UserMemory }
+import ./core/plan { Plan, Step, plan_call, registers_size, slot_size }
+import ./core/scratch { Scratch, Slot, part_of }
+import ./memory { Address, UserMemory }
 import ./mistakes { Mistake }
 import ./outcome { Outcome, Refusal }
 import ./registers { Convention, x86_64 }
 
-pub data Options { convention: Convention = x86_64 }
+pub data Options {
+  convention: Convention = x86_64,
+  user_end: Address = 1 << 47,  // The first address that's above user space.
+  max_scratch: Size = 4096,     // A table is refused if one of its calls could need more bytes.
+}
 
 // A kernel's calls, checked and laid out once. Copies of a table share its memory.
 pub type Table<Op: Plain, Name: Plain + Equal> { contents: Frozen<Contents<Op, Name>> }
@@ -24,6 +28,7 @@ type Contents<Op: Plain, Name: Plain> {
   plans: List<Plan<Op, Name>> = [],
   positions: Map<u64, Size> = Map(),  // Where each call's number is in `plans`.
   byte_count: Size = registers_size,
+  slot_count: Size = 0,
 }
 
 pub fn Table.new(calls: [Call<Op, Name>], options: Options = Options {}) -> Table<Op, Name>
@@ -34,8 +39,9 @@ pub fn Table.new(calls: [Call<Op, Name>], options: Options = Options {}) -> Tabl
       fail Mistake<Name> { call: call.number, argument: none, problem: :number_used_twice }
     }
 
-    plan = plan_call(call)
+    plan = plan_call(call, options.max_scratch)
     contents.byte_count = max(contents.byte_count, plan.byte_count)
+    contents.slot_count = max(contents.slot_count, plan.slot_count)
     contents.positions[call.number] = contents.plans.size
     contents.plans.push(plan)
   }
@@ -47,8 +53,9 @@ pub fn Table.new(calls: [Call<Op, Name>], options: Options = Options {}) -> Tabl
 pub unique type Gate<Op: Plain, Name: Plain + Equal> { request: Request<Op, Name> }
 
 pub fn Gate.new(table: Table<Op, Name>) -> Gate<Op, Name> {
-  scratch = Scratch.new(table.contents.byte_count)
-  Gate { request: Request { table: table.contents, call: 0, scratch } }
+  contents = table.contents
+  scratch = Scratch.new(contents.byte_count, contents.slot_count, contents.options.user_end)
+  Gate { request: Request { table: contents, call: 0, scratch } }
 }
 
 // Serves the call in a program's saved registers, and sets its result register. The handler only
@@ -72,13 +79,17 @@ fn Request.serve<Op: Plain, Name: Plain + Equal, M: UserMemory, E>(
   handler: fn(edit Request<Op, Name>, edit M) -> Int fails E,
 ) -> Outcome<Name> fails E {
   @call = @table.positions.get(saved[@table.options.convention.number]) else return :unknown_call
-  if @fetch(saved) is some(refusal) { return :refused(refusal) }
+  if @fetch(saved, edit memory) is some(refusal) { return :refused(refusal) }
   :done(handler(edit self, edit memory))
 }
 
-fn Request.fetch(edit self, saved: [u64]) -> Refusal<Name>? {
+fn Request.fetch<Op: Plain, Name: Plain + Equal, M: UserMemory>(
+  edit self,
+  saved: [u64],
+  edit memory: M,
+) -> Refusal<Name>? {
   plan = @table.plans[@call]
   @scratch.copy_registers(saved, @table.options.convention)
-  objection = try @scratch.fetch_all(plan.steps)
+  objection = try @scratch.fetch_all(edit memory, plan.steps)
   Refusal { argument: plan.names[objection.step], reason: objection.reason }
 }

@@ -6,6 +6,8 @@ pub table Problem   | explanation: Str {
   number_used_twice | "another call has this number"
   name_used_twice   | "another argument of this call has this name"
   empty_range       | "its lowest value is above its highest"
+  not_a_pointer     | "only a pointer can be null"
+  scratch_too_small | "the call could need more scratch space than max_scratch allows"
 }
 
 pub data Mistake<Name: Plain> { call: u64, argument: Name?, problem: Problem }

@@ -3,9 +3,12 @@
 pub module
 
 // Why an argument was refused, and Linux's error number for that.
-pub table Reason | error_number: Int {
-  out_of_range   | 22
-  unknown_flags  | 22
+pub table Reason  | error_number: Int {
+  out_of_range    | 22  // EINVAL
+  unknown_flags   | 22
+  bad_address     | 14  // EFAULT
+  string_too_long | 36  // ENAMETOOLONG
+  too_large       | 7   // E2BIG
 }
 
 const no_such_call_error = 38

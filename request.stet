@@ -29,6 +29,51 @@ pub fn Request.uint(self, name: Name) -> u64 {
   @scratch.word(step.cell)
 }
 
+// Says whether the program passed null for a pointer that's marked `or_null`.
+pub fn Request.is_null(self, name: Name) -> Bool { @slot(@step(name)).is_null }
+
+// Returns a string's bytes, without its terminator.
+pub fn Request.bytes(self, name: Name) -> [u8] {
+  step = @step(name)
+  if step.kind is not :string(_) { panic("this argument has no bytes to read") }
+  @held(step)
+}
+
+// Returns how many items a list has.
+pub fn Request.count(self, name: Name) -> Size {
+  step = @step(name)
+  if step.kind is not :string_list(_) { panic("this argument isn't a list") }
+  @slot(step).count
+}
+
+// Returns the strings of a `string_list`, for a `for` loop.
+pub fn Request.strings(self, name: Name) -> Strings {
+  step = @step(name)
+  if step.kind is not :string_list(_) { panic("this argument isn't a list of strings") }
+  Strings { rest: @held(step) }
+}
+
+pub type Strings { rest: [u8] }
+
+pub Strings is Iterator {
+  fn next(edit self) -> [u8]? {
+    (string, rest) = @rest.cut(0)
+    @rest = try rest
+    string
+  }
+}
+
+fn Request.held(self, step: Step) -> [u8] {
+  from self
+
+  part_of(@scratch.bytes, step.area)[..@slot(step).held]
+}
+
+fn Request.slot(self, step: Step) -> read Slot {
+  if step.kind is :number(_) { panic("this argument isn't a pointer") }
+  @scratch.slots[step.slot]
+}
+
 fn Request.step(self, name: Name) -> read Step {
   plan = @table.plans[@call]
   plan.steps[plan.names.find(name) else panic("this call has no argument of that name")]

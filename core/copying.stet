@@ -30,7 +30,7 @@ pub fn Span.after(self, count: Size) -> Span {
 }
 
 // Returns how many of the span's bytes are in its first page.
-fn Span.size_in_first_page(self) -> Size { min(@size, page_size - @address % page_size) }
+pub fn Span.size_in_first_page(self) -> Size { min(@size, page_size - @address % page_size) }
 
 // Fills `into` from the start of a span. Returns how many bytes came before the first missing page.
 pub fn copy_in<M: UserMemory>(edit memory: M, span: Span, edit into: [u8]) -> Size {

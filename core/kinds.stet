@@ -2,4 +2,7 @@
 
 import ./numbers { NumberRule }
 
-pub type Kind = number(NumberRule)
+pub type Kind =
+  | number(NumberRule)
+  | string(Size)       // Its greatest length.
+  | string_list(Size)  // The most that its strings and their terminators can add up to.

@@ -8,19 +8,19 @@ import callgate/outcome { Outcome, Reason, Refusal }
 import callgate/registers { x86_64 }
 
 pub type Op = only | other
-pub type Name = fd | offset | mode
+pub type Name = fd | offset | mode | path | argv
 
 pub data Rig { gate: Gate<Op, Name>, space: AddressSpace }
 
-pub fn table_of(arguments: List<Argument<Name>>) -> Table<Op, Name> {
-  Table.new([Call { number: 1, op: Op.only, arguments }])
+pub fn table_of(arguments: List<Argument<Name>>, options: Options = Options {}) -> Table<Op, Name> {
+  Table.new([Call { number: 1, op: Op.only, arguments }], options)
 }
 
 // The program has the pages at 0x1000 and 0x2000, and no others.
-pub fn Rig.new(arguments: List<Argument<Name>>) -> Rig {
+pub fn Rig.new(arguments: List<Argument<Name>>, options: Options = Options {}) -> Rig {
   var space = AddressSpace.new()
   space.map(0x1000, 0x2000)
-  Rig { gate: Gate.new(table_of(arguments)), space }
+  Rig { gate: Gate.new(table_of(arguments, options)), space }
 }
 
 pub fn Rig.call(
@@ -39,6 +39,11 @@ pub fn Rig.refusal(edit self, arguments: [u64]) -> (Name, Reason) {
   outcome = @call(arguments, (edit _, edit _) => panic("bad arguments reached the handler"))
   :refused(refusal) = outcome else panic("the call wasn't refused")
   (refusal.argument, refusal.reason)
+}
+
+// Lays numbers out as a program would.
+pub fn words(numbers: [u64], width: Size = 8) -> List<u8> {
+  numbers.flat_map(number => copy number.le_bytes()[..width])
 }
 
 // Returns what's wrong with a call's description.

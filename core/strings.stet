@@ -1,0 +1,73 @@
+// Copies strings that end at a zero byte, and lists of them that end at a null pointer.
+
+import ../arguments { Width }
+import ../memory { Address, UserMemory }
+import ../outcome { Reason }
+import ./copying { copy_in, user_span }
+import ./numbers { load_word }
+
+must not panic
+
+// Most strings are short, so fetching the whole of their room would mostly be wasted.
+const chunk_size = 128
+
+// Copies a string and its terminator to the start of `into`, and returns its length. The terminator
+// is looked for in the copy, so nothing that the program does later can move it. The bytes after it
+// in `into` mean nothing, and a missing page after it doesn't matter.
+pub fn copy_string<M: UserMemory>(
+  edit memory: M,
+  pointer: u64,
+  user_end: Address,
+  edit into: [u8],
+) -> Size fails Reason {
+  claim if succeeds {
+    result < into.size and into[result] == 0 and not into[..result].has(0)
+  }
+
+  if pointer >= u64(user_end) { fail :bad_address }
+  reach = min(into.size, user_end - Int(pointer))
+  span = user_span(pointer, u64(reach), user_end) else fail :bad_address
+
+  var done = 0
+  while done < span.size {
+    rest = span.after(done)
+    end = done + min(rest.size_in_first_page(), chunk_size)
+    if copy_in(edit memory, rest, edit into[done..end]) < end - done { fail :bad_address }
+    if into[done..end].find(0) is some(at) { return done + at }
+    done = end
+  }
+
+  fail if span.size < into.size { :bad_address } else { :string_too_long }
+}
+
+pub data Packed { count: Size, size: Size }
+
+// Copies the strings of a list such as argv one after another, each with its terminator.
+pub fn copy_strings<M: UserMemory>(
+  edit memory: M,
+  pointer: u64,
+  width: Width,
+  user_end: Address,
+  edit into: [u8],
+) -> Packed fails Reason {
+  claim if succeeds { result.size <= into.size }
+
+  var count = 0, size = 0, next = pointer, entry = [u8(0); 8]
+  loop {
+    invariant count <= size <= into.size
+    decreases into.size - size
+
+    span = user_span(next, u64(width), user_end) else fail :bad_address
+    if copy_in(edit memory, span, edit entry[..width]) < width { fail :bad_address }
+    string = load_word(entry, 0, width)
+    if string == 0 { return Packed { count, size } }
+
+    length = copy_string(edit memory, string, user_end, edit into[size..]) catch reason {
+      fail if reason is :string_too_long { :too_large } else { reason }
+    }
+
+    count += 1
+    size += length + 1
+    next = u64(span.address + width)
+  }
+}
