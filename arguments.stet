@@ -7,13 +7,29 @@ import ./core/kinds { Kind }
 import ./registers { argument_registers }
 
 // A row of the table. The arguments are checked in the order that they're listed.
-pub data Call<Op: Plain, Name: Plain> { number: u64, op: Op, arguments: List<Argument<Name>> = [] }
+pub data Call<Op: Plain, Name: Plain> {
+  number: u64,
+  op: Op,
+  arguments: List<Argument<Name>> = [],
+
+  // The argument whose bytes the result counts, as in `read`. If a page of that one is missing, the
+  // program gets a short count. For any other, it gets EFAULT.
+  counts: Name? = none,
+}
 
 pub type Argument<Name: Plain> {
   internal name: Name,
   internal place: Place,
   internal kind: Kind,
+  internal length: Name? = none,
   internal may_be_null: Bool = false,
+}
+
+// Whether the kernel reads the program's bytes, writes them, or both.
+pub table Direction | is_read: Bool | is_written: Bool {
+  input             | true          | false
+  output            | false         | true
+  both              | true          | true
 }
 
 // The size of a number or a pointer, in bytes.
@@ -64,6 +80,18 @@ pub fn string<Name: Plain>(name: Name, place: Place, max_length: Size) -> Argume
 // the strings together, including their zeros.
 pub fn string_list<Name: Plain>(name: Name, place: Place, max_size: Size) -> Argument<Name> {
   Argument { name, place, kind: :string_list(max_size) }
+}
+
+// A pointer to as many bytes as the earlier argument `size` says. An input of more than `max_size`
+// bytes is refused. An output may be larger, but the handler can only fill that many.
+pub fn buffer<Name: Plain>(
+  name: Name,
+  place: Place,
+  direction: Direction,
+  size: Name,
+  max_size: Size,
+) -> Argument<Name> {
+  Argument { name, place, kind: :buffer(direction, max_size), length: size }
 }
 
 // Lets a pointer be null. Its value is then empty, and `Request.is_null` tells the two apart.

@@ -6,18 +6,19 @@ pub module
 part request
 
 import ./arguments { Call }
+import ./core/layout { Footprint, Step, part_of }
 import ./core/numbers { sign_extend }
-import ./core/plan { Plan, Step, plan_call, registers_size, slot_size }
-import ./core/scratch { Scratch, Slot, part_of }
+import ./core/plan { Plan, plan_call }
+import ./core/scratch { Scratch, Slot }
 import ./memory { Address, UserMemory }
 import ./mistakes { Mistake }
-import ./outcome { Outcome, Refusal }
+import ./outcome { Outcome, Partial, Refusal }
 import ./registers { Convention, x86_64 }
 
 pub data Options {
   convention: Convention = x86_64,
   user_end: Address = 1 << 47,  // The first address that's above user space.
-  max_scratch: Size = 4096,     // A table is refused if one of its calls could need more bytes.
+  max_scratch: Size = 4096,     // A table is refused if its calls could need more bytes.
 }
 
 // A kernel's calls, checked and laid out once. Copies of a table share its memory.
@@ -27,8 +28,7 @@ type Contents<Op: Plain, Name: Plain> {
   options: Options,
   plans: List<Plan<Op, Name>> = [],
   positions: Map<u64, Size> = Map(),  // Where each call's number is in `plans`.
-  byte_count: Size = registers_size,
-  slot_count: Size = 0,
+  footprint: Footprint = Footprint {},
 }
 
 pub fn Table.new(calls: [Call<Op, Name>], options: Options = Options {}) -> Table<Op, Name>
@@ -40,8 +40,11 @@ pub fn Table.new(calls: [Call<Op, Name>], options: Options = Options {}) -> Tabl
     }
 
     plan = plan_call(call, options.max_scratch)
-    contents.byte_count = max(contents.byte_count, plan.byte_count)
-    contents.slot_count = max(contents.slot_count, plan.slot_count)
+    contents.footprint = contents.footprint.union(plan.footprint)
+    if contents.footprint.size() > options.max_scratch {
+      fail Mistake<Name> { call: call.number, argument: none, problem: :scratch_too_small }
+    }
+
     contents.positions[call.number] = contents.plans.size
     contents.plans.push(plan)
   }
@@ -49,12 +52,16 @@ pub fn Table.new(calls: [Call<Op, Name>], options: Options = Options {}) -> Tabl
   Table { contents: Frozen.of(contents) }
 }
 
+// Returns how many bytes of scratch space each gate has. Every call that's within the table's
+// limits fits in that.
+pub fn Table.scratch_size(self) -> Int { @contents.footprint.size() }
+
 // A scratch area, which serves one call at a time.
 pub unique type Gate<Op: Plain, Name: Plain + Equal> { request: Request<Op, Name> }
 
 pub fn Gate.new(table: Table<Op, Name>) -> Gate<Op, Name> {
   contents = table.contents
-  scratch = Scratch.new(contents.byte_count, contents.slot_count, contents.options.user_end)
+  scratch = Scratch.new(contents.footprint, contents.options.user_end)
   Gate { request: Request { table: contents, call: 0, scratch } }
 }
 
@@ -80,7 +87,8 @@ fn Request.serve<Op: Plain, Name: Plain + Equal, M: UserMemory, E>(
 ) -> Outcome<Name> fails E {
   @call = @table.positions.get(saved[@table.options.convention.number]) else return :unknown_call
   if @fetch(saved, edit memory) is some(refusal) { return :refused(refusal) }
-  :done(handler(edit self, edit memory))
+  value = handler(edit self, edit memory)
+  @deliver(edit memory, value)
 }
 
 fn Request.fetch<Op: Plain, Name: Plain + Equal, M: UserMemory>(
@@ -92,4 +100,19 @@ fn Request.fetch<Op: Plain, Name: Plain + Equal, M: UserMemory>(
   @scratch.copy_registers(saved, @table.options.convention)
   objection = try @scratch.fetch_all(edit memory, plan.steps)
   Refusal { argument: plan.names[objection.step], reason: objection.reason }
+}
+
+fn Request.deliver<Op: Plain, Name: Plain + Equal, M: UserMemory>(
+  edit self,
+  edit memory: M,
+  value: Int,
+) -> Outcome<Name> {
+  plan = @table.plans[@call]
+  shortfall = @scratch.deliver_all(edit memory, plan.steps, plan.results) else return :done(value)
+  :partial(Partial {
+    value,
+    argument: plan.names[shortfall.step],
+    copied: shortfall.copied,
+    is_counted: plan.counted == shortfall.step,
+  })
 }

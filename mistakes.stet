@@ -2,12 +2,15 @@
 
 pub module
 
-pub table Problem   | explanation: Str {
-  number_used_twice | "another call has this number"
-  name_used_twice   | "another argument of this call has this name"
-  empty_range       | "its lowest value is above its highest"
-  not_a_pointer     | "only a pointer can be null"
-  scratch_too_small | "the call could need more scratch space than max_scratch allows"
+pub table Problem        | explanation: Str {
+  number_used_twice      | "another call has this number"
+  name_used_twice        | "another argument of this call has this name"
+  empty_range            | "its lowest value is above its highest"
+  not_a_pointer          | "only a pointer can be null"
+  no_such_length         | "its size or count isn't an earlier number"
+  length_may_be_negative | "its size or count is allowed to be negative"
+  not_countable          | "a result can only count an output buffer"
+  scratch_too_small      | "the call could need more scratch space than max_scratch allows"
 }
 
 pub data Mistake<Name: Plain> { call: u64, argument: Name?, problem: Problem }

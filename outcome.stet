@@ -15,15 +15,37 @@ const no_such_call_error = 38
 
 pub data Refusal<Name: Plain> { argument: Name, reason: Reason }
 
+// The handler ran, but a page of one argument was missing. The results before that one were copied
+// back in full, and those after it weren't copied at all.
+pub data Partial<Name: Plain> {
+  value: Int,  // What the handler returned.
+  argument: Name,
+  copied: Size,      // How many of the argument's bytes came before the missing page.
+  is_counted: Bool,  // Whether it's the argument that the call's result counts.
+}
+
 pub type Outcome<Name: Plain> =
-  | done(Int)  // The handler returned this.
+  | done(Int)  // The handler returned this, and all of its results were copied back.
+  | partial(Partial<Name>)
   | unknown_call
   | refused(Refusal<Name>)  // The handler didn't run.
 
 // Returns what goes in the program's result register. As in Linux, an error is negative.
 pub fn Outcome.return_value(self) -> Int {
+  // A program is never told that more was done than really was.
+  claim if self is :partial(partial) {
+    result < 0 or (partial.is_counted and result <= partial.copied and result <= partial.value)
+  }
+
+  claim if self is :refused(_) | :unknown_call { result < 0 }
+
   match self {
     :done(value) => value
+    :partial(partial) if partial.value < 0 => partial.value
+    :partial(partial) if partial.is_counted and partial.copied > 0 => {
+      min(partial.value, partial.copied)
+    }
+    :partial(_) => -Reason.bad_address.error_number
     :unknown_call => -no_such_call_error
     :refused(refusal) => -refusal.reason.error_number
   }

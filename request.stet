@@ -32,12 +32,44 @@ pub fn Request.uint(self, name: Name) -> u64 {
 // Says whether the program passed null for a pointer that's marked `or_null`.
 pub fn Request.is_null(self, name: Name) -> Bool { @slot(@step(name)).is_null }
 
-// Returns a string's bytes, without its terminator.
+// Returns how many bytes the program passed, or has room for.
+pub fn Request.size(self, name: Name) -> Size { @slot(@step(name)).size }
+
+// Returns the kernel's copy of an input buffer, or of a string without its terminator.
 pub fn Request.bytes(self, name: Name) -> [u8] {
   step = @step(name)
-  if step.kind is not :string(_) { panic("this argument has no bytes to read") }
+  if step.kind is not :string(_) | :buffer(:input | :both, _) {
+    panic("this argument has no bytes to read")
+  }
+
   @held(step)
 }
+
+// Returns how many more bytes `put` would accept.
+pub fn Request.room(self, name: Name) -> Size {
+  step = @output_step(name)
+  room_in(step, @slot(step))
+}
+
+// Adds bytes to an output buffer, to be copied back once the handler returns. Returns how many
+// there was room for. The program's other bytes are left alone.
+pub fn Request.put(edit self, name: Name, bytes: [u8]) -> Size {
+  step = @output_step(name)
+  edit slot = @scratch.slots[step.slot]
+  size = min(bytes.size, room_in(step, slot))
+  edit area = part_of(edit @scratch.bytes, step.bytes)
+  area[slot.filled..slot.filled + size].copy_from(bytes[..size])
+  slot.filled += size
+  size
+}
+
+fn Request.output_step(self, name: Name) -> Step {
+  step = @step(name)
+  if step.kind is not :buffer(:output | :both, _) { panic("this argument isn't an output buffer") }
+  step
+}
+
+fn room_in(step: Step, slot: Slot) -> Size { min(slot.size, step.bytes.size) - slot.filled }
 
 // Returns how many items a list has.
 pub fn Request.count(self, name: Name) -> Size {
@@ -66,7 +98,7 @@ pub Strings is Iterator {
 fn Request.held(self, step: Step) -> [u8] {
   from self
 
-  part_of(@scratch.bytes, step.area)[..@slot(step).held]
+  part_of(@scratch.bytes, step.bytes)[..@slot(step).size]
 }
 
 fn Request.slot(self, step: Step) -> read Slot {

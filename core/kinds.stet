@@ -1,8 +1,18 @@
 // What each kind of argument is, apart from its name and its place.
 
+import ../arguments { Direction }
 import ./numbers { NumberRule }
 
 pub type Kind =
   | number(NumberRule)
-  | string(Size)       // Its greatest length.
-  | string_list(Size)  // The most that its strings and their terminators can add up to.
+  | string(Size)             // Its greatest length.
+  | string_list(Size)        // The most that its strings and their terminators can add up to.
+  | buffer(Direction, Size)  // The most bytes that it holds.
+
+// Says whether there may be something to copy back or report once the handler has returned.
+pub fn Kind.has_result(self) -> Bool {
+  match self {
+    :number(_) | :string(_) | :string_list(_) => false
+    :buffer(direction, _) => direction.is_written
+  }
+}

@@ -1,42 +1,19 @@
 // Turns a call's description into a flat list of steps, and gives everything that the call can
 // need a fixed place in the scratch area. Whatever is wrong with a description is found here.
 
-import ../arguments { Argument, Call, Width }
+import ../arguments { Argument, Call }
 import ../mistakes { Mistake, Problem }
-import ../registers { argument_registers }
-import ./kinds { Kind }
-
-// The scratch area begins with a copy of the argument registers.
-pub const registers_size = argument_registers * 8
-
-// What a pointer's Slot counts for against the limit on scratch space.
-pub const slot_size = 24
-
-// Where a number or a pointer is in the scratch area.
-pub data Cell { offset: Size, width: Width }
-
-// The part of the scratch area that holds what a pointer leads to.
-pub data Area { offset: Size = 0, size: Size = 0 }
-
-// How to fetch one argument. A number only has the first two fields.
-pub data Step {
-  kind: Kind,
-  cell: Cell,
-  may_be_null: Bool = false,
-  slot: Size = 0,
-  area: Area = Area {},
-}
+import ./layout { Area, Cell, Footprint, Step }
 
 // Each step has its argument's name at the same position in `names`.
 pub data Plan<Op: Plain, Name: Plain> {
   op: Op,
   names: List<Name> = [],
   steps: List<Step> = [],
-  byte_count: Size = registers_size,
-  slot_count: Size = 0,
+  results: List<Size> = [],  // The steps to look at after the handler, in order.
+  counted: Size? = none,     // The step whose bytes the call's result counts.
+  footprint: Footprint = Footprint {},
 }
-
-pub fn Plan.scratch_size(self) -> Int { @byte_count + @slot_count * slot_size }
 
 type Planner<Op: Plain, Name: Plain + Equal> { plan: Plan<Op, Name>, max_scratch: Size }
 
@@ -51,6 +28,12 @@ pub fn plan_call<Op: Plain, Name: Plain + Equal>(
     }
   }
 
+  if call.counts is some(name) {
+    planner.mark_counted(name) catch problem {
+      fail Mistake<Name> { call: call.number, argument: name, problem }
+    }
+  }
+
   planner.plan
 }
 
@@ -59,33 +42,52 @@ fn Planner.add(edit self, argument: Argument<Name>) fails Problem {
 
   cell = Cell { offset: argument.place.offset, width: argument.place.width }
   var step = Step { kind: argument.kind, cell, may_be_null: argument.may_be_null }
+  if argument.length is some(name) { step.length = @length_cell(name) }
   match argument.kind {
     :number(rule) => {
       if rule.has_empty_range() { fail :empty_range }
       if argument.may_be_null { fail :not_a_pointer }
     }
-    :string(max_length) => step.area = @reserve_area(max_length + 1)
-    :string_list(max_size) => step.area = @reserve_area(max_size)
+    :string(max_length) => @reserve(edit step, bytes: max_length + 1)
+    :string_list(max_size) => @reserve(edit step, bytes: max_size)
+    :buffer(_, max_size) => @reserve(edit step, bytes: max_size, spans: 1)
   }
 
-  if argument.kind is not :number(_) { step.slot = @reserve_slot() }
+  if argument.kind.has_result() { @plan.results.push(@plan.steps.size) }
   @plan.names.push(argument.name)
   @plan.steps.push(step)
 }
 
-fn Planner.reserve_area(edit self, size: Int) -> Area fails Problem {
-  @check_room(size)
-  area = Area { offset: @plan.byte_count, size }
-  @plan.byte_count += size
-  area
+// A size or a count has to be checked before it's used, so it's an earlier argument.
+fn Planner.length_cell(self, name: Name) -> Cell fails Problem {
+  step = @plan.steps[@plan.names.find(name) else fail :no_such_length]
+  :number(rule) = step.kind else fail :no_such_length
+  if rule is :signed(low, _) and low < 0 { fail :length_may_be_negative }
+  step.cell
 }
 
-fn Planner.reserve_slot(edit self) -> Size fails Problem {
-  @check_room(slot_size)
-  @plan.slot_count += 1
-  @plan.slot_count - 1
+// Gives a pointer its slot, and its parts of the other two lists.
+fn Planner.reserve(edit self, edit step: Step, bytes: Int = 0, spans: Size = 0) fails Problem {
+  before = @plan.footprint
+  after = Footprint {
+    bytes: Size.of(before.bytes + bytes) else fail :scratch_too_small,
+    spans: Size.of(before.spans + spans) else fail :scratch_too_small,
+    slots: before.slots + 1,
+  }
+
+  if after.size() > @max_scratch { fail :scratch_too_small }
+  step.slot = before.slots
+  step.bytes = Area { offset: before.bytes, size: bytes }
+  step.spans = Area { offset: before.spans, size: spans }
+  @plan.footprint = after
 }
 
-fn Planner.check_room(self, size: Int) fails Problem {
-  if size > @max_scratch - @plan.scratch_size() { fail :scratch_too_small }
+// The counted argument comes last. A program takes a short count for success, so it must only get
+// one if all of its other results have arrived.
+fn Planner.mark_counted(edit self, name: Name) fails Problem {
+  position = @plan.names.find(name) else fail :not_countable
+  if not @plan.results.has(position) { fail :not_countable }
+  @plan.results.retain(other => other != position)
+  @plan.results.push(position)
+  @plan.counted = position
 }

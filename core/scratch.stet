@@ -1,28 +1,41 @@
-// The fixed area that holds a call's arguments, and the code that fills it.
+// The fixed area that holds a call's arguments and results, and the code that fills and empties it.
 
 import ../memory { Address, UserMemory }
 import ../outcome { Reason }
 import ../registers { Convention }
+import ./copying { Span, empty_span, user_span }
+import ./cursor { Cursor }
+import ./layout { Cell, Footprint, Step, part_of }
 import ./numbers { load_word }
-import ./plan { Area, Cell, Step }
 import ./strings { copy_string, copy_strings }
 
-// Neither list changes its size. They aren't cleared between calls, so a slot says how much of its
-// area belongs to this call.
-pub data Scratch { bytes: List<u8>, slots: List<Slot>, user_end: Address }
+// No list changes its size. They aren't cleared between calls, so a slot says how much of its parts
+// of the others belongs to this call.
+pub data Scratch { bytes: List<u8>, spans: List<Span>, slots: List<Slot>, user_end: Address }
 
-// What's known about one of a call's pointers. Keep `plan.slot_size` in step with this.
+// What's known about one of a call's pointers. Keep `layout.slot_size` in step with this.
 pub data Slot {
   is_null: Bool = false,
-  held: Size = 0,   // How many bytes of its area were copied in.
-  count: Size = 0,  // How many items it has, if it's a list.
+  size: Size = 0,    // How many bytes the program has there.
+  count: Size = 0,   // How many items it has, if it's a list.
+  filled: Size = 0,  // How many of its scratch bytes are to be copied back.
+  span_count: Size = 0,
+  cursor: Cursor = Cursor(),
 }
 
 // The position of the step whose argument was refused, and why.
 pub data Objection { step: Size, reason: Reason }
 
-pub fn Scratch.new(byte_count: Size, slot_count: Size, user_end: Address) -> Scratch {
-  Scratch { bytes: List.filled(byte_count, 0), slots: List.filled(slot_count, Slot {}), user_end }
+// The position of the step that met a missing page, and how many bytes came before that.
+pub data Shortfall { step: Size, copied: Size }
+
+pub fn Scratch.new(footprint: Footprint, user_end: Address) -> Scratch {
+  Scratch {
+    bytes: List.filled(footprint.bytes, 0),
+    spans: List.filled(footprint.spans, empty_span),
+    slots: List.filled(footprint.slots, Slot {}),
+    user_end,
+  }
 }
 
 pub fn Scratch.word(self, cell: Cell) -> u64 { load_word(@bytes, cell.offset, cell.width) }
@@ -52,15 +65,55 @@ fn Scratch.fetch<M: UserMemory>(edit self, edit memory: M, step: Step) fails Rea
   match step.kind {
     :number(rule) => if rule.objection(word, step.cell.width) is some(reason) { fail reason }
     :string(_) => {
-      length = copy_string(edit memory, word, @user_end, edit part_of(edit @bytes, step.area))
-      @slots[step.slot] = Slot { held: length }
+      size = copy_string(edit memory, word, @user_end, edit part_of(edit @bytes, step.bytes))
+      @slots[step.slot] = Slot { size }
     }
     :string_list(_) => {
-      edit area = part_of(edit @bytes, step.area)
+      edit area = part_of(edit @bytes, step.bytes)
       packed = copy_strings(edit memory, word, step.cell.width, @user_end, edit area)
-      @slots[step.slot] = Slot { held: packed.size, count: packed.count }
+      @slots[step.slot] = Slot { size: packed.size, count: packed.count }
+    }
+    :buffer(direction, _) => {
+      @slots[step.slot] = @locate(step, word, @word(step.length))
+      if direction.is_read { @copy_input(edit memory, step) }
     }
   }
 }
 
-pub fn part_of(bytes: [u8], area: Area) -> edit [u8] { bytes[area.offset..area.offset + area.size] }
+// Checks the addresses of an argument that's in one piece.
+fn Scratch.locate(edit self, step: Step, pointer: u64, size: u64) -> Slot fails Reason {
+  span = user_span(pointer, size, @user_end) else fail :bad_address
+  part_of(edit @spans, step.spans)[0] = span
+  Slot { size: span.size, span_count: 1 }
+}
+
+// Copies in all of an argument whose addresses have been checked.
+fn Scratch.copy_input<M: UserMemory>(edit self, edit memory: M, step: Step) fails Reason {
+  slot = @slots[step.slot]
+  if slot.size > step.bytes.size { fail :too_large }
+
+  var cursor = Cursor()
+  spans = part_of(@spans, step.spans)[..slot.span_count]
+  edit into = part_of(edit @bytes, step.bytes)[..slot.size]
+  if cursor.read(edit memory, spans, edit into) < into.size { fail :bad_address }
+}
+
+// Copies back what the handler has filled in, and stops at the first missing page.
+pub fn Scratch.deliver_all<M: UserMemory>(
+  edit self,
+  edit memory: M,
+  steps: [Step],
+  results: [Size],
+) -> Shortfall? {
+  for position in results {
+    step = steps[position]
+    edit slot = @slots[step.slot]
+    spans = part_of(@spans, step.spans)[..slot.span_count]
+    _ = slot.cursor.write(edit memory, spans, part_of(@bytes, step.bytes)[..slot.filled])
+    if slot.cursor.is_stopped {
+      return Shortfall { step: position, copied: slot.cursor.moved }
+    }
+  }
+
+  none
+}

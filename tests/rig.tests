@@ -8,19 +8,23 @@ import callgate/outcome { Outcome, Reason, Refusal }
 import callgate/registers { x86_64 }
 
 pub type Op = only | other
-pub type Name = fd | offset | mode | path | argv
+pub type Name = fd | offset | mode | path | argv | data | size | extra
 
 pub data Rig { gate: Gate<Op, Name>, space: AddressSpace }
 
-pub fn table_of(arguments: List<Argument<Name>>, options: Options = Options {}) -> Table<Op, Name> {
-  Table.new([Call { number: 1, op: Op.only, arguments }], options)
+fn table_of(arguments: List<Argument<Name>>, options: Options, counts: Name?) -> Table<Op, Name> {
+  Table.new([Call { number: 1, op: Op.only, arguments, counts }], options)
 }
 
 // The program has the pages at 0x1000 and 0x2000, and no others.
-pub fn Rig.new(arguments: List<Argument<Name>>, options: Options = Options {}) -> Rig {
+pub fn Rig.new(
+  arguments: List<Argument<Name>>,
+  options: Options = Options {},
+  counts: Name? = none,
+) -> Rig {
   var space = AddressSpace.new()
   space.map(0x1000, 0x2000)
-  Rig { gate: Gate.new(table_of(arguments, options)), space }
+  Rig { gate: Gate.new(table_of(arguments, options, counts)), space }
 }
 
 pub fn Rig.call(
@@ -47,7 +51,7 @@ pub fn words(numbers: [u64], width: Size = 8) -> List<u8> {
 }
 
 // Returns what's wrong with a call's description.
-pub fn problem_with(arguments: List<Argument<Name>>) -> Problem? {
-  _ = table_of(arguments) catch mistake { return mistake.problem }
+pub fn problem_with(arguments: List<Argument<Name>>, counts: Name? = none) -> Problem? {
+  _ = table_of(arguments, Options {}, counts) catch mistake { return mistake.problem }
   none
 }
