@@ -91,7 +91,21 @@ pub fn buffer<Name: Plain>(
   size: Name,
   max_size: Size,
 ) -> Argument<Name> {
-  Argument { name, place, kind: :buffer(direction, max_size), length: size }
+  Argument { name, place, kind: :buffer(:one, direction, max_size), length: size }
+}
+
+// A pointer to as many iovecs as the earlier argument `count` says. Each is a pointer and a size,
+// as wide as `place` is. The handler sees their buffers as one, which `max_size` limits as it does
+// a `buffer`.
+pub fn buffer_list<Name: Plain>(
+  name: Name,
+  place: Place,
+  direction: Direction,
+  count: Name,
+  max_count: Size,
+  max_size: Size,
+) -> Argument<Name> {
+  Argument { name, place, kind: :buffer(:listed(max_count), direction, max_size), length: count }
 }
 
 // Lets a pointer be null. Its value is then empty, and `Request.is_null` tells the two apart.

@@ -38,7 +38,7 @@ pub fn Request.size(self, name: Name) -> Size { @slot(@step(name)).size }
 // Returns the kernel's copy of an input buffer, or of a string without its terminator.
 pub fn Request.bytes(self, name: Name) -> [u8] {
   step = @step(name)
-  if step.kind is not :string(_) | :buffer(:input | :both, _) {
+  if step.kind is not :string(_) | :buffer(_, :input | :both, _) {
     panic("this argument has no bytes to read")
   }
 
@@ -65,7 +65,10 @@ pub fn Request.put(edit self, name: Name, bytes: [u8]) -> Size {
 
 fn Request.output_step(self, name: Name) -> Step {
   step = @step(name)
-  if step.kind is not :buffer(:output | :both, _) { panic("this argument isn't an output buffer") }
+  if step.kind is not :buffer(_, :output | :both, _) {
+    panic("this argument isn't an output buffer")
+  }
+
   step
 }
 

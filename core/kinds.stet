@@ -5,14 +5,24 @@ import ./numbers { NumberRule }
 
 pub type Kind =
   | number(NumberRule)
-  | string(Size)             // Its greatest length.
-  | string_list(Size)        // The most that its strings and their terminators can add up to.
-  | buffer(Direction, Size)  // The most bytes that it holds.
+  | string(Size)  // Its greatest length.
+  | string_list(Size)  // The most that its strings and their terminators can add up to.
+  | buffer(Pieces, Direction, Size)  // The most bytes that it holds.
+
+// Whether a pointer leads straight to bytes, or to a list of at most this many buffers.
+pub type Pieces = one | listed(Size)
+
+pub fn Pieces.max_count(self) -> Size {
+  match self {
+    :one => 1
+    :listed(max_count) => max_count
+  }
+}
 
 // Says whether there may be something to copy back or report once the handler has returned.
 pub fn Kind.has_result(self) -> Bool {
   match self {
     :number(_) | :string(_) | :string_list(_) => false
-    :buffer(direction, _) => direction.is_written
+    :buffer(_, direction, _) => direction.is_written
   }
 }

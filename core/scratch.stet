@@ -3,8 +3,10 @@
 import ../memory { Address, UserMemory }
 import ../outcome { Reason }
 import ../registers { Convention }
+import ./buffer_lists { copy_buffer_list }
 import ./copying { Span, empty_span, user_span }
 import ./cursor { Cursor }
+import ./kinds { Pieces }
 import ./layout { Cell, Footprint, Step, part_of }
 import ./numbers { load_word }
 import ./strings { copy_string, copy_strings }
@@ -73,8 +75,8 @@ fn Scratch.fetch<M: UserMemory>(edit self, edit memory: M, step: Step) fails Rea
       packed = copy_strings(edit memory, word, step.cell.width, @user_end, edit area)
       @slots[step.slot] = Slot { size: packed.size, count: packed.count }
     }
-    :buffer(direction, _) => {
-      @slots[step.slot] = @locate(step, word, @word(step.length))
+    :buffer(pieces, direction, _) => {
+      @slots[step.slot] = @locate_pieces(edit memory, step, word, pieces)
       if direction.is_read { @copy_input(edit memory, step) }
     }
   }
@@ -85,6 +87,21 @@ fn Scratch.locate(edit self, step: Step, pointer: u64, size: u64) -> Slot fails 
   span = user_span(pointer, size, @user_end) else fail :bad_address
   part_of(edit @spans, step.spans)[0] = span
   Slot { size: span.size, span_count: 1 }
+}
+
+fn Scratch.locate_pieces<M: UserMemory>(
+  edit self,
+  edit memory: M,
+  step: Step,
+  pointer: u64,
+  pieces: Pieces,
+) -> Slot fails Reason {
+  length = @word(step.length)
+  if pieces is :one { return @locate(step, pointer, length) }
+
+  edit spans = part_of(edit @spans, step.spans)
+  located = copy_buffer_list(edit memory, pointer, length, step.cell.width, @user_end, edit spans)
+  Slot { size: located.size, span_count: located.span_count }
 }
 
 // Copies in all of an argument whose addresses have been checked.

@@ -1,0 +1,51 @@
+// Copies a list of buffers, such as an array of iovecs, and checks where each one is.
+
+import ../arguments { Width }
+import ../memory { Address, UserMemory }
+import ../outcome { Reason }
+import ./copying { Span, copy_in, user_span }
+import ./numbers { load_word }
+
+must not panic
+
+// How many entries are fetched at a time.
+const batch_size = 8
+
+// How many spans were kept, and their total size.
+pub data Located { span_count: Size, size: Size }
+
+// Each entry is a pointer and then a size, both of this width. The spans of those that aren't empty
+// go at the start of `spans`, which limits how many entries there may be.
+pub fn copy_buffer_list<M: UserMemory>(
+  edit memory: M,
+  pointer: u64,
+  count: u64,
+  width: Width,
+  user_end: Address,
+  edit spans: [Span],
+) -> Located fails Reason {
+  claim if succeeds { result.span_count <= count <= spans.size }
+
+  if count > u64(spans.size) { fail :too_many }
+  entry_size = 2 * width
+  var rest = user_span(pointer, count * u64(entry_size), user_end) else fail :bad_address
+  var batch = [u8(0); batch_size * 16], kept = 0, total: Size = 0
+  while rest.size > 0 {
+    size = min(rest.size, batch_size * entry_size)
+    if copy_in(edit memory, rest, edit batch[..size]) < size { fail :bad_address }
+    rest = rest.after(size)
+
+    for at in 0..size by entry_size {
+      span = user_span(load_word(batch, at, width), load_word(batch, at + width, width), user_end)
+        else fail :bad_address
+      if span.size == 0 { continue }
+
+      // Buffers may overlap, so together they can be larger than any address space.
+      total = Size.of(total + span.size) else fail :out_of_range
+      spans[kept] = span
+      kept += 1
+    }
+  }
+
+  Located { span_count: kept, size: total }
+}
