@@ -108,5 +108,27 @@ pub fn buffer_list<Name: Plain>(
   Argument { name, place, kind: :buffer(:listed(max_count), direction, max_size), length: count }
 }
 
+// A buffer of any size, whose bytes don't pass through the scratch area. Its addresses are checked
+// first, and then the handler moves its bytes with `Request.read` or `Request.write`.
+pub fn stream<Name: Plain>(
+  name: Name,
+  place: Place,
+  direction: Direction,
+  size: Name,
+) -> Argument<Name> {
+  Argument { name, place, kind: :stream(:one, direction), length: size }
+}
+
+// A `buffer_list` whose buffers are one stream. The list itself is copied before the handler runs.
+pub fn stream_list<Name: Plain>(
+  name: Name,
+  place: Place,
+  direction: Direction,
+  count: Name,
+  max_count: Size,
+) -> Argument<Name> {
+  Argument { name, place, kind: :stream(:listed(max_count), direction), length: count }
+}
+
 // Lets a pointer be null. Its value is then empty, and `Request.is_null` tells the two apart.
 pub fn Argument.or_null(take self) -> Argument<Name> { Argument { ..self, may_be_null: true } }

@@ -9,7 +9,8 @@ pub table Problem        | explanation: Str {
   not_a_pointer          | "only a pointer can be null"
   no_such_length         | "its size or count isn't an earlier number"
   length_may_be_negative | "its size or count is allowed to be negative"
-  not_countable          | "a result can only count an output buffer"
+  not_countable          | "a result can only count a stream or an output buffer"
+  stream_both_ways       | "a stream is either an input or an output"
   scratch_too_small      | "the call could need more scratch space than max_scratch allows"
 }
 

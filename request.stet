@@ -74,6 +74,35 @@ fn Request.output_step(self, name: Name) -> Step {
 
 fn room_in(step: Step, slot: Slot) -> Size { min(slot.size, step.bytes.size) - slot.filled }
 
+// Fills `into` with an input stream's next bytes, and returns how many there were. That's fewer
+// only if the stream has ended, or a page is missing. The call's outcome is then partial, and the
+// stream gives nothing more.
+pub fn Request.read<Op: Plain, Name: Plain + Equal, M: UserMemory>(
+  edit self,
+  name: Name,
+  edit memory: M,
+  edit into: [u8],
+) -> Size {
+  step = @step(name)
+  if step.kind is not :stream(_, :input) { panic("this argument isn't an input stream") }
+  edit slot = @scratch.slots[step.slot]
+  slot.cursor.read(edit memory, part_of(@scratch.spans, step.spans)[..slot.span_count], edit into)
+}
+
+// Sends bytes to an output stream, and returns how many arrived. It stops as `read` does. A pipe or
+// a socket should keep the rest, so that a missing page loses nothing.
+pub fn Request.write<Op: Plain, Name: Plain + Equal, M: UserMemory>(
+  edit self,
+  name: Name,
+  edit memory: M,
+  bytes: [u8],
+) -> Size {
+  step = @step(name)
+  if step.kind is not :stream(_, :output) { panic("this argument isn't an output stream") }
+  edit slot = @scratch.slots[step.slot]
+  slot.cursor.write(edit memory, part_of(@scratch.spans, step.spans)[..slot.span_count], bytes)
+}
+
 // Returns how many items a list has.
 pub fn Request.count(self, name: Name) -> Size {
   step = @step(name)

@@ -8,6 +8,7 @@ pub type Kind =
   | string(Size)  // Its greatest length.
   | string_list(Size)  // The most that its strings and their terminators can add up to.
   | buffer(Pieces, Direction, Size)  // The most bytes that it holds.
+  | stream(Pieces, Direction)
 
 // Whether a pointer leads straight to bytes, or to a list of at most this many buffers.
 pub type Pieces = one | listed(Size)
@@ -24,5 +25,6 @@ pub fn Kind.has_result(self) -> Bool {
   match self {
     :number(_) | :string(_) | :string_list(_) => false
     :buffer(_, direction, _) => direction.is_written
+    :stream(_, _) => true
   }
 }

@@ -51,6 +51,8 @@ fn Planner.add(edit self, argument: Argument<Name>) fails Problem {
     :string(max_length) => @reserve(edit step, bytes: max_length + 1)
     :string_list(max_size) => @reserve(edit step, bytes: max_size)
     :buffer(pieces, _, max_size) => @reserve(edit step, bytes: max_size, spans: pieces.max_count())
+    :stream(_, :both) => fail :stream_both_ways
+    :stream(pieces, _) => @reserve(edit step, spans: pieces.max_count())
   }
 
   if argument.kind.has_result() { @plan.results.push(@plan.steps.size) }

@@ -79,6 +79,7 @@ fn Scratch.fetch<M: UserMemory>(edit self, edit memory: M, step: Step) fails Rea
       @slots[step.slot] = @locate_pieces(edit memory, step, word, pieces)
       if direction.is_read { @copy_input(edit memory, step) }
     }
+    :stream(pieces, _) => @slots[step.slot] = @locate_pieces(edit memory, step, word, pieces)
   }
 }
 
@@ -115,7 +116,8 @@ fn Scratch.copy_input<M: UserMemory>(edit self, edit memory: M, step: Step) fail
   if cursor.read(edit memory, spans, edit into) < into.size { fail :bad_address }
 }
 
-// Copies back what the handler has filled in, and stops at the first missing page.
+// Copies back what the handler has filled in, and stops at the first missing page. A stream has
+// nothing filled in, but its cursor may already have met one.
 pub fn Scratch.deliver_all<M: UserMemory>(
   edit self,
   edit memory: M,
