@@ -22,6 +22,7 @@ pub type Argument<Name: Plain> {
   internal place: Place,
   internal kind: Kind,
   internal length: Name? = none,
+  internal fields: List<Argument<Name>> = [],
   internal may_be_null: Bool = false,
 }
 
@@ -36,14 +37,19 @@ pub table Direction | is_read: Bool | is_written: Bool {
 pub type Width = Int where it == 1 or it == 2 or it == 4 or it == 8
 
 // Where a program puts a number or a pointer.
-pub type Place { internal offset: Size, internal width: Width }
+pub type Place { internal is_register: Bool, internal offset: Size, internal width: Width }
 
 // One of the argument registers, counting from 0. Give a C `int` a width of 4, since the rest of
 // its register may hold anything.
 pub fn register(position: Int, width: Width = 8) -> Place {
   require 0 <= position < argument_registers
 
-  Place { offset: position * 8, width }
+  Place { is_register: true, offset: position * 8, width }
+}
+
+// A little-endian field, this many bytes into its structure.
+pub fn field(offset: Size, width: Width = 8) -> Place {
+  Place { is_register: false, offset, width }
 }
 
 // A number in two's complement, from `low` to `high` inclusive.
@@ -130,5 +136,18 @@ pub fn stream_list<Name: Plain>(
   Argument { name, place, kind: :stream(:listed(max_count), direction), length: count }
 }
 
-// Lets a pointer be null. Its value is then empty, and `Request.is_null` tells the two apart.
+// A pointer to a structure that never changes its size. Its fields are described as arguments are,
+// and may point to more. Bytes that no field covers are copied but not checked.
+pub fn structure<Name: Plain>(
+  name: Name,
+  place: Place,
+  direction: Direction,
+  size: Size,
+  take fields: List<Argument<Name>> = [],
+) -> Argument<Name> {
+  Argument { name, place, kind: :structure(direction, size), fields }
+}
+
+// Lets a pointer be null. Its value is then empty, or all zeros if it's a structure, and
+// `Request.is_null` tells the two apart.
 pub fn Argument.or_null(take self) -> Argument<Name> { Argument { ..self, may_be_null: true } }

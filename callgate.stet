@@ -7,7 +7,7 @@ part request
 
 import ./arguments { Call }
 import ./core/layout { Footprint, Step, part_of }
-import ./core/numbers { sign_extend }
+import ./core/numbers { sign_extend, store_word }
 import ./core/plan { Plan, plan_call }
 import ./core/scratch { Scratch, Slot }
 import ./memory { Address, UserMemory }

@@ -29,20 +29,37 @@ pub fn Request.uint(self, name: Name) -> u64 {
   @scratch.word(step.cell)
 }
 
+// Changes a number in an output structure. The value has to fit in the field.
+pub fn Request.set(edit self, name: Name, value: i128) {
+  step = @table.plans[@call].steps[@position(name)]
+  :number(rule) = step.kind else panic("this argument isn't a number")
+  word = rule.encode(value, step.cell.width) else panic("the value doesn't fit in its field")
+  holder = @table.plans[@call].steps[step.holder else panic("a register can't be set")]
+  @scratch.mark_changed(holder)
+  store_word(edit @scratch.bytes, step.cell.offset, step.cell.width, word)
+}
+
+// Returns all of an output structure, for what `set` can't write, such as an array of characters.
+pub fn Request.edit_bytes(edit self, name: Name) -> edit [u8] {
+  step = @table.plans[@call].steps[@position(name)]
+  @scratch.mark_changed(step)
+  part_of(edit @scratch.bytes, step.bytes)
+}
+
 // Says whether the program passed null for a pointer that's marked `or_null`.
 pub fn Request.is_null(self, name: Name) -> Bool { @slot(@step(name)).is_null }
 
 // Returns how many bytes the program passed, or has room for.
 pub fn Request.size(self, name: Name) -> Size { @slot(@step(name)).size }
 
-// Returns the kernel's copy of an input buffer, or of a string without its terminator.
+// Returns the kernel's copy of a structure, an input buffer, or a string without its terminator.
 pub fn Request.bytes(self, name: Name) -> [u8] {
   step = @step(name)
-  if step.kind is not :string(_) | :buffer(_, :input | :both, _) {
-    panic("this argument has no bytes to read")
+  match step.kind {
+    :string(_) | :buffer(_, :input | :both, _) => @held(step)
+    :structure(_, _) => part_of(@scratch.bytes, step.bytes)
+    else => panic("this argument has no bytes to read")
   }
-
-  @held(step)
 }
 
 // Returns how many more bytes `put` would accept.
@@ -138,7 +155,8 @@ fn Request.slot(self, step: Step) -> read Slot {
   @scratch.slots[step.slot]
 }
 
-fn Request.step(self, name: Name) -> read Step {
-  plan = @table.plans[@call]
-  plan.steps[plan.names.find(name) else panic("this call has no argument of that name")]
+fn Request.step(self, name: Name) -> read Step { @table.plans[@call].steps[@position(name)] }
+
+fn Request.position(self, name: Name) -> Int {
+  @table.plans[@call].names.find(name) else panic("this call has no argument of that name")
 }

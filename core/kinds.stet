@@ -9,6 +9,7 @@ pub type Kind =
   | string_list(Size)  // The most that its strings and their terminators can add up to.
   | buffer(Pieces, Direction, Size)  // The most bytes that it holds.
   | stream(Pieces, Direction)
+  | structure(Direction, Size)
 
 // Whether a pointer leads straight to bytes, or to a list of at most this many buffers.
 pub type Pieces = one | listed(Size)
@@ -24,7 +25,10 @@ pub fn Pieces.max_count(self) -> Size {
 pub fn Kind.has_result(self) -> Bool {
   match self {
     :number(_) | :string(_) | :string_list(_) => false
-    :buffer(_, direction, _) => direction.is_written
+    :buffer(_, direction, _) | :structure(direction, _) => direction.is_written
     :stream(_, _) => true
   }
 }
+
+// Says whether this is a structure whose fields the program doesn't supply.
+pub fn Kind.is_only_output(self) -> Bool { self is :structure(:output, _) }

@@ -35,10 +35,11 @@ pub fn part_of<T>(items: [T], area: Area) -> edit [T] {
   items[area.offset..area.offset + area.size]
 }
 
-// How to fetch one argument. A number only has the first two fields.
+// How to fetch one argument. A number only has the first three fields.
 pub data Step {
   kind: Kind,
   cell: Cell,
+  holder: Size?,  // The step of the structure that it's a field of.
   may_be_null: Bool = false,
   length: Cell = Cell {},  // The number that gives its size or its count, if it has one.
   slot: Size = 0,

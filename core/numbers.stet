@@ -23,6 +23,13 @@ pub fn NumberRule.objection(self, word: u64, width: Width) -> Reason? {
   }
 }
 
+// Returns the word for a value, if a number of this kind and width can hold it.
+pub fn NumberRule.encode(self, value: i128, width: Width) -> u64? {
+  count = i128(1) << (8 * width)
+  lowest = if self is :signed(_, _) { -count / 2 } else { 0 }
+  if lowest <= value < lowest + count { u64.wrap(value) } else { none }
+}
+
 pub fn NumberRule.has_empty_range(self) -> Bool {
   match self {
     :signed(low, high) => low > high
@@ -64,4 +71,11 @@ pub fn load_word(bytes: [u8], at: Size, width: Width) -> u64 {
     4 => bytes.load_le32(at)
     else => bytes.load_le64(at)
   }
+}
+
+// Writes the low bytes of a word, in little-endian order.
+pub fn store_word(edit bytes: [u8], at: Size, width: Width, word: u64) {
+  require at + width <= bytes.size
+
+  bytes[at..at + width].copy_from(word.le_bytes()[..width])
 }

@@ -22,10 +22,8 @@ pub fn plan_call<Op: Plain, Name: Plain + Equal>(
   max_scratch: Size,
 ) -> Plan<Op, Name> fails Mistake<Name> {
   var planner = Planner<Op, Name> { plan: Plan { op: call.op }, max_scratch }
-  for argument in call.arguments {
-    planner.add(argument) catch problem {
-      fail Mistake<Name> { call: call.number, argument: argument.name, problem }
-    }
+  planner.add_all(call.arguments, holder: none) catch flaw {
+    fail Mistake<Name> { call: call.number, argument: flaw.argument, problem: flaw.problem }
   }
 
   if call.counts is some(name) {
@@ -37,11 +35,26 @@ pub fn plan_call<Op: Plain, Name: Plain + Equal>(
   planner.plan
 }
 
-fn Planner.add(edit self, argument: Argument<Name>) fails Problem {
-  if @plan.names.has(argument.name) { fail :name_used_twice }
+data Flaw<Name: Plain> { argument: Name, problem: Problem }
 
-  cell = Cell { offset: argument.place.offset, width: argument.place.width }
-  var step = Step { kind: argument.kind, cell, may_be_null: argument.may_be_null }
+// A structure's fields come straight after it, so they're checked in its copy.
+fn Planner.add_all(edit self, arguments: [Argument<Name>], holder: Size?) fails Flaw<Name> {
+  for argument in arguments {
+    @add(argument, holder) catch problem { fail Flaw { argument: argument.name, problem } }
+    @add_all(argument.fields, holder: @plan.steps.size - 1)
+  }
+}
+
+fn Planner.add(edit self, argument: Argument<Name>, holder: Size?) fails Problem {
+  if @plan.names.has(argument.name) { fail :name_used_twice }
+  if argument.place.is_register != (holder is none) { fail :misplaced }
+
+  cell = match holder {
+    some(position) => field_cell(argument, @plan.steps[position])
+    none => Cell { offset: argument.place.offset, width: argument.place.width }
+  }
+
+  var step = Step { kind: argument.kind, cell, holder, may_be_null: argument.may_be_null }
   if argument.length is some(name) { step.length = @length_cell(name) }
   match argument.kind {
     :number(rule) => {
@@ -53,6 +66,7 @@ fn Planner.add(edit self, argument: Argument<Name>) fails Problem {
     :buffer(pieces, _, max_size) => @reserve(edit step, bytes: max_size, spans: pieces.max_count())
     :stream(_, :both) => fail :stream_both_ways
     :stream(pieces, _) => @reserve(edit step, spans: pieces.max_count())
+    :structure(_, size) => @reserve(edit step, bytes: size, spans: 1)
   }
 
   if argument.kind.has_result() { @plan.results.push(@plan.steps.size) }
@@ -60,10 +74,36 @@ fn Planner.add(edit self, argument: Argument<Name>) fails Problem {
   @plan.steps.push(step)
 }
 
+// Checks that a field suits its structure, and returns where it is.
+fn field_cell<Name: Plain>(field: Argument<Name>, holder: Step) -> Cell fails Problem {
+  place = field.place
+  if place.offset + place.width > holder.bytes.size { fail :outside_structure }
+  if holder.kind.is_only_output() and field.kind is not :number(_) { fail :pointer_in_output }
+  if place.offset >= supplied_size(holder) and not accepts_zero(field) { fail :refuses_zero }
+  Cell { offset: holder.bytes.offset + place.offset, width: place.width }
+}
+
+// Returns how many of a structure's bytes every program supplies. The rest may be left as zeros.
+fn supplied_size(holder: Step) -> Size {
+  if holder.may_be_null or holder.kind.is_only_output() { 0 } else { holder.bytes.size }
+}
+
+fn accepts_zero<Name: Plain>(field: Argument<Name>) -> Bool {
+  match field.kind {
+    :number(rule) => rule.objection(0, field.place.width) is none
+    :buffer(_, _, _) | :stream(_, _) => true  // One that's empty may be null.
+    :string(_) | :string_list(_) | :structure(_, _) => field.may_be_null
+  }
+}
+
 // A size or a count has to be checked before it's used, so it's an earlier argument.
 fn Planner.length_cell(self, name: Name) -> Cell fails Problem {
   step = @plan.steps[@plan.names.find(name) else fail :no_such_length]
   :number(rule) = step.kind else fail :no_such_length
+  if step.holder is some(position) and @plan.steps[position].kind.is_only_output() {
+    fail :no_such_length
+  }
+
   if rule is :signed(low, _) and low < 0 { fail :length_may_be_negative }
   step.cell
 }
@@ -88,7 +128,10 @@ fn Planner.reserve(edit self, edit step: Step, bytes: Int = 0, spans: Size = 0) 
 // one if all of its other results have arrived.
 fn Planner.mark_counted(edit self, name: Name) fails Problem {
   position = @plan.names.find(name) else fail :not_countable
-  if not @plan.results.has(position) { fail :not_countable }
+  if @plan.steps[position].kind is not :buffer(_, :output | :both, _) | :stream(_, _) {
+    fail :not_countable
+  }
+
   @plan.results.retain(other => other != position)
   @plan.results.push(position)
   @plan.counted = position

@@ -61,6 +61,7 @@ fn Scratch.fetch<M: UserMemory>(edit self, edit memory: M, step: Step) fails Rea
   word = @word(step.cell)
   if word == 0 and step.may_be_null {
     @slots[step.slot] = Slot { is_null: true }
+    if step.kind is :structure(_, _) { part_of(edit @bytes, step.bytes).fill(0) }
     return
   }
 
@@ -80,6 +81,14 @@ fn Scratch.fetch<M: UserMemory>(edit self, edit memory: M, step: Step) fails Rea
       if direction.is_read { @copy_input(edit memory, step) }
     }
     :stream(pieces, _) => @slots[step.slot] = @locate_pieces(edit memory, step, word, pieces)
+    :structure(direction, size) => {
+      @slots[step.slot] = @locate(step, word, u64(size))
+      if direction.is_read {
+        @copy_input(edit memory, step)
+      } else {
+        part_of(edit @bytes, step.bytes).fill(0)
+      }
+    }
   }
 }
 
@@ -114,6 +123,12 @@ fn Scratch.copy_input<M: UserMemory>(edit self, edit memory: M, step: Step) fail
   spans = part_of(@spans, step.spans)[..slot.span_count]
   edit into = part_of(edit @bytes, step.bytes)[..slot.size]
   if cursor.read(edit memory, spans, edit into) < into.size { fail :bad_address }
+}
+
+// A structure is only copied back if its handler has changed it, and then all of it is.
+pub fn Scratch.mark_changed(edit self, step: Step) {
+  if step.kind is not :structure(:output | :both, _) { panic("this isn't an output structure") }
+  @slots[step.slot].filled = step.bytes.size
 }
 
 // Copies back what the handler has filled in, and stops at the first missing page. A stream has
