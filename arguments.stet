@@ -4,6 +4,7 @@
 pub module
 
 import ./core/kinds { Kind }
+import ./memory { page_size }
 import ./registers { argument_registers }
 
 // A row of the table. The arguments are checked in the order that they're listed.
@@ -145,7 +146,39 @@ pub fn structure<Name: Plain>(
   size: Size,
   take fields: List<Argument<Name>> = [],
 ) -> Argument<Name> {
-  Argument { name, place, kind: :structure(direction, size), fields }
+  versions = Versions { oldest: size, current: size, largest: size }
+  Argument { name, place, kind: :structure(direction, :fixed, versions), fields }
+}
+
+// The sizes of a structure that grows. A program's may be anything from `oldest` to `largest`, and
+// the kernel's is `current`. Linux stops at a page, which bounds the time spent on unknown bytes.
+pub data Versions { oldest: Size, current: Size, largest: Size = page_size }
+
+// Where a program says how large its structure is: in an earlier argument, as for clone3, or in the
+// structure's own first field, as for sched_setattr.
+pub type SizeSource<Name: Plain> = argument(Name) | first_field(Width)
+
+// A pointer to a structure that grows between versions. The handler always sees the current one.
+//
+// On the way in, a short structure is padded with zeros, and a long one is refused unless its
+// unknown bytes are zero. On the way out, a short one gets the bytes that it has room for, and a
+// long one has its unknown bytes set to zero.
+pub fn versioned<Name: Plain>(
+  name: Name,
+  place: Place,
+  direction: Direction,
+  size: SizeSource<Name>,
+  versions: Versions,
+  take fields: List<Argument<Name>> = [],
+) -> Argument<Name> {
+  match size {
+    :argument(length) => {
+      Argument { name, place, kind: :structure(direction, :argument, versions), length, fields }
+    }
+    :first_field(width) => {
+      Argument { name, place, kind: :structure(direction, :leading(width), versions), fields }
+    }
+  }
 }
 
 // Lets a pointer be null. Its value is then empty, or all zeros if it's a structure, and

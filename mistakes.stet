@@ -15,6 +15,7 @@ pub table Problem        | explanation: Str {
   outside_structure      | "the field doesn't fit in its structure"
   pointer_in_output      | "a structure that's only an output has no pointers to follow"
   refuses_zero           | "the field is zero when the program doesn't supply it, so it has to accept that"
+  bad_versions           | "a structure needs: size field <= oldest <= current <= largest"
   scratch_too_small      | "the call could need more scratch space than max_scratch allows"
 }
 

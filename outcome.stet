@@ -7,9 +7,11 @@ pub table Reason  | error_number: Int {
   out_of_range    | 22  // EINVAL
   unknown_flags   | 22
   too_many        | 22
+  too_small       | 22
   bad_address     | 14  // EFAULT
   string_too_long | 36  // ENAMETOOLONG
   too_large       | 7   // E2BIG
+  unknown_bytes   | 7
 }
 
 const no_such_call_error = 38

@@ -57,7 +57,7 @@ pub fn Request.bytes(self, name: Name) -> [u8] {
   step = @step(name)
   match step.kind {
     :string(_) | :buffer(_, :input | :both, _) => @held(step)
-    :structure(_, _) => part_of(@scratch.bytes, step.bytes)
+    :structure(_, _, _) => part_of(@scratch.bytes, step.bytes)
     else => panic("this argument has no bytes to read")
   }
 }

@@ -1,7 +1,9 @@
 // Moves bytes through a buffer's spans in order, as if they were one run.
 
-import ../memory { UserMemory }
+import ../memory { UserMemory, page_size }
 import ./copying { Span, copy_in, copy_out }
+
+const zeros = [u8(0); page_size]
 
 // A cursor only goes forward, so it never reads a byte twice. It stops for good at a missing page,
 // so what it has moved has no gaps.
@@ -27,6 +29,11 @@ pub fn Cursor.read<M: UserMemory>(
 // Writes `bytes` until the spans end or a page is missing, and returns how many that was.
 pub fn Cursor.write<M: UserMemory>(edit self, edit memory: M, spans: [Span], bytes: [u8]) -> Size {
   @advance(spans, bytes.size, (span, from, to) => copy_out(edit memory, span, bytes[from..to]))
+}
+
+// Writes zeros until the spans end or a page is missing.
+pub fn Cursor.write_zeros<M: UserMemory>(edit self, edit memory: M, spans: [Span]) {
+  while @span < spans.size and not @is_stopped { _ = @write(edit memory, spans, zeros) }
 }
 
 // `transfer` moves the bytes `from..to` of those wanted, at the start of a span, and returns how

@@ -1,6 +1,6 @@
 // What each kind of argument is, apart from its name and its place.
 
-import ../arguments { Direction }
+import ../arguments { Direction, Versions, Width }
 import ./numbers { NumberRule }
 
 pub type Kind =
@@ -9,7 +9,15 @@ pub type Kind =
   | string_list(Size)  // The most that its strings and their terminators can add up to.
   | buffer(Pieces, Direction, Size)  // The most bytes that it holds.
   | stream(Pieces, Direction)
-  | structure(Direction, Size)
+  | structure(Direction, Sizing, Versions)
+
+// What gives the size of a program's structure. `leading` is its first field, of this width.
+pub type Sizing = fixed | argument | leading(Width)
+
+// Returns how many of a structure's first bytes hold its size.
+pub fn Sizing.leading_size(self) -> Size {
+  if self is :leading(width) { width } else { 0 }
+}
 
 // Whether a pointer leads straight to bytes, or to a list of at most this many buffers.
 pub type Pieces = one | listed(Size)
@@ -25,10 +33,10 @@ pub fn Pieces.max_count(self) -> Size {
 pub fn Kind.has_result(self) -> Bool {
   match self {
     :number(_) | :string(_) | :string_list(_) => false
-    :buffer(_, direction, _) | :structure(direction, _) => direction.is_written
+    :buffer(_, direction, _) | :structure(direction, _, _) => direction.is_written
     :stream(_, _) => true
   }
 }
 
 // Says whether this is a structure whose fields the program doesn't supply.
-pub fn Kind.is_only_output(self) -> Bool { self is :structure(:output, _) }
+pub fn Kind.is_only_output(self) -> Bool { self is :structure(:output, _, _) }

@@ -1,7 +1,7 @@
 // Turns a call's description into a flat list of steps, and gives everything that the call can
 // need a fixed place in the scratch area. Whatever is wrong with a description is found here.
 
-import ../arguments { Argument, Call }
+import ../arguments { Argument, Call, Versions }
 import ../mistakes { Mistake, Problem }
 import ./layout { Area, Cell, Footprint, Step }
 
@@ -66,7 +66,10 @@ fn Planner.add(edit self, argument: Argument<Name>, holder: Size?) fails Problem
     :buffer(pieces, _, max_size) => @reserve(edit step, bytes: max_size, spans: pieces.max_count())
     :stream(_, :both) => fail :stream_both_ways
     :stream(pieces, _) => @reserve(edit step, spans: pieces.max_count())
-    :structure(_, size) => @reserve(edit step, bytes: size, spans: 1)
+    :structure(_, sizing, Versions { oldest, current, largest }) => {
+      if not (sizing.leading_size() <= oldest <= current <= largest) { fail :bad_versions }
+      @reserve(edit step, bytes: current, spans: 1)
+    }
   }
 
   if argument.kind.has_result() { @plan.results.push(@plan.steps.size) }
@@ -85,14 +88,17 @@ fn field_cell<Name: Plain>(field: Argument<Name>, holder: Step) -> Cell fails Pr
 
 // Returns how many of a structure's bytes every program supplies. The rest may be left as zeros.
 fn supplied_size(holder: Step) -> Size {
-  if holder.may_be_null or holder.kind.is_only_output() { 0 } else { holder.bytes.size }
+  match holder.kind {
+    :structure(:input | :both, _, versions) if not holder.may_be_null => versions.oldest
+    else => 0
+  }
 }
 
 fn accepts_zero<Name: Plain>(field: Argument<Name>) -> Bool {
   match field.kind {
     :number(rule) => rule.objection(0, field.place.width) is none
     :buffer(_, _, _) | :stream(_, _) => true  // One that's empty may be null.
-    :string(_) | :string_list(_) | :structure(_, _) => field.may_be_null
+    :string(_) | :string_list(_) | :structure(_, _, _) => field.may_be_null
   }
 }
 

@@ -4,12 +4,13 @@ import ../memory { Address, UserMemory }
 import ../outcome { Reason }
 import ../registers { Convention }
 import ./buffer_lists { copy_buffer_list }
-import ./copying { Span, empty_span, user_span }
+import ./copying { Span, copy_in, empty_span, user_span }
 import ./cursor { Cursor }
-import ./kinds { Pieces }
+import ./kinds { Pieces, Sizing }
 import ./layout { Cell, Footprint, Step, part_of }
 import ./numbers { load_word }
 import ./strings { copy_string, copy_strings }
+import ./versions { check_size, copy_structure }
 
 // No list changes its size. They aren't cleared between calls, so a slot says how much of its parts
 // of the others belongs to this call.
@@ -61,7 +62,7 @@ fn Scratch.fetch<M: UserMemory>(edit self, edit memory: M, step: Step) fails Rea
   word = @word(step.cell)
   if word == 0 and step.may_be_null {
     @slots[step.slot] = Slot { is_null: true }
-    if step.kind is :structure(_, _) { part_of(edit @bytes, step.bytes).fill(0) }
+    if step.kind is :structure(_, _, _) { part_of(edit @bytes, step.bytes).fill(0) }
     return
   }
 
@@ -81,13 +82,35 @@ fn Scratch.fetch<M: UserMemory>(edit self, edit memory: M, step: Step) fails Rea
       if direction.is_read { @copy_input(edit memory, step) }
     }
     :stream(pieces, _) => @slots[step.slot] = @locate_pieces(edit memory, step, word, pieces)
-    :structure(direction, size) => {
-      @slots[step.slot] = @locate(step, word, u64(size))
-      if direction.is_read {
-        @copy_input(edit memory, step)
-      } else {
-        part_of(edit @bytes, step.bytes).fill(0)
-      }
+    :structure(direction, sizing, versions) => {
+      size = @fetch_size(edit memory, step, word, sizing)
+      check_size(versions, size)
+      @slots[step.slot] = @locate(step, word, size)
+
+      // A size in the first field has been copied already, and mustn't be read again.
+      rest = part_of(@spans, step.spans)[0].after(sizing.leading_size())
+      edit known = part_of(edit @bytes, step.bytes)[sizing.leading_size()..]
+      if direction.is_read { copy_structure(edit memory, rest, edit known) } else { known.fill(0) }
+    }
+  }
+}
+
+// Returns the size that a program gives for its structure.
+fn Scratch.fetch_size<M: UserMemory>(
+  edit self,
+  edit memory: M,
+  step: Step,
+  pointer: u64,
+  sizing: Sizing,
+) -> u64 fails Reason {
+  match sizing {
+    :fixed => u64(step.bytes.size)
+    :argument => @word(step.length)
+    :leading(width) => {
+      edit first_field = part_of(edit @bytes, step.bytes)[..width]
+      span = user_span(pointer, u64(width), @user_end) else fail :bad_address
+      if copy_in(edit memory, span, edit first_field) < width { fail :bad_address }
+      load_word(first_field, 0, width)
     }
   }
 }
@@ -127,7 +150,7 @@ fn Scratch.copy_input<M: UserMemory>(edit self, edit memory: M, step: Step) fail
 
 // A structure is only copied back if its handler has changed it, and then all of it is.
 pub fn Scratch.mark_changed(edit self, step: Step) {
-  if step.kind is not :structure(:output | :both, _) { panic("this isn't an output structure") }
+  if step.kind is not :structure(:output | :both, _, _) { panic("this isn't an output structure") }
   @slots[step.slot].filled = step.bytes.size
 }
 
@@ -144,6 +167,10 @@ pub fn Scratch.deliver_all<M: UserMemory>(
     edit slot = @slots[step.slot]
     spans = part_of(@spans, step.spans)[..slot.span_count]
     _ = slot.cursor.write(edit memory, spans, part_of(@bytes, step.bytes)[..slot.filled])
+    if slot.filled > 0 and step.kind is :structure(_, _, _) {
+      slot.cursor.write_zeros(edit memory, spans)
+    }
+
     if slot.cursor.is_stopped {
       return Shortfall { step: position, copied: slot.cursor.moved }
     }

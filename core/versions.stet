@@ -1,0 +1,57 @@
+// The rule that reconciles the size of a program's structure with the size that the kernel knows.
+
+import ../arguments { Versions }
+import ../memory { UserMemory }
+import ../outcome { Reason }
+import ./copying { Span, copy_in }
+
+must not panic
+
+// The bytes that the kernel doesn't know are read this many at a time, and aren't kept.
+const chunk_size = 128
+
+// Checks the size that a program gives for its structure.
+pub fn check_size(versions: Versions, size: u64) fails Reason {
+  claim succeeds == (versions.oldest <= size <= versions.largest)
+
+  if size < u64(versions.oldest) { fail :too_small }
+  if size > u64(versions.largest) { fail :too_large }
+}
+
+// Fills the kernel's structure from a program's. A short one is padded with zeros. A long one is
+// only accepted if the rest of it is zeros, since anything else asks for a feature that this kernel
+// would silently ignore.
+pub fn copy_structure<M: UserMemory>(edit memory: M, span: Span, edit known: [u8]) fails Reason {
+  claim if succeeds {
+    every at in span.size..known.size { known[at] == 0 }
+  }
+
+  shared = min(span.size, known.size)
+  if copy_in(edit memory, span, edit known[..shared]) < shared { fail :bad_address }
+  known[shared..].fill(0)
+  if span.size > shared { check_zeros(edit memory, span.after(shared)) }
+}
+
+fn check_zeros<M: UserMemory>(edit memory: M, span: Span) fails Reason {
+  var rest = span, chunk = [u8(0); chunk_size]
+  while rest.size > 0 {
+    size = min(rest.size_in_first_page(), chunk_size)
+    if copy_in(edit memory, rest, edit chunk[..size]) < size { fail :bad_address }
+    if not is_all_zeros(chunk[..size]) { fail :unknown_bytes }
+    rest = rest.after(size)
+  }
+}
+
+// This has no early exit, so that it can be vectorized.
+fn is_all_zeros(bytes: [u8]) -> Bool {
+  claim result == every byte in bytes { byte == 0 }
+
+  var seen: u8 = 0
+  for at, byte in bytes {
+    invariant (seen == 0) == every earlier in bytes[..at] { earlier == 0 }
+
+    seen |= byte
+  }
+
+  seen == 0
+}
