@@ -181,6 +181,22 @@ pub fn versioned<Name: Plain>(
   }
 }
 
+// A pointer to as many structures as the earlier argument `count` says, as for poll or sendmmsg.
+// Their fields may point to anything but another such list. An input of more than `max_count` items
+// is refused. An output may be longer, but the handler only gets that many.
+pub fn structure_list<Name: Plain>(
+  name: Name,
+  place: Place,
+  direction: Direction,
+  count: Name,
+  max_count: Size,
+  item_size: Size,
+  take fields: List<Argument<Name>> = [],
+) -> Argument<Name> {
+  kind = Kind.structure_list(direction, max_count, item_size)
+  Argument { name, place, kind, length: count, fields }
+}
+
 // Lets a pointer be null. Its value is then empty, or all zeros if it's a structure, and
 // `Request.is_null` tells the two apart.
 pub fn Argument.or_null(take self) -> Argument<Name> { Argument { ..self, may_be_null: true } }

@@ -99,7 +99,7 @@ fn Request.fetch<Op: Plain, Name: Plain + Equal, M: UserMemory>(
   plan = @table.plans[@call]
   @scratch.copy_registers(saved, @table.options.convention)
   objection = try @scratch.fetch_all(edit memory, plan.steps)
-  Refusal { argument: plan.names[objection.step], reason: objection.reason }
+  Refusal { argument: plan.names[objection.step], item: objection.item, reason: objection.reason }
 }
 
 fn Request.deliver<Op: Plain, Name: Plain + Equal, M: UserMemory>(
@@ -112,6 +112,7 @@ fn Request.deliver<Op: Plain, Name: Plain + Equal, M: UserMemory>(
   :partial(Partial {
     value,
     argument: plan.names[shortfall.step],
+    item: shortfall.item,
     copied: shortfall.copied,
     is_counted: plan.counted == shortfall.step,
   })

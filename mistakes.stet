@@ -9,13 +9,15 @@ pub table Problem        | explanation: Str {
   not_a_pointer          | "only a pointer can be null"
   no_such_length         | "its size or count isn't an earlier number from the program"
   length_may_be_negative | "its size or count is allowed to be negative"
-  not_countable          | "a result can only count a stream or an output buffer"
+  not_countable          | "a result can only count a stream or an output buffer, outside any list"
   stream_both_ways       | "a stream is either an input or an output"
   misplaced              | "a call's arguments go in registers, and a structure's in fields"
   outside_structure      | "the field doesn't fit in its structure"
   pointer_in_output      | "a structure that's only an output has no pointers to follow"
   refuses_zero           | "the field is zero when the program doesn't supply it, so it has to accept that"
   bad_versions           | "a structure needs: size field <= oldest <= current <= largest"
+  list_in_list           | "a list of structures can't be inside another"
+  length_in_other_list   | "its size or count is in a list that it isn't part of"
   scratch_too_small      | "the call could need more scratch space than max_scratch allows"
 }
 

@@ -16,13 +16,15 @@ pub table Reason  | error_number: Int {
 
 const no_such_call_error = 38
 
-pub data Refusal<Name: Plain> { argument: Name, reason: Reason }
+// If the argument is inside a list of structures, `item` says which of them it belongs to.
+pub data Refusal<Name: Plain> { argument: Name, item: Size = 0, reason: Reason }
 
 // The handler ran, but a page of one argument was missing. The results before that one were copied
 // back in full, and those after it weren't copied at all.
 pub data Partial<Name: Plain> {
   value: Int,  // What the handler returned.
   argument: Name,
+  item: Size = 0,
   copied: Size,      // How many of the argument's bytes came before the missing page.
   is_counted: Bool,  // Whether it's the argument that the call's result counts.
 }

@@ -10,6 +10,7 @@ pub type Kind =
   | buffer(Pieces, Direction, Size)  // The most bytes that it holds.
   | stream(Pieces, Direction)
   | structure(Direction, Sizing, Versions)
+  | structure_list(Direction, Size, Size)  // The most items that it holds, and the size of each.
 
 // What gives the size of a program's structure. `leading` is its first field, of this width.
 pub type Sizing = fixed | argument | leading(Width)
@@ -34,9 +35,12 @@ pub fn Kind.has_result(self) -> Bool {
   match self {
     :number(_) | :string(_) | :string_list(_) => false
     :buffer(_, direction, _) | :structure(direction, _, _) => direction.is_written
+    :structure_list(direction, _, _) => direction.is_written
     :stream(_, _) => true
   }
 }
 
-// Says whether this is a structure whose fields the program doesn't supply.
-pub fn Kind.is_only_output(self) -> Bool { self is :structure(:output, _, _) }
+// Says whether this has fields that the program doesn't supply.
+pub fn Kind.is_only_output(self) -> Bool {
+  self is :structure(:output, _, _) | :structure_list(:output, _, _)
+}

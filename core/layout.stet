@@ -25,24 +25,30 @@ pub fn Footprint.union(self, other: Footprint) -> Footprint {
   }
 }
 
-// Where a number or a pointer is among the bytes.
-pub data Cell { offset: Size = 0, width: Width = 8 }
+// Where a number or a pointer is among the bytes. Inside a list of structures, each item's is
+// `stride` after the last.
+pub data Cell { offset: Size = 0, stride: Size = 0, width: Width = 8 }
 
-// The part of one of the lists that belongs to an argument.
+pub fn Cell.offset_for(self, item: Size) -> Size { @offset + item * @stride }
+
+// The part of one of the lists that belongs to an argument. Inside a list of structures, each item
+// has a part of this size, one after another.
 pub data Area { offset: Size = 0, size: Size = 0 }
 
-pub fn part_of<T>(items: [T], area: Area) -> edit [T] {
-  items[area.offset..area.offset + area.size]
+pub fn part_of<T>(whole: [T], area: Area, item: Size) -> edit [T] {
+  start = area.offset + item * area.size
+  whole[start..start + area.size]
 }
 
-// How to fetch one argument. A number only has the first three fields.
+// How to fetch one argument. A number only has the first four fields.
 pub data Step {
   kind: Kind,
   cell: Cell,
-  holder: Size?,  // The step of the structure that it's a field of.
+  holder: Size?,  // The step of the structure or list that it's a field of.
+  list: Size?,    // The slot of the list of structures that it's inside, at any depth.
   may_be_null: Bool = false,
   length: Cell = Cell {},  // The number that gives its size or its count, if it has one.
-  slot: Size = 0,
-  bytes: Area = Area {},
+  slot: Size = 0,          // Inside a list, this is the first item's, and the others follow.
+  bytes: Area = Area {},   // For a list of structures, this is its first item.
   spans: Area = Area {},
 }

@@ -22,7 +22,7 @@ pub fn plan_call<Op: Plain, Name: Plain + Equal>(
   max_scratch: Size,
 ) -> Plan<Op, Name> fails Mistake<Name> {
   var planner = Planner<Op, Name> { plan: Plan { op: call.op }, max_scratch }
-  planner.add_all(call.arguments, holder: none) catch flaw {
+  planner.add_all(call.arguments, Scope {}) catch flaw {
     fail Mistake<Name> { call: call.number, argument: flaw.argument, problem: flaw.problem }
   }
 
@@ -37,59 +37,92 @@ pub fn plan_call<Op: Plain, Name: Plain + Equal>(
 
 data Flaw<Name: Plain> { argument: Name, problem: Problem }
 
+// What an argument is inside. `holder` and `list` are as in a Step, and `copies` is the most items
+// that the list can have.
+data Scope { holder: Size? = none, list: Size? = none, copies: Size = 1 }
+
 // A structure's fields come straight after it, so they're checked in its copy.
-fn Planner.add_all(edit self, arguments: [Argument<Name>], holder: Size?) fails Flaw<Name> {
+fn Planner.add_all(edit self, arguments: [Argument<Name>], scope: Scope) fails Flaw<Name> {
   for argument in arguments {
-    @add(argument, holder) catch problem { fail Flaw { argument: argument.name, problem } }
-    @add_all(argument.fields, holder: @plan.steps.size - 1)
+    step = @step_for(argument, scope) catch problem {
+      fail Flaw { argument: argument.name, problem }
+    }
+
+    position = @plan.steps.size
+    @plan.names.push(argument.name)
+    @plan.steps.push(step)
+    if step.kind.has_result() { @plan.results.push(position) }
+
+    @add_all(argument.fields, match step.kind {
+      :structure_list(_, max_count, _) => Scope {
+        holder: position,
+        list: step.slot,
+        copies: max_count,
+      }
+      else => Scope { ..scope, holder: position }
+    })
   }
 }
 
-fn Planner.add(edit self, argument: Argument<Name>, holder: Size?) fails Problem {
+fn Planner.step_for(edit self, argument: Argument<Name>, scope: Scope) -> Step fails Problem {
   if @plan.names.has(argument.name) { fail :name_used_twice }
-  if argument.place.is_register != (holder is none) { fail :misplaced }
+  if argument.place.is_register != (scope.holder is none) { fail :misplaced }
 
-  cell = match holder {
-    some(position) => field_cell(argument, @plan.steps[position])
-    none => Cell { offset: argument.place.offset, width: argument.place.width }
+  var cell = Cell { offset: argument.place.offset, width: argument.place.width }
+  if scope.holder is some(position) {
+    holder = @plan.steps[position]
+    check_field(argument, holder)
+    cell.offset += holder.bytes.offset
+    if scope.list is not none { cell.stride = holder.bytes.size }
   }
 
-  var step = Step { kind: argument.kind, cell, holder, may_be_null: argument.may_be_null }
-  if argument.length is some(name) { step.length = @length_cell(name) }
+  var step = Step {
+    kind: argument.kind,
+    cell,
+    holder: scope.holder,
+    list: scope.list,
+    may_be_null: argument.may_be_null,
+  }
+
+  if argument.length is some(name) { step.length = @length_cell(name, scope) }
   match argument.kind {
     :number(rule) => {
       if rule.has_empty_range() { fail :empty_range }
       if argument.may_be_null { fail :not_a_pointer }
     }
-    :string(max_length) => @reserve(edit step, bytes: max_length + 1)
-    :string_list(max_size) => @reserve(edit step, bytes: max_size)
-    :buffer(pieces, _, max_size) => @reserve(edit step, bytes: max_size, spans: pieces.max_count())
+    :string(max_length) => @reserve(edit step, scope, bytes: max_length + 1)
+    :string_list(max_size) => @reserve(edit step, scope, bytes: max_size)
+    :buffer(pieces, _, max_size) =>
+      @reserve(edit step, scope, bytes: max_size, spans: pieces.max_count())
     :stream(_, :both) => fail :stream_both_ways
-    :stream(pieces, _) => @reserve(edit step, spans: pieces.max_count())
+    :stream(pieces, _) => @reserve(edit step, scope, spans: pieces.max_count())
     :structure(_, sizing, Versions { oldest, current, largest }) => {
       if not (sizing.leading_size() <= oldest <= current <= largest) { fail :bad_versions }
-      @reserve(edit step, bytes: current, spans: 1)
+      @reserve(edit step, scope, bytes: current, spans: 1)
+    }
+    :structure_list(_, max_count, item_size) => {
+      if scope.list is not none { fail :list_in_list }
+      bytes = max_count.checked_mul(item_size) else fail :scratch_too_small
+      @reserve(edit step, scope, bytes, spans: 1)
+      step.bytes.size = item_size
     }
   }
 
-  if argument.kind.has_result() { @plan.results.push(@plan.steps.size) }
-  @plan.names.push(argument.name)
-  @plan.steps.push(step)
+  step
 }
 
-// Checks that a field suits its structure, and returns where it is.
-fn field_cell<Name: Plain>(field: Argument<Name>, holder: Step) -> Cell fails Problem {
+fn check_field<Name: Plain>(field: Argument<Name>, holder: Step) fails Problem {
   place = field.place
   if place.offset + place.width > holder.bytes.size { fail :outside_structure }
   if holder.kind.is_only_output() and field.kind is not :number(_) { fail :pointer_in_output }
   if place.offset >= supplied_size(holder) and not accepts_zero(field) { fail :refuses_zero }
-  Cell { offset: holder.bytes.offset + place.offset, width: place.width }
 }
 
 // Returns how many of a structure's bytes every program supplies. The rest may be left as zeros.
 fn supplied_size(holder: Step) -> Size {
   match holder.kind {
     :structure(:input | :both, _, versions) if not holder.may_be_null => versions.oldest
+    :structure_list(:input | :both, _, item_size) => item_size
     else => 0
   }
 }
@@ -97,30 +130,33 @@ fn supplied_size(holder: Step) -> Size {
 fn accepts_zero<Name: Plain>(field: Argument<Name>) -> Bool {
   match field.kind {
     :number(rule) => rule.objection(0, field.place.width) is none
-    :buffer(_, _, _) | :stream(_, _) => true  // One that's empty may be null.
+    // One that's empty may be null.
+    :buffer(_, _, _) | :stream(_, _) | :structure_list(_, _, _) => true
     :string(_) | :string_list(_) | :structure(_, _, _) => field.may_be_null
   }
 }
 
 // A size or a count has to be checked before it's used, so it's an earlier argument.
-fn Planner.length_cell(self, name: Name) -> Cell fails Problem {
+fn Planner.length_cell(self, name: Name, scope: Scope) -> Cell fails Problem {
   step = @plan.steps[@plan.names.find(name) else fail :no_such_length]
   :number(rule) = step.kind else fail :no_such_length
   if step.holder is some(position) and @plan.steps[position].kind.is_only_output() {
     fail :no_such_length
   }
 
+  if step.list is not none and step.list != scope.list { fail :length_in_other_list }
   if rule is :signed(low, _) and low < 0 { fail :length_may_be_negative }
   step.cell
 }
 
-// Gives a pointer its slot, and its parts of the other two lists.
-fn Planner.reserve(edit self, edit step: Step, bytes: Int = 0, spans: Size = 0) fails Problem {
+// Gives a pointer its slot and its parts of the other two lists, for each item that it may be in.
+fn Planner.reserve(edit self, edit step: Step, scope: Scope, bytes: Int = 0, spans: Size = 0)
+    fails Problem {
   before = @plan.footprint
   after = Footprint {
-    bytes: Size.of(before.bytes + bytes) else fail :scratch_too_small,
-    spans: Size.of(before.spans + spans) else fail :scratch_too_small,
-    slots: before.slots + 1,
+    bytes: grown(before.bytes, bytes, scope.copies),
+    spans: grown(before.spans, spans, scope.copies),
+    slots: grown(before.slots, 1, scope.copies),
   }
 
   if after.size() > @max_scratch { fail :scratch_too_small }
@@ -130,13 +166,18 @@ fn Planner.reserve(edit self, edit step: Step, bytes: Int = 0, spans: Size = 0) 
   @plan.footprint = after
 }
 
+fn grown(total: Size, size: Int, copies: Size) -> Size fails Problem {
+  if Size.of(size) is none { fail :scratch_too_small }
+  Size.of(i128(total) + i128(size) * copies) else fail :scratch_too_small
+}
+
 // The counted argument comes last. A program takes a short count for success, so it must only get
 // one if all of its other results have arrived.
 fn Planner.mark_counted(edit self, name: Name) fails Problem {
   position = @plan.names.find(name) else fail :not_countable
-  if @plan.steps[position].kind is not :buffer(_, :output | :both, _) | :stream(_, _) {
-    fail :not_countable
-  }
+  step = @plan.steps[position]
+  if step.kind is not :buffer(_, :output | :both, _) | :stream(_, _) { fail :not_countable }
+  if step.list is not none { fail :not_countable }
 
   @plan.results.retain(other => other != position)
   @plan.results.push(position)

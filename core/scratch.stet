@@ -1,5 +1,6 @@
 // The fixed area that holds a call's arguments and results, and the code that fills and empties it.
 
+import ../arguments { Direction }
 import ../memory { Address, UserMemory }
 import ../outcome { Reason }
 import ../registers { Convention }
@@ -27,10 +28,10 @@ pub data Slot {
 }
 
 // The position of the step whose argument was refused, and why.
-pub data Objection { step: Size, reason: Reason }
+pub data Objection { step: Size, item: Size, reason: Reason }
 
 // The position of the step that met a missing page, and how many bytes came before that.
-pub data Shortfall { step: Size, copied: Size }
+pub data Shortfall { step: Size, item: Size, copied: Size }
 
 pub fn Scratch.new(footprint: Footprint, user_end: Address) -> Scratch {
   Scratch {
@@ -41,7 +42,14 @@ pub fn Scratch.new(footprint: Footprint, user_end: Address) -> Scratch {
   }
 }
 
-pub fn Scratch.word(self, cell: Cell) -> u64 { load_word(@bytes, cell.offset, cell.width) }
+pub fn Scratch.word(self, cell: Cell, item: Size) -> u64 {
+  load_word(@bytes, cell.offset_for(item), cell.width)
+}
+
+// Returns how many times an argument occurs in this call.
+pub fn Scratch.occurrences(self, step: Step) -> Size {
+  if step.list is some(slot) { @slots[slot].count } else { 1 }
+}
 
 pub fn Scratch.copy_registers(edit self, saved: [u64], convention: Convention) {
   for position, register in convention.arguments {
@@ -52,46 +60,76 @@ pub fn Scratch.copy_registers(edit self, saved: [u64], convention: Convention) {
 // Copies and checks each argument in turn, and stops at the first that's bad.
 pub fn Scratch.fetch_all<M: UserMemory>(edit self, edit memory: M, steps: [Step]) -> Objection? {
   for position, step in steps {
-    @fetch(edit memory, step) catch reason { return Objection { step: position, reason } }
+    for item in 0..@occurrences(step) {
+      @fetch(edit memory, step, item) catch reason {
+        return Objection { step: position, item, reason }
+      }
+    }
   }
 
   none
 }
 
-fn Scratch.fetch<M: UserMemory>(edit self, edit memory: M, step: Step) fails Reason {
-  word = @word(step.cell)
+fn Scratch.fetch<M: UserMemory>(edit self, edit memory: M, step: Step, item: Size) fails Reason {
+  word = @word(step.cell, item)
   if word == 0 and step.may_be_null {
-    @slots[step.slot] = Slot { is_null: true }
-    if step.kind is :structure(_, _, _) { part_of(edit @bytes, step.bytes).fill(0) }
+    @slots[step.slot + item] = Slot { is_null: true }
+    if step.kind is :structure(_, _, _) { part_of(edit @bytes, step.bytes, item).fill(0) }
     return
   }
 
   match step.kind {
     :number(rule) => if rule.objection(word, step.cell.width) is some(reason) { fail reason }
     :string(_) => {
-      size = copy_string(edit memory, word, @user_end, edit part_of(edit @bytes, step.bytes))
-      @slots[step.slot] = Slot { size }
+      edit area = part_of(edit @bytes, step.bytes, item)
+      @slots[step.slot + item] = Slot { size: copy_string(edit memory, word, @user_end, edit area) }
     }
     :string_list(_) => {
-      edit area = part_of(edit @bytes, step.bytes)
+      edit area = part_of(edit @bytes, step.bytes, item)
       packed = copy_strings(edit memory, word, step.cell.width, @user_end, edit area)
-      @slots[step.slot] = Slot { size: packed.size, count: packed.count }
+      @slots[step.slot + item] = Slot { size: packed.size, count: packed.count }
     }
     :buffer(pieces, direction, _) => {
-      @slots[step.slot] = @locate_pieces(edit memory, step, word, pieces)
-      if direction.is_read { @copy_input(edit memory, step) }
+      @slots[step.slot + item] = @locate_pieces(edit memory, step, item, word, pieces)
+      if direction.is_read { @copy_input(edit memory, step, item) }
     }
-    :stream(pieces, _) => @slots[step.slot] = @locate_pieces(edit memory, step, word, pieces)
+    :stream(pieces, _) =>
+      @slots[step.slot + item] = @locate_pieces(edit memory, step, item, word, pieces)
     :structure(direction, sizing, versions) => {
-      size = @fetch_size(edit memory, step, word, sizing)
+      size = @fetch_size(edit memory, step, item, word, sizing)
       check_size(versions, size)
-      @slots[step.slot] = @locate(step, word, size)
+      @slots[step.slot + item] = @locate(step, item, word, size)
 
       // A size in the first field has been copied already, and mustn't be read again.
-      rest = part_of(@spans, step.spans)[0].after(sizing.leading_size())
-      edit known = part_of(edit @bytes, step.bytes)[sizing.leading_size()..]
+      rest = part_of(@spans, step.spans, item)[0].after(sizing.leading_size())
+      edit known = part_of(edit @bytes, step.bytes, item)[sizing.leading_size()..]
       if direction.is_read { copy_structure(edit memory, rest, edit known) } else { known.fill(0) }
     }
+    :structure_list(direction, max_count, _) => {
+      @fetch_items(edit memory, step, word, direction, max_count)
+    }
+  }
+}
+
+fn Scratch.fetch_items<M: UserMemory>(
+  edit self,
+  edit memory: M,
+  step: Step,
+  pointer: u64,
+  direction: Direction,
+  max_count: Size,
+) fails Reason {
+  offered = @word(step.length, 0)
+  if direction.is_read and offered > u64(max_count) { fail :too_many }
+  size = offered.checked_mul(u64(step.bytes.size)) else fail :bad_address
+  count = Size(min(offered, u64(max_count)))
+  @slots[step.slot] = Slot { ..@locate(step, 0, pointer, size), count }
+
+  edit items = @bytes[step.bytes.offset..][..count * step.bytes.size]
+  if not direction.is_read {
+    items.fill(0)
+  } else if copy_in(edit memory, @spans[step.spans.offset], edit items) < items.size {
+    fail :bad_address
   }
 }
 
@@ -100,14 +138,15 @@ fn Scratch.fetch_size<M: UserMemory>(
   edit self,
   edit memory: M,
   step: Step,
+  item: Size,
   pointer: u64,
   sizing: Sizing,
 ) -> u64 fails Reason {
   match sizing {
     :fixed => u64(step.bytes.size)
-    :argument => @word(step.length)
+    :argument => @word(step.length, item)
     :leading(width) => {
-      edit first_field = part_of(edit @bytes, step.bytes)[..width]
+      edit first_field = part_of(edit @bytes, step.bytes, item)[..width]
       span = user_span(pointer, u64(width), @user_end) else fail :bad_address
       if copy_in(edit memory, span, edit first_field) < width { fail :bad_address }
       load_word(first_field, 0, width)
@@ -116,9 +155,9 @@ fn Scratch.fetch_size<M: UserMemory>(
 }
 
 // Checks the addresses of an argument that's in one piece.
-fn Scratch.locate(edit self, step: Step, pointer: u64, size: u64) -> Slot fails Reason {
+fn Scratch.locate(edit self, step: Step, item: Size, pointer: u64, size: u64) -> Slot fails Reason {
   span = user_span(pointer, size, @user_end) else fail :bad_address
-  part_of(edit @spans, step.spans)[0] = span
+  part_of(edit @spans, step.spans, item)[0] = span
   Slot { size: span.size, span_count: 1 }
 }
 
@@ -126,36 +165,44 @@ fn Scratch.locate_pieces<M: UserMemory>(
   edit self,
   edit memory: M,
   step: Step,
+  item: Size,
   pointer: u64,
   pieces: Pieces,
 ) -> Slot fails Reason {
-  length = @word(step.length)
-  if pieces is :one { return @locate(step, pointer, length) }
+  length = @word(step.length, item)
+  if pieces is :one { return @locate(step, item, pointer, length) }
 
-  edit spans = part_of(edit @spans, step.spans)
+  edit spans = part_of(edit @spans, step.spans, item)
   located = copy_buffer_list(edit memory, pointer, length, step.cell.width, @user_end, edit spans)
   Slot { size: located.size, span_count: located.span_count }
 }
 
 // Copies in all of an argument whose addresses have been checked.
-fn Scratch.copy_input<M: UserMemory>(edit self, edit memory: M, step: Step) fails Reason {
-  slot = @slots[step.slot]
+fn Scratch.copy_input<M: UserMemory>(edit self, edit memory: M, step: Step, item: Size)
+    fails Reason {
+  slot = @slots[step.slot + item]
   if slot.size > step.bytes.size { fail :too_large }
 
   var cursor = Cursor()
-  spans = part_of(@spans, step.spans)[..slot.span_count]
-  edit into = part_of(edit @bytes, step.bytes)[..slot.size]
+  spans = part_of(@spans, step.spans, item)[..slot.span_count]
+  edit into = part_of(edit @bytes, step.bytes, item)[..slot.size]
   if cursor.read(edit memory, spans, edit into) < into.size { fail :bad_address }
 }
 
-// A structure is only copied back if its handler has changed it, and then all of it is.
-pub fn Scratch.mark_changed(edit self, step: Step) {
-  if step.kind is not :structure(:output | :both, _, _) { panic("this isn't an output structure") }
-  @slots[step.slot].filled = step.bytes.size
+// A structure is only copied back if its handler has changed it, and then all of it is. A list of
+// them is copied back up to the last one that was changed.
+pub fn Scratch.mark_changed(edit self, step: Step, item: Size) {
+  match step.kind {
+    :structure(:output | :both, _, _) => @slots[step.slot + item].filled = step.bytes.size
+    :structure_list(:output | :both, _, item_size) => {
+      edit slot = @slots[step.slot]
+      slot.filled = max(slot.filled, (item + 1) * item_size)
+    }
+    else => panic("this isn't an output structure")
+  }
 }
 
-// Copies back what the handler has filled in, and stops at the first missing page. A stream has
-// nothing filled in, but its cursor may already have met one.
+// Copies back what the handler has filled in, and stops at the first missing page.
 pub fn Scratch.deliver_all<M: UserMemory>(
   edit self,
   edit memory: M,
@@ -164,17 +211,24 @@ pub fn Scratch.deliver_all<M: UserMemory>(
 ) -> Shortfall? {
   for position in results {
     step = steps[position]
-    edit slot = @slots[step.slot]
-    spans = part_of(@spans, step.spans)[..slot.span_count]
-    _ = slot.cursor.write(edit memory, spans, part_of(@bytes, step.bytes)[..slot.filled])
-    if slot.filled > 0 and step.kind is :structure(_, _, _) {
-      slot.cursor.write_zeros(edit memory, spans)
-    }
+    for item in 0..@occurrences(step) {
+      if @slots[step.slot + item].filled > 0 { @deliver(edit memory, step, item) }
 
-    if slot.cursor.is_stopped {
-      return Shortfall { step: position, copied: slot.cursor.moved }
+      // A stream has nothing filled in, but its handler may have met a missing page.
+      cursor = @slots[step.slot + item].cursor
+      if cursor.is_stopped {
+        return Shortfall { step: position, item, copied: cursor.moved }
+      }
     }
   }
 
   none
+}
+
+fn Scratch.deliver<M: UserMemory>(edit self, edit memory: M, step: Step, item: Size) {
+  edit slot = @slots[step.slot + item]
+  spans = part_of(@spans, step.spans, item)[..slot.span_count]
+  start = step.bytes.offset + item * step.bytes.size
+  _ = slot.cursor.write(edit memory, spans, @bytes[start..start + slot.filled])
+  if step.kind is :structure(_, _, _) { slot.cursor.write_zeros(edit memory, spans) }
 }

@@ -8,7 +8,7 @@ import callgate/outcome { Outcome, Reason, Refusal }
 import callgate/registers { x86_64 }
 
 pub type Op = only | other
-pub type Name = fd | offset | mode | path | argv | data | size | count | extra | header
+pub type Name = fd | offset | mode | path | argv | data | size | count | extra | header | items
 
 pub data Rig { gate: Gate<Op, Name>, space: AddressSpace }
 
