@@ -1,0 +1,194 @@
+// A plain version of the gate, written from its rules. It recurses, allocates and moves one byte at
+// a time, and shares no code with the real one.
+
+import callgate/arguments { Direction }
+import callgate/memory { AddressSpace, UserMemory }
+
+// An argument takes two words: its number or pointer, and then its size or count. Members are
+// named by numbers, which rise in the order that they're listed.
+pub data Member { name: Int, width: Int, may_be_null: Bool, shape: Shape, fields: List<Member> }
+
+pub const member_size = 16
+
+pub type Shape =
+  | signed(Int, Int)
+  | flags(u64)
+  | string(Size)
+  | strings(Size)
+  | bytes(Direction, Size?, Size?)  // The limits on its buffers, and on its size unless it streams.
+  | structure(Direction, Sizes)
+  | list(Direction, Size)
+
+pub type Source = fixed | argument | first_field
+pub data Sizes { source: Source, oldest: Size, current: Size, largest: Size }
+
+// A structure's first 16 bytes are kept for its size, and its members follow.
+pub fn record_size(fields: [Member]) -> Size { (fields.size + 1) * member_size }
+
+// What a handler should find for one member.
+pub data Found {
+  member: Member,
+  item: Size,
+  word: u64,
+  bytes: List<u8> = [],
+  count: Size = 0,
+  pieces: List<(Int, Int)> = [],  // The address and size of each.
+}
+
+pub fn Found.size(self) -> Int { @pieces.sum(((_, size)) => size) }
+
+pub data Refused {}
+
+// `reads` says how often each address may be read.
+pub data Model {
+  space: AddressSpace,
+  user_end: Int,
+  found: List<Found> = [],
+  reads: Map<Int, Int> = Map(),
+}
+
+pub fn number_in(bytes: [u8]) -> u64 {
+  var number: u64 = 0
+  for byte in reverse bytes { number = number * 256 + u64(byte) }
+  number
+}
+
+pub fn signed_value(word: u64, width: Int) -> i128 {
+  half = i128(1) << (8 * width - 1)
+  if i128(word) < half { i128(word) } else { i128(word) - 2 * half }
+}
+
+pub fn Model.load(edit self, address: Int) -> u8? {
+  @reads.increment(address)
+  (@space.peek(address, 1) catch _ { return none })[0]
+}
+
+fn Model.piece(self, pointer: i128, size: i128) -> (Int, Int) fails Refused {
+  if size == 0 { return (0, 0) }
+  if pointer == 0 or pointer + size > @user_end { fail Refused {} }
+  (Int(pointer), Int(size))
+}
+
+fn Model.fetch(edit self, pointer: i128, size: i128) -> List<u8> fails Refused {
+  (address, count) = @piece(pointer, size)
+  var bytes = List<u8>()
+  for at in address..address + count { bytes.push(@load(at) else fail Refused {}) }
+  bytes
+}
+
+// The gate may read on past a string's end, by less than 128 bytes and within its page.
+fn Model.fetch_string(edit self, pointer: u64) -> List<u8> fails Refused {
+  var string = List<u8>()
+  loop {
+    byte = @fetch(i128(pointer) + string.size, 1)[0]
+    if byte == 0 { break }
+    string.push(byte)
+  }
+
+  end = Int(pointer) + string.size + 1
+  for at in end..min(end + 127, end.round_up(4096)) { @reads.increment(at) }
+  string
+}
+
+fn refuse_if(condition: Bool) fails Refused {
+  if condition { fail Refused {} }
+}
+
+pub fn Model.check_all(edit self, members: [Member], record: [u8], item: Size) fails Refused {
+  for position, member in members {
+    words = record[position * member_size..]
+    var found = Found { member, item, word: number_in(words[..member.width]) }
+    if found.word == 0 and member.may_be_null {
+      if member.shape is :structure(_, sizes) { found.bytes.grow_to(sizes.current, 0) }
+    } else {
+      @check(edit found, length: number_in(words[8..16]))
+    }
+
+    if member.shape is :structure(_, _) { @check_all(member.fields, found.bytes[16..], item) }
+    for each_item in 0..if member.shape is :list(_, _) { found.count } else { 0 } {
+      start = each_item * record_size(member.fields) + 16
+      @check_all(member.fields, found.bytes[start..], each_item)
+    }
+
+    @found.push(found)
+  }
+}
+
+fn Model.check(edit self, edit found: Found, length: u64) fails Refused {
+  (word, width) = (found.word, found.member.width)
+  match found.member.shape {
+    :signed(low, high) => refuse_if(not (low <= signed_value(word, width) <= high))
+    :flags(known) => refuse_if((word & known) != word)
+    :string(max_length) => {
+      found.bytes = @fetch_string(word)
+      refuse_if(found.bytes.size > max_length)
+    }
+    :strings(max_size) => loop {
+      pointer = number_in(@fetch(i128(word) + found.count * width, width))
+      if pointer == 0 { break }
+      found.bytes.append(@fetch_string(pointer) + [0])
+      found.count += 1
+      refuse_if(found.bytes.size > max_size)
+    }
+    :bytes(direction, max_count, max_size) => {
+      if max_count is some(limit) {
+        refuse_if(length > u64(limit))
+        for entry in @fetch(word, i128(length) * 2 * width).chunks(2 * width) {
+          found.pieces.push(@piece(number_in(entry[..width]), number_in(entry[width..])))
+        }
+      } else {
+        found.pieces.push(@piece(word, length))
+      }
+
+      if max_size is some(limit) and direction != :output {
+        refuse_if(found.size() > limit)
+        for (address, size) in found.pieces { found.bytes.append(@fetch(address, size)) }
+      }
+    }
+    :structure(direction, sizes) => {
+      if sizes.source is :first_field { found.bytes = @fetch(word, 4) }
+      size = match sizes.source {
+        :fixed => u64(sizes.current)
+        :argument => length
+        :first_field => number_in(found.bytes)
+      }
+
+      refuse_if(size < u64(sizes.oldest) or size > u64(sizes.largest))
+      found.pieces.push(@piece(word, size))
+      seen = found.bytes.size
+      if direction != :output {
+        found.bytes.append(@fetch(i128(word) + seen, i128(size) - seen))
+      }
+
+      while found.bytes.size > sizes.current { refuse_if(found.bytes.pop() != 0) }
+      found.bytes.grow_to(sizes.current, 0)
+    }
+    :list(direction, max_count) => {
+      item_size = record_size(found.member.fields)
+      refuse_if(direction != :output and length > u64(max_count))
+      found.pieces.push(@piece(word, i128(length) * item_size))
+      found.count = Size(min(length, u64(max_count)))
+      if direction != :output { found.bytes = @fetch(word, found.size()) }
+      found.bytes.grow_to(found.count * item_size, 0)
+    }
+  }
+}
+
+// Returns the addresses of an argument's first bytes.
+pub fn Found.addresses(self, wanted: Int) -> List<Int> {
+  var addresses = List<Int>()
+  for (address, size) in @pieces {
+    for at in address..address + min(size, wanted - addresses.size) { addresses.push(at) }
+  }
+
+  addresses
+}
+
+// Returns how many bytes came before the first that couldn't be written, if there was one.
+pub fn Model.store(edit self, found: Found, bytes: [u8]) -> Size? {
+  for at, address in found.addresses(bytes.size) {
+    if not @space.store(address, [bytes[at]]) { return at }
+  }
+
+  none
+}

@@ -1,0 +1,205 @@
+// Makes random tables, and random programs that nearly follow them.
+
+import random { Rng }
+import callgate/arguments {
+  Argument, Direction, Place, SizeSource, Versions, buffer, buffer_list, field, flags, register,
+  signed, stream, stream_list, string, string_list, structure, structure_list, unsigned, versioned,
+}
+import callgate/memory { AddressSpace }
+import ./model { Member, Shape, Sizes, Source, member_size, record_size }
+import ./rig { words }
+
+// A program has the pages below `heap_end`, including page zero. The last isn't in user space.
+pub const heap_end = 0x6000
+pub const user_end = 0x5000
+
+pub data Author { rng: Rng, names: Int = 0 }
+
+// What the members that are being made are inside.
+data Context { depth: Int, is_in_list: Bool, is_output: Bool, may_be_absent: Bool }
+
+pub fn Author.call(edit self) -> List<Member> {
+  @members(3, Context { depth: 0, is_in_list: false, is_output: false, may_be_absent: false })
+}
+
+fn Author.members(edit self, most: Int, context: Context) -> List<Member> {
+  List.filled_by(1 + @rng.below(most), _ => @member(context))
+}
+
+fn Author.member(edit self, context: Context) -> Member {
+  @names += 1
+  name = @names
+  direction = Direction.all[@rng.below(3)]
+  may_be_null = context.may_be_absent or @rng.chance(0.2)
+  inner = Context { ..context, depth: context.depth + 1, is_output: direction == :output }
+  var fields = List<Member>()
+  choices = if context.is_output { 2 } else if context.depth == 3 { 6 } else { 10 }
+  shape: Shape = match @rng.below(choices) {
+    0 => :signed(-@rng.below(100), @rng.below(100))
+    1 => :flags(@rng.next())
+    2 => :string(@rng.below(200))
+    3 => :strings(@rng.below(60))
+    4 => :bytes(direction, @max_count(), @rng.below(80))
+    5 => :bytes(if direction == :both { :output } else { direction }, @max_count(), none)
+    6 | 7 if not context.is_in_list => {
+      fields = @members(2, Context { ..inner, is_in_list: true, may_be_absent: false })
+      :list(direction, @rng.below(4))
+    }
+    else => {
+      source = Source.all[@rng.below(3)]
+      fields = @members(2, Context { ..inner, may_be_absent: may_be_null or source != :fixed })
+      current = record_size(fields)
+      (oldest, largest) = if source == :fixed { (current, current) } else { (16, current + 200) }
+      :structure(direction, Sizes { source, oldest, current, largest })
+    }
+  }
+
+  is_number = shape is :signed(_, _) | :flags(_)
+  width = if is_number { 1 << @rng.below(4) } else { 4 << @rng.below(2) }
+  Member { name, width, may_be_null: may_be_null and not is_number, shape, fields }
+}
+
+fn Author.max_count(edit self) -> Size? {
+  if @rng.chance(0.5) { @rng.below(12) } else { none }
+}
+
+// Puts members in the package's own words. A member's length has the negative of its name.
+pub fn describe(members: [Member], is_call: Bool) -> List<Argument<Int>> {
+  var arguments = List<Argument<Int>>()
+  for at, member in members {
+    start = (at + 1) * member_size
+    arguments.push(
+      unsigned(-member.name, if is_call { register(2 * at + 1) } else { field(start + 8) })
+    )
+    place = if is_call { register(2 * at, member.width) } else { field(start, member.width) }
+    argument = describe_one(member, place)
+    arguments.push(if member.may_be_null { argument.or_null() } else { argument })
+  }
+
+  arguments
+}
+
+fn describe_one(member: Member, place: Place) -> Argument<Int> {
+  (name, length, fields) = (member.name, -member.name, describe(member.fields, is_call: false))
+  match member.shape {
+    :signed(low, high) => signed(name, place, low, high)
+    :flags(known) => flags(name, place, known)
+    :string(max_length) => string(name, place, max_length)
+    :strings(max_size) => string_list(name, place, max_size)
+    :bytes(way, none, none) => stream(name, place, way, length)
+    :bytes(way, some(count), none) => stream_list(name, place, way, length, count)
+    :bytes(way, none, some(size)) => buffer(name, place, way, length, size)
+    :bytes(way, some(count), some(size)) => buffer_list(name, place, way, length, count, size)
+    :list(way, count) => {
+      structure_list(name, place, way, length, count, record_size(member.fields), fields)
+    }
+    :structure(way, Sizes { source, oldest, current, largest }) => {
+      versions = Versions { oldest, current, largest }
+      match source {
+        :fixed => structure(name, place, way, current, fields)
+        :argument => versioned(name, place, way, :argument(length), versions, fields)
+        :first_field => versioned(name, place, way, :first_field(4), versions, fields)
+      }
+    }
+  }
+}
+
+// `spite` is the chance that each word that it writes is a nasty one.
+pub data Program { rng: Rng, spite: F64, space: AddressSpace, next: Int = 0x100 }
+
+pub fn Program.new(seed: u64) -> Program {
+  var rng = random.new(seed), space = AddressSpace.new()
+  space.map(0, heap_end)
+  Program { spite: [0.0, 0.02, 0.1][rng.below(3)], rng, space }
+}
+
+// Returns the words for some members, having put all that they point to in memory.
+pub fn Program.lay_out(edit self, members: [Member]) -> List<u8> {
+  members.flat_map(member => {
+    (word, length) = @value(member)
+    var bytes = words([@twist(word), @twist(length)])
+    bytes[member.width..8].copy_from(@rng.bytes(8 - member.width))
+    bytes
+  })
+}
+
+// Sometimes takes away a page that's in use, or makes it read-only.
+pub fn Program.lose_a_page(edit self) {
+  address = @rng.below(@next + 0x100)
+  match @rng.below(4) {
+    0 => @space.unmap(address, 1)
+    1 => @space.map(address, 1, :read_only)
+    else => {}
+  }
+}
+
+fn Program.twist(edit self, word: u64) -> u64 {
+  if not @rng.chance(@spite) { return word }
+  nasty = [0, word +% 1, word -% 1, user_end - 4, user_end, 1 << 63, 0 -% word, @rng.next()]
+  nasty[@rng.below(nasty.size)]
+}
+
+// Things are often put across the end of a page, and junk follows them.
+fn Program.place(edit self, bytes: [u8]) -> u64 {
+  if @rng.chance(0.2) {
+    @next = max(@next, @next.round_up(0x1000) - @rng.below(bytes.size + 1))
+  }
+
+  if @next + bytes.size > user_end + 64 { @next = 0x100 }
+  address = @next
+  @space.poke(address, bytes + @rng.bytes(@rng.below(8)))
+  @next += bytes.size + @rng.below(8)
+  u64(address)
+}
+
+// Returns a size that's usually within a limit, and often at it or just past.
+fn Program.near(edit self, limit: Int) -> Int {
+  if @rng.chance(0.2) { limit + Int(@rng.chance(0.3)) } else { @rng.below(limit + 1) }
+}
+
+fn Program.text(edit self, size: Int) -> u64 {
+  @place(List.filled_by(size, _ => u8(1 + @rng.below(255))) + [0])
+}
+
+fn Program.value(edit self, member: Member) -> (u64, u64) {
+  if member.may_be_null and @rng.chance(0.15) { return (0, u64(@rng.below(3))) }
+  match member.shape {
+    :signed(low, high) => (u64.wrap(low + @near(high - low)), 0)
+    :flags(known) => (@rng.next() & known, 0)
+    :string(max_length) => (@text(@near(max_length)), 0)
+    :strings(max_size) => {
+      pointers = List.filled_by(@rng.below(4), _ => @twist(@text(@near(max_size / 3))))
+      (@place(words(pointers + [0], member.width)), 0)
+    }
+    :bytes(_, none, max_size) => {
+      size = @near(max_size else 300)
+      (@place(@rng.bytes(size)), u64(size))
+    }
+    :bytes(_, some(max_count), max_size) => {
+      count = @near(max_count)
+      var entries = List<u64>()
+      for _ in 0..count {
+        size = @near((max_size else 300) / count + 1)
+        entries.extend([@twist(@place(@rng.bytes(size))), @twist(u64(size))])
+      }
+
+      (@place(words(entries, member.width)), u64(count))
+    }
+    :structure(_, sizes) => {
+      most = if @rng.chance(0.5) { sizes.current } else { sizes.largest }
+      size = sizes.oldest + @near(most - sizes.oldest)
+      var bytes = words([@twist(u64(size)), @rng.next()]) + @lay_out(member.fields)
+      bytes.grow_to(size, 0)
+      if size > sizes.current and @rng.chance(0.1) {
+        bytes[sizes.current + @rng.below(size - sizes.current)] = 1
+      }
+
+      (@place(bytes), u64(size))
+    }
+    :list(_, max_count) => {
+      count = @near(max_count)
+      items = List.filled_by(count, _ => @rng.bytes(16) + @lay_out(member.fields))
+      (@place(items.flatten()), u64(count))
+    }
+  }
+}
