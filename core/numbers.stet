@@ -77,5 +77,10 @@ pub fn load_word(bytes: [u8], at: Size, width: Width) -> u64 {
 pub fn store_word(edit bytes: [u8], at: Size, width: Width, word: u64) {
   require at + width <= bytes.size
 
-  bytes[at..at + width].copy_from(word.le_bytes()[..width])
+  match width {
+    1 => bytes[at] = u8.wrap(word)
+    2 => bytes.store_le16(at, u16.wrap(word))
+    4 => bytes.store_le32(at, u32.wrap(word))
+    else => bytes.store_le64(at, word)
+  }
 }

@@ -60,9 +60,19 @@ pub fn Scratch.copy_registers(edit self, saved: [u64], convention: Convention) {
 // Copies and checks each argument in turn, and stops at the first that's bad.
 pub fn Scratch.fetch_all<M: UserMemory>(edit self, edit memory: M, steps: [Step]) -> Objection? {
   for position, step in steps {
-    for item in 0..@occurrences(step) {
-      @fetch(edit memory, step, item) catch reason {
+    count = @occurrences(step)
+
+    // Most arguments are numbers, so they get a loop of their own that makes no calls.
+    if step.kind is :number(rule) {
+      for item in 0..count {
+        reason = rule.objection(@word(step.cell, item), step.cell.width) else continue
         return Objection { step: position, item, reason }
+      }
+    } else {
+      for item in 0..count {
+        @follow(edit memory, step, item) catch reason {
+          return Objection { step: position, item, reason }
+        }
       }
     }
   }
@@ -70,35 +80,38 @@ pub fn Scratch.fetch_all<M: UserMemory>(edit self, edit memory: M, steps: [Step]
   none
 }
 
-fn Scratch.fetch<M: UserMemory>(edit self, edit memory: M, step: Step, item: Size) fails Reason {
-  word = @word(step.cell, item)
-  if word == 0 and step.may_be_null {
+// Fetches what a pointer leads to.
+fn Scratch.follow<M: UserMemory>(edit self, edit memory: M, step: Step, item: Size) fails Reason {
+  pointer = @word(step.cell, item)
+  if pointer == 0 and step.may_be_null {
     @slots[step.slot + item] = Slot { is_null: true }
     if step.kind is :structure(_, _, _) { part_of(edit @bytes, step.bytes, item).fill(0) }
     return
   }
 
   match step.kind {
-    :number(rule) => if rule.objection(word, step.cell.width) is some(reason) { fail reason }
+    :number(_) => panic("a number isn't a pointer")
     :string(_) => {
       edit area = part_of(edit @bytes, step.bytes, item)
-      @slots[step.slot + item] = Slot { size: copy_string(edit memory, word, @user_end, edit area) }
+      @slots[step.slot + item] = Slot {
+        size: copy_string(edit memory, pointer, @user_end, edit area),
+      }
     }
     :string_list(_) => {
       edit area = part_of(edit @bytes, step.bytes, item)
-      packed = copy_strings(edit memory, word, step.cell.width, @user_end, edit area)
+      packed = copy_strings(edit memory, pointer, step.cell.width, @user_end, edit area)
       @slots[step.slot + item] = Slot { size: packed.size, count: packed.count }
     }
     :buffer(pieces, direction, _) => {
-      @slots[step.slot + item] = @locate_pieces(edit memory, step, item, word, pieces)
+      @slots[step.slot + item] = @locate_pieces(edit memory, step, item, pointer, pieces)
       if direction.is_read { @copy_input(edit memory, step, item) }
     }
     :stream(pieces, _) =>
-      @slots[step.slot + item] = @locate_pieces(edit memory, step, item, word, pieces)
+      @slots[step.slot + item] = @locate_pieces(edit memory, step, item, pointer, pieces)
     :structure(direction, sizing, versions) => {
-      size = @fetch_size(edit memory, step, item, word, sizing)
+      size = @fetch_size(edit memory, step, item, pointer, sizing)
       check_size(versions, size)
-      @slots[step.slot + item] = @locate(step, item, word, size)
+      @slots[step.slot + item] = @locate(step, item, pointer, size)
 
       // A size in the first field has been copied already, and mustn't be read again.
       rest = part_of(@spans, step.spans, item)[0].after(sizing.leading_size())
@@ -106,7 +119,7 @@ fn Scratch.fetch<M: UserMemory>(edit self, edit memory: M, step: Step, item: Siz
       if direction.is_read { copy_structure(edit memory, rest, edit known) } else { known.fill(0) }
     }
     :structure_list(direction, max_count, _) => {
-      @fetch_items(edit memory, step, word, direction, max_count)
+      @fetch_items(edit memory, step, pointer, direction, max_count)
     }
   }
 }
