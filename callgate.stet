@@ -74,10 +74,17 @@ pub fn Gate.dispatch<Op: Plain, Name: Plain + Equal, M: UserMemory, E>(
   edit memory: M,
   handler: fn(edit Request<Op, Name>, edit M) -> Int fails E,
 ) -> Outcome<Name> fails E {
+  claim if succeeds { saved[@result_register()] == u64.wrap(result.return_value()) }
+  claim every at in 0..saved.size {
+    saved[at] == (old saved)[at] or (succeeds and at == @result_register())
+  }
+
   outcome = @request.serve(saved, edit memory, handler)
-  saved[@request.table.options.convention.result] = u64.wrap(outcome.return_value())
+  saved[@result_register()] = u64.wrap(outcome.return_value())
   outcome
 }
+
+fn Gate.result_register(self) -> Size { @request.table.options.convention.result }
 
 fn Request.serve<Op: Plain, Name: Plain + Equal, M: UserMemory, E>(
   edit self,

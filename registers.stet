@@ -22,6 +22,7 @@ pub const riscv64: Convention = Convention {
 // programs and tests. The registers that aren't given are zero.
 pub fn Convention.registers(self, number: u64, arguments: [u64]) -> [u64; 32] {
   require arguments.size <= argument_registers
+  require @number < 32, @arguments.all(register => register < 32)
 
   var saved = [u64(0); 32]
   saved[@number] = number

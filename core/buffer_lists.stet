@@ -24,18 +24,36 @@ pub fn copy_buffer_list<M: UserMemory>(
   user_end: Address,
   edit spans: [Span],
 ) -> Located fails Reason {
-  claim if succeeds { result.span_count <= count <= spans.size }
+  claim if count > spans.size { fails }
+  claim if succeeds { result.span_count <= count }
+
+  // Every buffer that's kept is in user space, and the total is the sum of their sizes.
+  claim if succeeds {
+    every span in spans[..result.span_count] { span.is_within(user_end) }
+  }
+
+  claim if succeeds {
+    result.size == spans[..result.span_count].sum(span => span.size)
+  }
 
   if count > u64(spans.size) { fail :too_many }
   entry_size = 2 * width
   var rest = user_span(pointer, count * u64(entry_size), user_end) else fail :bad_address
-  var batch = [u8(0); batch_size * 16], kept = 0, total: Size = 0
-  while rest.size > 0 {
-    size = min(rest.size, batch_size * entry_size)
-    if copy_in(edit memory, rest, edit batch[..size]) < size { fail :bad_address }
-    rest = rest.after(size)
+  var batch = [u8(0); batch_size * 16], left = Int(count), kept = 0, total: Size = 0
+  while left > 0 {
+    invariant 0 <= kept <= count - left and left >= 0 and rest.size == left * entry_size
+    invariant every span in spans[..kept] { span.is_within(user_end) }
+    invariant total == spans[..kept].sum(span => span.size)
 
-    for at in 0..size by entry_size {
+    entries = min(left, batch_size)
+    size = entries * entry_size
+    if copy_in(edit memory, rest, edit batch[..size]) < size { fail :bad_address }
+    for entry in 0..entries {
+      invariant 0 <= kept <= count - left + entry
+      invariant every span in spans[..kept] { span.is_within(user_end) }
+      invariant total == spans[..kept].sum(span => span.size)
+
+      at = entry * entry_size
       span = user_span(load_word(batch, at, width), load_word(batch, at + width, width), user_end)
         else fail :bad_address
       if span.size == 0 { continue }
@@ -45,6 +63,9 @@ pub fn copy_buffer_list<M: UserMemory>(
       spans[kept] = span
       kept += 1
     }
+
+    rest = rest.after(size)
+    left -= entries
   }
 
   Located { span_count: kept, size: total }

@@ -22,6 +22,10 @@ pub fn user_span(pointer: u64, size: u64, user_end: Address) -> Span? {
   Span { address: Address(pointer), size: Size(size) }
 }
 
+pub spec fn Span.is_within(self, user_end: Int) -> Bool {
+  @address > 0 and @address + @size <= user_end
+}
+
 // Returns what's left of a span after its first bytes.
 pub fn Span.after(self, count: Size) -> Span {
   require count <= @size

@@ -31,9 +31,11 @@ pub fn Cursor.write<M: UserMemory>(edit self, edit memory: M, spans: [Span], byt
   @advance(spans, bytes.size, (span, from, to) => copy_out(edit memory, span, bytes[from..to]))
 }
 
-// Writes zeros until the spans end or a page is missing.
-pub fn Cursor.write_zeros<M: UserMemory>(edit self, edit memory: M, spans: [Span]) {
-  while @span < spans.size and not @is_stopped { _ = @write(edit memory, spans, zeros) }
+// Writes this many zeros, unless the spans end or a page is missing first.
+pub fn Cursor.write_zeros<M: UserMemory>(edit self, edit memory: M, spans: [Span], count: Size) {
+  for done in 0..count by zeros.size {
+    if @write(edit memory, spans, zeros.first_items(count - done)) < zeros.size { return }
+  }
 }
 
 // `transfer` moves the bytes `from..to` of those wanted, at the start of a span, and returns how
@@ -46,6 +48,8 @@ inline fn Cursor.advance(
 ) -> Size {
   var done = 0
   while done < wanted and @span < spans.size and not @is_stopped {
+    decreases (spans.size - @span) + (wanted - done) + Int(not @is_stopped)
+
     rest = spans[@span].after(@offset)
     size = min(rest.size, wanted - done)
     copied = transfer(rest, done, done + size)

@@ -243,5 +243,7 @@ fn Scratch.deliver<M: UserMemory>(edit self, edit memory: M, step: Step, item: S
   spans = part_of(@spans, step.spans, item)[..slot.span_count]
   start = step.bytes.offset + item * step.bytes.size
   _ = slot.cursor.write(edit memory, spans, @bytes[start..start + slot.filled])
-  if step.kind is :structure(_, _, _) { slot.cursor.write_zeros(edit memory, spans) }
+  if step.kind is :structure(_, _, _) {
+    slot.cursor.write_zeros(edit memory, spans, slot.size - slot.cursor.moved)
+  }
 }
