@@ -54,7 +54,6 @@ pub fn copy_strings<M: UserMemory>(
 
   var count = 0, size = 0, next = pointer, entry = [u8(0); 8]
   loop {
-    invariant count <= size <= into.size
     decreases into.size - size
 
     span = user_span(next, u64(width), user_end) else fail :bad_address

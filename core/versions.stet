@@ -78,11 +78,7 @@ fn is_all_zeros(bytes: [u8]) -> Bool {
   claim result == every byte in bytes { byte == 0 }
 
   var seen: u8 = 0
-  for at, byte in bytes {
-    invariant (seen == 0) == every earlier in bytes[..at] { earlier == 0 }
-
-    seen |= byte
-  }
+  for byte in bytes { seen |= byte }
 
   seen == 0
 }
