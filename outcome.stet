@@ -20,7 +20,7 @@ const no_such_call_error = 38
 pub data Refusal<Name: Plain> { argument: Name, item: Size = 0, reason: Reason }
 
 // The handler ran, but a page of one argument was missing. The results before that one were copied
-// back in full, and those after it weren't copied at all.
+// back in full, and those after it weren't copied at all, apart from what the handler streamed.
 pub data Partial<Name: Plain> {
   value: Int,  // What the handler returned.
   argument: Name,

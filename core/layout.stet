@@ -9,7 +9,7 @@ const registers_size = argument_registers * 8
 
 // The sizes in bytes of a `copying.Span` and a `scratch.Slot`.
 const span_size = 16
-const slot_size = 80
+const slot_size = 72
 
 // How many items each of the scratch area's three lists needs.
 pub data Footprint { bytes: Size = registers_size, spans: Size = 0, slots: Size = 0 }

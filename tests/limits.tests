@@ -18,7 +18,7 @@ test "a table is accepted exactly if its scratch area is within the limit" {
   ]
 
   // That's the registers, the string, ten spans and one slot.
-  size = 48 + 1000 + 10 * 16 + 80
+  size = 48 + 1000 + 10 * 16 + 72
   expect Table.new(calls, Options { max_scratch: size }).scratch_size() == size
   expect Table.new(calls, Options { max_scratch: size - 1 }) fails Mistake {
     call: 2,
