@@ -21,3 +21,26 @@
 6. When a page is missing, the progress that's reported is exactly what was copied.
 7. Whatever a program passes, its call ends, doesn't crash the kernel, and uses only the fixed
    scratch area.
+
+## Other rules
+- Arguments are checked in the table's order, and the first bad one is reported. In a list of
+  structures, one field is checked in every item before the next field is.
+- A null pointer is refused even if page zero is mapped. A buffer or a list that's empty may have
+  any pointer.
+- A null structure that's marked `or_null` reads as zeros, and what's set in it is dropped.
+- An input that's over its table's limit is refused, never cut short. An output buffer or list may
+  be over it, and the handler then gets only that much room.
+- Each pointer is an input of its own, so bytes that two pointers share are copied once for each.
+- The gate may read up to 127 bytes past a string's end, within the same page. It never uses them.
+- A structure's size may be anything from its oldest to its largest, even in the middle of a field.
+  The largest is 4096 unless the table says otherwise.
+- Bytes of a structure that no field covers aren't checked, since C leaves junk in padding.
+- On the way out, an older program silently misses the fields that it has no room for, and a newer
+  one gets zeros in those that the kernel doesn't know.
+- Only what a handler wrote is copied back, even if it returns an error: the bytes that it put in a
+  buffer, all of a structure that it changed, and a list up to the last item that it changed. If the
+  handler fails instead of returning, nothing is copied back.
+- Results are copied back in the table's order, with the counted argument last, and copying stops at
+  the first missing or read-only page.
+- A list of structures can hold lists of buffers and of strings, but not another list of structures.
+- Numbers in memory are little-endian.
