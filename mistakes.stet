@@ -14,7 +14,7 @@ pub table Problem        | explanation: Str {
   misplaced              | "a call's arguments go in registers, and a structure's in fields"
   outside_structure      | "the field doesn't fit in its structure"
   pointer_in_output      | "a structure that's only an output has no pointers to follow"
-  refuses_zero           | "the field is zero when the program doesn't supply it, so it has to accept that"
+  refuses_zero           | "the program may leave this field out, so it has to accept zero"
   bad_versions           | "a structure needs: size field <= oldest <= current <= largest"
   list_in_list           | "a list of structures can't be inside another"
   length_in_other_list   | "its size or count is in a list that it isn't part of"
