@@ -142,13 +142,14 @@ fn compare_call(
 
   var model = Model { space: program.space, user_end }, memory = Watched { space: program.space }
   var saved = x86_64.registers(number, registers.chunks(8).map(number_in))
-  model.check_all(members, registers, 0) catch _ {
+  model.check_all(members, [registers]) catch refusal {
     outcome = gate.dispatch(edit saved, edit memory, (edit _, edit _) => panic("bad arguments"))
-    expect outcome is :refused(_) and memory.stores == 0
+    expect outcome == :refused(refusal) and memory.stores == 0
+    expect_same_traffic(edit memory, edit model)
     return outcome
   }
 
-  all_found = model.found.sorted_by(found => (found.member.name, found.item))
+  all_found = copy model.found
   var pending = List<(Found, Pending)>()
   outcome = gate.dispatch(edit saved, edit memory, (edit request, edit user) => {
     expect user.stores == 0
@@ -162,12 +163,15 @@ fn compare_call(
   })
 
   expect outcome == finish(edit model, pending)
+  expect_same_traffic(edit memory, edit model)
+  outcome
+}
+
+fn expect_same_traffic(edit memory: Watched, edit model: Model) {
   for address, count in memory.reads { expect count <= (model.reads.get(address) else 0) }
   for page in 0..heap_end by 0x1000 {
     expect page_at(edit memory.space, page) == page_at(edit model.space, page)
   }
-
-  outcome
 }
 
 fn page_at(edit space: AddressSpace, address: Address) -> List<u8>? {
@@ -195,4 +199,6 @@ test "it does on a fixed sample too, which has every kind of outcome" {
   for reason in Reason.all {
     expect outcomes.any(outcome => outcome is :refused(refusal) and refusal.reason == reason)
   }
+
+  expect outcomes.count(outcome => outcome is :refused(refusal) and refusal.item > 0) > 10
 }

@@ -121,3 +121,10 @@ test "a size has to be an earlier number that can't be negative" {
 }
 
 expect problem_with(one_buffer(:input), counts: each(Name.data, :size, :fd)) == :not_countable
+
+test "a narrow size ignores the rest of its register" {
+  size = unsigned(Name.size, register(1, each(1, 2, 4)), high: 3)
+  var rig = Rig([size, one_buffer(each(Direction.all))[1]])
+  outcome = rig.call([0x1000, 0x1_0000_0003], (edit request, edit _) => request.size(:data))
+  expect outcome == :done(3)
+}

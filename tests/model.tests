@@ -3,6 +3,7 @@
 
 import callgate/arguments { Direction }
 import callgate/memory { AddressSpace, UserMemory }
+import callgate/outcome { Reason, Refusal }
 
 // An argument takes two words: its number or pointer, and then its size or count. Members are
 // named by numbers, which rise in the order that they're listed.
@@ -37,8 +38,6 @@ pub data Found {
 
 pub fn Found.size(self) -> Int { @pieces.sum(((_, size)) => size) }
 
-pub data Refused {}
-
 // `reads` says how often each address may be read.
 pub data Model {
   space: AddressSpace,
@@ -63,76 +62,89 @@ pub fn Model.load(edit self, address: Int) -> u8? {
   (@space.peek(address, 1) catch _ { return none })[0]
 }
 
-fn Model.piece(self, pointer: i128, size: i128) -> (Int, Int) fails Refused {
+fn refuse_if(condition: Bool, reason: Reason) fails Reason {
+  if condition { fail reason }
+}
+
+fn Model.piece(self, pointer: i128, size: i128) -> (Int, Int) fails Reason {
   if size == 0 { return (0, 0) }
-  if pointer == 0 or pointer + size > @user_end { fail Refused {} }
+  refuse_if(pointer == 0 or pointer + size > @user_end, :bad_address)
   (Int(pointer), Int(size))
 }
 
-fn Model.fetch(edit self, pointer: i128, size: i128) -> List<u8> fails Refused {
+fn Model.fetch(edit self, pointer: i128, size: i128) -> List<u8> fails Reason {
   (address, count) = @piece(pointer, size)
   var bytes = List<u8>()
-  for at in address..address + count { bytes.push(@load(at) else fail Refused {}) }
+  for at in address..address + count { bytes.push(@load(at) else fail :bad_address) }
   bytes
 }
 
-// The gate may read on past a string's end, by less than 128 bytes and within its page.
-fn Model.fetch_string(edit self, pointer: u64) -> List<u8> fails Refused {
+// Returns none if the string and its zero don't fit in `room`. The gate may read on past a string's
+// end, by less than 128 bytes and within its page.
+fn Model.fetch_string(edit self, pointer: u64, room: Int) -> List<u8>? fails Reason {
+  (start, _) = @piece(pointer, 1)
   var string = List<u8>()
-  loop {
-    byte = @fetch(i128(pointer) + string.size, 1)[0]
-    if byte == 0 { break }
+  for address in start..start + room {
+    byte = @fetch(address, 1)[0]
+    if byte == 0 {
+      end = address + 1
+      for at in end..min(end + 127, end.round_up(4096)) { @reads.increment(at) }
+      return string
+    }
+
     string.push(byte)
   }
 
-  end = Int(pointer) + string.size + 1
-  for at in end..min(end + 127, end.round_up(4096)) { @reads.increment(at) }
-  string
+  none
 }
 
-fn refuse_if(condition: Bool) fails Refused {
-  if condition { fail Refused {} }
-}
-
-pub fn Model.check_all(edit self, members: [Member], record: [u8], item: Size) fails Refused {
+// `records` has the members' words in each item of their list. Outside a list there's just one.
+pub fn Model.check_all(edit self, members: [Member], records: [List<u8>]) fails Refusal<Int> {
   for position, member in members {
-    words = record[position * member_size..]
-    var found = Found { member, item, word: number_in(words[..member.width]) }
-    if found.word == 0 and member.may_be_null {
-      if member.shape is :structure(_, sizes) { found.bytes.grow_to(sizes.current, 0) }
-    } else {
-      @check(edit found, length: number_in(words[8..16]))
+    var inner_records = List<List<u8>>()
+    for item, record in records {
+      words = record[position * member_size..]
+      var found = Found { member, item, word: number_in(words[..member.width]) }
+      @check(edit found, length: number_in(words[8..16])) catch reason {
+        fail Refusal { argument: member.name, item, reason }
+      }
+
+      if member.shape is :structure(_, _) | :list(_, _) {
+        for inner in found.bytes.chunks(record_size(member.fields)) {
+          inner_records.push(copy inner[16..])
+        }
+      }
+
+      @found.push(found)
     }
 
-    if member.shape is :structure(_, _) { @check_all(member.fields, found.bytes[16..], item) }
-    for each_item in 0..if member.shape is :list(_, _) { found.count } else { 0 } {
-      start = each_item * record_size(member.fields) + 16
-      @check_all(member.fields, found.bytes[start..], each_item)
-    }
-
-    @found.push(found)
+    @check_all(member.fields, inner_records)
   }
 }
 
-fn Model.check(edit self, edit found: Found, length: u64) fails Refused {
+fn Model.check(edit self, edit found: Found, length: u64) fails Reason {
   (word, width) = (found.word, found.member.width)
+  if word == 0 and found.member.may_be_null {
+    if found.member.shape is :structure(_, sizes) { found.bytes.grow_to(sizes.current, 0) }
+    return
+  }
+
   match found.member.shape {
-    :signed(low, high) => refuse_if(not (low <= signed_value(word, width) <= high))
-    :flags(known) => refuse_if((word & known) != word)
+    :signed(low, high) => refuse_if(not (low <= signed_value(word, width) <= high), :out_of_range)
+    :flags(known) => refuse_if((word & known) != word, :unknown_flags)
     :string(max_length) => {
-      found.bytes = @fetch_string(word)
-      refuse_if(found.bytes.size > max_length)
+      found.bytes = @fetch_string(word, max_length + 1) else fail :string_too_long
     }
     :strings(max_size) => loop {
       pointer = number_in(@fetch(i128(word) + found.count * width, width))
       if pointer == 0 { break }
-      found.bytes.append(@fetch_string(pointer) + [0])
+      string = @fetch_string(pointer, max_size - found.bytes.size) else fail :too_large
+      found.bytes.append(string + [0])
       found.count += 1
-      refuse_if(found.bytes.size > max_size)
     }
     :bytes(direction, max_count, max_size) => {
       if max_count is some(limit) {
-        refuse_if(length > u64(limit))
+        refuse_if(length > u64(limit), :too_many)
         for entry in @fetch(word, i128(length) * 2 * width).chunks(2 * width) {
           found.pieces.push(@piece(number_in(entry[..width]), number_in(entry[width..])))
         }
@@ -141,7 +153,7 @@ fn Model.check(edit self, edit found: Found, length: u64) fails Refused {
       }
 
       if max_size is some(limit) and direction != :output {
-        refuse_if(found.size() > limit)
+        refuse_if(found.size() > limit, :too_large)
         for (address, size) in found.pieces { found.bytes.append(@fetch(address, size)) }
       }
     }
@@ -153,19 +165,25 @@ fn Model.check(edit self, edit found: Found, length: u64) fails Refused {
         :first_field => number_in(found.bytes)
       }
 
-      refuse_if(size < u64(sizes.oldest) or size > u64(sizes.largest))
+      refuse_if(size < u64(sizes.oldest), :too_small)
+      refuse_if(size > u64(sizes.largest), :too_large)
       found.pieces.push(@piece(word, size))
-      seen = found.bytes.size
       if direction != :output {
-        found.bytes.append(@fetch(i128(word) + seen, i128(size) - seen))
+        // All of it may be read before any is checked.
+        rest = found.addresses(found.size())[found.bytes.size..].map(address => @load(address))
+        for loaded in rest {
+          byte = loaded else fail :bad_address
+          refuse_if(found.bytes.size >= sizes.current and byte != 0, :unknown_bytes)
+          found.bytes.push(byte)
+        }
       }
 
-      while found.bytes.size > sizes.current { refuse_if(found.bytes.pop() != 0) }
+      found.bytes.truncate(sizes.current)
       found.bytes.grow_to(sizes.current, 0)
     }
     :list(direction, max_count) => {
       item_size = record_size(found.member.fields)
-      refuse_if(direction != :output and length > u64(max_count))
+      refuse_if(direction != :output and length > u64(max_count), :too_many)
       found.pieces.push(@piece(word, i128(length) * item_size))
       found.count = Size(min(length, u64(max_count)))
       if direction != :output { found.bytes = @fetch(word, found.size()) }

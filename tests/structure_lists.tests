@@ -99,6 +99,41 @@ test "items can share a size from outside their list" {
   expect rig.space.peek(0x2000, 5) == "gate\0".bytes
 }
 
+test "a bad pointer is reported with its own item" {
+  var rig = Rig(list_of(:input, [structure(:header, field(8), :input, 8)]))
+  item = each(0..3)
+  rig.space.poke(0x1000, words([0, 0x2000, 0, 0x2000, 0, 0x2000]))
+  rig.space.poke(0x1008 + item * 16, words([0x3000]))
+  expect rig.call([0x1000, 3], (edit _, edit _) => 0)
+    == :refused(Refusal { argument: :header, item, reason: :bad_address })
+}
+
+test "setting a field copies back the structure of that item, and no other" {
+  header = structure(Name.header, field(8), :output, 8, [signed(Name.fd, field(0))])
+  var rig = Rig(list_of(:input, [header]))
+  rig.space.poke(0x1000, words([0, 0x2000, 0, 0x2008, 0, 0x2010]))
+  rig.space.poke(0x2000, words([9, 9, 9]))
+  _ = rig.call([0x1000, 3], (edit request, edit _) => {
+    request.set(:fd, 7, item: 1)
+    0
+  })
+
+  expect rig.space.peek(0x2000, 24) == words([9, 7, 9])
+}
+
+test "each item's buffer has its own room" {
+  data = buffer(Name.data, field(8), :output, size: :size, max_size: 8)
+  var rig = Rig(list_of(:input, [unsigned(:size, field(0)), data]))
+  rig.space.poke(0x1000, words([2, 0x2000, 5, 0x2010, 100, 0x2020]))
+  outcome = rig.call([0x1000, 3], (edit request, edit _) => {
+    _ = request.put(:data, "a", item: 1)
+    expect List.filled_by(3, item => request.room(:data, item)) == [2, 4, 8]
+    0
+  })
+
+  expect outcome == :done(0)
+}
+
 test "a list's description has to make sense" {
   inner = structure_list(Name.header, field(0), :input, :count, max_count: 1, item_size: 1)
   expect problem_with(list_of(:input, [inner])) == :list_in_list

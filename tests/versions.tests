@@ -106,6 +106,30 @@ test "a long output that its handler leaves alone isn't cleared" {
   expect rig.space.peek(0x1000, 32) == words([9, 9, 9, 9])
 }
 
+test "a long output is cleared to its end or a missing page, however many pages that takes" {
+  size = each(0x1007, 0x1008, 0x1009, 0x2008, 0x2009, 0x4000, 0x4001)
+  versions = Versions { oldest: 8, current: 8, largest: 0x5000 }
+  var rig = Rig([
+    unsigned(:size, register(1)),
+    versioned(:header, register(0), :output, :argument(:size), versions, [signed(:fd, field(0))]),
+  ])
+
+  rig.space.map(0x1000, 0x4000)
+  rig.space.poke(0x1000, List.filled(0x4000, u8(9)))
+  outcome = rig.call([0x1000, u64(size)], (edit request, edit _) => {
+    request.set(:fd, 5)
+    0
+  })
+
+  var expected = words([5])
+  expected.grow_to(min(size, 0x4000), 0)
+  expected.grow_to(0x4000, 9)
+  expect rig.space.peek(0x1000, 0x4000) == expected
+
+  cut_off = Partial { value: 0, argument: Name.header, copied: 0x4000, is_counted: false }
+  expect outcome == if size <= 0x4000 { :done(0) } else { :partial(cut_off) }
+}
+
 fn problem_of(versions: Versions, fields: List<Argument<Name>> = []) -> Problem? {
   problem_with([versioned(:header, register(0), :input, :first_field(4), versions, fields)])
 }
