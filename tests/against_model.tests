@@ -4,13 +4,18 @@ import callgate { Gate, Options, Request, Table }
 import random { Rng }
 import callgate/arguments { Call }
 import callgate/memory { Address, AddressSpace, UserMemory }
-import callgate/outcome { Outcome, Partial, Reason }
+import callgate/outcome { Outcome, Reason }
 import callgate/registers { x86_64 }
-import ./model { Found, Member, Model, number_in, record_size, signed_value }
+import ./model { Found, Model, Origin, Record, Row, number_in, record_size, signed_value }
 import ./random_calls { Author, Program, describe, heap_end, user_end }
 
-// Counts the gate's reads of each byte, and checks that it stays in user space.
-data Watched { space: AddressSpace, reads: Map<Int, Int> = Map(), stores: Int = 0 }
+// Counts the gate's reads and writes of each byte, and checks that it stays in user space.
+data Watched {
+  space: AddressSpace,
+  reads: Map<Int, Int> = Map(),
+  writes: Map<Int, Int> = Map(),
+  stores: Int = 0,
+}
 
 Watched is UserMemory {
   fn load(edit self, address: Address, edit into: [u8]) -> Bool {
@@ -23,7 +28,9 @@ Watched is UserMemory {
   fn store(edit self, address: Address, bytes: [u8]) -> Bool {
     expect address > 0 and address + bytes.size <= user_end
     @stores += 1
-    @space.store(address, bytes)
+    if not @space.store(address, bytes) { return false }
+    for at in address..address + bytes.size { @writes.increment(at) }
+    true
   }
 }
 
@@ -32,7 +39,7 @@ fn expect_found(request: Request<Int, Int>, found: Found) {
   if found.member.may_be_null { expect request.is_null(name, item) == (found.word == 0) }
   match found.member.shape {
     :signed(_, _) => expect request.int(name, item) == signed_value(found.word, found.member.width)
-    :flags(_) => expect request.uint(name, item) == found.word
+    :unsigned(_, _) | :flags(_) => expect request.uint(name, item) == found.word
     :string(_) => expect request.bytes(name, item) == found.bytes
     :strings(_) => {
       expect request.count(name, item) == found.count
@@ -53,22 +60,32 @@ fn expect_found(request: Request<Int, Int>, found: Found) {
   }
 }
 
-// What should happen to an argument once the handler returns: these bytes are copied back, or a
-// stream that stopped after this many is reported.
-type Pending = copy_back(List<u8>) | stopped(Size) | nothing
-
 // Does something random with one argument, in both the request and the model.
 fn act(
   edit request: Request<Int, Int>,
   edit memory: Watched,
   edit model: Model,
   edit rng: Rng,
-  found: Found,
-) -> Pending {
-  (name, item) = (found.member.name, found.item)
+  position: Size,
+) {
+  found = model.found[position]
+  (name, item, width) = (found.member.name, found.item, found.member.width)
   var bytes = rng.bytes(rng.below(200))
   cut = rng.below(bytes.size + 1)
   match found.member.shape {
+    :signed(_, _) | :unsigned(_, _) | :flags(_) => {
+      origin = found.origin else return
+      if model.found[origin.holder].member.shape is :structure(:input, _) | :list(:input, _) {
+        return
+      }
+
+      field = rng.bytes(width)
+      word = number_in(field)
+      is_signed = found.member.shape is :signed(_, _)
+      request.set(name, if is_signed { signed_value(word, width) } else { i128(word) }, item)
+      model.change(origin, field)
+      model.found[position].word = word
+    }
     :bytes(:input, _, none) => {
       size = request.read(name, edit memory, edit bytes[..cut], item)
         + request.read(name, edit memory, edit bytes[cut..], item)
@@ -76,99 +93,82 @@ fn act(
       for at, address in addresses {
         byte = model.load(address) else {
           expect size == at
-          return :stopped(at)
+          model.found[position].stopped_at = at
+          return
         }
 
         expect bytes[at] == byte
       }
 
       expect size == addresses.size
-      :nothing
     }
     :bytes(:output, _, none) => {
       size = request.write(name, edit memory, bytes[..cut], item)
         + request.write(name, edit memory, bytes[cut..], item)
       stop = model.store(found, bytes)
       expect size == (stop else min(bytes.size, found.size()))
-      if stop is some(at) { :stopped(at) } else { :nothing }
+      model.found[position].stopped_at = stop
     }
     :bytes(:output | :both, _, some(max_size)) => {
+      room = min(found.size(), max_size)
+      expect request.room(name, item) == room
       size = request.put(name, bytes[..cut], item) + request.put(name, bytes[cut..], item)
-      expect size == min(bytes.size, min(found.size(), max_size))
-      :copy_back(copy bytes[..size])
+      expect size == min(bytes.size, room) and request.room(name, item) == room - size
+      model.found[position].result = copy bytes[..size]
     }
     :structure(:output | :both, _) => {
       request.edit_bytes(name, item)[9] = 0x5a
-      var changed = found.bytes + List.filled(found.size(), u8(0))
-      changed[9] = 0x5a
-      :copy_back(changed)
+      model.change(Origin { holder: position, offset: 9 }, [0x5a])
     }
     :list(:output | :both, _) if found.count > 0 => {
-      (last, item_size) = (rng.below(found.count), record_size(found.member.fields))
-      request.edit_bytes(name, last)[9] = 0x5a
-      var changed = copy found.bytes[..(last + 1) * item_size]
-      changed[last * item_size + 9] = 0x5a
-      :copy_back(changed)
+      chosen = rng.below(found.count)
+      request.edit_bytes(name, chosen)[9] = 0x5a
+      offset = chosen * record_size(found.member.fields) + 9
+      model.change(Origin { holder: position, offset }, [0x5a])
     }
-    else => :nothing
+    else => {}
   }
 }
 
-fn finish(edit model: Model, pending: [(Found, Pending)]) -> Outcome<Int> {
-  for (found, next) in pending {
-    stop: Size? = match next {
-      :copy_back(bytes) => model.store(found, bytes)
-      :stopped(copied) => copied
-      :nothing => none
-    }
-
-    copied = stop else continue
-    (argument, item) = (found.member.name, found.item)
-    return :partial(Partial { value: 1, argument, item, copied, is_counted: false })
-  }
-
-  :done(1)
-}
-
-fn compare_call(
-  edit gate: Gate<Int, Int>,
-  number: u64,
-  members: [Member],
-  seed: u64,
-) -> Outcome<Int> {
+fn compare_call(edit gate: Gate<Int, Int>, number: u64, row: Row, seed: u64) -> Outcome<Int> {
   var program = Program(seed)
-  registers = program.lay_out(members)
+  registers = program.lay_out(row.members)
   program.lose_a_page()
 
   var model = Model { space: program.space, user_end }, memory = Watched { space: program.space }
   var saved = x86_64.registers(number, registers.chunks(8).map(number_in))
-  model.check_all(members, [registers]) catch refusal {
+  model.check_all(row.members, [Record { words: registers }]) catch refusal {
     outcome = gate.dispatch(edit saved, edit memory, (edit _, edit _) => panic("bad arguments"))
     expect outcome == :refused(refusal) and memory.stores == 0
     expect_same_traffic(edit memory, edit model)
     return outcome
   }
 
-  all_found = copy model.found
-  var pending = List<(Found, Pending)>()
+  value = program.rng.below(200) - 20
   outcome = gate.dispatch(edit saved, edit memory, (edit request, edit user) => {
     expect user.stores == 0
-    for found in all_found { expect_found(request, found) }
-    for found in all_found {
+    for found in model.found { expect_found(request, found) }
+    for position in 0..model.found.size {
       if program.rng.chance(0.2) { continue }
-      pending.push((found, act(edit request, edit user, edit model, edit program.rng, found)))
+      act(edit request, edit user, edit model, edit program.rng, position)
     }
 
-    1
+    // What the handler did with one argument hasn't disturbed another.
+    for found in model.found {
+      if found.member.shape is not :bytes(:both, _, _) { expect_found(request, found) }
+    }
+
+    value
   })
 
-  expect outcome == finish(edit model, pending)
+  expect (outcome, Int.wrap(saved[0])) == model.finish(value, row.counts)
   expect_same_traffic(edit memory, edit model)
   outcome
 }
 
 fn expect_same_traffic(edit memory: Watched, edit model: Model) {
   for address, count in memory.reads { expect count <= (model.reads.get(address) else 0) }
+  expect memory.writes == model.writes
   for page in 0..heap_end by 0x1000 {
     expect page_at(edit memory.space, page) == page_at(edit model.space, page)
   }
@@ -183,8 +183,13 @@ fn page_at(edit space: AddressSpace, address: Address) -> List<u8>? {
 fn compare_kernel(seed: u64) -> List<Outcome<Int>> {
   var author = Author { rng: random.new(seed) }
   rows = List.filled_by(3, _ => author.call())
-  calls =
-    List.filled_by(3, at => Call { number: u64(at), op: at, arguments: describe(rows[at], true) })
+  calls = List.filled_by(3, at => Call {
+    number: u64(at),
+    op: at,
+    arguments: describe(rows[at].members, true),
+    counts: rows[at].counts,
+  })
+
   var gate = Gate.new(Table.new(calls, Options { user_end, max_scratch: 1 << 16 }))
   List.filled_by(12, at => compare_call(edit gate, u64(at % 3), rows[at % 3], author.rng.next()))
 }
@@ -196,6 +201,7 @@ test "it does on a fixed sample too, which has every kind of outcome" {
   outcomes = List.filled_by(200, seed => compare_kernel(u64(seed))).flatten()
   expect outcomes.count(outcome => outcome is :done(_)) > 1000
   expect outcomes.count(outcome => outcome is :partial(_)) > 100
+  expect outcomes.count(outcome => outcome is :partial(partial) and partial.is_counted) > 20
   for reason in Reason.all {
     expect outcomes.any(outcome => outcome is :refused(refusal) and refusal.reason == reason)
   }

@@ -3,16 +3,30 @@
 
 import callgate/arguments { Direction }
 import callgate/memory { AddressSpace, UserMemory }
-import callgate/outcome { Reason, Refusal }
+import callgate/outcome { Outcome, Partial, Reason, Refusal }
 
 // An argument takes two words: its number or pointer, and then its size or count. Members are
 // named by numbers, which rise in the order that they're listed.
-pub data Member { name: Int, width: Int, may_be_null: Bool, shape: Shape, fields: List<Member> }
+pub data Member {
+  name: Int,
+  width: Int,
+  may_be_null: Bool,
+  shape: Shape,
+  length: Length,
+  fields: List<Member>,
+}
+
+// A member's second word, which is checked first. It has the negative of the member's name.
+pub data Length { width: Int, high: u64 }
+
+// A call, and the member that its result counts.
+pub data Row { members: List<Member>, counts: Int? }
 
 pub const member_size = 16
 
 pub type Shape =
   | signed(Int, Int)
+  | unsigned(u64, u64)
   | flags(u64)
   | string(Size)
   | strings(Size)
@@ -26,24 +40,34 @@ pub data Sizes { source: Source, oldest: Size, current: Size, largest: Size }
 // A structure's first 16 bytes are kept for its size, and its members follow.
 pub fn record_size(fields: [Member]) -> Size { (fields.size + 1) * member_size }
 
-// What a handler should find for one member.
+// What a handler should find for one member, and what it has done with it.
 pub data Found {
   member: Member,
   item: Size,
   word: u64,
+  origin: Origin?,
   bytes: List<u8> = [],
   count: Size = 0,
   pieces: List<(Int, Int)> = [],  // The address and size of each.
+  result: List<u8> = [],          // What's to be copied back.
+  stopped_at: Size? = none,       // How many bytes its stream moved before a missing page.
 }
+
+// Where a field is: its structure's position in `Model.found`, and its own in that one's bytes.
+pub data Origin { holder: Size, offset: Size }
+
+// The words of some members, and where the first of them is unless it's in a register.
+pub data Record { words: List<u8>, origin: Origin? = none }
 
 pub fn Found.size(self) -> Int { @pieces.sum(((_, size)) => size) }
 
-// `reads` says how often each address may be read.
+// `reads` says how often each address may be read, and `writes` how often it has to be written.
 pub data Model {
   space: AddressSpace,
   user_end: Int,
   found: List<Found> = [],
   reads: Map<Int, Int> = Map(),
+  writes: Map<Int, Int> = Map(),
 }
 
 pub fn number_in(bytes: [u8]) -> u64 {
@@ -98,28 +122,39 @@ fn Model.fetch_string(edit self, pointer: u64, room: Int) -> List<u8>? fails Rea
   none
 }
 
-// `records` has the members' words in each item of their list. Outside a list there's just one.
-pub fn Model.check_all(edit self, members: [Member], records: [List<u8>]) fails Refusal<Int> {
+// There's a record for each item of the members' list. Outside a list there's just one.
+pub fn Model.check_all(edit self, members: [Member], records: [Record]) fails Refusal<Int> {
   for position, member in members {
-    var inner_records = List<List<u8>>()
+    start = position * member_size
+    lengths = records.map(record => number_in(record.words[start + 8..][..member.length.width]))
+    if lengths.find_where(length => length > member.length.high) is some(item) {
+      fail Refusal { argument: -member.name, item, reason: :out_of_range }
+    }
+
+    var inner_records = List<Record>()
     for item, record in records {
-      words = record[position * member_size..]
-      var found = Found { member, item, word: number_in(words[..member.width]) }
-      @check(edit found, length: number_in(words[8..16])) catch reason {
+      word = number_in(record.words[start..][..member.width])
+      origin = record.origin.map(first => Origin { ..first, offset: first.offset + start })
+      var found = Found { member, item, word, origin }
+      @check(edit found, lengths[item]) catch reason {
         fail Refusal { argument: member.name, item, reason }
       }
 
-      if member.shape is :structure(_, _) | :list(_, _) {
-        for inner in found.bytes.chunks(record_size(member.fields)) {
-          inner_records.push(copy inner[16..])
-        }
-      }
-
+      inner_records.append(found.records(holder: @found.size))
       @found.push(found)
     }
 
     @check_all(member.fields, inner_records)
   }
+}
+
+fn Found.records(self, holder: Size) -> List<Record> {
+  if @member.shape is not :structure(_, _) | :list(_, _) { return [] }
+  size = record_size(@member.fields)
+  List.filled_by(@bytes.size / size, at => {
+    offset = at * size + member_size
+    Record { words: copy @bytes[offset..], origin: Origin { holder, offset } }
+  })
 }
 
 fn Model.check(edit self, edit found: Found, length: u64) fails Reason {
@@ -131,6 +166,7 @@ fn Model.check(edit self, edit found: Found, length: u64) fails Reason {
 
   match found.member.shape {
     :signed(low, high) => refuse_if(not (low <= signed_value(word, width) <= high), :out_of_range)
+    :unsigned(low, high) => refuse_if(word < low or word > high, :out_of_range)
     :flags(known) => refuse_if((word & known) != word, :unknown_flags)
     :string(max_length) => {
       found.bytes = @fetch_string(word, max_length + 1) else fail :string_too_long
@@ -206,7 +242,36 @@ pub fn Found.addresses(self, wanted: Int) -> List<Int> {
 pub fn Model.store(edit self, found: Found, bytes: [u8]) -> Size? {
   for at, address in found.addresses(bytes.size) {
     if not @space.store(address, [bytes[at]]) { return at }
+    @writes.increment(address)
   }
 
   none
+}
+
+// Changes some bytes of a structure, or of a list of them.
+pub fn Model.change(edit self, origin: Origin, bytes: [u8]) {
+  edit found = @found[origin.holder]
+  end = origin.offset + bytes.size
+  found.bytes[origin.offset..end].copy_from(bytes)
+  size = if found.member.shape is :list(_, _) {
+    max(found.result.size, end.round_up(record_size(found.member.fields)))
+  } else {
+    found.size()
+  }
+
+  found.result = copy found.bytes.first_items(size)
+  found.result.grow_to(size, 0)
+}
+
+// Ends a call whose handler returned `value`. Returns its outcome, and what the program is told.
+pub fn Model.finish(edit self, value: Int, counts: Int?) -> (Outcome<Int>, Int) {
+  for found in @found.sorted_by(other => other.member.name == counts) {
+    copied = found.stopped_at else @store(found, found.result) else continue
+    (argument, item) = (found.member.name, found.item)
+    is_counted = argument == counts
+    told = if value < 0 or (is_counted and copied > 0) { min(value, copied) } else { -14 }
+    return (:partial(Partial { value, argument, item, copied, is_counted }), told)
+  }
+
+  (:done(value), value)
 }

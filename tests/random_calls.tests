@@ -6,7 +6,7 @@ import callgate/arguments {
   signed, stream, stream_list, string, string_list, structure, structure_list, unsigned, versioned,
 }
 import callgate/memory { AddressSpace }
-import ./model { Member, Shape, Sizes, Source, member_size, record_size }
+import ./model { Length, Member, Row, Shape, Sizes, Source, member_size, record_size }
 import ./rig { words }
 
 // A program has the pages below `heap_end`, including page zero. The last isn't in user space.
@@ -18,8 +18,14 @@ pub data Author { rng: Rng, names: Int = 0 }
 // What the members that are being made are inside.
 data Context { depth: Int, is_in_list: Bool, is_output: Bool, may_be_absent: Bool }
 
-pub fn Author.call(edit self) -> List<Member> {
-  @members(3, Context { depth: 0, is_in_list: false, is_output: false, may_be_absent: false })
+pub fn Author.call(edit self) -> Row {
+  members =
+    @members(3, Context { depth: 0, is_in_list: false, is_output: false, may_be_absent: false })
+  countable = members.filter(member => {
+    member.shape is :bytes(:output | :both, _, _) | :bytes(:input, _, none)
+  })
+
+  Row { members, counts: if @rng.chance(0.7) { @rng.choice(countable)?.name } else { none } }
 }
 
 fn Author.members(edit self, most: Int, context: Context) -> List<Member> {
@@ -36,7 +42,11 @@ fn Author.member(edit self, context: Context) -> Member {
   choices = if context.is_output { 2 } else if context.depth == 3 { 6 } else { 10 }
   shape: Shape = match @rng.below(choices) {
     0 => :signed(-@rng.below(100), @rng.below(100))
-    1 => :flags(@rng.next())
+    1 if @rng.chance(0.5) => :flags(@rng.next())
+    1 => {
+      low = if context.is_output or context.may_be_absent { 0 } else { @rng.below(100) }
+      :unsigned(u64(low), u64(low + @rng.below(150)))
+    }
     2 => :string(@rng.below(200))
     3 => :strings(@rng.below(60))
     4 => :bytes(direction, @max_count(), @rng.below(80))
@@ -54,23 +64,25 @@ fn Author.member(edit self, context: Context) -> Member {
     }
   }
 
-  is_number = shape is :signed(_, _) | :flags(_)
+  is_number = shape is :signed(_, _) | :unsigned(_, _) | :flags(_)
   width = if is_number { 1 << @rng.below(4) } else { 4 << @rng.below(2) }
-  Member { name, width, may_be_null: may_be_null and not is_number, shape, fields }
+  high = if @rng.chance(0.1) { u64(@rng.below(300)) } else { u64.max_value() }
+  length = Length { width: 1 << @rng.below(4), high }
+  Member { name, width, may_be_null: may_be_null and not is_number, shape, length, fields }
 }
 
 fn Author.max_count(edit self) -> Size? {
   if @rng.chance(0.5) { @rng.below(12) } else { none }
 }
 
-// Puts members in the package's own words. A member's length has the negative of its name.
+// Puts members in the package's own words.
 pub fn describe(members: [Member], is_call: Bool) -> List<Argument<Int>> {
   var arguments = List<Argument<Int>>()
   for at, member in members {
     start = (at + 1) * member_size
-    arguments.push(
-      unsigned(-member.name, if is_call { register(2 * at + 1) } else { field(start + 8) })
-    )
+    Length { width, high } = member.length
+    length_place = if is_call { register(2 * at + 1, width) } else { field(start + 8, width) }
+    arguments.push(unsigned(-member.name, length_place, high: high))
     place = if is_call { register(2 * at, member.width) } else { field(start, member.width) }
     argument = describe_one(member, place)
     arguments.push(if member.may_be_null { argument.or_null() } else { argument })
@@ -83,6 +95,7 @@ fn describe_one(member: Member, place: Place) -> Argument<Int> {
   (name, length, fields) = (member.name, -member.name, describe(member.fields, is_call: false))
   match member.shape {
     :signed(low, high) => signed(name, place, low, high)
+    :unsigned(low, high) => unsigned(name, place, low, high)
     :flags(known) => flags(name, place, known)
     :string(max_length) => string(name, place, max_length)
     :strings(max_size) => string_list(name, place, max_size)
@@ -119,6 +132,7 @@ pub fn Program.lay_out(edit self, members: [Member]) -> List<u8> {
     (word, length) = @value(member)
     var bytes = words([@twist(word), @twist(length)])
     bytes[member.width..8].copy_from(@rng.bytes(8 - member.width))
+    bytes[8 + member.length.width..].copy_from(@rng.bytes(8 - member.length.width))
     bytes
   })
 }
@@ -165,6 +179,7 @@ fn Program.value(edit self, member: Member) -> (u64, u64) {
   if member.may_be_null and @rng.chance(0.15) { return (0, u64(@rng.below(3))) }
   match member.shape {
     :signed(low, high) => (u64.wrap(low + @near(high - low)), 0)
+    :unsigned(low, high) => (low + u64(@near(Int(high - low))), 0)
     :flags(known) => (@rng.next() & known, 0)
     :string(max_length) => (@text(@near(max_length)), 0)
     :strings(max_size) => {
