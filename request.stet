@@ -109,6 +109,8 @@ pub fn Request.read<Op: Plain, Name: Plain + Equal, M: UserMemory>(
   edit into: [u8],
   item: Size = 0,
 ) -> Size {
+  claim result <= into.size
+
   step = @step(name, item)
   if step.kind is not :stream(_, :input) { panic("this argument isn't an input stream") }
   edit slot = @scratch.slots[step.slot + item]
@@ -125,6 +127,8 @@ pub fn Request.write<Op: Plain, Name: Plain + Equal, M: UserMemory>(
   bytes: [u8],
   item: Size = 0,
 ) -> Size {
+  claim result <= bytes.size
+
   step = @step(name, item)
   if step.kind is not :stream(_, :output) { panic("this argument isn't an output stream") }
   edit slot = @scratch.slots[step.slot + item]

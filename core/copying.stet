@@ -2,6 +2,7 @@
 // time.
 
 import ../memory { Address, UserMemory, page_size }
+import ./traffic { bytes_loaded, bytes_stored, load, store, was_loaded, was_stored }
 
 must not panic
 
@@ -40,12 +41,21 @@ pub fn Span.size_in_first_page(self) -> Size { min(@size, page_size - @address %
 pub fn copy_in<M: UserMemory>(edit memory: M, span: Span, edit into: [u8]) -> Size {
   require into.size <= span.size
   claim result <= into.size
+  claim result == bytes_loaded()
+  claim every at in 0..result { was_loaded(span.address + at, into[at]) }
+  claim (result < into.size) == (load returned 0)
+  claim before load(_, address, part) {
+    address == span.address + bytes_loaded() and 0 < part.size <= old into.size - bytes_loaded()
+  }
 
   var done = 0
   while done < into.size {
+    invariant 0 <= done <= into.size and done == bytes_loaded() and not load returned 0
+    invariant every at in 0..done { was_loaded(span.address + at, into[at]) }
+
     rest = span.after(done)
     end = min(done + rest.size_in_first_page(), into.size)
-    if not memory.load(rest.address, edit into[done..end]) { break }
+    if load(edit memory, rest.address, edit into[done..end]) == 0 { break }
     done = end
   }
 
@@ -56,12 +66,23 @@ pub fn copy_in<M: UserMemory>(edit memory: M, span: Span, edit into: [u8]) -> Si
 pub fn copy_out<M: UserMemory>(edit memory: M, span: Span, bytes: [u8]) -> Size {
   require bytes.size <= span.size
   claim result <= bytes.size
+  claim result == bytes_stored()
+  claim every at in 0..result { was_stored(span.address + at, bytes[at]) }
+  claim (result < bytes.size) == (store returned 0)
+  claim before store(_, address, part) {
+    address == span.address + bytes_stored()
+      and 0 < part.size <= bytes.size - bytes_stored()
+      and not store returned 0
+  }
 
   var done = 0
   while done < bytes.size {
+    invariant 0 <= done <= bytes.size and done == bytes_stored() and not store returned 0
+    invariant every at in 0..done { was_stored(span.address + at, bytes[at]) }
+
     rest = span.after(done)
     end = min(done + rest.size_in_first_page(), bytes.size)
-    if not memory.store(rest.address, bytes[done..end]) { break }
+    if store(edit memory, rest.address, bytes[done..end]) == 0 { break }
     done = end
   }
 

@@ -2,6 +2,7 @@
 
 import ../memory { UserMemory, page_size }
 import ./copying { Span, copy_in, copy_out }
+import ./traffic { bytes_loaded, bytes_stored, load, store, was_loaded, was_stored }
 
 const zeros = [u8(0); page_size]
 
@@ -16,6 +17,33 @@ pub type Cursor {
 
 pub fn Cursor.new() -> Cursor { Cursor {} }
 
+pub spec fn total_size(spans: [Span]) -> Int { spans.sum(span => span.size) }
+
+// The address of the byte that's this far along the spans.
+pub spec fn address_at(spans: [Span], position: Int) -> Int {
+  first = spans.first() else return 0
+  if position < first.size {
+    first.address + position
+  } else {
+    address_at(spans[1..], position - first.size)
+  }
+}
+
+proof fn address_in_span(spans: [Span], index: Int, offset: Int) {
+  require 0 <= index < spans.size and 0 <= offset < spans[index].size
+  claim address_at(spans, total_size(spans[..index]) + offset) == spans[index].address + offset
+
+  if index > 0 { address_in_span(spans[1..], index - 1, offset) }
+}
+
+// The cursor is as far along these spans as it says.
+pub spec fn Cursor.is_on(self, spans: [Span]) -> Bool {
+  @span <= spans.size
+    and @offset <= (if @span < spans.size { spans[@span].size } else { 0 })
+    and @moved == total_size(spans[..@span]) + @offset
+    and @moved <= total_size(spans) <= 1 << 56
+}
+
 // Fills `into` until the spans end or a page is missing, and returns how many bytes that was.
 pub fn Cursor.read<M: UserMemory>(
   edit self,
@@ -23,41 +51,101 @@ pub fn Cursor.read<M: UserMemory>(
   spans: [Span],
   edit into: [u8],
 ) -> Size {
-  @advance(spans, into.size, (span, from, to) => copy_in(edit memory, span, edit into[from..to]))
+  spec start = old @moved
+
+  proved require @is_on(spans)
+  claim never panics
+  claim @is_on(spans) and @moved == start + result and result <= into.size
+
+  // It loads the spans' next bytes, and no others.
+  claim every at in 0..result { was_loaded(address_at(spans, start + at), into[at]) }
+  claim result == bytes_loaded()
+
+  // It stops at a missing page and stays there, and nothing else cuts it short.
+  claim @is_stopped == (old @is_stopped or load returned 0)
+  claim if old @is_stopped { result == 0 }
+  claim @is_stopped or result == into.size or @moved == total_size(spans)
+
+  var done = 0
+  while done < into.size and @span < spans.size and not @is_stopped {
+    decreases (spans.size - @span) + (into.size - done) + Int(not @is_stopped)
+    invariant @is_on(spans) and @moved == start + done and 0 <= done <= into.size
+    invariant done == bytes_loaded()
+    invariant every at in 0..done { was_loaded(address_at(spans, start + at), into[at]) }
+
+    rest = @rest_of_span(spans)
+    size = min(rest.size, into.size - done)
+    copied = copy_in(edit memory, rest, edit into[done..done + size])
+    @advance(spans, copied, wanted: size)
+    done += copied
+  }
+
+  done
 }
 
 // Writes `bytes` until the spans end or a page is missing, and returns how many that was.
 pub fn Cursor.write<M: UserMemory>(edit self, edit memory: M, spans: [Span], bytes: [u8]) -> Size {
-  @advance(spans, bytes.size, (span, from, to) => copy_out(edit memory, span, bytes[from..to]))
+  spec start = old @moved
+
+  proved require @is_on(spans)
+  claim never panics
+  claim @is_on(spans) and @moved == start + result and result <= bytes.size
+
+  // Each byte that it counts has reached its place, and no others were stored.
+  claim every at in 0..result { was_stored(address_at(spans, start + at), bytes[at]) }
+  claim result == bytes_stored()
+
+  claim @is_stopped == (old @is_stopped or store returned 0)
+  claim if old @is_stopped { result == 0 }
+  claim @is_stopped or result == bytes.size or @moved == total_size(spans)
+
+  var done = 0
+  while done < bytes.size and @span < spans.size and not @is_stopped {
+    decreases (spans.size - @span) + (bytes.size - done) + Int(not @is_stopped)
+    invariant @is_on(spans) and @moved == start + done and 0 <= done <= bytes.size
+    invariant done == bytes_stored()
+    invariant every at in 0..done { was_stored(address_at(spans, start + at), bytes[at]) }
+
+    rest = @rest_of_span(spans)
+    size = min(rest.size, bytes.size - done)
+    copied = copy_out(edit memory, rest, bytes[done..done + size])
+    @advance(spans, copied, wanted: size)
+    done += copied
+  }
+
+  done
 }
 
 // Writes this many zeros, unless the spans end or a page is missing first.
 pub fn Cursor.write_zeros<M: UserMemory>(edit self, edit memory: M, spans: [Span], count: Size) {
+  proved require @is_on(spans)
+  claim never panics
+  claim @is_on(spans) and @moved == old @moved + bytes_stored()
+  claim every at in old @moved..@moved { was_stored(address_at(spans, at), 0) }
+  claim @is_stopped == (old @is_stopped or store returned 0)
+  claim @is_stopped or @moved == min(old @moved + count, total_size(spans))
+
   for done in 0..count by zeros.size {
     if @write(edit memory, spans, zeros.first_items(count - done)) < zeros.size { return }
   }
 }
 
-// `transfer` moves the bytes `from..to` of those wanted, at the start of a span, and returns how
-// many of them it could.
-inline fn Cursor.advance(
-  edit self,
-  spans: [Span],
-  wanted: Size,
-  transfer: fn(Span, Size, Size) -> Size,
-) -> Size {
-  var done = 0
-  while done < wanted and @span < spans.size and not @is_stopped {
-    decreases (spans.size - @span) + (wanted - done) + Int(not @is_stopped)
-
-    rest = spans[@span].after(@offset)
-    size = min(rest.size, wanted - done)
-    copied = transfer(rest, done, done + size)
-    done += copied
-    @is_stopped = copied < size
-    (@span, @offset) = if copied == rest.size { (@span + 1, 0) } else { (@span, @offset + copied) }
+inline fn Cursor.rest_of_span(self, spans: [Span]) -> Span {
+  proved require @is_on(spans) and @span < spans.size
+  claim result == spans[@span].after(@offset)
+  claim every at in @moved..@moved + result.size {
+    address_at(spans, at) == result.address + at - @moved
+  } by {
+    address_in_span(spans, @span, @offset + at - @moved)
   }
 
-  @moved += done
-  done
+  spans[@span].after(@offset)
+}
+
+// Moves on within a span, and stops if fewer bytes were copied than were wanted.
+inline fn Cursor.advance(edit self, spans: [Span], copied: Size, wanted: Size) {
+  @moved += copied
+  @offset += copied
+  @is_stopped = copied < wanted
+  if @offset == spans[@span].size { (@span, @offset) = (@span + 1, 0) }
 }

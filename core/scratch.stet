@@ -59,6 +59,8 @@ pub fn Scratch.copy_registers(edit self, saved: [u64], convention: Convention) {
 
 // Copies and checks each argument in turn, and stops at the first that's bad.
 pub fn Scratch.fetch_all<M: UserMemory>(edit self, edit memory: M, steps: [Step]) -> Objection? {
+  claim if result is some(objection) { objection.step < steps.size }
+
   for position, step in steps {
     count = @occurrences(step)
 
@@ -222,6 +224,8 @@ pub fn Scratch.deliver_all<M: UserMemory>(
   steps: [Step],
   results: [Size],
 ) -> Shortfall? {
+  claim if result is some(shortfall) { results.has(shortfall.step) }
+
   for position in results {
     step = steps[position]
     for item in 0..@occurrences(step) {
