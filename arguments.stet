@@ -39,6 +39,7 @@ pub type Width = Int where it == 1 or it == 2 or it == 4 or it == 8
 
 // Where a program puts a number or a pointer.
 pub type Place { internal is_register: Bool, internal offset: Size, internal width: Width }
+  where not is_register or offset + width <= argument_registers * 8
 
 // One of the argument registers, counting from 0. Give a C `int` a width of 4, since the rest of
 // its register may hold anything.

@@ -5,7 +5,7 @@ import ../registers { argument_registers }
 import ./kinds { Kind }
 
 // The scratch area's bytes begin with a copy of the argument registers.
-const registers_size = argument_registers * 8
+pub const registers_size = argument_registers * 8
 
 // The sizes in bytes of a `copying.Span` and a `scratch.Slot`.
 const span_size = 16
@@ -25,6 +25,10 @@ pub fn Footprint.union(self, other: Footprint) -> Footprint {
   }
 }
 
+pub spec fn Footprint.covers(self, other: Footprint) -> Bool {
+  other.bytes <= @bytes and other.spans <= @spans and other.slots <= @slots
+}
+
 // Where a number or a pointer is among the bytes. Inside a list of structures, each item's is
 // `stride` after the last.
 pub data Cell { offset: Size = 0, stride: Size = 0, width: Width = 8 }
@@ -40,15 +44,105 @@ pub fn part_of<T>(whole: [T], area: Area, item: Size) -> edit [T] {
   whole[start..start + area.size]
 }
 
+// A list of structures, as the arguments inside it need to know it.
+pub data Enclosure { slot: Size, max_count: Size }
+
 // How to fetch one argument. A number only has the first four fields.
 pub data Step {
   kind: Kind,
   cell: Cell,
-  holder: Size?,  // The step of the structure or list that it's a field of.
-  list: Size?,    // The slot of the list of structures that it's inside, at any depth.
+  holder: Size?,     // The step of the structure or list that it's a field of.
+  list: Enclosure?,  // The list of structures that it's inside, at any depth.
   may_be_null: Bool = false,
   length: Cell = Cell {},  // The number that gives its size or its count, if it has one.
   slot: Size = 0,          // Inside a list, this is the first item's, and the others follow.
   bytes: Area = Area {},   // For a list of structures, this is its first item.
   spans: Area = Area {},
+}
+
+// Returns the most times that this argument can occur in a call.
+pub fn Step.copies(self) -> Size { @list?.max_count else 1 }
+
+// Returns the list that this argument's fields are inside.
+pub fn Step.list_for_fields(self) -> Enclosure? {
+  if @kind is :structure_list(_, max_count, _) {
+    Enclosure { slot: @slot, max_count }
+  } else {
+    @list
+  }
+}
+
+// Everything that a call's steps use is inside its footprint, and each pointer's parts of the
+// scratch area come after all that the earlier steps use. So fetching one can't disturb another.
+pub spec fn is_laid_out(steps: [Step], footprint: Footprint) -> Bool {
+  footprint.bytes >= registers_size and every position, step in steps {
+    step.fits_in(footprint.bytes, footprint.spans, footprint.slots)
+      and step.has_room()
+      and step.has_holder_in(steps, position)
+      and every earlier in 0..position { step.comes_after(steps[earlier]) }
+  }
+}
+
+pub spec fn Step.is_pointer(self) -> Bool { @kind is not :number(_) }
+
+pub spec fn Step.comes_after(self, earlier: Step) -> Bool {
+  not @is_pointer() or earlier.fits_in(@bytes.offset, @spans.offset, @slot)
+}
+
+// All that the step uses is among the first items of each of the three lists.
+pub spec fn Step.fits_in(self, bytes: Int, spans: Int, slots: Int) -> Bool {
+  parts = if @kind is :structure_list(_, max_count, _) { max_count } else { @copies() }
+  @reads_within(bytes, slots)
+    and if @is_pointer() {
+      @bytes.start_of(parts) <= bytes
+        and @spans.start_of(@copies()) <= spans
+        and @slot + @copies() <= slots
+    } else {
+      true
+    }
+}
+
+// The same, of just the words and the count that the step is given.
+pub spec fn Step.reads_within(self, bytes: Int, slots: Int) -> Bool {
+  @cell.fits_in(bytes, @copies())
+    and @length.fits_in(bytes, @copies())
+    and (@list?.slot else -1) < slots
+}
+
+pub spec fn Cell.fits_in(self, bytes: Int, copies: Int) -> Bool {
+  copies == 0 or @offset + (copies - 1) * @stride + @width <= bytes
+}
+
+pub spec fn Area.start_of(self, item: Int) -> Int { @offset + item * @size }
+
+// A pointer's parts have the sizes that its kind needs, and come after what it's given.
+pub spec fn Step.has_room(self) -> Bool {
+  has_sizes = match @kind {
+    :number(_) => return @bytes.size == 0
+    :string(max_length) => @bytes.size == max_length + 1
+    :string_list(max_size) => @bytes.size == max_size
+    :buffer(pieces, _, max_size) => @bytes.size == max_size and @spans.size == pieces.max_count()
+    :stream(pieces, _) => @spans.size == pieces.max_count()
+    :structure(_, sizing, versions) => {
+      sizing.leading_size() <= versions.oldest <= versions.current
+        and @bytes.size == versions.current
+        and @spans.size == 1
+    }
+    :structure_list(_, _, item_size) => {
+      @list is none and @bytes.size == item_size and @spans.size == 1
+    }
+  }
+
+  has_sizes and @reads_within(@bytes.offset, @slot)
+}
+
+// An argument is in a register, or is a field of an earlier one.
+pub spec fn Step.has_holder_in(self, steps: [Step], position: Int) -> Bool {
+  at = @holder else return @list is none and @cell.stride == 0
+  at < position <= steps.size and @is_field_of(steps[at])
+}
+
+pub spec fn Step.is_field_of(self, holder: Step) -> Bool {
+  @list == holder.list_for_fields()
+    and @cell.stride == if @list is none { 0 } else { holder.bytes.size }
 }

@@ -3,17 +3,20 @@
 
 import ../arguments { Argument, Call, Versions }
 import ../mistakes { Mistake, Problem }
-import ./layout { Area, Cell, Footprint, Step }
+import ./layout { Area, Cell, Enclosure, Footprint, Step, is_laid_out }
 
 // Each step has its argument's name at the same position in `names`.
-pub data Plan<Op: Plain, Name: Plain> {
-  op: Op,
-  names: List<Name> = [],
-  steps: List<Step> = [],
-  results: List<Size> = [],  // The steps to look at after the handler, in order.
-  counted: Size? = none,     // The step whose bytes the call's result counts.
-  footprint: Footprint = Footprint {},
+pub type Plan<Op: Plain, Name: Plain> {
+  pub readonly op: Op,
+  pub readonly names: List<Name> = [],
+  pub readonly steps: List<Step> = [],
+  pub readonly results: List<Size> = [],  // The steps to look at after the handler, in order.
+  pub readonly counted: Size? = none,     // The step whose bytes the call's result counts.
+  pub readonly footprint: Footprint = Footprint {},
 }
+  claim @names.size == @steps.size
+  claim is_laid_out(@steps, @footprint)
+  claim every position in @results { position < @steps.size and @steps[position].is_pointer() }
 
 type Planner<Op: Plain, Name: Plain + Equal> { plan: Plan<Op, Name>, max_scratch: Size }
 
@@ -22,7 +25,7 @@ pub fn plan_call<Op: Plain, Name: Plain + Equal>(
   max_scratch: Size,
 ) -> Plan<Op, Name> fails Mistake<Name> {
   var planner = Planner<Op, Name> { plan: Plan { op: call.op }, max_scratch }
-  planner.add_all(call.arguments, Scope {}) catch flaw {
+  planner.add_all(call.arguments, holder: none) catch flaw {
     fail Mistake<Name> { call: call.number, argument: flaw.argument, problem: flaw.problem }
   }
 
@@ -37,78 +40,83 @@ pub fn plan_call<Op: Plain, Name: Plain + Equal>(
 
 data Flaw<Name: Plain> { argument: Name, problem: Problem }
 
-// What an argument is inside. `holder` and `list` are as in a Step, and `copies` is the most items
-// that the list can have.
-data Scope { holder: Size? = none, list: Size? = none, copies: Size = 1 }
-
 // A structure's fields come straight after it, so they're checked in its copy.
-fn Planner.add_all(edit self, arguments: [Argument<Name>], scope: Scope) fails Flaw<Name> {
+fn Planner.add_all(edit self, arguments: [Argument<Name>], holder: Size?) fails Flaw<Name> {
+  proved require (holder else -1) < @plan.steps.size
+  claim @plan.steps.size >= old @plan.steps.size
+
   for argument in arguments {
-    step = @step_for(argument, scope) catch problem {
-      fail Flaw { argument: argument.name, problem }
-    }
-
     position = @plan.steps.size
-    @plan.names.push(argument.name)
-    @plan.steps.push(step)
-    if step.kind.has_result() { @plan.results.push(position) }
-
-    @add_all(argument.fields, match step.kind {
-      :structure_list(_, max_count, _) => Scope {
-        holder: position,
-        list: step.slot,
-        copies: max_count,
-      }
-      else => Scope { ..scope, holder: position }
-    })
+    @add(argument, holder) catch problem { fail Flaw { argument: argument.name, problem } }
+    @add_all(argument.fields, holder: position)
   }
 }
 
-fn Planner.step_for(edit self, argument: Argument<Name>, scope: Scope) -> Step fails Problem {
-  if @plan.names.has(argument.name) { fail :name_used_twice }
-  if argument.place.is_register != (scope.holder is none) { fail :misplaced }
+fn Planner.add(edit self, argument: Argument<Name>, holder: Size?) fails Problem {
+  proved require (holder else -1) < @plan.steps.size
+  claim @plan.steps.size == old @plan.steps.size + Int(succeeds)
 
-  var cell = Cell { offset: argument.place.offset, width: argument.place.width }
-  if scope.holder is some(position) {
-    holder = @plan.steps[position]
-    check_field(argument, holder)
-    cell.offset += holder.bytes.offset
-    if scope.list is not none { cell.stride = holder.bytes.size }
+  if @plan.names.has(argument.name) { fail :name_used_twice }
+  var step = @step_for(argument, holder)
+  @make_room(edit step)
+
+  position = @plan.steps.size
+  @plan.names.push(argument.name)
+  @plan.steps.push(step)
+  if step.kind.has_result() { @plan.results.push(position) }
+}
+
+// Finds an argument's words. The step has no parts of the scratch area yet.
+fn Planner.step_for(self, argument: Argument<Name>, holder: Size?) -> Step fails Problem {
+  proved require (holder else -1) < @plan.steps.size
+  claim if succeeds { result.has_holder_in(@plan.steps, @plan.steps.size) }
+  claim if succeeds {
+    result.reads_within(@plan.footprint.bytes, @plan.footprint.slots)
   }
 
+  if argument.place.is_register != (holder is none) { fail :misplaced }
   var step = Step {
     kind: argument.kind,
-    cell,
-    holder: scope.holder,
-    list: scope.list,
+    cell: Cell { offset: argument.place.offset, width: argument.place.width },
+    holder,
+    list: none,
     may_be_null: argument.may_be_null,
   }
 
-  if argument.length is some(name) { step.length = @length_cell(name, scope) }
-  match argument.kind {
+  if holder is some(position) {
+    outer = @plan.steps[position]
+    check_field(argument, outer)
+    step.cell.offset = Size.of(outer.bytes.offset + step.cell.offset) else fail :scratch_too_small
+    step.list = outer.list_for_fields()
+    if step.list is not none { step.cell.stride = outer.bytes.size }
+  }
+
+  if argument.length is some(name) { step.length = @length_cell(name, step.list) }
+  step
+}
+
+fn Planner.make_room(edit self, edit step: Step) fails Problem {
+  match step.kind {
     :number(rule) => {
       if rule.has_empty_range() { fail :empty_range }
-      if argument.may_be_null { fail :not_a_pointer }
+      if step.may_be_null { fail :not_a_pointer }
     }
-    :string(max_length) => @reserve(edit step, scope, bytes: max_length + 1)
-    :string_list(max_size) => @reserve(edit step, scope, bytes: max_size)
-    :buffer(pieces, _, max_size) =>
-      @reserve(edit step, scope, bytes: max_size, spans: pieces.max_count())
+    :string(max_length) => @reserve(edit step, bytes: max_length + 1)
+    :string_list(max_size) => @reserve(edit step, bytes: max_size)
+    :buffer(pieces, _, max_size) => @reserve(edit step, bytes: max_size, spans: pieces.max_count())
     :stream(_, :both) => fail :stream_both_ways
-    :stream(pieces, _) => @reserve(edit step, scope, spans: pieces.max_count())
+    :stream(pieces, _) => @reserve(edit step, spans: pieces.max_count())
     :structure(_, sizing, Versions { oldest, current, largest }) => {
       if not (sizing.leading_size() <= oldest <= current <= largest) { fail :bad_versions }
-      @reserve(edit step, scope, bytes: current, spans: 1)
+      @reserve(edit step, bytes: current, spans: 1)
     }
     :structure_list(_, max_count, item_size) => {
-      if scope.list is not none { fail :list_in_list }
+      if step.list is not none { fail :list_in_list }
       bytes = max_count.checked_mul(item_size) else fail :scratch_too_small
-      @reserve(edit step, scope, bytes, spans: 1)
+      @reserve(edit step, bytes, spans: 1)
       step.bytes.size = item_size
     }
   }
-
-  step
 }
 
 fn check_field<Name: Plain>(field: Argument<Name>, holder: Step) fails Problem {
@@ -137,26 +145,25 @@ fn accepts_zero<Name: Plain>(field: Argument<Name>) -> Bool {
 }
 
 // A size or a count has to be checked before it's used, so it's an earlier argument.
-fn Planner.length_cell(self, name: Name, scope: Scope) -> Cell fails Problem {
+fn Planner.length_cell(self, name: Name, list: Enclosure?) -> Cell fails Problem {
   step = @plan.steps[@plan.names.find(name) else fail :no_such_length]
   :number(rule) = step.kind else fail :no_such_length
   if step.holder is some(position) and @plan.steps[position].kind.is_only_output() {
     fail :no_such_length
   }
 
-  if step.list is not none and step.list != scope.list { fail :length_in_other_list }
+  if step.list is not none and step.list != list { fail :length_in_other_list }
   if rule is :signed(low, _) and low < 0 { fail :length_may_be_negative }
   step.cell
 }
 
 // Gives a pointer its slot and its parts of the other two lists, for each item that it may be in.
-fn Planner.reserve(edit self, edit step: Step, scope: Scope, bytes: Int = 0, spans: Size = 0)
-    fails Problem {
+fn Planner.reserve(edit self, edit step: Step, bytes: Int = 0, spans: Size = 0) fails Problem {
   before = @plan.footprint
   after = Footprint {
-    bytes: grown(before.bytes, bytes, scope.copies),
-    spans: grown(before.spans, spans, scope.copies),
-    slots: grown(before.slots, 1, scope.copies),
+    bytes: grown(before.bytes, bytes, step.copies()),
+    spans: grown(before.spans, spans, step.copies()),
+    slots: grown(before.slots, 1, step.copies()),
   }
 
   if after.size() > @max_scratch { fail :scratch_too_small }

@@ -48,7 +48,7 @@ pub fn Scratch.word(self, cell: Cell, item: Size) -> u64 {
 
 // Returns how many times an argument occurs in this call.
 pub fn Scratch.occurrences(self, step: Step) -> Size {
-  if step.list is some(slot) { @slots[slot].count } else { 1 }
+  if step.list is some(list) { @slots[list.slot].count } else { 1 }
 }
 
 pub fn Scratch.copy_registers(edit self, saved: [u64], convention: Convention) {

@@ -1,6 +1,6 @@
 import callgate { Options, Table }
 import callgate/arguments {
-  Argument, Call, register, stream_list, string, structure_list, unsigned,
+  Argument, Call, field, register, stream_list, string, structure_list, unsigned,
 }
 import callgate/mistakes { Mistake }
 import ./rig { Name, Op, Rig, problem_with }
@@ -27,5 +27,11 @@ test "a table is accepted exactly if its scratch area is within the limit" {
 
 test "limits that overflow are too large, like any others" {
   list = structure_list(Name.items, register(0), :input, :count, 1 << 56, 1 << 56)
+  expect problem_with([unsigned(:count, register(1)), list]) == :scratch_too_small
+}
+
+test "a field's offset can't overflow, even in a list that holds no items" {
+  last = unsigned(Name.fd, field((1 << 56) - 8))
+  list = structure_list(Name.items, register(0), :input, :count, 0, 1 << 56, [last])
   expect problem_with([unsigned(:count, register(1)), list]) == :scratch_too_small
 }
