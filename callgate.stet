@@ -24,17 +24,36 @@ pub data Options {
 // A kernel's calls, checked and laid out once. Copies of a table share its memory.
 pub type Table<Op: Plain, Name: Plain + Equal> { contents: Frozen<Contents<Op, Name>> }
 
-type Contents<Op: Plain, Name: Plain> {
+type Contents<Op: Plain, Name: Plain + Equal> {
   options: Options,
   plans: List<Plan<Op, Name>> = [],
   positions: Map<u64, Size> = Map(),  // Where each call's number is in `plans`.
   footprint: Footprint = Footprint {},
 }
+  claim every plan in @plans { @footprint.covers(plan.footprint) }
+  claim every _, position in @positions { position < @plans.size }
+
+spec fn Contents.has_plan_for(self, call: Call<Op, Name>) -> Bool {
+  @positions.get(call.number) is some(position)
+    and @plans.get(position) is some(plan)
+    and identical(plan.op, call.op)
+    and plan.has_steps_for(call.arguments, holder: none)
+}
 
 pub fn Table.new(calls: [Call<Op, Name>], options: Options = Options {}) -> Table<Op, Name>
     fails Mistake<Name> {
+  // Each call's number leads to a plan that has all of its arguments, as they were described.
+  claim if succeeds {
+    every call in calls { result.contents.has_plan_for(call) }
+  }
+
+  claim if succeeds { result.contents.options == options }
+  claim if succeeds and not calls.is_empty() { result.scratch_size() <= options.max_scratch }
+
   var contents = Contents<Op, Name> { options }
-  for call in calls {
+  for at, call in calls {
+    invariant every earlier in calls[..at] { contents.has_plan_for(earlier) }
+
     if contents.positions.has(call.number) {
       fail Mistake<Name> { call: call.number, argument: none, problem: :number_used_twice }
     }

@@ -6,7 +6,7 @@ import ../mistakes { Mistake, Problem }
 import ./layout { Area, Cell, Enclosure, Footprint, Step, is_laid_out }
 
 // Each step has its argument's name at the same position in `names`.
-pub type Plan<Op: Plain, Name: Plain> {
+pub type Plan<Op: Plain, Name: Plain + Equal> {
   pub readonly op: Op,
   pub readonly names: List<Name> = [],
   pub readonly steps: List<Step> = [],
@@ -18,23 +18,82 @@ pub type Plan<Op: Plain, Name: Plain> {
   claim is_laid_out(@steps, @footprint)
   claim every position in @results { position < @steps.size and @steps[position].is_pointer() }
 
+// Looking up each argument's name finds a step that says what its description does, and so does
+// looking up each of its fields.
+pub spec fn Plan.has_steps_for(self, arguments: [Argument<Name>], holder: Int?) -> Bool {
+  every argument in arguments {
+    @names.find(argument.name) is some(position)
+      and @has_step_for(argument, position, holder)
+      and @has_steps_for(argument.fields, position)
+  }
+}
+
+spec fn Plan.has_step_for(self, argument: Argument<Name>, position: Int, holder: Int?) -> Bool {
+  step = @steps.get(position) else return false
+  if holder is some(outer) and not (0 <= outer < position) { return false }
+  start = if holder is some(outer) { @steps[outer].bytes.offset } else { 0 }
+  if argument.length is some(name) {
+    source = @names.find(name) else return false
+    if source >= position or step.length != @steps[source].cell { return false }
+  }
+
+  step.kind == argument.kind
+    and step.may_be_null == argument.may_be_null
+    and step.holder == holder
+    and step.cell.offset == start + argument.place.offset
+    and step.cell.width == argument.place.width
+}
+
+spec fn Plan.extends(self, earlier: Plan<Op, Name>) -> Bool {
+  earlier.names.is_prefix_of(@names) and earlier.steps.is_prefix_of(@steps)
+}
+
+proof fn steps_are_kept<Op: Plain, Name: Plain + Equal>(
+  earlier: Plan<Op, Name>,
+  later: Plan<Op, Name>,
+  arguments: [Argument<Name>],
+  holder: Int?,
+) {
+  require later.extends(earlier) and earlier.has_steps_for(arguments, holder)
+  claim later.has_steps_for(arguments, holder)
+
+  prove every argument in arguments {
+    later.names.find(argument.name) is some(position)
+      and later.has_step_for(argument, position, holder)
+      and later.has_steps_for(argument.fields, position)
+  } by {
+    if earlier.names.find(argument.name) is some(at) {
+      prove later.names.find(argument.name) == at
+      prove later.has_step_for(argument, at, holder)
+      steps_are_kept(earlier, later, argument.fields, at)
+    }
+  }
+}
+
 type Planner<Op: Plain, Name: Plain + Equal> { plan: Plan<Op, Name>, max_scratch: Size }
 
 pub fn plan_call<Op: Plain, Name: Plain + Equal>(
   call: Call<Op, Name>,
   max_scratch: Size,
 ) -> Plan<Op, Name> fails Mistake<Name> {
+  // No argument is left out or changed, at any depth.
+  claim if succeeds {
+    identical(result.op, call.op) and result.has_steps_for(call.arguments, holder: none)
+  }
+
   var planner = Planner<Op, Name> { plan: Plan { op: call.op }, max_scratch }
   planner.add_all(call.arguments, holder: none) catch flaw {
     fail Mistake<Name> { call: call.number, argument: flaw.argument, problem: flaw.problem }
   }
 
+  spec complete = planner.plan
   if call.counts is some(name) {
     planner.mark_counted(name) catch problem {
       fail Mistake<Name> { call: call.number, argument: name, problem }
     }
   }
 
+  proof steps_are_kept(complete, planner.plan, call.arguments, holder: none)
   planner.plan
 }
 
@@ -43,18 +102,29 @@ data Flaw<Name: Plain> { argument: Name, problem: Problem }
 // A structure's fields come straight after it, so they're checked in its copy.
 fn Planner.add_all(edit self, arguments: [Argument<Name>], holder: Size?) fails Flaw<Name> {
   proved require (holder else -1) < @plan.steps.size
-  claim @plan.steps.size >= old @plan.steps.size
+  claim @plan.extends(old @plan)
+  claim if succeeds { @plan.has_steps_for(arguments, holder) }
 
-  for argument in arguments {
+  for at, argument in arguments {
+    invariant @plan.extends(old @plan) and @plan.has_steps_for(arguments[..at], holder)
+
+    spec before = @plan
     position = @plan.steps.size
     @add(argument, holder) catch problem { fail Flaw { argument: argument.name, problem } }
     @add_all(argument.fields, holder: position)
+    proof steps_are_kept(before, @plan, arguments[..at], holder)
+    prove @plan.names.find(argument.name) == position
+    prove @plan.has_step_for(argument, position, holder)
   }
 }
 
 fn Planner.add(edit self, argument: Argument<Name>, holder: Size?) fails Problem {
   proved require (holder else -1) < @plan.steps.size
-  claim @plan.steps.size == old @plan.steps.size + Int(succeeds)
+  claim @plan.extends(old @plan)
+  claim if succeeds {
+    @plan.names.find(argument.name) == old @plan.steps.size
+      and @plan.has_step_for(argument, old @plan.steps.size, holder)
+  }
 
   if @plan.names.has(argument.name) { fail :name_used_twice }
   var step = @step_for(argument, holder)
