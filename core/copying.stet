@@ -23,6 +23,10 @@ pub fn user_span(pointer: u64, size: u64, user_end: Address) -> Span? {
   Span { address: Address(pointer), size: Size(size) }
 }
 
+pub spec fn is_in_user_space(address: Int, size: Int, user_end: Int) -> Bool {
+  size == 0 or (address > 0 and address + size <= user_end)
+}
+
 pub spec fn Span.is_within(self, user_end: Int) -> Bool {
   @address > 0 and @address + @size <= user_end
 }

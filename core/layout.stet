@@ -72,11 +72,11 @@ pub fn Step.list_for_fields(self) -> Enclosure? {
   }
 }
 
-// Everything that a call's steps use is inside its footprint, and each pointer's parts of the
+// Everything that a call's steps use fits in lists of these sizes, and each pointer's parts of the
 // scratch area come after all that the earlier steps use. So fetching one can't disturb another.
-pub spec fn is_laid_out(steps: [Step], footprint: Footprint) -> Bool {
-  footprint.bytes >= registers_size and every position, step in steps {
-    step.fits_in(footprint.bytes, footprint.spans, footprint.slots)
+pub spec fn is_laid_out(steps: [Step], bytes: Int, spans: Int, slots: Int) -> Bool {
+  bytes >= registers_size and every position, step in steps {
+    step.fits_in(bytes, spans, slots)
       and step.has_room()
       and step.has_holder_in(steps, position)
       and every earlier in 0..position { step.comes_after(steps[earlier]) }

@@ -64,6 +64,7 @@ spec fn values_of(width: Width) -> Int {
 // Reads a little-endian number.
 pub fn load_word(bytes: [u8], at: Size, width: Width) -> u64 {
   require at + width <= bytes.size
+  claim result == little_endian(bytes[at..at + width]) and result < values_of(width)
 
   match width {
     1 => bytes[at]

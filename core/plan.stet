@@ -15,7 +15,7 @@ pub type Plan<Op: Plain, Name: Plain + Equal> {
   pub readonly footprint: Footprint = Footprint {},
 }
   claim @names.size == @steps.size
-  claim is_laid_out(@steps, @footprint)
+  claim is_laid_out(@steps, @footprint.bytes, @footprint.spans, @footprint.slots)
   claim every position in @results { position < @steps.size and @steps[position].is_pointer() }
 
 // Looking up each argument's name finds a step that says what its description does, and so does

@@ -1,14 +1,17 @@
 // The fixed area that holds a call's arguments and results, and the code that fills and empties it.
 
+part scratch_terms, proofs/scratch
+
 import ../arguments { Direction }
 import ../memory { Address, UserMemory }
 import ../outcome { Reason }
 import ../registers { Convention }
+import ./allowed { Fetched }
 import ./buffer_lists { copy_buffer_list }
 import ./copying { Span, copy_in, empty_span, user_span }
 import ./cursor { Cursor }
 import ./kinds { Pieces, Sizing }
-import ./layout { Cell, Footprint, Step, part_of }
+import ./layout { Cell, Footprint, Step, is_laid_out, part_of }
 import ./numbers { load_word }
 import ./strings { copy_string, copy_strings }
 import ./versions { check_size, copy_structure }
@@ -43,6 +46,8 @@ pub fn Scratch.new(footprint: Footprint, user_end: Address) -> Scratch {
 }
 
 pub fn Scratch.word(self, cell: Cell, item: Size) -> u64 {
+  claim result == word_at(@bytes, cell, item)
+
   load_word(@bytes, cell.offset_for(item), cell.width)
 }
 
@@ -59,22 +64,35 @@ pub fn Scratch.copy_registers(edit self, saved: [u64], convention: Convention) {
 
 // Copies and checks each argument in turn, and stops at the first that's bad.
 pub fn Scratch.fetch_all<M: UserMemory>(edit self, edit memory: M, steps: [Step]) -> Objection? {
-  claim if result is some(objection) { objection.step < steps.size }
+  proved require @suits(steps)
+  claim @suits(steps) and @user_end == old @user_end
+  claim if result is some(objection) { objection.step < steps.size } else { @has_allowed(steps) }
 
   for position, step in steps {
+    invariant @has_allowed(steps[..position])
+
+    proof count_is_limited(self, steps, position)
     count = @occurrences(step)
 
     // Most arguments are numbers, so they get a loop of their own that makes no calls.
     if step.kind is :number(rule) {
       for item in 0..count {
+        invariant @has_allowed_items(step, item)
+
         reason = rule.objection(@word(step.cell, item), step.cell.width) else continue
         return Objection { step: position, item, reason }
       }
     } else {
       for item in 0..count {
+        invariant @has_allowed(steps[..position]) and @has_allowed_items(step, item)
+        invariant @count_of(step) == count
+
+        spec before = self
         @follow(edit memory, step, item) catch reason {
           return Objection { step: position, item, reason }
         }
+
+        proof allowed_are_kept(before, self, steps, position, item)
       }
     }
   }
@@ -84,6 +102,10 @@ pub fn Scratch.fetch_all<M: UserMemory>(edit self, edit memory: M, steps: [Step]
 
 // Fetches what a pointer leads to.
 fn Scratch.follow<M: UserMemory>(edit self, edit memory: M, step: Step, item: Size) fails Reason {
+  proved require step.is_pointer() and @has_room_for(step, item)
+  claim @keeps_all_before(old self, step, item)
+  claim if succeeds { @fetched(step, item).is_allowed(step, @user_end) }
+
   pointer = @word(step.cell, item)
   if pointer == 0 and step.may_be_null {
     @slots[step.slot + item] = Slot { is_null: true }

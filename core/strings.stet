@@ -3,7 +3,7 @@
 import ../arguments { Width }
 import ../memory { Address, UserMemory }
 import ../outcome { Reason }
-import ./copying { copy_in, user_span }
+import ./copying { copy_in, is_in_user_space, user_span }
 import ./numbers { load_word }
 
 must not panic
@@ -23,6 +23,8 @@ pub fn copy_string<M: UserMemory>(
   claim if succeeds {
     result < into.size and into[result] == 0 and not into[..result].has(0)
   }
+
+  claim if succeeds { is_in_user_space(pointer, result + 1, user_end) }
 
   if pointer >= u64(user_end) { fail :bad_address }
   reach = min(into.size, user_end - Int(pointer))
@@ -50,21 +52,32 @@ pub fn copy_strings<M: UserMemory>(
   user_end: Address,
   edit into: [u8],
 ) -> Packed fails Reason {
-  claim if succeeds { result.size <= into.size }
+  claim if succeeds {
+    result.size <= into.size
+      and result.count == into[..result.size].count_of(0)
+      and (result.size == 0 or into[result.size - 1] == 0)
+      and is_in_user_space(pointer, (result.count + 1) * width, user_end)
+  }
 
   var count = 0, size = 0, next = pointer, entry = [u8(0); 8]
   loop {
     decreases into.size - size
+    invariant 0 <= count <= size <= into.size and next == pointer + count * width
+    invariant count == into[..size].count_of(0) and (size == 0 or into[size - 1] == 0)
+    invariant count == 0 or pointer > 0
 
     span = user_span(next, u64(width), user_end) else fail :bad_address
     if copy_in(edit memory, span, edit entry[..width]) < width { fail :bad_address }
     string = load_word(entry, 0, width)
     if string == 0 { return Packed { count, size } }
 
+    spec packed = into[..size]
     length = copy_string(edit memory, string, user_end, edit into[size..]) catch reason {
       fail if reason is :string_too_long { :too_large } else { reason }
     }
 
+    prove into[size..size + length].count_of(0) == 0
+    prove into[..size + length + 1] == packed + into[size..size + length] + [0]
     count += 1
     size += length + 1
     next = u64(span.address + width)

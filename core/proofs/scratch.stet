@@ -1,0 +1,117 @@
+// Why fetching one argument leaves the earlier ones as they were.
+
+part of scratch
+
+proof fn word_is_kept(before: [u8], after: [u8], end: Int, cell: Cell, item: Int, copies: Int) {
+  require agree_up_to(after, before, end) and cell.fits_in(end, copies) and 0 <= item < copies
+  claim word_at(after, cell, item) == word_at(before, cell, item)
+
+  mul_monotonic(item, copies - 1, cell.stride)
+  window_is_kept(before, after, end, cell.offset + item * cell.stride, cell.width)
+}
+
+proof fn window_is_kept<T: Exact>(before: [T], after: [T], end: Int, start: Int, size: Int) {
+  require agree_up_to(after, before, end) and start + size <= end
+  claim identical(window(after, start, size), window(before, start, size))
+}
+
+proof fn fetched_is_kept(
+  before: Scratch,
+  after: Scratch,
+  step: Step,
+  item: Int,
+  other: Step,
+  at: Int,
+) {
+  require after.keeps_all_before(before, step, item)
+  require step.is_pointer() and before.has_room_for(step, item) and before.has_room_for(other, at)
+  require step.comes_after(other) or (other == step and at < item)
+  claim identical(after.fetched(other, at), before.fetched(other, at))
+
+  end = step.bytes.start_of(item)
+  word_is_kept(before.bytes, after.bytes, end, other.cell, at, other.copies())
+  word_is_kept(before.bytes, after.bytes, end, other.length, at, other.copies())
+  if other.is_pointer() {
+    slot = before.slot_of(other, at)
+    prove identical(after.slot_of(other, at), slot)
+    parts = if other.kind is :structure_list(_, max_count, _) {
+      min(slot.count, max_count)
+    } else {
+      1
+    }
+
+    window_is_kept(
+      before.bytes,
+      after.bytes,
+      end,
+      other.bytes.start_of(at),
+      parts * other.bytes.size,
+    )
+    window_is_kept(
+      before.spans,
+      after.spans,
+      step.spans.start_of(item),
+      other.spans.start_of(at),
+      min(slot.span_count, other.spans.size),
+    )
+  }
+}
+
+proof fn items_are_kept(
+  before: Scratch,
+  after: Scratch,
+  step: Step,
+  item: Int,
+  other: Step,
+  count: Int,
+) {
+  require after.keeps_all_before(before, step, item)
+  require step.is_pointer() and before.has_room_for(step, item)
+  require count == 0 or before.has_room_for(other, count - 1)
+  require step.comes_after(other) or (other == step and count <= item)
+  require before.has_allowed_items(other, count)
+  claim after.has_allowed_items(other, count) and after.count_of(other) == before.count_of(other)
+
+  prove every at in 0..count { after.fetched(other, at).is_allowed(other, after.user_end) } by {
+    fetched_is_kept(before, after, step, item, other, at)
+  }
+}
+
+proof fn allowed_are_kept(
+  before: Scratch,
+  after: Scratch,
+  steps: [Step],
+  position: Int,
+  item: Int,
+) {
+  require 0 <= position < steps.size and before.suits(steps)
+  require steps[position].is_pointer() and 0 <= item < steps[position].copies()
+  require after.keeps_all_before(before, steps[position], item)
+  require before.has_allowed(steps[..position]) and before.has_allowed_items(steps[position], item)
+  claim after.has_allowed(steps[..position]) and after.has_allowed_items(steps[position], item)
+  claim after.count_of(steps[position]) == before.count_of(steps[position])
+
+  step = steps[position]
+  items_are_kept(before, after, step, item, step, item)
+  prove every other in steps[..position] {
+    after.count_of(other) <= other.copies()
+      and after.has_allowed_items(other, after.count_of(other))
+  } by {
+    items_are_kept(before, after, step, item, other, before.count_of(other))
+  }
+}
+
+// A field occurs as often as its holder does, or as its list has items.
+proof fn count_is_limited(scratch: Scratch, steps: [Step], position: Int) {
+  require 0 <= position < steps.size
+    and scratch.suits(steps)
+    and scratch.has_allowed(steps[..position])
+  claim scratch.count_of(steps[position]) <= steps[position].copies()
+
+  if steps[position].holder is some(at) {
+    holder = steps[..position][at]
+    if holder.kind is :structure_list(_, _, _) {
+      prove scratch.fetched(holder, 0).is_allowed(holder, scratch.user_end)
+    }
+  }
+}

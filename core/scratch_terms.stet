@@ -1,0 +1,79 @@
+// The words in which claims describe a scratch area.
+
+part of scratch
+
+// The scratch area is large enough for these steps, and they don't overlap in it.
+pub spec fn Scratch.suits(self, steps: [Step]) -> Bool {
+  is_laid_out(steps, @bytes.size, @spans.size, @slots.size)
+}
+
+pub spec fn Scratch.has_room_for(self, step: Step, item: Int) -> Bool {
+  step.has_room()
+    and step.fits_in(@bytes.size, @spans.size, @slots.size)
+    and 0 <= item < step.copies()
+}
+
+// Each of the call's arguments, in each item of its list, is one that the table allows.
+pub spec fn Scratch.has_allowed(self, steps: [Step]) -> Bool {
+  every step in steps {
+    @count_of(step) <= step.copies() and @has_allowed_items(step, @count_of(step))
+  }
+}
+
+pub spec fn Scratch.has_allowed_items(self, step: Step, count: Int) -> Bool {
+  every item in 0..count { @fetched(step, item).is_allowed(step, @user_end) }
+}
+
+pub spec fn Scratch.count_of(self, step: Step) -> Int {
+  if step.list is some(list) { @slots.get(list.slot)?.count else 0 } else { 1 }
+}
+
+pub spec fn Scratch.fetched(self, step: Step, item: Int) -> Fetched {
+  word = word_at(@bytes, step.cell, item)
+  if not step.is_pointer() {
+    return Fetched { word, length: 0, slot: unused_slot, bytes: [], spans: [] }
+  }
+
+  slot = @slot_of(step, item)
+  parts = if step.kind is :structure_list(_, max_count, _) { min(slot.count, max_count) } else { 1 }
+  Fetched {
+    word,
+    length: word_at(@bytes, step.length, item),
+    slot,
+    bytes: window(@bytes, step.bytes.start_of(item), parts * step.bytes.size),
+    spans: @spans_of(step, item),
+  }
+}
+
+const unused_slot = Slot {}
+
+pub spec fn Scratch.slot_of(self, step: Step, item: Int) -> Slot {
+  if 0 <= step.slot + item < @slots.size { @slots[step.slot + item] } else { unused_slot }
+}
+
+pub spec fn Scratch.spans_of(self, step: Step, item: Int) -> [Span] {
+  window(@spans, step.spans.start_of(item), min(@slot_of(step, item).span_count, step.spans.size))
+}
+
+spec fn word_at(bytes: [u8], cell: Cell, item: Int) -> u64 {
+  opaque
+
+  number = little_endian(window(bytes, cell.offset + item * cell.stride, cell.width))
+  if 0 <= number < 1 << 64 { u64(number) } else { 0 }
+}
+
+spec fn window<T: Exact>(whole: [T], start: Int, size: Int) -> [T] {
+  if 0 <= start <= start + size <= whole.size { whole[start..start + size] } else { [] }
+}
+
+// Nothing has changed that comes before this item's parts of the scratch area.
+spec fn Scratch.keeps_all_before(self, earlier: Scratch, step: Step, item: Int) -> Bool {
+  @user_end == earlier.user_end
+    and agree_up_to(@bytes, earlier.bytes, step.bytes.start_of(item))
+    and agree_up_to(@spans, earlier.spans, step.spans.start_of(item))
+    and agree_up_to(@slots, earlier.slots, step.slot + item)
+}
+
+spec fn agree_up_to<T: Exact>(a: [T], b: [T], end: Int) -> Bool {
+  a.size == b.size and every at in 0..min(end, a.size) { identical(a[at], b[at]) }
+}
