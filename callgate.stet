@@ -9,7 +9,7 @@ import ./arguments { Call }
 import ./core/layout { Footprint, Step, part_of }
 import ./core/numbers { sign_extend, store_word }
 import ./core/plan { Plan, plan_call }
-import ./core/scratch { Scratch, Slot }
+import ./core/scratch { Objection, Scratch, Slot, slip, stays_ready }
 import ./memory { Address, UserMemory }
 import ./mistakes { Mistake }
 import ./outcome { Outcome, Partial, Refusal }
@@ -81,7 +81,7 @@ pub unique type Gate<Op: Plain, Name: Plain + Equal> { request: Request<Op, Name
 pub fn Gate.new(table: Table<Op, Name>) -> Gate<Op, Name> {
   contents = table.contents
   scratch = Scratch.new(contents.footprint, contents.options.user_end)
-  Gate { request: Request { table: contents, call: 0, scratch } }
+  Gate { request: Request { table: contents, call: no_call, scratch } }
 }
 
 // Serves the call in a program's saved registers, and sets its result register. The handler only
@@ -103,6 +103,14 @@ pub fn Gate.dispatch<Op: Plain, Name: Plain + Equal, M: UserMemory, E>(
   outcome
 }
 
+// The kernel has saved every register that its convention uses.
+internal spec fn Gate.has_registers(self, count: Int) -> Bool {
+  convention = @request.table.options.convention
+  convention.number < count
+    and convention.result < count
+    and every register in convention.arguments { register < count }
+}
+
 fn Gate.result_register(self) -> Size { @request.table.options.convention.result }
 
 fn Request.serve<Op: Plain, Name: Plain + Equal, M: UserMemory, E>(
@@ -111,29 +119,38 @@ fn Request.serve<Op: Plain, Name: Plain + Equal, M: UserMemory, E>(
   edit memory: M,
   handler: fn(edit Request<Op, Name>, edit M) -> Int fails E,
 ) -> Outcome<Name> fails E {
-  @call = @table.positions.get(saved[@table.options.convention.number]) else return :unknown_call
-  if @fetch(saved, edit memory) is some(refusal) { return :refused(refusal) }
+  call = @table.positions.get(saved[@table.options.convention.number]) else return :unknown_call
+  @scratch.copy_registers(saved, @table.options.convention)
+  if @fetch(call, edit memory) is some(refusal) { return :refused(refusal) }
   value = handler(edit self, edit memory)
   @deliver(edit memory, value)
 }
 
 fn Request.fetch<Op: Plain, Name: Plain + Equal, M: UserMemory>(
   edit self,
-  saved: [u64],
+  call: Size,
   edit memory: M,
 ) -> Refusal<Name>? {
-  plan = @table.plans[@call]
-  @scratch.copy_registers(saved, @table.options.convention)
-  objection = try @scratch.fetch_all(edit memory, plan.steps)
-  Refusal { argument: plan.names[objection.step], item: objection.item, reason: objection.reason }
+  proved require call < @table.plans.size
+  claim never panics
+  claim @call == if result is none { call } else { no_call }
+
+  plan = @table.plans[call]
+  objection = @scratch.fetch_all(edit memory, plan.steps)
+  @call = if objection is none { call } else { no_call }
+  Objection { step, item, reason } = try objection
+  Refusal { argument: plan.names[step], item, reason }
 }
 
 fn Request.deliver<Op: Plain, Name: Plain + Equal, M: UserMemory>(
-  edit self,
+  self,
   edit memory: M,
   value: Int,
 ) -> Outcome<Name> {
-  plan = @table.plans[@call]
+  proved require @call < @table.plans.size
+  claim never panics
+
+  plan = @plan()
   shortfall = @scratch.deliver_all(edit memory, plan.steps, plan.results) else return :done(value)
   :partial(Partial {
     value,

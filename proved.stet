@@ -3,7 +3,7 @@
 // handler that uses each of a request's methods, for any table and whatever a program passes.
 
 import ./callgate { Gate, Request }
-import ./core/scratch { Scratch }
+import ./core/scratch { Scratch, slip }
 import ./memory { Address, AddressSpace, UserMemory }
 import ./outcome { Outcome }
 
@@ -11,13 +11,15 @@ pub fn dispatch_on_simulated_memory(
   edit gate: Gate<Int, Int>,
   edit saved: [u64],
   edit space: AddressSpace,
+  moves: [Move],
+  edit block: [u8],
 ) -> Outcome<Int> {
   claim never allocates
 
   gate.dispatch(
     edit saved,
     edit space,
-    (edit request, edit user) => handle(edit request, edit user),
+    (edit request, edit user) => handle(edit request, edit user, moves, edit block),
   )
 }
 
@@ -38,12 +40,18 @@ AnyMemory is UserMemory {
   fn store(edit self, address: Address, bytes: [u8]) -> Bool { Adversary.store(address, bytes) }
 }
 
-pub fn dispatch_on_any_memory(edit gate: Gate<Int, Int>, edit saved: [u64]) -> Outcome<Int>
-    uses Adversary {
+pub fn dispatch_on_any_memory(
+  edit gate: Gate<Int, Int>,
+  edit saved: [u64],
+  moves: [Move],
+  edit block: [u8],
+) -> Outcome<Int> uses Adversary {
+  proved require gate.has_registers(saved.size)
   claim terminates
+  claim never panics except [slip]
 
   // The handler runs once if the checks find nothing wrong, and otherwise not at all.
-  claim before handle(_, _) { last Scratch.fetch_all returned none }
+  claim before handle(_, _, _, _) { last Scratch.fetch_all returned none }
   claim handle.calls.size == if result is :done(_) | :partial(_) { 1 } else { 0 }
 
   // A call that's refused writes nothing.
@@ -53,30 +61,75 @@ pub fn dispatch_on_any_memory(edit gate: Gate<Int, Int>, edit saved: [u64]) -> O
   gate.dispatch(
     edit saved,
     edit memory,
-    (edit request, edit user) => handle(edit request, edit user),
+    (edit request, edit user) => handle(edit request, edit user, moves, edit block),
   )
 }
 
-fn handle<M: UserMemory>(edit request: Request<Int, Int>, edit memory: M) -> Int {
-  var block = [u8(0); 16]
-  match request.op() {
-    0 => request.int(0)
-    1 => Int.wrap(request.uint(0))
-    2 => Int(request.is_null(0))
-    3 => request.size(0)
-    4 => request.bytes(0).size
-    5 => request.count(0)
-    6 => {
-      var strings = request.strings(0)
+pub type Method =
+  | op
+  | int
+  | uint
+  | is_null
+  | size
+  | bytes
+  | count
+  | strings
+  | room
+  | put
+  | read
+  | write
+  | edit_bytes
+  | set(i128)
+
+// One use of a request. `size` limits the bytes that it moves.
+pub data Move { method: Method, name: Int, item: Size, size: Size }
+
+fn handle<M: UserMemory>(
+  edit request: Request<Int, Int>,
+  edit memory: M,
+  moves: [Move],
+  edit block: [u8],
+) -> Int {
+  var value = 0
+  for move in moves {
+    value = make(move, edit request, edit memory, edit block[..min(move.size, block.size)])
+  }
+
+  value
+}
+
+fn make<M: UserMemory>(
+  move: Move,
+  edit request: Request<Int, Int>,
+  edit memory: M,
+  edit block: [u8],
+) -> Int {
+  claim never panics except [slip]
+
+  (name, item) = (move.name, move.item)
+  match move.method {
+    :op => request.op()
+    :int => request.int(name, item)
+    :uint => Int.wrap(request.uint(name, item))
+    :is_null => Int(request.is_null(name, item))
+    :size => request.size(name, item)
+    :bytes => request.bytes(name, item).size
+    :count => request.count(name, item)
+    :strings => {
+      var strings = request.strings(name, item)
       strings.next()?.size else 0
     }
-    7 => request.room(0)
-    8 => request.put(0, block)
-    9 => request.read(0, edit memory, edit block)
-    10 => request.write(0, edit memory, block)
-    11 => request.edit_bytes(0).size
-    else => {
-      request.set(0, 1)
+    :room => request.room(name, item)
+    :put => request.put(name, block, item)
+    :read => request.read(name, edit memory, edit block, item)
+    :write => request.write(name, edit memory, block, item)
+    :edit_bytes => {
+      edit bytes = request.edit_bytes(name, item)
+      if bytes.size == block.size { bytes.copy_from(block) }
+      0
+    }
+    :set(value) => {
+      request.set(name, value, item)
       0
     }
   }

@@ -9,24 +9,43 @@ part of callgate
 // and has to be less than the list's `count`.
 pub unique type Request<Op: Plain, Name: Plain + Equal> {
   table: Frozen<Contents<Op, Name>>,
-  call: Size,  // Its position among the table's plans.
+  call: Size,  // Its position among the table's plans, or `no_call` if it wasn't accepted.
   scratch: Scratch,
 }
+  claim every plan in @table.plans { @scratch.suits(plan.steps) }
+  claim @scratch.user_end == @table.options.user_end
+  claim if @table.plans.get(@call) is some(plan) { @scratch.is_ready(plan.steps) }
 
-pub fn Request.op(self) -> Op { @table.plans[@call].op }
+// An optional position would cost each of a request's methods another test.
+const no_call: Size = 1 << 56
+
+spec fn Request.steps(self) -> [Step] {
+  if @call < @table.plans.size { @table.plans[@call].steps } else { [] }
+}
+
+inline fn Request.plan(self) -> read Plan<Op, Name> {
+  if @call >= @table.plans.size { slip("this request has no call") }
+  @table.plans[@call]
+}
+
+pub fn Request.op(self) -> Op { @plan().op }
 
 // Returns a `signed` argument.
 pub fn Request.int(self, name: Name, item: Size = 0) -> Int {
+  claim never panics except [slip]
+
   step = @step(name, item)
-  if step.kind is not :number(:signed(_, _)) { panic("this argument isn't a signed number") }
+  if step.kind is not :number(:signed(_, _)) { slip("this argument isn't a signed number") }
   sign_extend(@scratch.word(step.cell, item), step.cell.width)
 }
 
 // Returns an `unsigned` or a `flags` argument.
 pub fn Request.uint(self, name: Name, item: Size = 0) -> u64 {
+  claim never panics except [slip]
+
   step = @step(name, item)
   if step.kind is not :number(:unsigned(_, _) | :flags(_)) {
-    panic("this argument isn't an unsigned number or flags")
+    slip("this argument isn't an unsigned number or flags")
   }
 
   @scratch.word(step.cell, item)
@@ -34,44 +53,71 @@ pub fn Request.uint(self, name: Name, item: Size = 0) -> u64 {
 
 // Changes a number in an output structure. The value has to fit in the field.
 pub fn Request.set(edit self, name: Name, value: i128, item: Size = 0) {
+  claim never panics except [slip]
+
   step = @step(name, item)
-  :number(rule) = step.kind else panic("this argument isn't a number")
-  word = rule.encode(value, step.cell.width) else panic("the value doesn't fit in its field")
-  holder = @table.plans[@call].steps[step.holder else panic("a register can't be set")]
-  @scratch.mark_changed(holder, item)
+  :number(rule) = step.kind else slip("this argument isn't a number")
+  word = rule.encode(value, step.cell.width) else slip("the value doesn't fit in its field")
+  holder = @plan().steps[step.holder else slip("a register can't be set")]
+  @mark_changed(holder, item)
   store_word(edit @scratch.bytes, step.cell.offset_for(item), step.cell.width, word)
 }
 
 // Returns all of an output structure, for what `set` can't write, such as an array of characters.
 pub fn Request.edit_bytes(edit self, name: Name, item: Size = 0) -> edit [u8] {
   step = @step_for_bytes(name, item)
-  @scratch.mark_changed(step, item)
+  @mark_changed(step, item)
   part_of(edit @scratch.bytes, step.bytes, item)
+}
+
+inline fn Request.mark_changed(edit self, step: Step, item: Size) {
+  spec is_list = step.kind is :structure_list(_, _, _)
+
+  proved require @steps().has(step)
+  proved require item
+    < if is_list { @scratch.slot_of(step, 0).count } else { @scratch.count_of(step) }
+  claim never panics except [slip]
+
+  spec (before, steps) = (@scratch, @steps())
+  prove before.suits(steps) and before.is_ready(steps)
+  @scratch.mark_changed(step, item)
+  spec owner = if is_list { 0 } else { item }
+  prove @scratch.only_changes_slot(before, step, owner)
+  prove @scratch.is_sound(step, owner)
+  proof stays_ready(before, @scratch, steps, step, owner)
 }
 
 // Says whether the program passed null for a pointer that's marked `or_null`.
 pub fn Request.is_null(self, name: Name, item: Size = 0) -> Bool {
+  claim never panics except [slip]
+
   @slot(@step(name, item), item).is_null
 }
 
 // Returns how many bytes the program passed, or has room for.
 pub fn Request.size(self, name: Name, item: Size = 0) -> Size {
+  claim never panics except [slip]
+
   @slot(@step(name, item), item).size
 }
 
 // Returns the kernel's copy of a structure, an input buffer, or a string without its terminator.
 // Given a list of structures, it returns the one that `item` picks, and so does `edit_bytes`.
 pub fn Request.bytes(self, name: Name, item: Size = 0) -> [u8] {
+  claim never panics except [slip]
+
   step = @step_for_bytes(name, item)
   match step.kind {
     :string(_) | :buffer(_, :input | :both, _) => @held(step, item)
     :structure(_, _, _) | :structure_list(_, _, _) => part_of(@scratch.bytes, step.bytes, item)
-    else => panic("this argument has no bytes to read")
+    else => slip("this argument has no bytes to read")
   }
 }
 
 // Returns how many more bytes `put` would accept.
 pub fn Request.room(self, name: Name, item: Size = 0) -> Size {
+  claim never panics except [slip]
+
   step = @output_step(name, item)
   room_in(step, @slot(step, item))
 }
@@ -79,19 +125,26 @@ pub fn Request.room(self, name: Name, item: Size = 0) -> Size {
 // Adds bytes to an output buffer, to be copied back once the handler returns. Returns how many
 // there was room for. The program's other bytes are left alone.
 pub fn Request.put(edit self, name: Name, bytes: [u8], item: Size = 0) -> Size {
+  claim never panics except [slip]
+
   step = @output_step(name, item)
+  spec (before, steps) = (@scratch, @steps())
+  prove before.suits(steps) and before.is_ready(steps)
   edit slot = @scratch.slots[step.slot + item]
   size = min(bytes.size, room_in(step, slot))
   edit area = part_of(edit @scratch.bytes, step.bytes, item)
   area[slot.filled..slot.filled + size].copy_from(bytes[..size])
   slot.filled += size
+  prove @scratch.only_changes_slot(before, step, item)
+  prove @scratch.is_sound(step, item)
+  proof stays_ready(before, @scratch, steps, step, item)
   size
 }
 
 fn Request.output_step(self, name: Name, item: Size) -> Step {
   step = @step(name, item)
   if step.kind is not :buffer(_, :output | :both, _) {
-    panic("this argument isn't an output buffer")
+    slip("this argument isn't an output buffer")
   }
 
   step
@@ -109,13 +162,20 @@ pub fn Request.read<Op: Plain, Name: Plain + Equal, M: UserMemory>(
   edit into: [u8],
   item: Size = 0,
 ) -> Size {
+  claim never panics except [slip]
   claim result <= into.size
 
   step = @step(name, item)
-  if step.kind is not :stream(_, :input) { panic("this argument isn't an input stream") }
+  if step.kind is not :stream(_, :input) { slip("this argument isn't an input stream") }
+  spec (before, steps) = (@scratch, @steps())
+  prove before.suits(steps) and before.is_ready(steps)
   edit slot = @scratch.slots[step.slot + item]
   spans = part_of(@scratch.spans, step.spans, item)[..slot.span_count]
-  slot.cursor.read(edit memory, spans, edit into)
+  size = slot.cursor.read(edit memory, spans, edit into)
+  prove @scratch.only_changes_slot(before, step, item)
+  prove @scratch.is_sound(step, item)
+  proof stays_ready(before, @scratch, steps, step, item)
+  size
 }
 
 // Sends bytes to an output stream, and returns how many arrived. It stops as `read` does. A pipe or
@@ -127,20 +187,29 @@ pub fn Request.write<Op: Plain, Name: Plain + Equal, M: UserMemory>(
   bytes: [u8],
   item: Size = 0,
 ) -> Size {
+  claim never panics except [slip]
   claim result <= bytes.size
 
   step = @step(name, item)
-  if step.kind is not :stream(_, :output) { panic("this argument isn't an output stream") }
+  if step.kind is not :stream(_, :output) { slip("this argument isn't an output stream") }
+  spec (before, steps) = (@scratch, @steps())
+  prove before.suits(steps) and before.is_ready(steps)
   edit slot = @scratch.slots[step.slot + item]
   spans = part_of(@scratch.spans, step.spans, item)[..slot.span_count]
-  slot.cursor.write(edit memory, spans, bytes)
+  size = slot.cursor.write(edit memory, spans, bytes)
+  prove @scratch.only_changes_slot(before, step, item)
+  prove @scratch.is_sound(step, item)
+  proof stays_ready(before, @scratch, steps, step, item)
+  size
 }
 
 // Returns how many strings or structures a list has.
 pub fn Request.count(self, name: Name, item: Size = 0) -> Size {
+  claim never panics except [slip]
+
   step = @step(name, item)
   if step.kind is not :string_list(_) | :structure_list(_, _, _) {
-    panic("this argument isn't a list")
+    slip("this argument isn't a list")
   }
 
   @slot(step, item).count
@@ -148,8 +217,10 @@ pub fn Request.count(self, name: Name, item: Size = 0) -> Size {
 
 // Returns the strings of a `string_list`, for a `for` loop.
 pub fn Request.strings(self, name: Name, item: Size = 0) -> Strings {
+  claim never panics except [slip]
+
   step = @step(name, item)
-  if step.kind is not :string_list(_) { panic("this argument isn't a list of strings") }
+  if step.kind is not :string_list(_) { slip("this argument isn't a list of strings") }
   Strings { rest: @held(step, item) }
 }
 
@@ -165,24 +236,41 @@ pub Strings is Iterator {
 
 fn Request.held(self, step: Step, item: Size) -> [u8] {
   from self
+  proved require step.kind is :string(_) | :string_list(_) | :buffer(_, :input | :both, _)
+  proved require @scratch.has_room_for(step, item) and @scratch.is_sound(step, item)
+  claim never panics
 
   part_of(@scratch.bytes, step.bytes, item)[..@slot(step, item).size]
 }
 
 fn Request.slot(self, step: Step, item: Size) -> read Slot {
-  if step.kind is :number(_) { panic("this argument isn't a pointer") }
+  if step.kind is :number(_) { slip("this argument isn't a pointer") }
   @scratch.slots[step.slot + item]
 }
 
 // Checking `item` keeps a handler from what an earlier, longer call left in the scratch area.
-fn Request.step(self, name: Name, item: Size) -> Step {
+inline fn Request.step(self, name: Name, item: Size) -> read Step {
+  claim never panics except [slip]
+  claim @steps().has(result) and item < @scratch.count_of(result)
+  claim @scratch.has_room_for(result, item) and @scratch.is_sound(result, item)
+
   step = @find(name)
-  if item >= @scratch.occurrences(step) { panic("this call has no such item") }
+  if item >= @scratch.occurrences(step) { slip("this call has no such item") }
   step
 }
 
 // Like `step`, but given a list of structures itself, `item` picks one of those.
 fn Request.step_for_bytes(self, name: Name, item: Size) -> Step {
+  claim never panics except [slip]
+  claim @steps().has(result)
+  claim if result.kind is :structure_list(_, max_count, _) {
+    item < @scratch.slot_of(result, 0).count <= max_count and @scratch.has_room_for(result, 0)
+  } else {
+    item < @scratch.count_of(result)
+      and @scratch.has_room_for(result, item)
+      and @scratch.is_sound(result, item)
+  }
+
   step = @find(name)
   count = if step.kind is :structure_list(_, _, _) {
     @scratch.slots[step.slot].count
@@ -190,11 +278,14 @@ fn Request.step_for_bytes(self, name: Name, item: Size) -> Step {
     @scratch.occurrences(step)
   }
 
-  if item >= count { panic("this call has no such item") }
+  if item >= count { slip("this call has no such item") }
   step
 }
 
-fn Request.find(self, name: Name) -> read Step {
-  plan = @table.plans[@call]
-  plan.steps[plan.names.find(name) else panic("this call has no argument of that name")]
+inline fn Request.find(self, name: Name) -> read Step {
+  claim never panics except [slip]
+  claim @steps().has(result)
+
+  plan = @plan()
+  plan.steps[plan.names.find(name) else slip("this call has no argument of that name")]
 }

@@ -27,6 +27,10 @@ pub spec fn is_in_user_space(address: Int, size: Int, user_end: Int) -> Bool {
   size == 0 or (address > 0 and address + size <= user_end)
 }
 
+pub spec fn are_in_user_space(spans: [Span], user_end: Int) -> Bool {
+  every span in spans { is_in_user_space(span.address, span.size, user_end) }
+}
+
 pub spec fn Span.is_within(self, user_end: Int) -> Bool {
   @address > 0 and @address + @size <= user_end
 }

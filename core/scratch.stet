@@ -8,10 +8,10 @@ import ../outcome { Reason }
 import ../registers { Convention }
 import ./allowed { Fetched }
 import ./buffer_lists { copy_buffer_list }
-import ./copying { Span, copy_in, empty_span, user_span }
-import ./cursor { Cursor }
+import ./copying { Span, are_in_user_space, copy_in, empty_span, user_span }
+import ./cursor { Cursor, total_size }
 import ./kinds { Pieces, Sizing }
-import ./layout { Cell, Footprint, Step, is_laid_out, part_of }
+import ./layout { Cell, Footprint, Step, is_laid_out, part_of, registers_size }
 import ./numbers { load_word }
 import ./strings { copy_string, copy_strings }
 import ./versions { check_size, copy_structure }
@@ -57,6 +57,8 @@ pub fn Scratch.occurrences(self, step: Step) -> Size {
 }
 
 pub fn Scratch.copy_registers(edit self, saved: [u64], convention: Convention) {
+  proved require @bytes.size >= registers_size
+
   for position, register in convention.arguments {
     @bytes.store_le64(position * 8, saved[register])
   }
@@ -65,7 +67,9 @@ pub fn Scratch.copy_registers(edit self, saved: [u64], convention: Convention) {
 // Copies and checks each argument in turn, and stops at the first that's bad.
 pub fn Scratch.fetch_all<M: UserMemory>(edit self, edit memory: M, steps: [Step]) -> Objection? {
   proved require @suits(steps)
-  claim @suits(steps) and @user_end == old @user_end
+  claim never panics
+  claim @bytes.size == old @bytes.size and @spans.size == old @spans.size
+  claim @slots.size == old @slots.size and @user_end == old @user_end
   claim if result is some(objection) { objection.step < steps.size } else { @has_allowed(steps) }
 
   for position, step in steps {
@@ -103,7 +107,9 @@ pub fn Scratch.fetch_all<M: UserMemory>(edit self, edit memory: M, steps: [Step]
 // Fetches what a pointer leads to.
 fn Scratch.follow<M: UserMemory>(edit self, edit memory: M, step: Step, item: Size) fails Reason {
   proved require step.is_pointer() and @has_room_for(step, item)
+  claim never panics
   claim @keeps_all_before(old self, step, item)
+  claim if succeeds { @is_sound(step, item) }
   claim if succeeds { @fetched(step, item).is_allowed(step, @user_end) }
 
   pointer = @word(step.cell, item)
@@ -217,6 +223,9 @@ fn Scratch.locate_pieces<M: UserMemory>(
 // Copies in all of an argument whose addresses have been checked.
 fn Scratch.copy_input<M: UserMemory>(edit self, edit memory: M, step: Step, item: Size)
     fails Reason {
+  proved require step.is_pointer() and @has_room_for(step, item)
+  proved require @slot_of(step, item).size == total_size(@spans_of(step, item))
+
   slot = @slots[step.slot + item]
   if slot.size > step.bytes.size { fail :too_large }
 
@@ -228,33 +237,41 @@ fn Scratch.copy_input<M: UserMemory>(edit self, edit memory: M, step: Step, item
 
 // A structure is only copied back if its handler has changed it, and then all of it is. A list of
 // them is copied back up to the last one that was changed.
-pub fn Scratch.mark_changed(edit self, step: Step, item: Size) {
+pub inline fn Scratch.mark_changed(edit self, step: Step, item: Size) {
   match step.kind {
     :structure(:output | :both, _, _) => @slots[step.slot + item].filled = step.bytes.size
     :structure_list(:output | :both, _, item_size) => {
       edit slot = @slots[step.slot]
       slot.filled = max(slot.filled, (item + 1) * item_size)
     }
-    else => panic("this isn't an output structure")
+    else => slip("this isn't an output structure")
   }
 }
 
+// Ends a call whose handler has misused its request. No other panic can happen during a call.
+pub fn slip(why: Str) -> never { panic("{why}") }
+
 // Copies back what the handler has filled in, and stops at the first missing page.
 pub fn Scratch.deliver_all<M: UserMemory>(
-  edit self,
+  self,
   edit memory: M,
   steps: [Step],
   results: [Size],
 ) -> Shortfall? {
+  proved require @suits(steps) and @is_ready(steps)
+  proved require every position in results {
+    position < steps.size and steps[position].is_pointer()
+  }
+
+  claim never panics
   claim if result is some(shortfall) { results.has(shortfall.step) }
 
   for position in results {
     step = steps[position]
     for item in 0..@occurrences(step) {
-      if @slots[step.slot + item].filled > 0 { @deliver(edit memory, step, item) }
-
       // A stream has nothing filled in, but its handler may have met a missing page.
-      cursor = @slots[step.slot + item].cursor
+      slot = @slots[step.slot + item]
+      cursor = if slot.filled > 0 { @deliver(edit memory, step, item) } else { slot.cursor }
       if cursor.is_stopped {
         return Shortfall { step: position, item, copied: cursor.moved }
       }
@@ -264,12 +281,19 @@ pub fn Scratch.deliver_all<M: UserMemory>(
   none
 }
 
-fn Scratch.deliver<M: UserMemory>(edit self, edit memory: M, step: Step, item: Size) {
-  edit slot = @slots[step.slot + item]
+// Copies one result back, and returns how far it got.
+fn Scratch.deliver<M: UserMemory>(self, edit memory: M, step: Step, item: Size) -> Cursor {
+  proved require step.is_pointer() and @has_room_for(step, item) and @is_sound(step, item)
+  claim never panics
+
+  slot = @slots[step.slot + item]
   spans = part_of(@spans, step.spans, item)[..slot.span_count]
   start = step.bytes.offset + item * step.bytes.size
-  _ = slot.cursor.write(edit memory, spans, @bytes[start..start + slot.filled])
+  var cursor = Cursor()
+  _ = cursor.write(edit memory, spans, @bytes[start..start + slot.filled])
   if step.kind is :structure(_, _, _) {
-    slot.cursor.write_zeros(edit memory, spans, slot.size - slot.cursor.moved)
+    cursor.write_zeros(edit memory, spans, slot.size - cursor.moved)
   }
+
+  cursor
 }

@@ -21,7 +21,42 @@ pub spec fn Scratch.has_allowed(self, steps: [Step]) -> Bool {
 }
 
 pub spec fn Scratch.has_allowed_items(self, step: Step, count: Int) -> Bool {
-  every item in 0..count { @fetched(step, item).is_allowed(step, @user_end) }
+  every item in 0..count {
+    @fetched(step, item).is_allowed(step, @user_end) and @is_sound(step, item)
+  }
+}
+
+// What a request's methods and `deliver_all` rely on. Nothing that a handler does can break it.
+pub spec fn Scratch.is_ready(self, steps: [Step]) -> Bool {
+  every step in steps {
+    @count_of(step) <= step.copies() and every item in 0..@count_of(step) { @is_sound(step, item) }
+  }
+}
+
+pub spec fn Scratch.is_sound(self, step: Step, item: Int) -> Bool {
+  not step.is_pointer() or @slot_of(step, item).is_sound(step, @spans_of(step, item), @user_end)
+}
+
+pub spec fn Slot.is_sound(self, step: Step, spans: [Span], user_end: Int) -> Bool {
+  stays_in_its_part = match step.kind {
+    :number(_) => false
+    :string(_) | :string_list(_) => @size <= step.bytes.size and @filled == 0
+    :buffer(_, direction, _) => {
+      @filled <= min(@size, step.bytes.size) and (direction == :output or @size <= step.bytes.size)
+    }
+    :stream(_, _) => @filled == 0
+    :structure(_, _, _) => @filled <= step.bytes.size
+    :structure_list(_, max_count, item_size) =>
+      @count <= max_count and @filled <= @count * item_size
+  }
+
+  stays_in_its_part
+    and (@filled == 0 or step.kind.has_result())
+    and (step.kind is :string(_) | :string_list(_) or @size == total_size(spans))
+    and (step.kind is :stream(_, _) or not @cursor.is_stopped)
+    and @span_count == spans.size
+    and @cursor.is_on(spans)
+    and are_in_user_space(spans, user_end)
 }
 
 pub spec fn Scratch.count_of(self, step: Step) -> Int {
@@ -72,6 +107,16 @@ spec fn Scratch.keeps_all_before(self, earlier: Scratch, step: Step, item: Int) 
     and agree_up_to(@bytes, earlier.bytes, step.bytes.start_of(item))
     and agree_up_to(@spans, earlier.spans, step.spans.start_of(item))
     and agree_up_to(@slots, earlier.slots, step.slot + item)
+}
+
+// Apart from the bytes' values, nothing has changed but this item's slot, which keeps its count.
+pub spec fn Scratch.only_changes_slot(self, earlier: Scratch, step: Step, item: Int) -> Bool {
+  @user_end == earlier.user_end
+    and @bytes.size == earlier.bytes.size
+    and identical(@spans, earlier.spans)
+    and @slots.size == earlier.slots.size
+    and @slot_of(step, item).count == earlier.slot_of(step, item).count
+    and every at, slot in @slots { at == step.slot + item or identical(slot, earlier.slots[at]) }
 }
 
 spec fn agree_up_to<T: Exact>(a: [T], b: [T], end: Int) -> Bool {

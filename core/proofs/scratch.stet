@@ -1,4 +1,4 @@
-// Why fetching one argument leaves the earlier ones as they were.
+// Why fetching or changing one argument leaves the others as they were.
 
 part of scratch
 
@@ -72,7 +72,9 @@ proof fn items_are_kept(
   require before.has_allowed_items(other, count)
   claim after.has_allowed_items(other, count) and after.count_of(other) == before.count_of(other)
 
-  prove every at in 0..count { after.fetched(other, at).is_allowed(other, after.user_end) } by {
+  prove every at in 0..count {
+    after.fetched(other, at).is_allowed(other, after.user_end) and after.is_sound(other, at)
+  } by {
     fetched_is_kept(before, after, step, item, other, at)
   }
 }
@@ -113,5 +115,18 @@ proof fn count_is_limited(scratch: Scratch, steps: [Step], position: Int) {
     if holder.kind is :structure_list(_, _, _) {
       prove scratch.fetched(holder, 0).is_allowed(holder, scratch.user_end)
     }
+  }
+}
+
+// No two arguments share a slot.
+pub proof fn stays_ready(before: Scratch, after: Scratch, steps: [Step], step: Step, item: Int) {
+  require before.suits(steps) and before.is_ready(steps)
+  require steps.has(step) and step.is_pointer() and 0 <= item < before.count_of(step)
+  require after.only_changes_slot(before, step, item) and after.is_sound(step, item)
+  claim after.is_ready(steps)
+
+  prove every other in steps { after.count_of(other) == before.count_of(other) }
+  prove every other in steps {
+    other == step or step.comes_after(other) and other.is_pointer() or other.comes_after(step)
   }
 }
