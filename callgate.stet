@@ -6,10 +6,12 @@ pub module
 part request
 
 import ./arguments { Call }
+import ./core/allowed { Fetched, signed_value }
 import ./core/layout { Footprint, Step, part_of }
 import ./core/numbers { sign_extend, store_word }
 import ./core/plan { Plan, plan_call }
-import ./core/scratch { Objection, Scratch, Slot, slip, stays_ready }
+import ./core/scratch { Objection, Scratch, Slot, stays_ready }
+import ./core/slips { slip }
 import ./memory { Address, UserMemory }
 import ./mistakes { Mistake }
 import ./outcome { Outcome, Partial, Refusal }
@@ -134,6 +136,7 @@ fn Request.fetch<Op: Plain, Name: Plain + Equal, M: UserMemory>(
   proved require call < @table.plans.size
   claim never panics
   claim @call == if result is none { call } else { no_call }
+  claim if result is none { @is_allowed() }
 
   plan = @table.plans[call]
   objection = @scratch.fetch_all(edit memory, plan.steps)

@@ -3,7 +3,8 @@
 // handler that uses each of a request's methods, for any table and whatever a program passes.
 
 import ./callgate { Gate, Request }
-import ./core/scratch { Scratch, slip }
+import ./core/scratch { Scratch }
+import ./core/slips { slip }
 import ./memory { Address, AddressSpace, UserMemory }
 import ./outcome { Outcome }
 
@@ -53,6 +54,12 @@ pub fn dispatch_on_any_memory(
   // The handler runs once if the checks find nothing wrong, and otherwise not at all.
   claim before handle(_, _, _, _) { last Scratch.fetch_all returned none }
   claim handle.calls.size == if result is :done(_) | :partial(_) { 1 } else { 0 }
+
+  // Bad arguments never reach it.
+  claim before handle(request, _, _, _) { request.is_allowed() }
+
+  // It gets the call and the registers that the program gave.
+  claim before handle(request, _, _, _) { request.is_from(old saved) }
 
   // A call that's refused writes nothing.
   claim before Adversary.store(_, _) { last Scratch.fetch_all returned none }

@@ -23,8 +23,33 @@ spec fn Request.steps(self) -> [Step] {
   if @call < @table.plans.size { @table.plans[@call].steps } else { [] }
 }
 
+// Every argument is one that the table allows. A handler may go on to change its outputs.
+internal spec fn Request.is_allowed(self) -> Bool {
+  @call < @table.plans.size and @scratch.has_allowed(@steps())
+}
+
+// The call's number and its copy of the argument registers come from these saved registers.
+internal spec fn Request.is_from(self, saved: [u64]) -> Bool {
+  convention = @table.options.convention
+  saved.get(convention.number) is some(number)
+    and @table.positions.get(number) == @call
+    and @scratch.has_registers(saved, convention)
+}
+
+// All that the kernel has of an argument.
+spec fn Request.fetched(self, name: Name, item: Int) -> Fetched? {
+  step = @step_named(name) else return none
+  @scratch.fetched(step, item)
+}
+
+spec fn Request.step_named(self, name: Name) -> Step? {
+  plan = @table.plans.get(@call) else return none
+  position = plan.names.find(name) else return none
+  plan.steps[position]
+}
+
 inline fn Request.plan(self) -> read Plan<Op, Name> {
-  if @call >= @table.plans.size { slip("this request has no call") }
+  if @call >= @table.plans.size { slip(:no_call) }
   @table.plans[@call]
 }
 
@@ -33,20 +58,32 @@ pub fn Request.op(self) -> Op { @plan().op }
 // Returns a `signed` argument.
 pub fn Request.int(self, name: Name, item: Size = 0) -> Int {
   claim never panics except [slip]
+  claim @fetched(name, item) is some(fetched)
+    and @step_named(name) is some(step)
+    and result == signed_value(fetched.word, step.cell.width)
+  claim if @is_allowed() {
+    @step_named(name)?.kind is some(:number(:signed(low, high))) and low <= result <= high
+  }
 
   step = @step(name, item)
-  if step.kind is not :number(:signed(_, _)) { slip("this argument isn't a signed number") }
+  if step.kind is not :number(:signed(_, _)) { slip(:not_signed) }
   sign_extend(@scratch.word(step.cell, item), step.cell.width)
 }
 
 // Returns an `unsigned` or a `flags` argument.
 pub fn Request.uint(self, name: Name, item: Size = 0) -> u64 {
   claim never panics except [slip]
+  claim result == @fetched(name, item)?.word
+  claim if @is_allowed() {
+    match @step_named(name)?.kind {
+      some(:number(:unsigned(low, high))) => low <= result <= high
+      some(:number(:flags(known))) => (result | known) == known
+      else => false
+    }
+  }
 
   step = @step(name, item)
-  if step.kind is not :number(:unsigned(_, _) | :flags(_)) {
-    slip("this argument isn't an unsigned number or flags")
-  }
+  if step.kind is not :number(:unsigned(_, _) | :flags(_)) { slip(:not_unsigned) }
 
   @scratch.word(step.cell, item)
 }
@@ -56,9 +93,9 @@ pub fn Request.set(edit self, name: Name, value: i128, item: Size = 0) {
   claim never panics except [slip]
 
   step = @step(name, item)
-  :number(rule) = step.kind else slip("this argument isn't a number")
-  word = rule.encode(value, step.cell.width) else slip("the value doesn't fit in its field")
-  holder = @plan().steps[step.holder else slip("a register can't be set")]
+  :number(rule) = step.kind else slip(:not_a_number)
+  word = rule.encode(value, step.cell.width) else slip(:value_too_wide)
+  holder = @plan().steps[step.holder else slip(:set_a_register)]
   @mark_changed(holder, item)
   store_word(edit @scratch.bytes, step.cell.offset_for(item), step.cell.width, word)
 }
@@ -90,6 +127,7 @@ inline fn Request.mark_changed(edit self, step: Step, item: Size) {
 // Says whether the program passed null for a pointer that's marked `or_null`.
 pub fn Request.is_null(self, name: Name, item: Size = 0) -> Bool {
   claim never panics except [slip]
+  claim result == @fetched(name, item)?.slot.is_null
 
   @slot(@step(name, item), item).is_null
 }
@@ -97,6 +135,7 @@ pub fn Request.is_null(self, name: Name, item: Size = 0) -> Bool {
 // Returns how many bytes the program passed, or has room for.
 pub fn Request.size(self, name: Name, item: Size = 0) -> Size {
   claim never panics except [slip]
+  claim result == @fetched(name, item)?.slot.size
 
   @slot(@step(name, item), item).size
 }
@@ -106,11 +145,22 @@ pub fn Request.size(self, name: Name, item: Size = 0) -> Size {
 pub fn Request.bytes(self, name: Name, item: Size = 0) -> [u8] {
   claim never panics except [slip]
 
+  // It never returns an output buffer, which has whatever an earlier call left there.
+  claim @step_named(name) is some(step) and match step.kind {
+    :string(_) | :buffer(_, :input | :both, _) => @scratch.fetched(step, item).has_contents(result)
+    :structure(_, _, _) => result == @scratch.fetched(step, item).bytes
+    :structure_list(_, _, item_size) => {
+      result.size == item_size
+        and appears_at(@scratch.fetched(step, 0).bytes, result, item * item_size)
+    }
+    else => false
+  }
+
   step = @step_for_bytes(name, item)
   match step.kind {
     :string(_) | :buffer(_, :input | :both, _) => @held(step, item)
     :structure(_, _, _) | :structure_list(_, _, _) => part_of(@scratch.bytes, step.bytes, item)
-    else => slip("this argument has no bytes to read")
+    else => slip(:no_bytes)
   }
 }
 
@@ -143,9 +193,7 @@ pub fn Request.put(edit self, name: Name, bytes: [u8], item: Size = 0) -> Size {
 
 fn Request.output_step(self, name: Name, item: Size) -> Step {
   step = @step(name, item)
-  if step.kind is not :buffer(_, :output | :both, _) {
-    slip("this argument isn't an output buffer")
-  }
+  if step.kind is not :buffer(_, :output | :both, _) { slip(:not_an_output_buffer) }
 
   step
 }
@@ -166,7 +214,7 @@ pub fn Request.read<Op: Plain, Name: Plain + Equal, M: UserMemory>(
   claim result <= into.size
 
   step = @step(name, item)
-  if step.kind is not :stream(_, :input) { slip("this argument isn't an input stream") }
+  if step.kind is not :stream(_, :input) { slip(:not_an_input_stream) }
   spec (before, steps) = (@scratch, @steps())
   prove before.suits(steps) and before.is_ready(steps)
   edit slot = @scratch.slots[step.slot + item]
@@ -191,7 +239,7 @@ pub fn Request.write<Op: Plain, Name: Plain + Equal, M: UserMemory>(
   claim result <= bytes.size
 
   step = @step(name, item)
-  if step.kind is not :stream(_, :output) { slip("this argument isn't an output stream") }
+  if step.kind is not :stream(_, :output) { slip(:not_an_output_stream) }
   spec (before, steps) = (@scratch, @steps())
   prove before.suits(steps) and before.is_ready(steps)
   edit slot = @scratch.slots[step.slot + item]
@@ -206,11 +254,10 @@ pub fn Request.write<Op: Plain, Name: Plain + Equal, M: UserMemory>(
 // Returns how many strings or structures a list has.
 pub fn Request.count(self, name: Name, item: Size = 0) -> Size {
   claim never panics except [slip]
+  claim result == @fetched(name, item)?.slot.count
 
   step = @step(name, item)
-  if step.kind is not :string_list(_) | :structure_list(_, _, _) {
-    slip("this argument isn't a list")
-  }
+  if step.kind is not :string_list(_) | :structure_list(_, _, _) { slip(:not_a_list) }
 
   @slot(step, item).count
 }
@@ -218,9 +265,10 @@ pub fn Request.count(self, name: Name, item: Size = 0) -> Size {
 // Returns the strings of a `string_list`, for a `for` loop.
 pub fn Request.strings(self, name: Name, item: Size = 0) -> Strings {
   claim never panics except [slip]
+  claim @fetched(name, item) is some(fetched) and fetched.has_contents(result.rest)
 
   step = @step(name, item)
-  if step.kind is not :string_list(_) { slip("this argument isn't a list of strings") }
+  if step.kind is not :string_list(_) { slip(:not_strings) }
   Strings { rest: @held(step, item) }
 }
 
@@ -244,24 +292,30 @@ fn Request.held(self, step: Step, item: Size) -> [u8] {
 }
 
 fn Request.slot(self, step: Step, item: Size) -> read Slot {
-  if step.kind is :number(_) { slip("this argument isn't a pointer") }
+  if step.kind is :number(_) { slip(:not_a_pointer) }
   @scratch.slots[step.slot + item]
 }
 
 // Checking `item` keeps a handler from what an earlier, longer call left in the scratch area.
 inline fn Request.step(self, name: Name, item: Size) -> read Step {
   claim never panics except [slip]
+  claim @step_named(name) == result
+  claim if @is_allowed() {
+    @scratch.fetched(result, item).is_allowed(result, @scratch.user_end)
+  }
+
   claim @steps().has(result) and item < @scratch.count_of(result)
   claim @scratch.has_room_for(result, item) and @scratch.is_sound(result, item)
 
   step = @find(name)
-  if item >= @scratch.occurrences(step) { slip("this call has no such item") }
+  if item >= @scratch.occurrences(step) { slip(:no_such_item) }
   step
 }
 
 // Like `step`, but given a list of structures itself, `item` picks one of those.
 fn Request.step_for_bytes(self, name: Name, item: Size) -> Step {
   claim never panics except [slip]
+  claim @step_named(name) == result
   claim @steps().has(result)
   claim if result.kind is :structure_list(_, max_count, _) {
     item < @scratch.slot_of(result, 0).count <= max_count and @scratch.has_room_for(result, 0)
@@ -278,14 +332,15 @@ fn Request.step_for_bytes(self, name: Name, item: Size) -> Step {
     @scratch.occurrences(step)
   }
 
-  if item >= count { slip("this call has no such item") }
+  if item >= count { slip(:no_such_item) }
   step
 }
 
 inline fn Request.find(self, name: Name) -> read Step {
   claim never panics except [slip]
+  claim @step_named(name) == result
   claim @steps().has(result)
 
   plan = @plan()
-  plan.steps[plan.names.find(name) else slip("this call has no argument of that name")]
+  plan.steps[plan.names.find(name) else slip(:no_such_name)]
 }

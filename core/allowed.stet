@@ -18,6 +18,10 @@ pub spec data Fetched {
   spans: List<Span>,
 }
 
+pub spec fn Fetched.has_contents(self, contents: [u8]) -> Bool {
+  contents.size == @slot.size and contents.is_prefix_of(@bytes)
+}
+
 pub spec fn signed_value(word: u64, width: Width) -> Int {
   if word < 1 << (8 * width - 1) { word } else { word - (1 << (8 * width)) }
 }

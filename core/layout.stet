@@ -133,7 +133,7 @@ pub spec fn Step.has_room(self) -> Bool {
     }
   }
 
-  has_sizes and @reads_within(@bytes.offset, @slot)
+  has_sizes and @bytes.offset >= registers_size and @reads_within(@bytes.offset, @slot)
 }
 
 // An argument is in a register, or is a field of an earlier one.

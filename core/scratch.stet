@@ -13,6 +13,7 @@ import ./cursor { Cursor, total_size }
 import ./kinds { Pieces, Sizing }
 import ./layout { Cell, Footprint, Step, is_laid_out, part_of, registers_size }
 import ./numbers { load_word }
+import ./slips { slip }
 import ./strings { copy_string, copy_strings }
 import ./versions { check_size, copy_structure }
 
@@ -58,6 +59,7 @@ pub fn Scratch.occurrences(self, step: Step) -> Size {
 
 pub fn Scratch.copy_registers(edit self, saved: [u64], convention: Convention) {
   proved require @bytes.size >= registers_size
+  claim @has_registers(saved, convention)
 
   for position, register in convention.arguments {
     @bytes.store_le64(position * 8, saved[register])
@@ -70,6 +72,7 @@ pub fn Scratch.fetch_all<M: UserMemory>(edit self, edit memory: M, steps: [Step]
   claim never panics
   claim @bytes.size == old @bytes.size and @spans.size == old @spans.size
   claim @slots.size == old @slots.size and @user_end == old @user_end
+  claim @bytes[..registers_size] == (old @bytes)[..registers_size]
   claim if result is some(objection) { objection.step < steps.size } else { @has_allowed(steps) }
 
   for position, step in steps {
@@ -238,18 +241,23 @@ fn Scratch.copy_input<M: UserMemory>(edit self, edit memory: M, step: Step, item
 // A structure is only copied back if its handler has changed it, and then all of it is. A list of
 // them is copied back up to the last one that was changed.
 pub inline fn Scratch.mark_changed(edit self, step: Step, item: Size) {
+  spec owner = if step.kind is :structure_list(_, _, _) { 0 } else { item }
+
+  proved require @has_room_for(step, owner) and @is_sound(step, owner)
+  proved require if step.kind is :structure_list(_, _, _) { item < @slot_of(step, 0).count }
+  claim never panics except [slip]
+  claim @only_changes_slot(old self, step, owner) and @is_sound(step, owner)
+
   match step.kind {
     :structure(:output | :both, _, _) => @slots[step.slot + item].filled = step.bytes.size
     :structure_list(:output | :both, _, item_size) => {
       edit slot = @slots[step.slot]
+      prove (item + 1) * item_size <= slot.count * item_size <= @bytes.size
       slot.filled = max(slot.filled, (item + 1) * item_size)
     }
-    else => slip("this isn't an output structure")
+    else => slip(:not_an_output_structure)
   }
 }
-
-// Ends a call whose handler has misused its request. No other panic can happen during a call.
-pub fn slip(why: Str) -> never { panic("{why}") }
 
 // Copies back what the handler has filled in, and stops at the first missing page.
 pub fn Scratch.deliver_all<M: UserMemory>(

@@ -13,6 +13,13 @@ pub spec fn Scratch.has_room_for(self, step: Step, item: Int) -> Bool {
     and 0 <= item < step.copies()
 }
 
+pub spec fn Scratch.has_registers(self, saved: [u64], convention: Convention) -> Bool {
+  @bytes.size >= registers_size and every position, register in convention.arguments {
+    register < saved.size
+      and little_endian(@bytes[position * 8..position * 8 + 8]) == saved[register]
+  }
+}
+
 // Each of the call's arguments, in each item of its list, is one that the table allows.
 pub spec fn Scratch.has_allowed(self, steps: [Step]) -> Bool {
   every step in steps {
