@@ -7,11 +7,13 @@ part request
 
 import ./arguments { Call }
 import ./core/allowed { Fetched, signed_value }
+import ./core/copying { is_in_user_space }
 import ./core/layout { Footprint, Step, part_of }
 import ./core/numbers { sign_extend, store_word }
 import ./core/plan { Plan, plan_call }
 import ./core/scratch { Objection, Scratch, Slot, stays_ready }
 import ./core/slips { slip }
+import ./core/traffic { load, store }
 import ./memory { Address, UserMemory }
 import ./mistakes { Mistake }
 import ./outcome { Outcome, Partial, Refusal }
@@ -112,6 +114,8 @@ internal spec fn Gate.has_registers(self, count: Int) -> Bool {
     and convention.result < count
     and every register in convention.arguments { register < count }
 }
+
+internal spec fn Gate.user_end(self) -> Int { @request.table.options.user_end }
 
 fn Gate.result_register(self) -> Size { @request.table.options.convention.result }
 

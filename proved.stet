@@ -5,7 +5,8 @@
 import ./callgate { Gate, Request }
 import ./core/scratch { Scratch }
 import ./core/slips { slip }
-import ./memory { Address, AddressSpace, UserMemory }
+import ./core/traffic { load, store }
+import ./memory { Address, AddressSpace, UserMemory, page_size }
 import ./outcome { Outcome }
 
 pub fn dispatch_on_simulated_memory(
@@ -64,12 +65,48 @@ pub fn dispatch_on_any_memory(
   // A call that's refused writes nothing.
   claim before Adversary.store(_, _) { last Scratch.fetch_all returned none }
 
+  // Every load and store is in user space, whether it's the gate's own or a stream's.
+  claim before load(_, address, part) {
+    part.size == 0 or (address > 0 and address + part.size <= (old gate).user_end())
+  }
+
+  claim before store(_, address, part) {
+    part.size == 0 or (address > 0 and address + part.size <= (old gate).user_end())
+  }
+
   var memory = AnyMemory {}
   gate.dispatch(
     edit saved,
     edit memory,
     (edit request, edit user) => handle(edit request, edit user, moves, edit block),
   )
+}
+
+// The other claims ask about `load` and `store`. These say that the memory sees just those calls.
+pub fn load_from_any_memory(address: Address, edit into: [u8]) -> Size uses Adversary {
+  require address % page_size + into.size <= page_size
+  claim Adversary.load.calls.size == 1
+  claim every Adversary.load(asked, bytes) returned is_there {
+    asked == address and bytes == into and result == if is_there { into.size } else { 0 }
+  }
+
+  claim never uses Adversary.store
+
+  var memory = AnyMemory {}
+  load(edit memory, address, edit into)
+}
+
+pub fn store_to_any_memory(address: Address, bytes: [u8]) -> Size uses Adversary {
+  require address % page_size + bytes.size <= page_size
+  claim Adversary.store.calls.size == 1
+  claim every Adversary.store(asked, given) returned is_there {
+    asked == address and given == bytes and result == if is_there { bytes.size } else { 0 }
+  }
+
+  claim never uses Adversary.load
+
+  var memory = AnyMemory {}
+  store(edit memory, address, bytes)
 }
 
 pub type Method =

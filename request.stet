@@ -212,6 +212,9 @@ pub fn Request.read<Op: Plain, Name: Plain + Equal, M: UserMemory>(
 ) -> Size {
   claim never panics except [slip]
   claim result <= into.size
+  claim before load(_, address, part) {
+    is_in_user_space(address, part.size, old @table.options.user_end)
+  }
 
   step = @step(name, item)
   if step.kind is not :stream(_, :input) { slip(:not_an_input_stream) }
@@ -237,6 +240,9 @@ pub fn Request.write<Op: Plain, Name: Plain + Equal, M: UserMemory>(
 ) -> Size {
   claim never panics except [slip]
   claim result <= bytes.size
+  claim before store(_, address, part) {
+    is_in_user_space(address, part.size, old @table.options.user_end)
+  }
 
   step = @step(name, item)
   if step.kind is not :stream(_, :output) { slip(:not_an_output_stream) }

@@ -3,8 +3,9 @@
 import ../arguments { Width }
 import ../memory { Address, UserMemory }
 import ../outcome { Reason }
-import ./copying { Span, copy_in, user_span }
+import ./copying { Span, copy_in, is_in_user_space, user_span }
 import ./numbers { load_word }
+import ./traffic { load }
 
 must not panic
 
@@ -26,6 +27,7 @@ pub fn copy_buffer_list<M: UserMemory>(
 ) -> Located fails Reason {
   claim if count > spans.size { fails }
   claim if succeeds { result.span_count <= count }
+  claim before load(_, address, part) { is_in_user_space(address, part.size, user_end) }
 
   // Every buffer that's kept is in user space, and the total is the sum of their sizes.
   claim if succeeds {
@@ -42,6 +44,7 @@ pub fn copy_buffer_list<M: UserMemory>(
   var batch = [u8(0); batch_size * 16], left = Int(count), kept = 0, total: Size = 0
   while left > 0 {
     invariant 0 <= kept <= count - left and left >= 0 and rest.size == left * entry_size
+    invariant left == 0 or rest.address == pointer + (count - left) * entry_size
     invariant every span in spans[..kept] { span.is_within(user_end) }
     invariant total == spans[..kept].sum(span => span.size)
 

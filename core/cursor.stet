@@ -36,6 +36,13 @@ proof fn address_in_span(spans: [Span], index: Int, offset: Int) {
   if index > 0 { address_in_span(spans[1..], index - 1, offset) }
 }
 
+// These bytes are all in one of the spans.
+pub spec fn is_inside(spans: [Span], address: Int, size: Int) -> Bool {
+  size > 0 and any span in spans {
+    span.address <= address and address + size <= span.address + span.size
+  }
+}
+
 // The cursor is as far along these spans as it says.
 pub spec fn Cursor.is_on(self, spans: [Span]) -> Bool {
   @span <= spans.size
@@ -60,6 +67,7 @@ pub fn Cursor.read<M: UserMemory>(
   // It loads the spans' next bytes, and no others.
   claim every at in 0..result { was_loaded(address_at(spans, start + at), into[at]) }
   claim result == bytes_loaded()
+  claim before load(_, address, part) { is_inside(spans, address, part.size) }
 
   // It stops at a missing page and stays there, and nothing else cuts it short.
   claim @is_stopped == (old @is_stopped or load returned 0)
@@ -94,6 +102,7 @@ pub fn Cursor.write<M: UserMemory>(edit self, edit memory: M, spans: [Span], byt
   // Each byte that it counts has reached its place, and no others were stored.
   claim every at in 0..result { was_stored(address_at(spans, start + at), bytes[at]) }
   claim result == bytes_stored()
+  claim before store(_, address, part) { is_inside(spans, address, part.size) }
 
   claim @is_stopped == (old @is_stopped or store returned 0)
   claim if old @is_stopped { result == 0 }
@@ -122,6 +131,7 @@ pub fn Cursor.write_zeros<M: UserMemory>(edit self, edit memory: M, spans: [Span
   claim never panics
   claim @is_on(spans) and @moved == old @moved + bytes_stored()
   claim every at in old @moved..@moved { was_stored(address_at(spans, at), 0) }
+  claim before store(_, address, part) { is_inside(spans, address, part.size) }
   claim @is_stopped == (old @is_stopped or store returned 0)
   claim @is_stopped or @moved == min(old @moved + count, total_size(spans))
 

@@ -8,13 +8,14 @@ import ../outcome { Reason }
 import ../registers { Convention }
 import ./allowed { Fetched }
 import ./buffer_lists { copy_buffer_list }
-import ./copying { Span, are_in_user_space, copy_in, empty_span, user_span }
+import ./copying { Span, are_in_user_space, copy_in, empty_span, is_in_user_space, user_span }
 import ./cursor { Cursor, total_size }
 import ./kinds { Pieces, Sizing }
 import ./layout { Cell, Footprint, Step, is_laid_out, part_of, registers_size }
 import ./numbers { load_word }
 import ./slips { slip }
 import ./strings { copy_string, copy_strings }
+import ./traffic { load, store }
 import ./versions { check_size, copy_structure }
 
 // No list changes its size. They aren't cleared between calls, so a slot says how much of its parts
@@ -73,6 +74,7 @@ pub fn Scratch.fetch_all<M: UserMemory>(edit self, edit memory: M, steps: [Step]
   claim @bytes.size == old @bytes.size and @spans.size == old @spans.size
   claim @slots.size == old @slots.size and @user_end == old @user_end
   claim @bytes[..registers_size] == (old @bytes)[..registers_size]
+  claim before load(_, address, part) { is_in_user_space(address, part.size, old @user_end) }
   claim if result is some(objection) { objection.step < steps.size } else { @has_allowed(steps) }
 
   for position, step in steps {
@@ -113,6 +115,7 @@ fn Scratch.follow<M: UserMemory>(edit self, edit memory: M, step: Step, item: Si
   claim never panics
   claim @keeps_all_before(old self, step, item)
   claim if succeeds { @is_sound(step, item) }
+  claim before load(_, address, part) { is_in_user_space(address, part.size, old @user_end) }
   claim if succeeds { @fetched(step, item).is_allowed(step, @user_end) }
 
   pointer = @word(step.cell, item)
@@ -273,6 +276,7 @@ pub fn Scratch.deliver_all<M: UserMemory>(
 
   claim never panics
   claim if result is some(shortfall) { results.has(shortfall.step) }
+  claim before store(_, address, part) { is_in_user_space(address, part.size, @user_end) }
 
   for position in results {
     step = steps[position]

@@ -5,6 +5,7 @@ import ../memory { Address, UserMemory }
 import ../outcome { Reason }
 import ./copying { copy_in, is_in_user_space, user_span }
 import ./numbers { load_word }
+import ./traffic { load }
 
 must not panic
 
@@ -25,6 +26,7 @@ pub fn copy_string<M: UserMemory>(
   }
 
   claim if succeeds { is_in_user_space(pointer, result + 1, user_end) }
+  claim before load(_, address, part) { is_in_user_space(address, part.size, user_end) }
 
   if pointer >= u64(user_end) { fail :bad_address }
   reach = min(into.size, user_end - Int(pointer))
@@ -58,6 +60,8 @@ pub fn copy_strings<M: UserMemory>(
       and (result.size == 0 or into[result.size - 1] == 0)
       and is_in_user_space(pointer, (result.count + 1) * width, user_end)
   }
+
+  claim before load(_, address, part) { is_in_user_space(address, part.size, user_end) }
 
   var count = 0, size = 0, next = pointer, entry = [u8(0); 8]
   loop {
