@@ -65,6 +65,11 @@ pub fn dispatch_on_any_memory(
   // A call that's refused writes nothing.
   claim before Adversary.store(_, _) { last Scratch.fetch_all returned none }
 
+  // The arguments are fetched once. Nothing else is read, but the streams that the handler asks
+  // for.
+  claim Scratch.fetch_all.calls.size <= 1
+  claim never uses load except [Scratch.fetch_all, Request.read]
+
   // Every load and store is in user space, whether it's the gate's own or a stream's.
   claim before load(_, address, part) {
     part.size == 0 or (address > 0 and address + part.size <= (old gate).user_end())

@@ -15,6 +15,11 @@ pub unique type Request<Op: Plain, Name: Plain + Equal> {
   claim every plan in @table.plans { @scratch.suits(plan.steps) }
   claim @scratch.user_end == @table.options.user_end
   claim if @table.plans.get(@call) is some(plan) { @scratch.is_ready(plan.steps) }
+  // Nothing but `read`, `write` and a new call moves a stream. `edit_bytes` lends a place, so it
+  // has to be listed, but it only changes a slot through `mark_changed`.
+  claim every method except [serve, fetch, read, write, edit_bytes] {
+    every at, slot in old @scratch.slots { @scratch.slots.get(at)?.cursor == slot.cursor }
+  }
 
 // An optional position would cost each of a request's methods another test.
 const no_call: Size = 1 << 56
@@ -40,6 +45,22 @@ internal spec fn Request.is_from(self, saved: [u64]) -> Bool {
 spec fn Request.fetched(self, name: Name, item: Int) -> Fetched? {
   step = @step_named(name) else return none
   @scratch.fetched(step, item)
+}
+
+// One stream has moved on by this many bytes, and no other has moved.
+spec fn Request.has_advanced(
+  self,
+  earlier: Request<Op, Name>,
+  name: Name,
+  item: Int,
+  count: Int,
+  has_met_fault: Bool,
+) -> Bool {
+  step = earlier.step_named(name) else return false
+  (was, now) = (earlier.scratch.slot_of(step, item).cursor, @scratch.slot_of(step, item).cursor)
+  @scratch.only_changes_slot(earlier.scratch, step, item)
+    and now.moved == was.moved + count
+    and now.is_stopped == (was.is_stopped or has_met_fault)
 }
 
 spec fn Request.step_named(self, name: Name) -> Step? {
@@ -211,7 +232,20 @@ pub fn Request.read<Op: Plain, Name: Plain + Equal, M: UserMemory>(
   item: Size = 0,
 ) -> Size {
   claim never panics except [slip]
-  claim result <= into.size
+
+  // Only an input stream is read, and from where its last read ended.
+  claim before load(_, address, part) {
+    (old self).step_named(name)?.kind is some(:stream(_, :input))
+      and (old self).fetched(name, item) is some(stream)
+      and is_run_at(stream.spans, stream.slot.cursor.moved + bytes_loaded(), address, part.size)
+  }
+
+  claim result == bytes_loaded() and result <= into.size
+  claim @has_advanced(old self, name, item, result, has_met_fault: load returned 0)
+  claim (old self).fetched(name, item) is some(stream) and every at in 0..result {
+    was_loaded(address_at(stream.spans, stream.slot.cursor.moved + at), into[at])
+  }
+
   claim before load(_, address, part) {
     is_in_user_space(address, part.size, old @table.options.user_end)
   }
@@ -239,7 +273,16 @@ pub fn Request.write<Op: Plain, Name: Plain + Equal, M: UserMemory>(
   item: Size = 0,
 ) -> Size {
   claim never panics except [slip]
-  claim result <= bytes.size
+  claim before store(_, _, _) {
+    (old self).step_named(name)?.kind is some(:stream(_, :output))
+  }
+
+  claim result == bytes_stored() and result <= bytes.size
+  claim @has_advanced(old self, name, item, result, has_met_fault: store returned 0)
+  claim (old self).fetched(name, item) is some(stream) and every at in 0..result {
+    was_stored(address_at(stream.spans, stream.slot.cursor.moved + at), bytes[at])
+  }
+
   claim before store(_, address, part) {
     is_in_user_space(address, part.size, old @table.options.user_end)
   }

@@ -3,11 +3,12 @@
 
 import ../arguments { Width }
 import ./copying { Span, is_in_user_space }
-import ./cursor { total_size }
+import ./cursor { address_at, total_size }
 import ./kinds { Pieces }
 import ./layout { Step }
 import ./numbers { NumberRule }
 import ./scratch { Slot }
+import ./traffic { was_loaded }
 
 // All that the kernel has of one argument, in one item of its list.
 pub spec data Fetched {
@@ -38,6 +39,9 @@ pub spec fn Fetched.is_allowed(self, step: Step, user_end: Int) -> Bool {
   opaque
 
   if step.kind is :number(rule) { return is_allowed_number(rule, @word, step.cell.width) }
+
+  // Nothing is left of what an earlier call filled in or streamed.
+  if @slot.filled > 0 or @slot.cursor.moved > 0 or @slot.cursor.is_stopped { return false }
   if @word == 0 and step.may_be_null {
     is_cleared = step.kind is not :structure(_, _, _) or @is_zero_from(0)
     return @slot.is_null and @slot.size == 0 and @slot.count == 0 and is_cleared
@@ -116,4 +120,32 @@ spec fn Fetched.is_in_one_piece(self, user_end: Int) -> Bool {
 
 spec fn Fetched.is_zero_from(self, start: Size) -> Bool {
   every at in start..@bytes.size { @bytes[at] == 0 }
+}
+
+// The kernel's copy of an input has the bytes that were loaded from where its pointer leads, and a
+// structure's unknown bytes were loaded as zeros. This leaves out a list of strings.
+pub spec fn Fetched.was_copied(self, step: Step) -> Bool {
+  match step.kind {
+    :string(_) | :structure(:input | :both, _, _) | :structure_list(:input | :both, _, _) => {
+      every at in 0..@slot.size { was_loaded(@word + at, @bytes.get(at) else 0) }
+    }
+    :buffer(_, :input | :both, _) => {
+      every at in 0..@slot.size { was_loaded(address_at(@spans, at), @bytes.get(at) else 0) }
+    }
+    else => true
+  }
+}
+
+// How many bytes it takes to read a pointer's input once. It's none for strings, since the gate may
+// read past their ends.
+pub spec fn Fetched.input_size(self, step: Step) -> Int? {
+  if @slot.is_null { return 0 }
+  is_listed = step.kind is :buffer(:listed(_), _, _) | :stream(:listed(_), _)
+  list_size = if is_listed { @length * 2 * step.cell.width } else { 0 }
+  match step.kind {
+    :number(_) | :string(_) | :string_list(_) => none
+    :structure(:output, sizing, _) => sizing.leading_size()
+    :stream(_, _) | :buffer(_, :output, _) | :structure_list(:output, _, _) => list_size
+    :buffer(_, _, _) | :structure(_, _, _) | :structure_list(_, _, _) => list_size + @slot.size
+  }
 }

@@ -5,7 +5,7 @@ import ../memory { Address, UserMemory }
 import ../outcome { Reason }
 import ./copying { Span, copy_in, is_in_user_space, user_span }
 import ./numbers { load_word }
-import ./traffic { load }
+import ./traffic { bytes_loaded, load, reads_on_from }
 
 must not panic
 
@@ -28,6 +28,8 @@ pub fn copy_buffer_list<M: UserMemory>(
   claim if count > spans.size { fails }
   claim if succeeds { result.span_count <= count }
   claim before load(_, address, part) { is_in_user_space(address, part.size, user_end) }
+  claim before load(_, address, _) { reads_on_from(pointer, address) }
+  claim if succeeds { bytes_loaded() == count * 2 * width and not load returned 0 }
 
   // Every buffer that's kept is in user space, and the total is the sum of their sizes.
   claim if succeeds {
@@ -45,6 +47,7 @@ pub fn copy_buffer_list<M: UserMemory>(
   while left > 0 {
     invariant 0 <= kept <= count - left and left >= 0 and rest.size == left * entry_size
     invariant left == 0 or rest.address == pointer + (count - left) * entry_size
+    invariant bytes_loaded() == (count - left) * entry_size and not load returned 0
     invariant every span in spans[..kept] { span.is_within(user_end) }
     invariant total == spans[..kept].sum(span => span.size)
 

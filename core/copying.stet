@@ -2,7 +2,7 @@
 // time.
 
 import ../memory { Address, UserMemory, page_size }
-import ./traffic { bytes_loaded, bytes_stored, load, store, was_loaded, was_stored }
+import ./traffic { bytes_loaded, bytes_stored, load, reads_on_from, store, was_loaded, was_stored }
 
 must not panic
 
@@ -35,6 +35,10 @@ pub spec fn Span.is_within(self, user_end: Int) -> Bool {
   @address > 0 and @address + @size <= user_end
 }
 
+pub spec fn Span.covers(self, address: Int, size: Int) -> Bool {
+  @address <= address < address + size <= @address + @size
+}
+
 // Returns what's left of a span after its first bytes.
 pub fn Span.after(self, count: Size) -> Span {
   require count <= @size
@@ -53,7 +57,9 @@ pub fn copy_in<M: UserMemory>(edit memory: M, span: Span, edit into: [u8]) -> Si
   claim every at in 0..result { was_loaded(span.address + at, into[at]) }
   claim (result < into.size) == (load returned 0)
   claim before load(_, address, part) {
-    address == span.address + bytes_loaded() and 0 < part.size <= old into.size - bytes_loaded()
+    reads_on_from(span.address, address)
+      and 0 < part.size <= old into.size - bytes_loaded()
+      and span.covers(address, part.size)
   }
 
   var done = 0

@@ -36,11 +36,14 @@ proof fn address_in_span(spans: [Span], index: Int, offset: Int) {
   if index > 0 { address_in_span(spans[1..], index - 1, offset) }
 }
 
+// These bytes are the ones that begin this far along the spans.
+pub spec fn is_run_at(spans: [Span], position: Int, address: Int, size: Int) -> Bool {
+  every at in position..position + size { address_at(spans, at) == address + at - position }
+}
+
 // These bytes are all in one of the spans.
 pub spec fn is_inside(spans: [Span], address: Int, size: Int) -> Bool {
-  size > 0 and any span in spans {
-    span.address <= address and address + size <= span.address + span.size
-  }
+  any span in spans { span.covers(address, size) }
 }
 
 // The cursor is as far along these spans as it says.
@@ -68,6 +71,9 @@ pub fn Cursor.read<M: UserMemory>(
   claim every at in 0..result { was_loaded(address_at(spans, start + at), into[at]) }
   claim result == bytes_loaded()
   claim before load(_, address, part) { is_inside(spans, address, part.size) }
+  claim before load(_, address, part) {
+    is_run_at(spans, start + bytes_loaded(), address, part.size) and not load returned 0
+  }
 
   // It stops at a missing page and stays there, and nothing else cuts it short.
   claim @is_stopped == (old @is_stopped or load returned 0)
@@ -78,7 +84,7 @@ pub fn Cursor.read<M: UserMemory>(
   while done < into.size and @span < spans.size and not @is_stopped {
     decreases (spans.size - @span) + (into.size - done) + Int(not @is_stopped)
     invariant @is_on(spans) and @moved == start + done and 0 <= done <= into.size
-    invariant done == bytes_loaded()
+    invariant done == bytes_loaded() and @is_stopped == (old @is_stopped or load returned 0)
     invariant every at in 0..done { was_loaded(address_at(spans, start + at), into[at]) }
 
     rest = @rest_of_span(spans)
@@ -143,8 +149,10 @@ pub fn Cursor.write_zeros<M: UserMemory>(edit self, edit memory: M, spans: [Span
 inline fn Cursor.rest_of_span(self, spans: [Span]) -> Span {
   proved require @is_on(spans) and @span < spans.size
   claim result == spans[@span].after(@offset)
-  claim every at in @moved..@moved + result.size {
-    address_at(spans, at) == result.address + at - @moved
+  claim is_run_at(spans, @moved, result.address, result.size)
+
+  prove every at in @moved..@moved + spans[@span].size - @offset {
+    address_at(spans, at) == spans[@span].address + @offset + at - @moved
   } by {
     address_in_span(spans, @span, @offset + at - @moved)
   }

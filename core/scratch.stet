@@ -2,20 +2,20 @@
 
 part scratch_terms, proofs/scratch
 
-import ../arguments { Direction }
+import ../arguments { Direction, Versions }
 import ../memory { Address, UserMemory }
 import ../outcome { Reason }
 import ../registers { Convention }
 import ./allowed { Fetched }
 import ./buffer_lists { copy_buffer_list }
 import ./copying { Span, are_in_user_space, copy_in, empty_span, is_in_user_space, user_span }
-import ./cursor { Cursor, total_size }
+import ./cursor { Cursor, is_inside, is_run_at, total_size }
 import ./kinds { Pieces, Sizing }
 import ./layout { Cell, Footprint, Step, is_laid_out, part_of, registers_size }
 import ./numbers { load_word }
 import ./slips { slip }
 import ./strings { copy_string, copy_strings }
-import ./traffic { load, store }
+import ./traffic { bytes_loaded, load, reads_on_from, store, was_loaded }
 import ./versions { check_size, copy_structure }
 
 // No list changes its size. They aren't cleared between calls, so a slot says how much of its parts
@@ -77,8 +77,15 @@ pub fn Scratch.fetch_all<M: UserMemory>(edit self, edit memory: M, steps: [Step]
   claim before load(_, address, part) { is_in_user_space(address, part.size, old @user_end) }
   claim if result is some(objection) { objection.step < steps.size } else { @has_allowed(steps) }
 
+  // No pointer is followed twice, since each has a later slot than the last.
+  claim never uses load except [Scratch.follow]
+  claim before Scratch.follow(_, _, step, item) { has_only_followed_below(step.slot + item) }
+
   for position, step in steps {
     invariant @has_allowed(steps[..position])
+    invariant every later in steps[position..] {
+      not later.is_pointer() or has_only_followed_below(later.slot)
+    }
 
     proof count_is_limited(self, steps, position)
     count = @occurrences(step)
@@ -95,6 +102,7 @@ pub fn Scratch.fetch_all<M: UserMemory>(edit self, edit memory: M, steps: [Step]
       for item in 0..count {
         invariant @has_allowed(steps[..position]) and @has_allowed_items(step, item)
         invariant @count_of(step) == count
+        invariant has_only_followed_below(step.slot + item)
 
         spec before = self
         @follow(edit memory, step, item) catch reason {
@@ -109,6 +117,11 @@ pub fn Scratch.fetch_all<M: UserMemory>(edit self, edit memory: M, steps: [Step]
   none
 }
 
+spec fn has_only_followed_below(slot: Int) -> Bool {
+  not Scratch.follow failed _
+    and every Scratch.follow(_, _, step, item) returned _ { step.slot + item < slot }
+}
+
 // Fetches what a pointer leads to.
 fn Scratch.follow<M: UserMemory>(edit self, edit memory: M, step: Step, item: Size) fails Reason {
   proved require step.is_pointer() and @has_room_for(step, item)
@@ -117,6 +130,20 @@ fn Scratch.follow<M: UserMemory>(edit self, edit memory: M, step: Step, item: Si
   claim if succeeds { @is_sound(step, item) }
   claim before load(_, address, part) { is_in_user_space(address, part.size, old @user_end) }
   claim if succeeds { @fetched(step, item).is_allowed(step, @user_end) }
+
+  // The input is read once, from its start to its end. A buffer or a list of strings may be in
+  // several places, so `copy_input` and `copy_strings` say that of those.
+  claim before load(_, address, _) {
+    step.kind is :string_list(_) | :buffer(_, _, _)
+      or reads_on_from(word_at(old @bytes, step.cell, item), address)
+  }
+
+  claim copy_strings.calls.size <= 1, copy_buffer_list.calls.size <= 1, Cursor.read.calls.size <= 1
+  claim if succeeds and @fetched(step, item).input_size(step) is some(size) {
+    bytes_loaded() == size
+  }
+
+  claim if succeeds { @fetched(step, item).was_copied(step) }
 
   pointer = @word(step.cell, item)
   if pointer == 0 and step.may_be_null {
@@ -145,19 +172,62 @@ fn Scratch.follow<M: UserMemory>(edit self, edit memory: M, step: Step, item: Si
     :stream(pieces, _) =>
       @slots[step.slot + item] = @locate_pieces(edit memory, step, item, pointer, pieces)
     :structure(direction, sizing, versions) => {
-      size = @fetch_size(edit memory, step, item, pointer, sizing)
-      check_size(versions, size)
-      @slots[step.slot + item] = @locate(step, item, pointer, size)
-
-      // A size in the first field has been copied already, and mustn't be read again.
-      rest = part_of(@spans, step.spans, item)[0].after(sizing.leading_size())
-      edit known = part_of(edit @bytes, step.bytes, item)[sizing.leading_size()..]
-      if direction.is_read { copy_structure(edit memory, rest, edit known) } else { known.fill(0) }
+      @fetch_structure(edit memory, step, item, pointer, direction, sizing, versions)
     }
     :structure_list(direction, max_count, _) => {
       @fetch_items(edit memory, step, pointer, direction, max_count)
     }
   }
+}
+
+fn Scratch.fetch_structure<M: UserMemory>(
+  edit self,
+  edit memory: M,
+  step: Step,
+  item: Size,
+  pointer: u64,
+  direction: Direction,
+  sizing: Sizing,
+  versions: Versions,
+) fails Reason {
+  proved require step.kind == :structure(direction, sizing, versions) and @has_room_for(step, item)
+  proved require pointer == word_at(@bytes, step.cell, item)
+    and (pointer != 0 or not step.may_be_null)
+  claim never panics
+  claim @keeps_all_before(old self, step, item)
+  claim if succeeds {
+    @is_sound(step, item) and @fetched(step, item).is_allowed(step, @user_end)
+  }
+
+  claim if succeeds { @fetched(step, item).input_size(step) == bytes_loaded() }
+  claim if succeeds { @fetched(step, item).was_copied(step) }
+  claim before load(_, address, part) {
+    reads_on_from(pointer, address) and is_in_user_space(address, part.size, old @user_end)
+  }
+
+  size = @fetch_size(edit memory, step, item, pointer, sizing)
+  check_size(versions, size)
+  @slots[step.slot + item] = @locate(step, item, pointer, size)
+
+  // A size in the first field has been copied already, and mustn't be read again.
+  skipped = sizing.leading_size()
+  rest = part_of(@spans, step.spans, item)[0].after(skipped)
+  edit area = part_of(edit @bytes, step.bytes, item)
+  if not direction.is_read {
+    area[skipped..].fill(0)
+    return
+  }
+
+  prove every at in 0..skipped { was_loaded(pointer + at, area[at]) }
+  copy_structure(edit memory, rest, edit area[skipped..])
+  prove every at in 0..skipped { was_loaded(pointer + at, area[at]) }
+  prove every at in skipped..min(Int(size), area.size) { was_loaded(pointer + at, area[at]) } by {
+    prove was_loaded(rest.address + (at - skipped), area[skipped..][at - skipped])
+  }
+
+  prove size == skipped or rest.address == pointer + skipped
+  prove every address in pointer + area.size..pointer + size { was_loaded(address, 0) }
+  prove every at in area.size..Int(size) { was_loaded(pointer + at, 0) }
 }
 
 fn Scratch.fetch_items<M: UserMemory>(
@@ -231,6 +301,16 @@ fn Scratch.copy_input<M: UserMemory>(edit self, edit memory: M, step: Step, item
     fails Reason {
   proved require step.is_pointer() and @has_room_for(step, item)
   proved require @slot_of(step, item).size == total_size(@spans_of(step, item))
+  claim @keeps_all_before(old self, step, item)
+  claim if succeeds {
+    bytes_loaded() == @slot_of(step, item).size <= step.bytes.size
+  }
+
+  claim if succeeds and step.kind is :buffer(_, _, _) { @fetched(step, item).was_copied(step) }
+  claim before load(_, address, part) {
+    is_run_at((old self).spans_of(step, item), bytes_loaded(), address, part.size)
+      and is_inside((old self).spans_of(step, item), address, part.size)
+  }
 
   slot = @slots[step.slot + item]
   if slot.size > step.bytes.size { fail :too_large }

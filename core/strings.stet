@@ -5,7 +5,7 @@ import ../memory { Address, UserMemory }
 import ../outcome { Reason }
 import ./copying { copy_in, is_in_user_space, user_span }
 import ./numbers { load_word }
-import ./traffic { load }
+import ./traffic { load, reads_on_from, was_loaded }
 
 must not panic
 
@@ -26,6 +26,11 @@ pub fn copy_string<M: UserMemory>(
   }
 
   claim if succeeds { is_in_user_space(pointer, result + 1, user_end) }
+  claim if succeeds {
+    every at in 0..=result { was_loaded(pointer + at, into[at]) }
+  }
+
+  claim before load(_, address, _) { reads_on_from(pointer, address) }
   claim before load(_, address, part) { is_in_user_space(address, part.size, user_end) }
 
   if pointer >= u64(user_end) { fail :bad_address }
@@ -34,6 +39,9 @@ pub fn copy_string<M: UserMemory>(
 
   var done = 0
   while done < span.size {
+    invariant 0 <= done <= span.size and reads_on_from(pointer, pointer + done)
+    invariant every at in 0..done { into[at] != 0 and was_loaded(pointer + at, into[at]) }
+
     rest = span.after(done)
     end = done + min(rest.size_in_first_page(), chunk_size)
     if copy_in(edit memory, rest, edit into[done..end]) < end - done { fail :bad_address }
@@ -63,16 +71,25 @@ pub fn copy_strings<M: UserMemory>(
 
   claim before load(_, address, part) { is_in_user_space(address, part.size, user_end) }
 
-  var count = 0, size = 0, next = pointer, entry = [u8(0); 8]
+  // Each pointer is read once, and then its string is.
+  claim never uses load except [copy_pointer, copy_string]
+  claim before copy_pointer(_, address, _, _) {
+    address == pointer + copy_pointer.calls.size * width
+  }
+
+  claim before copy_string(_, string, _, _) {
+    last copy_pointer returned string and copy_string.calls.size < copy_pointer.calls.size
+  }
+
+  var count = 0, size = 0, next = pointer
   loop {
     decreases into.size - size
     invariant 0 <= count <= size <= into.size and next == pointer + count * width
     invariant count == into[..size].count_of(0) and (size == 0 or into[size - 1] == 0)
     invariant count == 0 or pointer > 0
+    invariant copy_pointer.calls.size == count and copy_string.calls.size == count
 
-    span = user_span(next, u64(width), user_end) else fail :bad_address
-    if copy_in(edit memory, span, edit entry[..width]) < width { fail :bad_address }
-    string = load_word(entry, 0, width)
+    string = copy_pointer(edit memory, next, width, user_end)
     if string == 0 { return Packed { count, size } }
 
     spec packed = into[..size]
@@ -84,6 +101,19 @@ pub fn copy_strings<M: UserMemory>(
     prove into[..size + length + 1] == packed + into[size..size + length] + [0]
     count += 1
     size += length + 1
-    next = u64(span.address + width)
+    next += u64(width)
   }
+}
+
+fn copy_pointer<M: UserMemory>(edit memory: M, pointer: u64, width: Width, user_end: Address) -> u64
+    fails Reason {
+  claim if succeeds { is_in_user_space(pointer, width, user_end) }
+  claim before load(_, address, part) {
+    reads_on_from(pointer, address) and is_in_user_space(address, part.size, user_end)
+  }
+
+  var entry = [u8(0); 8]
+  span = user_span(pointer, u64(width), user_end) else fail :bad_address
+  if copy_in(edit memory, span, edit entry[..width]) < width { fail :bad_address }
+  load_word(entry, 0, width)
 }

@@ -24,6 +24,12 @@ pub fn store<M: UserMemory>(edit memory: M, address: Address, bytes: [u8]) -> Si
 pub spec fn bytes_loaded() -> Int { load.calls.sum(call => call.result else 0) }
 pub spec fn bytes_stored() -> Int { store.calls.sum(call => call.result else 0) }
 
+// A load begins where the last one ended, and none has failed. If that's true of each load, no byte
+// is read twice.
+pub spec fn reads_on_from(start: Int, address: Int) -> Bool {
+  address == start + bytes_loaded() and not load returned 0
+}
+
 pub spec fn was_loaded(address: Int, byte: u8) -> Bool {
   any load(_, start, bytes) returned count {
     start <= address < start + count and bytes.get(address - start) == byte

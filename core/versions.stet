@@ -4,6 +4,7 @@ import ../arguments { Versions }
 import ../memory { UserMemory }
 import ../outcome { Reason }
 import ./copying { Span, copy_in }
+import ./traffic { bytes_loaded, load, reads_on_from, was_loaded }
 
 must not panic
 
@@ -27,12 +28,18 @@ pub fn copy_structure<M: UserMemory>(edit memory: M, span: Span, edit known: [u8
   }
 
   claim if succeeds {
-    every address in span.address + known.size..span.address + span.size {
-      was_read_as_zero(address)
-    }
+    every address in span.address + known.size..span.address + span.size { was_loaded(address, 0) }
   }
 
   claim if fails { found_fault(span.address + known.size) }
+  claim before load(_, address, part) {
+    reads_on_from(span.address, address) and span.covers(address, part.size)
+  }
+
+  claim if succeeds { bytes_loaded() == span.size }
+  claim if succeeds {
+    every at in 0..min(span.size, known.size) { was_loaded(span.address + at, known[at]) }
+  }
 
   shared = min(span.size, known.size)
   if copy_in(edit memory, span, edit known[..shared]) < shared { fail :bad_address }
@@ -42,27 +49,31 @@ pub fn copy_structure<M: UserMemory>(edit memory: M, span: Span, edit known: [u8
 
 fn check_zeros<M: UserMemory>(edit memory: M, span: Span) fails Reason {
   claim if succeeds {
-    every address in span.address..span.address + span.size { was_read_as_zero(address) }
+    every address in span.address..span.address + span.size { was_loaded(address, 0) }
   }
 
   claim if fails { found_fault(span.address) }
+  claim before load(_, address, part) {
+    reads_on_from(span.address, address) and span.covers(address, part.size)
+  }
+
+  claim if succeeds { bytes_loaded() == span.size }
 
   var rest = span, chunk = [u8(0); chunk_size]
   while rest.size > 0 {
-    invariant rest.address >= span.address
+    invariant rest.address >= span.address and reads_on_from(span.address, rest.address)
     invariant rest.address + rest.size == span.address + span.size
-    invariant every address in span.address..rest.address { was_read_as_zero(address) }
+    invariant every address in span.address..rest.address { was_loaded(address, 0) }
 
     size = min(rest.size_in_first_page(), chunk_size)
     if copy_in(edit memory, rest, edit chunk[..size]) < size { fail :bad_address }
     if not is_all_zeros(chunk[..size]) { fail :unknown_bytes }
-    rest = rest.after(size)
-  }
-}
+    prove every at in 0..size { chunk[at] == 0 and was_loaded(rest.address + at, 0) }
+    prove every address in rest.address..rest.address + size { was_loaded(address, 0) } by {
+      prove chunk[address - rest.address] == 0
+    }
 
-spec fn was_read_as_zero(address: Int) -> Bool {
-  any copy_in(_, source, bytes) returned count {
-    source.address <= address < source.address + count and bytes.get(address - source.address) == 0
+    rest = rest.after(size)
   }
 }
 
