@@ -158,6 +158,22 @@ fn Request.deliver<Op: Plain, Name: Plain + Equal, M: UserMemory>(
   proved require @call < @table.plans.size
   claim never panics
 
+  // A call is only done if all of its results have arrived. Otherwise the outcome names one that
+  // met a missing page, and says exactly how far that got.
+  claim match result {
+    :done(told) => told == value and every step in @steps() {
+      not step.kind.has_result() or @scratch.has_delivered(step, @scratch.count_of(step))
+    }
+    :partial(partial) => {
+      partial.value == value
+        and @step_named(partial.argument) is some(step)
+        and @scratch.fetched(step, partial.item).fell_short(step, partial.copied)
+        and partial.is_counted
+          == (@table.plans[@call].counted == @table.plans[@call].names.find(partial.argument))
+    }
+    else => false
+  }
+
   plan = @plan()
   shortfall = @scratch.deliver_all(edit memory, plan.steps, plan.results) else return :done(value)
   :partial(Partial {

@@ -70,6 +70,13 @@ pub fn dispatch_on_any_memory(
   claim Scratch.fetch_all.calls.size <= 1
   claim never uses load except [Scratch.fetch_all, Request.read]
 
+  // The results are delivered once, after the handler, and the outcome is that delivery's.
+  claim before Request.deliver(_, _, value) {
+    last handle returned value and not Request.deliver called
+  }
+
+  claim if result is :done(_) | :partial(_) { last Request<Int, Int>.deliver returned result }
+
   // Every load and store is in user space, whether it's the gate's own or a stream's.
   claim before load(_, address, part) {
     part.size == 0 or (address > 0 and address + part.size <= (old gate).user_end())

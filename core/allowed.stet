@@ -8,7 +8,7 @@ import ./kinds { Pieces }
 import ./layout { Step }
 import ./numbers { NumberRule }
 import ./scratch { Slot }
-import ./traffic { was_loaded }
+import ./traffic { was_loaded, was_refused, was_stored }
 
 // All that the kernel has of one argument, in one item of its list.
 pub spec data Fetched {
@@ -148,4 +148,34 @@ pub spec fn Fetched.input_size(self, step: Step) -> Int? {
     :stream(_, _) | :buffer(_, :output, _) | :structure_list(:output, _, _) => list_size
     :buffer(_, _, _) | :structure(_, _, _) | :structure_list(_, _, _) => list_size + @slot.size
   }
+}
+
+// The program has all of a result: what its handler filled in, and zeros for the rest of a
+// structure. A stream has met no missing page.
+pub spec fn Fetched.was_delivered(self, step: Step) -> Bool {
+  if step.kind is :stream(_, _) {
+    not @slot.cursor.is_stopped
+  } else if step.kind is :structure(_, _, _) and @slot.filled > 0 {
+    @has_stored(@slot.size)
+  } else {
+    @has_stored(@slot.filled)
+  }
+}
+
+// This many of a result's bytes were stored, and the next couldn't be. For a stream, they're those
+// that `Request.read` or `Request.write` moved before it stopped.
+pub spec fn Fetched.fell_short(self, step: Step, copied: Int) -> Bool {
+  if step.kind is :stream(_, _) {
+    @slot.cursor.is_stopped and copied == @slot.cursor.moved
+  } else {
+    @has_stored(copied) and was_refused(address_at(@spans, copied))
+  }
+}
+
+spec fn Fetched.has_stored(self, count: Int) -> Bool {
+  every at in 0..count { was_stored(address_at(@spans, at), @result_byte(at)) }
+}
+
+spec fn Fetched.result_byte(self, at: Int) -> u8 {
+  if at < @slot.filled { @bytes.get(at) else 0 } else { 0 }
 }

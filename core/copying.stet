@@ -2,7 +2,9 @@
 // time.
 
 import ../memory { Address, UserMemory, page_size }
-import ./traffic { bytes_loaded, bytes_stored, load, reads_on_from, store, was_loaded, was_stored }
+import ./traffic {
+  bytes_loaded, bytes_stored, load, reads_on_from, store, was_loaded, was_refused, was_stored,
+}
 
 must not panic
 
@@ -83,6 +85,7 @@ pub fn copy_out<M: UserMemory>(edit memory: M, span: Span, bytes: [u8]) -> Size 
   claim result == bytes_stored()
   claim every at in 0..result { was_stored(span.address + at, bytes[at]) }
   claim (result < bytes.size) == (store returned 0)
+  claim result == bytes.size or was_refused(span.address + result)
   claim before store(_, address, part) {
     address == span.address + bytes_stored()
       and 0 < part.size <= bytes.size - bytes_stored()

@@ -2,7 +2,7 @@
 
 import ../memory { UserMemory, page_size }
 import ./copying { Span, copy_in, copy_out }
-import ./traffic { bytes_loaded, bytes_stored, load, store, was_loaded, was_stored }
+import ./traffic { bytes_loaded, bytes_stored, load, store, was_loaded, was_refused, was_stored }
 
 const zeros = [u8(0); page_size]
 
@@ -111,6 +111,7 @@ pub fn Cursor.write<M: UserMemory>(edit self, edit memory: M, spans: [Span], byt
   claim before store(_, address, part) { is_inside(spans, address, part.size) }
 
   claim @is_stopped == (old @is_stopped or store returned 0)
+  claim @is_stopped == old @is_stopped or was_refused(address_at(spans, @moved))
   claim if old @is_stopped { result == 0 }
   claim @is_stopped or result == bytes.size or @moved == total_size(spans)
 
@@ -119,6 +120,7 @@ pub fn Cursor.write<M: UserMemory>(edit self, edit memory: M, spans: [Span], byt
     decreases (spans.size - @span) + (bytes.size - done) + Int(not @is_stopped)
     invariant @is_on(spans) and @moved == start + done and 0 <= done <= bytes.size
     invariant done == bytes_stored()
+    invariant @is_stopped == old @is_stopped or was_refused(address_at(spans, @moved))
     invariant every at in 0..done { was_stored(address_at(spans, start + at), bytes[at]) }
 
     rest = @rest_of_span(spans)
@@ -139,6 +141,8 @@ pub fn Cursor.write_zeros<M: UserMemory>(edit self, edit memory: M, spans: [Span
   claim every at in old @moved..@moved { was_stored(address_at(spans, at), 0) }
   claim before store(_, address, part) { is_inside(spans, address, part.size) }
   claim @is_stopped == (old @is_stopped or store returned 0)
+  claim @is_stopped == old @is_stopped or was_refused(address_at(spans, @moved))
+  claim if old @is_stopped { @moved == old @moved }
   claim @is_stopped or @moved == min(old @moved + count, total_size(spans))
 
   for done in 0..count by zeros.size {

@@ -15,8 +15,10 @@ pub type Plan<Op: Plain, Name: Plain + Equal> {
   pub readonly footprint: Footprint = Footprint {},
 }
   claim @names.size == @steps.size
+  claim every position, name in @names { @names.find(name) == position }
   claim is_laid_out(@steps, @footprint.bytes, @footprint.spans, @footprint.slots)
   claim every position in @results { position < @steps.size and @steps[position].is_pointer() }
+  claim every position, step in @steps { not step.kind.has_result() or @results.has(position) }
 
 // Looking up each argument's name finds a step that says what its description does, and so does
 // looking up each of its fields.
@@ -80,6 +82,15 @@ pub fn plan_call<Op: Plain, Name: Plain + Equal>(
   claim if succeeds {
     identical(result.op, call.op) and result.has_steps_for(call.arguments, holder: none)
   }
+
+  // The counted argument is the one that the call names, and is copied back last.
+  claim if succeeds and call.counts is some(name) {
+    result.counted is not none
+      and result.counted == result.names.find(name)
+      and result.counted == result.results.last()
+  }
+
+  claim if succeeds and call.counts is none { result.counted is none }
 
   var planner = Planner<Op, Name> { plan: Plan { op: call.op }, max_scratch }
   planner.add_all(call.arguments, holder: none) catch flaw {

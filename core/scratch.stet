@@ -15,7 +15,7 @@ import ./layout { Cell, Footprint, Step, is_laid_out, part_of, registers_size }
 import ./numbers { load_word }
 import ./slips { slip }
 import ./strings { copy_string, copy_strings }
-import ./traffic { bytes_loaded, load, reads_on_from, store, was_loaded }
+import ./traffic { bytes_loaded, bytes_stored, load, reads_on_from, store, was_loaded }
 import ./versions { check_size, copy_structure }
 
 // No list changes its size. They aren't cleared between calls, so a slot says how much of its parts
@@ -355,12 +355,21 @@ pub fn Scratch.deliver_all<M: UserMemory>(
   }
 
   claim never panics
-  claim if result is some(shortfall) { results.has(shortfall.step) }
+  claim if result is some(Shortfall { step: position, item, copied }) {
+    results.has(position) and @fetched(steps[position], item).fell_short(steps[position], copied)
+  } else {
+    every position in results { @has_delivered(steps[position], @count_of(steps[position])) }
+  }
+
   claim before store(_, address, part) { is_in_user_space(address, part.size, @user_end) }
 
-  for position in results {
+  for at, position in results {
+    invariant every done in results[..at] { @has_delivered(steps[done], @count_of(steps[done])) }
+
     step = steps[position]
     for item in 0..@occurrences(step) {
+      invariant @has_delivered(step, item)
+
       // A stream has nothing filled in, but its handler may have met a missing page.
       slot = @slots[step.slot + item]
       cursor = if slot.filled > 0 { @deliver(edit memory, step, item) } else { slot.cursor }
@@ -376,7 +385,18 @@ pub fn Scratch.deliver_all<M: UserMemory>(
 // Copies one result back, and returns how far it got.
 fn Scratch.deliver<M: UserMemory>(self, edit memory: M, step: Step, item: Size) -> Cursor {
   proved require step.is_pointer() and @has_room_for(step, item) and @is_sound(step, item)
+  proved require @slot_of(step, item).filled > 0
   claim never panics
+  claim result.moved == bytes_stored()
+  claim if result.is_stopped {
+    @fetched(step, item).fell_short(step, result.moved)
+  } else {
+    @fetched(step, item).was_delivered(step)
+  }
+
+  // Nothing else is stored, so a buffer's other bytes are left alone.
+  claim step.kind is :structure(_, _, _) or result.moved <= @slot_of(step, item).filled
+  claim before store(_, address, part) { is_inside(@spans_of(step, item), address, part.size) }
 
   slot = @slots[step.slot + item]
   spans = part_of(@spans, step.spans, item)[..slot.span_count]

@@ -54,7 +54,7 @@ pub spec fn Slot.is_sound(self, step: Step, spans: [Span], user_end: Int) -> Boo
     :stream(_, _) => @filled == 0
     :structure(_, _, _) => @filled <= step.bytes.size
     :structure_list(_, max_count, item_size) =>
-      @count <= max_count and @filled <= @count * item_size
+      @count <= max_count and @filled <= @count * item_size <= @size
   }
 
   stays_in_its_part
@@ -64,6 +64,10 @@ pub spec fn Slot.is_sound(self, step: Step, spans: [Span], user_end: Int) -> Boo
     and @span_count == spans.size
     and @cursor.is_on(spans)
     and are_in_user_space(spans, user_end)
+}
+
+pub spec fn Scratch.has_delivered(self, step: Step, count: Int) -> Bool {
+  every item in 0..count { @fetched(step, item).was_delivered(step) }
 }
 
 pub spec fn Scratch.count_of(self, step: Step) -> Int {

@@ -41,3 +41,8 @@ pub spec fn was_stored(address: Int, byte: u8) -> Bool {
     start <= address < start + count and bytes.get(address - start) == byte
   }
 }
+
+// A store that began at this address met a missing or read-only page.
+pub spec fn was_refused(address: Int) -> Bool {
+  any store(_, start, _) returned count { start == address and count == 0 }
+}
