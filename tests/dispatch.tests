@@ -1,9 +1,10 @@
 import callgate { Gate, Options, Table }
-import callgate/arguments { Call, register, signed }
+import callgate/arguments { Call, buffer, register, signed, unsigned }
 import callgate/memory { AddressSpace }
 import callgate/mistakes { Mistake }
+import callgate/outcome { Outcome, Reason, Refusal }
 import callgate/registers { arm64, riscv64, x86_64 }
-import ./rig { Name, Op }
+import ./rig { Name, Op, Rig }
 
 fn two_calls(options: Options = Options {}) -> Gate<Op, Name> {
   calls: List<Call<Op, Name>> = [
@@ -57,6 +58,33 @@ test "a handler's failure leaves the registers as they were, so the call can be 
     (edit _, edit _) => fail Interrupted {},
   ) fails Interrupted {}
   expect saved == x86_64.registers(3, [1])
+}
+
+test "what a failed handler put isn't copied back, by its own call or the next" {
+  var rig = Rig([unsigned(:size, register(1)), buffer(:data, register(0), :output, :size, 8)])
+  var saved = x86_64.registers(1, [0x1000, 8])
+  expect rig.gate.dispatch(edit saved, edit rig.space, (edit request, edit _) => {
+    _ = request.put(:data, "a secret")
+    fail Interrupted {}
+  }) fails Interrupted {}
+
+  expect rig.call([0x1000, 8], (edit _, edit _) => 0) == :done(0)
+  expect rig.space.peek(0x1000, 8) == List.filled(8, u8(0))
+}
+
+fn refusal_value(reason: Reason) -> Int {
+  Outcome<Name>.refused(Refusal { argument: :fd, reason }).return_value()
+}
+
+test refusal_value {
+  :out_of_range    => -22
+  :unknown_flags   => -22
+  :too_many        => -22
+  :too_small       => -22
+  :bad_address     => -14
+  :string_too_long => -36
+  :too_large       => -7
+  :unknown_bytes   => -7
 }
 
 test "two calls can't have one number" {
