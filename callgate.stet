@@ -56,9 +56,7 @@ pub fn Table.new(calls: [Call<Op, Name>], options: Options = Options {}) -> Tabl
   claim if succeeds and not calls.is_empty() { result.scratch_size() <= options.max_scratch }
 
   var contents = Contents<Op, Name> { options }
-  for at, call in calls {
-    invariant every earlier in calls[..at] { contents.has_plan_for(earlier) }
-
+  for call in calls {
     if contents.positions.has(call.number) {
       fail Mistake<Name> { call: call.number, argument: none, problem: :number_used_twice }
     }

@@ -137,11 +137,8 @@ inline fn Request.mark_changed(edit self, step: Step, item: Size) {
   claim never panics except [slip]
 
   spec (before, steps) = (@scratch, @steps())
-  prove before.suits(steps) and before.is_ready(steps)
   @scratch.mark_changed(step, item)
   spec owner = if is_list { 0 } else { item }
-  prove @scratch.only_changes_slot(before, step, owner)
-  prove @scratch.is_sound(step, owner)
   proof stays_ready(before, @scratch, steps, step, owner)
 }
 

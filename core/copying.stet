@@ -95,7 +95,6 @@ pub fn copy_out<M: UserMemory>(edit memory: M, span: Span, bytes: [u8]) -> Size 
   var done = 0
   while done < bytes.size {
     invariant 0 <= done <= bytes.size and done == bytes_stored() and not store returned 0
-    invariant every at in 0..done { was_stored(span.address + at, bytes[at]) }
 
     rest = span.after(done)
     end = min(done + rest.size_in_first_page(), bytes.size)

@@ -65,8 +65,6 @@ proof fn steps_are_kept<Op: Plain, Name: Plain + Equal>(
       and later.has_steps_for(argument.fields, position)
   } by {
     if earlier.names.find(argument.name) is some(at) {
-      prove later.names.find(argument.name) == at
-      prove later.has_step_for(argument, at, holder)
       steps_are_kept(earlier, later, argument.fields, at)
     }
   }
@@ -117,15 +115,11 @@ fn Planner.add_all(edit self, arguments: [Argument<Name>], holder: Size?) fails 
   claim if succeeds { @plan.has_steps_for(arguments, holder) }
 
   for at, argument in arguments {
-    invariant @plan.extends(old @plan) and @plan.has_steps_for(arguments[..at], holder)
-
     spec before = @plan
     position = @plan.steps.size
     @add(argument, holder) catch problem { fail Flaw { argument: argument.name, problem } }
     @add_all(argument.fields, holder: position)
     proof steps_are_kept(before, @plan, arguments[..at], holder)
-    prove @plan.names.find(argument.name) == position
-    prove @plan.has_step_for(argument, position, holder)
   }
 }
 

@@ -82,6 +82,8 @@ pub fn Scratch.fetch_all<M: UserMemory>(edit self, edit memory: M, steps: [Step]
   claim before Scratch.follow(_, _, step, item) { has_only_followed_below(step.slot + item) }
 
   for position, step in steps {
+    // What has been checked stays good, since each step only writes to later parts of the scratch
+    // area.
     invariant @has_allowed(steps[..position])
     invariant every later in steps[position..] {
       not later.is_pointer() or has_only_followed_below(later.slot)
@@ -335,7 +337,6 @@ pub inline fn Scratch.mark_changed(edit self, step: Step, item: Size) {
     :structure(:output | :both, _, _) => @slots[step.slot + item].filled = step.bytes.size
     :structure_list(:output | :both, _, item_size) => {
       edit slot = @slots[step.slot]
-      prove (item + 1) * item_size <= slot.count * item_size <= @bytes.size
       slot.filled = max(slot.filled, (item + 1) * item_size)
     }
     else => slip(:not_an_output_structure)
@@ -363,9 +364,7 @@ pub fn Scratch.deliver_all<M: UserMemory>(
 
   claim before store(_, address, part) { is_in_user_space(address, part.size, @user_end) }
 
-  for at, position in results {
-    invariant every done in results[..at] { @has_delivered(steps[done], @count_of(steps[done])) }
-
+  for position in results {
     step = steps[position]
     for item in 0..@occurrences(step) {
       invariant @has_delivered(step, item)

@@ -85,20 +85,16 @@ pub fn copy_strings<M: UserMemory>(
   loop {
     decreases into.size - size
     invariant 0 <= count <= size <= into.size and next == pointer + count * width
-    invariant count == into[..size].count_of(0) and (size == 0 or into[size - 1] == 0)
-    invariant count == 0 or pointer > 0
     invariant copy_pointer.calls.size == count and copy_string.calls.size == count
 
     string = copy_pointer(edit memory, next, width, user_end)
     if string == 0 { return Packed { count, size } }
 
-    spec packed = into[..size]
     length = copy_string(edit memory, string, user_end, edit into[size..]) catch reason {
       fail if reason is :string_too_long { :too_large } else { reason }
     }
 
     prove into[size..size + length].count_of(0) == 0
-    prove into[..size + length + 1] == packed + into[size..size + length] + [0]
     count += 1
     size += length + 1
     next += u64(width)

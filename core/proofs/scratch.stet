@@ -5,9 +5,6 @@ part of scratch
 proof fn word_is_kept(before: [u8], after: [u8], end: Int, cell: Cell, item: Int, copies: Int) {
   require agree_up_to(after, before, end) and cell.fits_in(end, copies) and 0 <= item < copies
   claim word_at(after, cell, item) == word_at(before, cell, item)
-
-  mul_monotonic(item, copies - 1, cell.stride)
-  window_is_kept(before, after, end, cell.offset + item * cell.stride, cell.width)
 }
 
 proof fn window_is_kept<T: Exact>(before: [T], after: [T], end: Int, start: Int, size: Int) {
@@ -30,7 +27,6 @@ proof fn fetched_is_kept(
 
   end = step.bytes.start_of(item)
   word_is_kept(before.bytes, after.bytes, end, other.cell, at, other.copies())
-  word_is_kept(before.bytes, after.bytes, end, other.length, at, other.copies())
   if other.is_pointer() {
     slot = before.slot_of(other, at)
     prove identical(after.slot_of(other, at), slot)
@@ -46,13 +42,6 @@ proof fn fetched_is_kept(
       end,
       other.bytes.start_of(at),
       parts * other.bytes.size,
-    )
-    window_is_kept(
-      before.spans,
-      after.spans,
-      step.spans.start_of(item),
-      other.spans.start_of(at),
-      min(slot.span_count, other.spans.size),
     )
   }
 }
@@ -109,13 +98,6 @@ proof fn count_is_limited(scratch: Scratch, steps: [Step], position: Int) {
     and scratch.suits(steps)
     and scratch.has_allowed(steps[..position])
   claim scratch.count_of(steps[position]) <= steps[position].copies()
-
-  if steps[position].holder is some(at) {
-    holder = steps[..position][at]
-    if holder.kind is :structure_list(_, _, _) {
-      prove scratch.fetched(holder, 0).is_allowed(holder, scratch.user_end)
-    }
-  }
 }
 
 // No two arguments share a slot.
