@@ -8,11 +8,11 @@ part request
 import ./arguments { Call }
 import ./core/allowed { Fetched, signed_value }
 import ./core/copying { is_in_user_space }
-import ./core/cursor { address_at, is_run_at }
+import ./cursor { address_at, is_run_at }
 import ./core/layout { Footprint, Step, part_of }
 import ./core/numbers { sign_extend, store_word }
 import ./core/plan { Plan, plan_call }
-import ./core/scratch { Objection, Scratch, Slot, stays_ready }
+import ./scratch { Objection, Scratch, Slot, stays_ready }
 import ./core/slips { slip }
 import ./core/traffic { bytes_loaded, bytes_stored, load, store, was_loaded, was_stored }
 import ./memory { Address, UserMemory }

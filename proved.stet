@@ -3,7 +3,7 @@
 // handler that uses each of a request's methods, for any table and whatever a program passes.
 
 import ./callgate { Gate, Request }
-import ./core/scratch { Scratch }
+import ./scratch { Scratch }
 import ./core/slips { slip }
 import ./core/traffic { load, store }
 import ./memory { Address, AddressSpace, UserMemory, page_size }

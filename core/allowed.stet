@@ -3,11 +3,11 @@
 
 import ../arguments { Width }
 import ./copying { Span, is_in_user_space }
-import ./cursor { address_at, total_size }
+import ../cursor { address_at, total_size }
 import ./kinds { Pieces }
 import ./layout { Step }
 import ./numbers { NumberRule }
-import ./scratch { Slot }
+import ../scratch { Slot }
 import ./traffic { was_loaded, was_refused, was_stored }
 
 // All that the kernel has of one argument, in one item of its list.

@@ -45,7 +45,12 @@ pub fn copy_string<M: UserMemory>(
     rest = span.after(done)
     end = done + min(rest.size_in_first_page(), chunk_size)
     if copy_in(edit memory, rest, edit into[done..end]) < end - done { fail :bad_address }
-    if into[done..end].find(0) is some(at) { return done + at }
+    if into[done..end].find(0) is some(at) {
+      // The proof needs this step for some of the memories that an importer may have.
+      prove every earlier in 0..done + at { into[earlier] != 0 }
+      return done + at
+    }
+
     done = end
   }
 
@@ -81,12 +86,13 @@ pub fn copy_strings<M: UserMemory>(
     last copy_pointer returned string and copy_string.calls.size < copy_pointer.calls.size
   }
 
-  var count = 0, size = 0, next = pointer
+  var count = 0, size = 0
   loop {
     decreases into.size - size
-    invariant 0 <= count <= size <= into.size and next == pointer + count * width
+    invariant 0 <= count <= size <= into.size
     invariant copy_pointer.calls.size == count and copy_string.calls.size == count
 
+    next = pointer.checked_add(u64(count * width)) else fail :bad_address
     string = copy_pointer(edit memory, next, width, user_end)
     if string == 0 { return Packed { count, size } }
 
@@ -97,7 +103,6 @@ pub fn copy_strings<M: UserMemory>(
     prove into[size..size + length].count_of(0) == 0
     count += 1
     size += length + 1
-    next += u64(width)
   }
 }
 

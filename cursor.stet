@@ -1,26 +1,28 @@
 // Moves bytes through a buffer's spans in order, as if they were one run.
 
-import ../memory { UserMemory, page_size }
-import ./copying { Span, copy_in, copy_out }
-import ./traffic { bytes_loaded, bytes_stored, load, store, was_loaded, was_refused, was_stored }
+import ./memory { UserMemory, page_size }
+import ./core/copying { Span, copy_in, copy_out }
+import ./core/traffic {
+  bytes_loaded, bytes_stored, load, store, was_loaded, was_refused, was_stored,
+}
 
 const zeros = [u8(0); page_size]
 
 // A cursor only goes forward, so it never reads a byte twice. It stops for good at a missing page,
 // so what it has moved has no gaps.
-pub type Cursor {
+internal type Cursor {
   span: Size = 0,    // The position of the span that it's in.
   offset: Size = 0,  // How far it is into that one.
   pub readonly moved: Size = 0,
   pub readonly is_stopped: Bool = false,
 }
 
-pub fn Cursor.new() -> Cursor { Cursor {} }
+internal fn Cursor.new() -> Cursor { Cursor {} }
 
-pub spec fn total_size(spans: [Span]) -> Int { spans.sum(span => span.size) }
+internal spec fn total_size(spans: [Span]) -> Int { spans.sum(span => span.size) }
 
 // The address of the byte that's this far along the spans.
-pub spec fn address_at(spans: [Span], position: Int) -> Int {
+internal spec fn address_at(spans: [Span], position: Int) -> Int {
   first = spans.first() else return 0
   if position < first.size {
     first.address + position
@@ -37,17 +39,17 @@ proof fn address_in_span(spans: [Span], index: Int, offset: Int) {
 }
 
 // These bytes are the ones that begin this far along the spans.
-pub spec fn is_run_at(spans: [Span], position: Int, address: Int, size: Int) -> Bool {
+internal spec fn is_run_at(spans: [Span], position: Int, address: Int, size: Int) -> Bool {
   every at in position..position + size { address_at(spans, at) == address + at - position }
 }
 
 // These bytes are all in one of the spans.
-pub spec fn is_inside(spans: [Span], address: Int, size: Int) -> Bool {
+internal spec fn is_inside(spans: [Span], address: Int, size: Int) -> Bool {
   any span in spans { span.covers(address, size) }
 }
 
 // The cursor is as far along these spans as it says.
-pub spec fn Cursor.is_on(self, spans: [Span]) -> Bool {
+internal spec fn Cursor.is_on(self, spans: [Span]) -> Bool {
   @span <= spans.size
     and @offset <= (if @span < spans.size { spans[@span].size } else { 0 })
     and @moved == total_size(spans[..@span]) + @offset
@@ -55,7 +57,7 @@ pub spec fn Cursor.is_on(self, spans: [Span]) -> Bool {
 }
 
 // Fills `into` until the spans end or a page is missing, and returns how many bytes that was.
-pub fn Cursor.read<M: UserMemory>(
+internal fn Cursor.read<M: UserMemory>(
   edit self,
   edit memory: M,
   spans: [Span],
@@ -98,7 +100,12 @@ pub fn Cursor.read<M: UserMemory>(
 }
 
 // Writes `bytes` until the spans end or a page is missing, and returns how many that was.
-pub fn Cursor.write<M: UserMemory>(edit self, edit memory: M, spans: [Span], bytes: [u8]) -> Size {
+internal fn Cursor.write<M: UserMemory>(
+  edit self,
+  edit memory: M,
+  spans: [Span],
+  bytes: [u8],
+) -> Size {
   spec start = old @moved
 
   proved require @is_on(spans)
@@ -134,7 +141,12 @@ pub fn Cursor.write<M: UserMemory>(edit self, edit memory: M, spans: [Span], byt
 }
 
 // Writes this many zeros, unless the spans end or a page is missing first.
-pub fn Cursor.write_zeros<M: UserMemory>(edit self, edit memory: M, spans: [Span], count: Size) {
+internal fn Cursor.write_zeros<M: UserMemory>(
+  edit self,
+  edit memory: M,
+  spans: [Span],
+  count: Size,
+) {
   proved require @is_on(spans)
   claim never panics
   claim @is_on(spans) and @moved == old @moved + bytes_stored()

@@ -101,7 +101,13 @@ proof fn count_is_limited(scratch: Scratch, steps: [Step], position: Int) {
 }
 
 // No two arguments share a slot.
-pub proof fn stays_ready(before: Scratch, after: Scratch, steps: [Step], step: Step, item: Int) {
+internal proof fn stays_ready(
+  before: Scratch,
+  after: Scratch,
+  steps: [Step],
+  step: Step,
+  item: Int,
+) {
   require before.suits(steps) and before.is_ready(steps)
   require steps.has(step) and step.is_pointer() and 0 <= item < before.count_of(step)
   require after.only_changes_slot(before, step, item) and after.is_sound(step, item)

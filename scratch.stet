@@ -2,28 +2,28 @@
 
 part scratch_terms, proofs/scratch
 
-import ../arguments { Direction, Versions }
-import ../memory { Address, UserMemory }
-import ../outcome { Reason }
-import ../registers { Convention }
-import ./allowed { Fetched }
-import ./buffer_lists { copy_buffer_list }
-import ./copying { Span, are_in_user_space, copy_in, empty_span, is_in_user_space, user_span }
+import ./arguments { Direction, Versions }
+import ./memory { Address, UserMemory }
+import ./outcome { Reason }
+import ./registers { Convention }
+import ./core/allowed { Fetched }
+import ./core/buffer_lists { copy_buffer_list }
+import ./core/copying { Span, are_in_user_space, copy_in, empty_span, is_in_user_space, user_span }
 import ./cursor { Cursor, is_inside, is_run_at, total_size }
-import ./kinds { Pieces, Sizing }
-import ./layout { Cell, Footprint, Step, is_laid_out, part_of, registers_size }
-import ./numbers { load_word }
-import ./slips { slip }
-import ./strings { copy_string, copy_strings }
-import ./traffic { bytes_loaded, bytes_stored, load, reads_on_from, store, was_loaded }
-import ./versions { check_size, copy_structure }
+import ./core/kinds { Pieces, Sizing }
+import ./core/layout { Cell, Footprint, Step, is_laid_out, part_of, registers_size }
+import ./core/numbers { load_word }
+import ./core/slips { slip }
+import ./core/strings { copy_string, copy_strings }
+import ./core/traffic { bytes_loaded, bytes_stored, load, reads_on_from, store, was_loaded }
+import ./core/versions { check_size, copy_structure }
 
 // No list changes its size. They aren't cleared between calls, so a slot says how much of its parts
 // of the others belongs to this call.
-pub data Scratch { bytes: List<u8>, spans: List<Span>, slots: List<Slot>, user_end: Address }
+internal data Scratch { bytes: List<u8>, spans: List<Span>, slots: List<Slot>, user_end: Address }
 
 // What's known about one of a call's pointers. Keep `layout.slot_size` in step with this.
-pub data Slot {
+internal data Slot {
   is_null: Bool = false,
   size: Size = 0,    // How many bytes the program has there.
   count: Size = 0,   // How many items it has, if it's a list.
@@ -33,12 +33,12 @@ pub data Slot {
 }
 
 // The position of the step whose argument was refused, and why.
-pub data Objection { step: Size, item: Size, reason: Reason }
+internal data Objection { step: Size, item: Size, reason: Reason }
 
 // The position of the step that met a missing page, and how many bytes came before that.
-pub data Shortfall { step: Size, item: Size, copied: Size }
+internal data Shortfall { step: Size, item: Size, copied: Size }
 
-pub fn Scratch.new(footprint: Footprint, user_end: Address) -> Scratch {
+internal fn Scratch.new(footprint: Footprint, user_end: Address) -> Scratch {
   Scratch {
     bytes: List.filled(footprint.bytes, 0),
     spans: List.filled(footprint.spans, empty_span),
@@ -47,18 +47,18 @@ pub fn Scratch.new(footprint: Footprint, user_end: Address) -> Scratch {
   }
 }
 
-pub fn Scratch.word(self, cell: Cell, item: Size) -> u64 {
+internal fn Scratch.word(self, cell: Cell, item: Size) -> u64 {
   claim result == word_at(@bytes, cell, item)
 
   load_word(@bytes, cell.offset_for(item), cell.width)
 }
 
 // Returns how many times an argument occurs in this call.
-pub fn Scratch.occurrences(self, step: Step) -> Size {
+internal fn Scratch.occurrences(self, step: Step) -> Size {
   if step.list is some(list) { @slots[list.slot].count } else { 1 }
 }
 
-pub fn Scratch.copy_registers(edit self, saved: [u64], convention: Convention) {
+internal fn Scratch.copy_registers(edit self, saved: [u64], convention: Convention) {
   proved require @bytes.size >= registers_size
   claim @has_registers(saved, convention)
 
@@ -68,7 +68,11 @@ pub fn Scratch.copy_registers(edit self, saved: [u64], convention: Convention) {
 }
 
 // Copies and checks each argument in turn, and stops at the first that's bad.
-pub fn Scratch.fetch_all<M: UserMemory>(edit self, edit memory: M, steps: [Step]) -> Objection? {
+internal fn Scratch.fetch_all<M: UserMemory>(
+  edit self,
+  edit memory: M,
+  steps: [Step],
+) -> Objection? {
   proved require @suits(steps)
   claim never panics
   claim @bytes.size == old @bytes.size and @spans.size == old @spans.size
@@ -325,7 +329,7 @@ fn Scratch.copy_input<M: UserMemory>(edit self, edit memory: M, step: Step, item
 
 // A structure is only copied back if its handler has changed it, and then all of it is. A list of
 // them is copied back up to the last one that was changed.
-pub inline fn Scratch.mark_changed(edit self, step: Step, item: Size) {
+internal inline fn Scratch.mark_changed(edit self, step: Step, item: Size) {
   spec owner = if step.kind is :structure_list(_, _, _) { 0 } else { item }
 
   proved require @has_room_for(step, owner) and @is_sound(step, owner)
@@ -344,7 +348,7 @@ pub inline fn Scratch.mark_changed(edit self, step: Step, item: Size) {
 }
 
 // Copies back what the handler has filled in, and stops at the first missing page.
-pub fn Scratch.deliver_all<M: UserMemory>(
+internal fn Scratch.deliver_all<M: UserMemory>(
   self,
   edit memory: M,
   steps: [Step],

@@ -3,17 +3,17 @@
 part of scratch
 
 // The scratch area is large enough for these steps, and they don't overlap in it.
-pub spec fn Scratch.suits(self, steps: [Step]) -> Bool {
+internal spec fn Scratch.suits(self, steps: [Step]) -> Bool {
   is_laid_out(steps, @bytes.size, @spans.size, @slots.size)
 }
 
-pub spec fn Scratch.has_room_for(self, step: Step, item: Int) -> Bool {
+internal spec fn Scratch.has_room_for(self, step: Step, item: Int) -> Bool {
   step.has_room()
     and step.fits_in(@bytes.size, @spans.size, @slots.size)
     and 0 <= item < step.copies()
 }
 
-pub spec fn Scratch.has_registers(self, saved: [u64], convention: Convention) -> Bool {
+internal spec fn Scratch.has_registers(self, saved: [u64], convention: Convention) -> Bool {
   @bytes.size >= registers_size and every position, register in convention.arguments {
     register < saved.size
       and little_endian(@bytes[position * 8..position * 8 + 8]) == saved[register]
@@ -21,30 +21,30 @@ pub spec fn Scratch.has_registers(self, saved: [u64], convention: Convention) ->
 }
 
 // Each of the call's arguments, in each item of its list, is one that the table allows.
-pub spec fn Scratch.has_allowed(self, steps: [Step]) -> Bool {
+internal spec fn Scratch.has_allowed(self, steps: [Step]) -> Bool {
   every step in steps {
     @count_of(step) <= step.copies() and @has_allowed_items(step, @count_of(step))
   }
 }
 
-pub spec fn Scratch.has_allowed_items(self, step: Step, count: Int) -> Bool {
+internal spec fn Scratch.has_allowed_items(self, step: Step, count: Int) -> Bool {
   every item in 0..count {
     @fetched(step, item).is_allowed(step, @user_end) and @is_sound(step, item)
   }
 }
 
 // What a request's methods and `deliver_all` rely on. Nothing that a handler does can break it.
-pub spec fn Scratch.is_ready(self, steps: [Step]) -> Bool {
+internal spec fn Scratch.is_ready(self, steps: [Step]) -> Bool {
   every step in steps {
     @count_of(step) <= step.copies() and every item in 0..@count_of(step) { @is_sound(step, item) }
   }
 }
 
-pub spec fn Scratch.is_sound(self, step: Step, item: Int) -> Bool {
+internal spec fn Scratch.is_sound(self, step: Step, item: Int) -> Bool {
   not step.is_pointer() or @slot_of(step, item).is_sound(step, @spans_of(step, item), @user_end)
 }
 
-pub spec fn Slot.is_sound(self, step: Step, spans: [Span], user_end: Int) -> Bool {
+internal spec fn Slot.is_sound(self, step: Step, spans: [Span], user_end: Int) -> Bool {
   stays_in_its_part = match step.kind {
     :number(_) => false
     :string(_) | :string_list(_) => @size <= step.bytes.size and @filled == 0
@@ -66,15 +66,15 @@ pub spec fn Slot.is_sound(self, step: Step, spans: [Span], user_end: Int) -> Boo
     and are_in_user_space(spans, user_end)
 }
 
-pub spec fn Scratch.has_delivered(self, step: Step, count: Int) -> Bool {
+internal spec fn Scratch.has_delivered(self, step: Step, count: Int) -> Bool {
   every item in 0..count { @fetched(step, item).was_delivered(step) }
 }
 
-pub spec fn Scratch.count_of(self, step: Step) -> Int {
+internal spec fn Scratch.count_of(self, step: Step) -> Int {
   if step.list is some(list) { @slots.get(list.slot)?.count else 0 } else { 1 }
 }
 
-pub spec fn Scratch.fetched(self, step: Step, item: Int) -> Fetched {
+internal spec fn Scratch.fetched(self, step: Step, item: Int) -> Fetched {
   word = word_at(@bytes, step.cell, item)
   if not step.is_pointer() {
     return Fetched { word, length: 0, slot: unused_slot, bytes: [], spans: [] }
@@ -93,11 +93,11 @@ pub spec fn Scratch.fetched(self, step: Step, item: Int) -> Fetched {
 
 const unused_slot = Slot {}
 
-pub spec fn Scratch.slot_of(self, step: Step, item: Int) -> Slot {
+internal spec fn Scratch.slot_of(self, step: Step, item: Int) -> Slot {
   if 0 <= step.slot + item < @slots.size { @slots[step.slot + item] } else { unused_slot }
 }
 
-pub spec fn Scratch.spans_of(self, step: Step, item: Int) -> [Span] {
+internal spec fn Scratch.spans_of(self, step: Step, item: Int) -> [Span] {
   window(@spans, step.spans.start_of(item), min(@slot_of(step, item).span_count, step.spans.size))
 }
 
@@ -121,7 +121,7 @@ spec fn Scratch.keeps_all_before(self, earlier: Scratch, step: Step, item: Int) 
 }
 
 // Apart from the bytes' values, nothing has changed but this item's slot, which keeps its count.
-pub spec fn Scratch.only_changes_slot(self, earlier: Scratch, step: Step, item: Int) -> Bool {
+internal spec fn Scratch.only_changes_slot(self, earlier: Scratch, step: Step, item: Int) -> Bool {
   @user_end == earlier.user_end
     and @bytes.size == earlier.bytes.size
     and identical(@spans, earlier.spans)
