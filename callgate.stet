@@ -82,6 +82,8 @@ pub fn Table.scratch_size(self) -> Int { @contents.footprint.size() }
 pub unique type Gate<Op: Plain, Name: Plain + Equal> { request: Request<Op, Name> }
 
 pub fn Gate.new(table: Table<Op, Name>) -> Gate<Op, Name> {
+  claim identical(result.request.table, table.contents)
+
   contents = table.contents
   scratch = Scratch.new(contents.footprint, contents.options.user_end)
   Gate { request: Request { table: contents, call: no_call, scratch } }

@@ -1,6 +1,6 @@
 // This file is only here for its proofs. The gate takes its memory and its handler from its caller,
 // and generic code is proved for the types that the package gives it. So this calls it with a
-// handler that uses each of a request's methods, for any table and whatever a program passes.
+// handler that uses a request's methods in any way, for any table and whatever a program passes.
 
 import ./callgate { Gate, Request }
 import ./scratch { Scratch }
@@ -76,6 +76,7 @@ pub fn dispatch_on_any_memory(
   }
 
   claim if result is :done(_) | :partial(_) { last Request<Int, Int>.deliver returned result }
+  claim never uses store except [Scratch.deliver, Request.write]
 
   // Every load and store is in user space, whether it's the gate's own or a stream's.
   claim before load(_, address, part) {
@@ -94,7 +95,7 @@ pub fn dispatch_on_any_memory(
   )
 }
 
-// The other claims ask about `load` and `store`. These say that the memory sees just those calls.
+// The other claims ask about `load` and `store`. These two say that each is one call of the memory.
 pub fn load_from_any_memory(address: Address, edit into: [u8]) -> Size uses Adversary {
   require address % page_size + into.size <= page_size
   claim Adversary.load.calls.size == 1
