@@ -25,6 +25,8 @@
 ## Other rules
 - Arguments are checked in the table's order, and the first bad one is reported. In a list of
   structures, one field is checked in every item before the next field is.
+- If one argument has several faults, the first that's met is reported. A structure's size or a
+  list's count is checked before its addresses, and a buffer's addresses before its size.
 - A null pointer is refused even if page zero is mapped. A buffer or a list that's empty may have
   any pointer.
 - A null structure that's marked `or_null` reads as zeros, and what's set in it is dropped.

@@ -95,33 +95,54 @@ of `UserMemory`.
 
 ## What's proved
 
-These hold even if the program's memory changes between any two reads. Each check is proved by
-itself. That the gate applies the right one to each argument of a table is only tested.
+These hold for any table and whatever a program passes, even if its memory changes between any two
+reads. They're proved for a handler that calls a request's methods in any order and with any
+arguments, and for operations and names that are `Int`s. [proved.stet](proved.stet) has the claims
+about a whole call, and [core/allowed.stet](core/allowed.stet) says what a table allows.
 
-- A handler doesn't run, and nothing is written to the program, unless the checks have ended without
-  an objection.
-- The check on a number accepts exactly its range, or its known flags. The check on a pointer and a
-  size accepts exactly what's empty, or in user space and not null. Every buffer that's accepted
-  from a list of buffers is in user space.
-- A string that's accepted fits in its room, and ends at the first zero of the kernel's copy.
-- A short structure that's copied in is padded with zeros. A longer one is accepted only if every
-  unknown byte was read and was zero. The copy fails only at a missing page, or an unknown byte that
-  isn't zero. That those reads return the program's bytes is only tested.
-- A partial outcome gives the program an error, or a count that's no more than it says was copied.
-  Noticing the missing page, and counting the bytes before it, are only tested.
-- The gate's part of every call ends, as long as `UserMemory`'s methods do. On `AddressSpace`, it
-  allocates nothing.
+- **Bad arguments never reach a handler.** When it starts, every argument in the call's description
+  is one that the table allows, at any depth and in every item of a list. Numbers are in range,
+  sizes and counts are within their limits, and what's pointed to is in user space. Those are the
+  values that `int`, `uint`, `is_null`, `size`, `count` and `bytes` return. A refused call writes
+  nothing. It's only tested that good calls are accepted, that a refusal has the right argument,
+  item and reason, and that changing an output leaves the other arguments' bytes alone.
+- **Each input is read once.** No pointer is followed twice, and what it leads to is read forward
+  only. Once the handler starts, only its input streams are read, each from where it left off. The
+  kernel's copy of a string, a buffer, a structure or a list of structures has the bytes that were
+  read. It's only tested that a list of buffers or of strings gives the ones that its entries name,
+  and that nothing but those and the entries is read for a list of strings.
+- **A short structure is padded with zeros.** A longer input is accepted only if every unknown byte
+  was read and was zero. An output structure starts as zeros, apart from a size in its first field.
+- **Every load and store is in user space,** and within one page. That includes a stream's.
+- **Reported progress is what was stored.** If a call is done, all of each result has been stored,
+  with zeros in a long structure's unknown bytes, and no stream has met a missing page. If it's
+  partial, the first `copied` bytes of that argument were stored, and the next couldn't be. For a
+  stream, `copied` is what `read` or `write` had moved when it met a missing page. The program gets
+  an error, or a count that's no more than that. It's only tested that `put`, `set` and `edit_bytes`
+  make the right result, that `room` is right, and that no later result is copied back.
+- **A program can't make the gate panic,** as long as the kernel saves every register that its
+  convention names and `UserMemory`'s methods don't panic. A handler's own slips are checked at run
+  time, and do panic: asking for a name, a kind of value or an item that the call doesn't have, or
+  setting a value that doesn't fit its field. It's only tested that a proper use isn't taken for a
+  slip, and that `Table.new` doesn't panic.
+- **The gate's part of every call ends,** as long as `UserMemory`'s methods do. On `AddressSpace`,
+  it allocates nothing.
+
+The proofs don't cover what a handler does with the memory by itself. Those about loads and stores
+see the ones in core/traffic.stet, and a script checks that no other file of the gate has any.
 
 ## What's tested
 
-Everything else is only tested, including that each input is read once, that good calls are
-accepted, that results are copied back correctly and leak nothing, and that no program can make the
-gate panic. Besides examples, the tests run random programs against random tables, and compare the
-gate with a plain version that moves one byte at a time. They also have threads change a call's
-arguments while it's being checked.
+Everything else is only tested, including that a program never gets an earlier call's bytes, and
+which descriptions `Table.new` refuses.
 
-A handler's own slips are checked at run time, and panic: asking for a name, a kind of value or an
-item that the call doesn't have, or setting a value that doesn't fit its field.
+- Random programs run against random tables, through the gate and through a plain version that moves
+  one byte at a time. The two have to agree on each refusal, on all that the handler sees, on the
+  outcome and on each byte that's written. The gate may not read a byte more often than the plain
+  version allows.
+- Each of a request's methods is tried on each kind of argument.
+- Threads change a call's arguments while it's being checked.
+- A script adds the package to a new program, and runs the example above.
 
 ## Speed
 
