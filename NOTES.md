@@ -36,6 +36,9 @@
 - The gate may read up to 127 bytes past a string's end, within the same page. It never uses them.
 - A structure's size may be anything from its oldest to its largest, even in the middle of a field.
   The largest is 4096 unless the table says otherwise.
+- A table is refused if an old or a null structure would leave out a pointer but not its size,
+  unless the pointer is `or_null`. It's also refused if an old structure would leave out the size of
+  a `versioned` one that's still there, or a null one would and the `versioned` one can't be null.
 - Bytes of a structure that no field covers aren't checked, since C leaves junk in padding.
 - On the way out, an older program silently misses the fields that it has no room for, and a newer
   one gets zeros in those that the kernel doesn't know.

@@ -15,6 +15,7 @@ pub table Problem        | explanation: Str {
   outside_structure      | "the field doesn't fit in its structure"
   pointer_in_output      | "a structure that's only an output has no pointers to follow"
   refuses_zero           | "the program may leave this field out, so it has to accept zero"
+  split_from_length      | "an old or a null structure would leave out only it, or only its size"
   bad_versions           | "a structure needs: size field <= oldest <= current <= largest"
   list_in_list           | "a list of structures can't be inside another"
   length_in_other_list   | "its size or count is in a list that it isn't part of"

@@ -4,6 +4,7 @@
 import ../arguments { Argument, Call, Versions }
 import ../mistakes { Mistake, Problem }
 import ./layout { Area, Cell, Enclosure, Footprint, Step, is_laid_out }
+import ./omissions { is_split_from_length }
 
 // Each step has its argument's name at the same position in `names`.
 pub type Plan<Op: Plain, Name: Plain + Equal> {
@@ -166,7 +167,12 @@ fn Planner.step_for(self, argument: Argument<Name>, holder: Size?) -> Step fails
     if step.list is not none { step.cell.stride = outer.bytes.size }
   }
 
-  if argument.length is some(name) { step.length = @length_cell(name, step.list) }
+  if argument.length is some(name) {
+    length = @length_step(name, step.list)
+    if is_split_from_length(@plan.steps, step, length) { fail :split_from_length }
+    step.length = length.cell
+  }
+
   step
 }
 
@@ -213,14 +219,14 @@ fn supplied_size(holder: Step) -> Size {
 fn accepts_zero<Name: Plain>(field: Argument<Name>) -> Bool {
   match field.kind {
     :number(rule) => rule.objection(0, field.place.width) is none
-    // One that's empty may be null.
+    // One that's empty may be null. `is_split_from_length` sees that it will be empty.
     :buffer(_, _, _) | :stream(_, _) | :structure_list(_, _, _) => true
     :string(_) | :string_list(_) | :structure(_, _, _) => field.may_be_null
   }
 }
 
 // A size or a count has to be checked before it's used, so it's an earlier argument.
-fn Planner.length_cell(self, name: Name, list: Enclosure?) -> Cell fails Problem {
+fn Planner.length_step(self, name: Name, list: Enclosure?) -> Step fails Problem {
   step = @plan.steps[@plan.names.find(name) else fail :no_such_length]
   :number(rule) = step.kind else fail :no_such_length
   if step.holder is some(position) and @plan.steps[position].kind.is_only_output() {
@@ -229,7 +235,7 @@ fn Planner.length_cell(self, name: Name, list: Enclosure?) -> Cell fails Problem
 
   if step.list is not none and step.list != list { fail :length_in_other_list }
   if rule is :signed(low, _) and low < 0 { fail :length_may_be_negative }
-  step.cell
+  step
 }
 
 // Gives a pointer its slot and its parts of the other two lists, for each item that it may be in.
