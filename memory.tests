@@ -35,3 +35,11 @@ test "an unmapped page can't be read or written, and comes back empty" {
 }
 
 expect "{Unmapped { address: 0x3000 }}" == "nothing is mapped at 0x3000"
+
+test "all of user space can be unmapped at once" {
+  var space = AddressSpace.new()
+  space.map(0, 0x3000)
+  space.map((1 << 56) - 1, 1)
+  space.unmap(0x1000, (1 << 56) - 0x1000)
+  expect space.pages.keys() == [0]
+}
