@@ -43,3 +43,21 @@ test "all of user space can be unmapped at once" {
   space.unmap(0x1000, (1 << 56) - 0x1000)
   expect space.pages.keys() == [0]
 }
+
+test "unmapping a range of any size removes the pages that it touches, and no others" (
+  mapped: List<Address>,
+  address: Address,
+  size: Size,
+) {
+  // There are pages on both sides of each end, and the rest are anywhere.
+  ends = [address - page_size, address, address + size - 1, address + size + page_size - 1]
+  var space = AddressSpace.new()
+  for at in mapped + ends.filter_map(end => Address.of(end)) { space.map(at, 1) }
+
+  kept = space.pages.keys().filter(number => {
+    max(number * page_size, address) >= min((number + 1) * page_size, address + size)
+  })
+
+  space.unmap(address, size)
+  expect space.pages.keys().sorted() == kept.sorted()
+}
