@@ -32,7 +32,7 @@ pub type AddressSpace { pages: Map<Int, Page> }
 pub fn AddressSpace.new() -> AddressSpace { AddressSpace { pages: Map() } }
 
 // Maps each page that has one of these bytes. A new page is full of zeros, and one that's already
-// mapped keeps its bytes and gets the new access.
+// mapped keeps its bytes and gets the new access. Each page takes 4 KiB of real memory at once.
 pub fn AddressSpace.map(edit self, address: Address, size: Size, access: Access = :read_write) {
   for number in address / page_size..page_after(address, size) {
     edit page =
@@ -43,7 +43,15 @@ pub fn AddressSpace.map(edit self, address: Address, size: Size, access: Access 
 
 // Removes each page that has one of these bytes.
 pub fn AddressSpace.unmap(edit self, address: Address, size: Size) {
-  for number in address / page_size..page_after(address, size) { _ = @pages.swap_remove(number) }
+  (first, end) = (address / page_size, page_after(address, size))
+
+  // The range may be all of user space, so this visits its pages or the mapped ones, whichever are
+  // fewer.
+  if end - first > @pages.size {
+    @pages.retain((number, _) => number < first or number >= end)
+  } else {
+    for number in first..end { _ = @pages.swap_remove(number) }
+  }
 }
 
 // Returns the number after that of the last page with one of these bytes.
