@@ -124,7 +124,7 @@ about a whole call, and [core/allowed.stet](core/allowed.stet) says what a table
   convention names and `UserMemory`'s methods don't panic. A handler's own slips are checked at run
   time, and do panic: asking for a name, a kind of value or an item that the call doesn't have, or
   setting a value that doesn't fit its field. It's only tested that a proper use isn't taken for a
-  slip, and that `Table.new` doesn't panic.
+  slip. `Table.new` never panics, unless structures are nested so deeply that the stack runs out.
 - **The gate's part of every call ends,** as long as `UserMemory`'s methods do. On `AddressSpace`,
   it allocates nothing.
 

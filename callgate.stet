@@ -47,6 +47,8 @@ spec fn Contents.has_plan_for(self, call: Call<Op, Name>) -> Bool {
 
 pub fn Table.new(calls: [Call<Op, Name>], options: Options = Options {}) -> Table<Op, Name>
     fails Mistake<Name> {
+  claim never panics except ["deep recursion"]
+
   // Each call's number leads to a plan that has all of its arguments, as they were described.
   claim if succeeds {
     every call in calls { result.contents.has_plan_for(call) }
