@@ -118,8 +118,10 @@ about a whole call, and [core/allowed.stet](core/allowed.stet) says what a table
   with zeros in a long structure's unknown bytes, and no stream has met a missing page. If it's
   partial, the first `copied` bytes of that argument were stored, and the next couldn't be. For a
   stream, `copied` is what `read` or `write` had moved when it met a missing page. The program gets
-  an error, or a count that's no more than that. It's only tested that `put`, `set` and `edit_bytes`
-  make the right result, that `room` is right, and that no later result is copied back.
+  an error, or a count that's no more than that. If some bytes of the counted argument moved, it
+  gets their number or the handler's value. A call that's done gets the handler's value, which isn't
+  compared with what the handler put. It's only tested that `put`, `set` and `edit_bytes` make the
+  right result, that `room` is right, and that no later result is copied back.
 - **A program can't make the gate panic,** as long as the kernel saves every register that its
   convention names and `UserMemory`'s methods don't panic. A handler's own slips are checked at run
   time, and do panic: asking for a name, a kind of value or an item that the call doesn't have, or

@@ -37,11 +37,17 @@ pub type Outcome<Name: Plain> =
 
 // Returns what goes in the program's result register. As in Linux, an error is negative.
 pub fn Outcome.return_value(self) -> Int {
-  // A program is never told that more was done than really was.
+  // After a missing page, a program is never told that more was done than really was.
   claim if self is :partial(partial) {
     result < 0 or (partial.is_counted and result <= partial.copied and result <= partial.value)
   }
 
+  // Nor is it told that nothing was, if some of the bytes that its result counts have moved.
+  claim if self is :partial(partial) and partial.is_counted and partial.copied > 0 {
+    result == partial.value or result == partial.copied
+  }
+
+  claim if self is :done(value) { result == value }
   claim if self is :refused(_) | :unknown_call { result < 0 }
 
   match self {
