@@ -9,6 +9,15 @@
   table can declare a buffer as a stream. Its addresses and sizes are copied and checked before the
   handler runs, but its bytes move as the handler asks for them, forward only. So a missing page in
   a stream is partial progress, even on the way in.
+- **Should a call's result be able to count a list's items?** Here it can only count bytes. So if
+  `sendmmsg` sends one message and the next has a missing page, the program gets EFAULT where Linux
+  gives 1, and may send the first again. The outcome names the item, so a kernel can correct that.
+- **Should only the changed fields of a structure be copied back?** Here all of it is. That undoes
+  what another thread stored in its other fields, and what the handler streamed to an address
+  inside it.
+- **Are padding and half-supplied fields "unknown bytes"?** Here they aren't. So a newer program's
+  field is silently ignored if it's in this version's padding, unless the table covers that with
+  `flags(known: 0)`. And a size that ends inside a field keeps its low bytes, so -1 can read as 255.
 
 ## Rules that must always hold
 1. A handler never runs with an argument that its table forbids, and good arguments are never
@@ -27,8 +36,8 @@
   structures, one field is checked in every item before the next field is.
 - If one argument has several faults, the first that's met is reported. A structure's size or a
   list's count is checked before its addresses, and a buffer's addresses before its size.
-- A null pointer is refused even if page zero is mapped. A buffer or a list that's empty may have
-  any pointer.
+- A null pointer is refused even if page zero is mapped. A buffer, a list or a structure that's
+  empty may have any pointer.
 - A null structure that's marked `or_null` reads as zeros, and what's set in it is dropped.
 - An input that's over its table's limit is refused, never cut short. An output buffer or list may
   be over it, and the handler then gets only that much room.

@@ -76,6 +76,10 @@ details.
 | `versioned` | A structure that grows between versions | the same, and `size` |
 | `structure_list` | An array of structures, as for `poll` | the same with `item:`, and `count` |
 
+A pointer's limits don't limit the number that gives its size or count. That can be anything in its
+own range if the pointer is an output, or is null and marked `or_null`. So have a handler ask the
+pointer, with `bytes`, `room` or `count`.
+
 `Table.new` refuses a description that makes no sense, such as a new field that old programs would
 fail. It also refuses one that could need more than `Options.max_scratch` bytes, which is 4096
 unless you raise it. `Options` also picks the registers (x86-64, ARM64, RISC-V or your own) and the
@@ -102,10 +106,11 @@ about a whole call, and [core/allowed.stet](core/allowed.stet) says what a table
 
 - **Bad arguments never reach a handler.** When it starts, every argument in the call's description
   is one that the table allows, at any depth and in every item of a list. Numbers are in range,
-  sizes and counts are within their limits, and what's pointed to is in user space. Those are the
-  values that `int`, `uint`, `is_null`, `size`, `count` and `bytes` return. A refused call writes
-  nothing. It's only tested that good calls are accepted, that a refusal has the right argument,
-  item and reason, and that changing an output leaves the other arguments' bytes alone.
+  inputs are within their limits, and what's pointed to is in user space. Those are the values that
+  `int`, `uint`, `is_null`, `size`, `count` and `bytes` return. A refused call writes nothing. It's
+  only tested that `string`, `buffer` and the rest record what you give them, that good calls are
+  accepted, that a refusal has the right argument, item and reason, and that changing an output
+  leaves the other arguments' bytes alone.
 - **Each input is read once.** No pointer is followed twice, and what it leads to is read forward
   only. Once the handler starts, only its input streams are read, each from where it left off. The
   kernel's copy of a string, a buffer, a structure or a list of structures has the bytes that were
@@ -142,6 +147,9 @@ which descriptions `Table.new` refuses.
   one byte at a time. The two have to agree on each refusal, on all that the handler sees, on the
   outcome and on each byte that's written. The gate may not read a byte more often than the plain
   version allows.
+- On random tables, a program that passes an old version of a structure, or null where that's
+  allowed, isn't refused for it.
+- On odd tables, such as those whose fields overlap, a used gate has to agree with a new one.
 - Each of a request's methods is tried on each kind of argument.
 - Threads change a call's arguments while it's being checked.
 - A script adds the package to a new program, and runs the example above.

@@ -199,5 +199,6 @@ pub fn structure_list<Name: Plain>(
 }
 
 // Lets a pointer be null. Its value is then empty, or all zeros if it's a structure, and
-// `Request.is_null` tells the two apart.
+// `Request.is_null` tells the two apart. The number that gives a null pointer's size or count is
+// ignored, and may be over the pointer's limit.
 pub fn Argument.or_null(take self) -> Argument<Name> { Argument { ..self, may_be_null: true } }

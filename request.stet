@@ -191,7 +191,8 @@ pub fn Request.room(self, name: Name, item: Size = 0) -> Size {
 }
 
 // Adds bytes to an output buffer, to be copied back once the handler returns. Returns how many
-// there was room for. The program's other bytes are left alone.
+// there was room for. The program's other bytes are left alone. In a buffer that goes both ways,
+// they replace the first of those that `bytes` returns.
 pub fn Request.put(edit self, name: Name, bytes: [u8], item: Size = 0) -> Size {
   claim never panics except [slip]
 
