@@ -1,23 +1,12 @@
 # Notes
 
 ## Open questions
-- **Is a pointer to a missing page a "bad argument"?** The spec says that bad arguments never reach
-  a handler, and also that a missing page is reported afterward as partial progress. Here an input
-  with a missing page is refused. An output is only checked to lie in user space, so its handler
-  runs, and a missing page shows up as partial progress.
-- **How does a large `read` or `write` fit in a small scratch area?** The spec doesn't say. Here a
-  table can declare a buffer as a stream. Its addresses and sizes are copied and checked before the
-  handler runs, but its bytes move as the handler asks for them, forward only. So a missing page in
-  a stream is partial progress, even on the way in.
 - **Should a call's result be able to count a list's items?** Here it can only count bytes. So if
   `sendmmsg` sends one message and the next has a missing page, the program gets EFAULT where Linux
   gives 1, and may send the first again. The outcome names the item, so a kernel can correct that.
 - **Should only the changed fields of a structure be copied back?** Here all of it is. That undoes
   what another thread stored in its other fields, and what the handler streamed to an address
   inside it.
-- **Are padding and half-supplied fields "unknown bytes"?** Here they aren't. So a newer program's
-  field is silently ignored if it's in this version's padding, unless the table covers that with
-  `flags(known: 0)`. And a size that ends inside a field keeps its low bytes, so -1 can read as 255.
 
 ## Rules that must always hold
 1. A handler never runs with an argument that its table forbids, and good arguments are never
@@ -36,6 +25,10 @@
   structures, one field is checked in every item before the next field is.
 - If one argument has several faults, the first that's met is reported. A structure's size or a
   list's count is checked before its addresses, and a buffer's addresses before its size.
+- An input with a missing page is refused. An output is only checked to lie in user space, so its
+  handler runs, and a missing page is partial progress.
+- A stream's addresses and sizes are checked before the handler runs, but its bytes move as the
+  handler asks for them, forward only. So its missing page is partial progress, even on the way in.
 - A null pointer is refused even if page zero is mapped. A buffer, a list or a structure that's
   empty may have any pointer.
 - A null structure that's marked `or_null` reads as zeros, and what's set in it is dropped.
@@ -44,11 +37,14 @@
 - Each pointer is an input of its own, so bytes that two pointers share are copied once for each.
 - The gate may read up to 127 bytes past a string's end, within the same page. It never uses them.
 - A structure's size may be anything from its oldest to its largest, even in the middle of a field.
-  The largest is 4096 unless the table says otherwise.
+  That field keeps its low bytes, so -1 can read as 255. The largest is 4096 unless the table says
+  otherwise.
 - A table is refused if an old or a null structure would leave out a pointer but not its size,
   unless the pointer is `or_null`. It's also refused if an old structure would leave out the size of
   a `versioned` one that's still there, or a null one would and the `versioned` one can't be null.
-- Bytes of a structure that no field covers aren't checked, since C leaves junk in padding.
+- Bytes of a structure that no field covers aren't checked, since C leaves junk in padding. So a
+  newer program's field is ignored if it's in this version's padding, unless the table covers that
+  with `flags(known: 0)`.
 - On the way out, an older program silently misses the fields that it has no room for, and a newer
   one gets zeros in those that the kernel doesn't know.
 - Only what a handler wrote is copied back, even if it returns an error: the bytes that it put in a
