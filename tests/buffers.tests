@@ -1,6 +1,9 @@
-import callgate/arguments { Argument, Direction, buffer, register, signed, string, unsigned }
+import callgate { Gate, Table }
+import callgate/arguments { Argument, Call, Direction, buffer, register, signed, string, unsigned }
+import callgate/memory { AddressSpace }
 import callgate/outcome { Outcome, Partial }
-import ./rig { Name, Rig, problem_with }
+import callgate/registers { x86_64 }
+import ./rig { Name, Op, Rig, problem_with }
 
 // The call takes a pointer and a size, and holds at most 8 bytes.
 fn one_buffer(direction: Direction) -> List<Argument<Name>> {
@@ -46,6 +49,29 @@ test "an output gets only what its handler put there" {
   rig.space.poke(0x2000, "........")
   expect rig.give([0x2000, 8], "hi") == :done(2)
   expect rig.space.peek(0x2000, 8) == "hi......".bytes
+}
+
+test "a long output has none of an earlier call's input" {
+  size = unsigned(Name.size, register(1))
+  input = buffer(Name.data, register(0), :input, size: :size, max_size: 1000)
+  output = buffer(Name.data, register(0), :output, size: :size, max_size: 1000)
+  var gate = Gate.new(Table.new([
+    Call { number: 1, op: Op.only, arguments: [size, input] },
+    Call { number: 2, op: Op.other, arguments: [size, output], counts: :data },
+  ]))
+
+  var space = AddressSpace.new(), saved = x86_64.registers(1, [0x1000, 1000])
+  space.map(0x1000, 0x2000)
+  space.poke(0x1000, "A".repeat(1000))
+  expect gate.dispatch(edit saved, edit space, (edit _, edit _) => 0) == :done(0)
+
+  saved = x86_64.registers(2, [0x2000, 1000])
+  _ = gate.dispatch(edit saved, edit space, (edit request, edit _) => {
+    _ = request.put(:data, "B".repeat(1000))
+    1000
+  })
+
+  expect saved[0] == 1000 and space.peek(0x2000, 1000) == "B".repeat(1000).bytes
 }
 
 test "an output's room is the smaller of its size and the table's limit" {
