@@ -20,6 +20,11 @@ pub unique type Request<Op: Plain, Name: Plain + Equal> {
   claim every method except [serve, fetch, read, write, edit_bytes] {
     every at, slot in old @scratch.slots { @scratch.slots.get(at)?.cursor == slot.cursor }
   }
+  // Nor does anything but `put`, `set` and `edit_bytes` change a result, or add to one.
+  claim every method except [serve, fetch, put, set, edit_bytes, mark_changed] {
+    @scratch.bytes == old @scratch.bytes
+      and every at, slot in old @scratch.slots { @scratch.slots.get(at)?.filled == slot.filled }
+  }
 
 // An optional position would cost each of a request's methods another test.
 const no_call: Size = 1 << 56
@@ -113,6 +118,11 @@ pub fn Request.uint(self, name: Name, item: Size = 0) -> u64 {
 pub fn Request.set(edit self, name: Name, value: i128, item: Size = 0) {
   claim never panics except [slip]
 
+  // The field gets the value, and no other byte changes.
+  claim @step_named(name) is some(step)
+    and @fetched(name, item)?.word == value.floor_mod(1 << (8 * step.cell.width))
+    and @scratch.only_changes_bytes(old @scratch, step.cell.offset_for(item), step.cell.width)
+
   step = @step(name, item)
   :number(rule) = step.kind else slip(:not_a_number)
   word = rule.encode(value, step.cell.width) else slip(:value_too_wide)
@@ -185,6 +195,7 @@ pub fn Request.bytes(self, name: Name, item: Size = 0) -> [u8] {
 // Returns how many more bytes `put` would accept.
 pub fn Request.room(self, name: Name, item: Size = 0) -> Size {
   claim never panics except [slip]
+  claim result == @fetched(name, item)?.room()
 
   step = @output_step(name, item)
   room_in(step, @slot(step, item))
@@ -195,6 +206,18 @@ pub fn Request.room(self, name: Name, item: Size = 0) -> Size {
 // they replace the first of those that `bytes` returns.
 pub fn Request.put(edit self, name: Name, bytes: [u8], item: Size = 0) -> Size {
   claim never panics except [slip]
+
+  // The buffer's result grows by exactly these bytes, so none of it is what an earlier call left.
+  claim (old self).fetched(name, item) is some(was)
+    and @fetched(name, item) is some(now)
+    and result == min(bytes.size, was.room())
+    and now.slot.filled == was.slot.filled + result
+    and now.bytes == was.bytes[..was.slot.filled] + bytes[..result] + was.bytes[now.slot.filled..]
+
+  // Nothing else changes.
+  claim @step_named(name) is some(step)
+    and @scratch.only_changes_slot(old @scratch, step, item)
+    and @scratch.only_changes_bytes(old @scratch, step.bytes.start_of(item), step.bytes.size)
 
   step = @output_step(name, item)
   spec (before, steps) = (@scratch, @steps())

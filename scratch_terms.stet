@@ -130,6 +130,12 @@ internal spec fn Scratch.only_changes_slot(self, earlier: Scratch, step: Step, i
     and every at, slot in @slots { at == step.slot + item or identical(slot, earlier.slots[at]) }
 }
 
+// No byte has changed but these.
+internal spec fn Scratch.only_changes_bytes(self, earlier: Scratch, start: Int, size: Int) -> Bool {
+  @bytes.size == earlier.bytes.size
+    and every at, byte in @bytes { start <= at < start + size or byte == earlier.bytes[at] }
+}
+
 spec fn agree_up_to<T: Exact>(a: [T], b: [T], end: Int) -> Bool {
   a.size == b.size and every at in 0..min(end, a.size) { identical(a[at], b[at]) }
 }

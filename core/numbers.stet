@@ -77,6 +77,8 @@ pub fn load_word(bytes: [u8], at: Size, width: Width) -> u64 {
 // Writes the low bytes of a word, in little-endian order.
 pub fn store_word(edit bytes: [u8], at: Size, width: Width, word: u64) {
   require at + width <= bytes.size
+  claim little_endian(bytes[at..at + width]) == word % values_of(width)
+  claim every other, byte in bytes { at <= other < at + width or byte == (old bytes)[other] }
 
   match width {
     1 => bytes[at] = u8.wrap(word)
