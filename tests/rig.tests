@@ -2,7 +2,7 @@
 
 import callgate { Gate, Options, Request, Table }
 import callgate/arguments { Argument, Call }
-import callgate/memory { AddressSpace }
+import callgate/memory { Address, AddressSpace, UserMemory }
 import callgate/mistakes { Mistake, Problem }
 import callgate/outcome { Outcome, Reason, Refusal }
 import callgate/registers { x86_64 }
@@ -36,6 +36,34 @@ pub fn Rig.call(
   outcome = @gate.dispatch(edit saved, edit @space, handler)
   expect Int.wrap(saved[0]) == outcome.return_value()
   outcome
+}
+
+// Memory that lists the address of each byte that's stored, in order.
+pub data Recorder { space: AddressSpace, stored: List<Int> = [] }
+
+pub Recorder is UserMemory {
+  fn load(edit self, address: Address, edit into: [u8]) -> Bool { @space.load(address, edit into) }
+
+  fn store(edit self, address: Address, bytes: [u8]) -> Bool {
+    if not @space.store(address, bytes) { return false }
+    @stored.append(addresses(address, bytes.size))
+    true
+  }
+}
+
+pub fn addresses(start: Int, count: Size) -> List<Int> { List.filled_by(count, at => start + at) }
+
+// Like `call`, but also returns where it stored bytes.
+pub fn Rig.record(
+  edit self,
+  arguments: [u64],
+  handler: fn(edit Request<Op, Name>, edit Recorder) -> Int,
+) -> (Outcome<Name>, List<Int>) {
+  var saved = x86_64.registers(1, arguments), recorder = Recorder { space: @space }
+  outcome = @gate.dispatch(edit saved, edit recorder, handler)
+  expect Int.wrap(saved[0]) == outcome.return_value()
+  @space = recorder.space
+  (outcome, recorder.stored)
 }
 
 // Makes a call that mustn't reach its handler, and returns which argument was refused and why.
