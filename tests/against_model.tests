@@ -6,14 +6,15 @@ import callgate/arguments { Call }
 import callgate/memory { Address, AddressSpace, UserMemory }
 import callgate/outcome { Outcome, Reason }
 import callgate/registers { x86_64 }
-import ./model { Found, Model, Origin, Record, Row, number_in, record_size, signed_value }
+import ./model { Found, Model, Origin, Record, Row, all_of, number_in, record_size, signed_value }
 import ./random_calls { Author, Program, describe, heap_end, user_end }
+import ./rig { addresses }
 
-// Counts the gate's reads and writes of each byte, and checks that it stays in user space.
+// Counts the gate's reads of each byte, lists its writes, and checks that it stays in user space.
 data Watched {
   space: AddressSpace,
   reads: Map<Int, Int> = Map(),
-  writes: Map<Int, Int> = Map(),
+  writes: List<Int> = [],
   stores: Int = 0,
 }
 
@@ -29,7 +30,7 @@ Watched is UserMemory {
     expect address > 0 and address + bytes.size <= user_end
     @stores += 1
     if not @space.store(address, bytes) { return false }
-    for at in address..address + bytes.size { @writes.increment(at) }
+    @writes.append(addresses(address, bytes.size))
     true
   }
 }
@@ -83,14 +84,14 @@ fn act(
       word = number_in(field)
       is_signed = found.member.shape is :signed(_, _)
       request.set(name, if is_signed { signed_value(word, width) } else { i128(word) }, item)
-      model.change(origin, field)
+      model.set(origin, field)
       model.found[position].word = word
     }
     :bytes(:input, _, none) => {
       size = request.read(name, edit memory, edit bytes[..cut], item)
         + request.read(name, edit memory, edit bytes[cut..], item)
-      addresses = found.addresses(bytes.size)
-      for at, address in addresses {
+      wanted = found.addresses(bytes.size)
+      for at, address in wanted {
         byte = model.load(address) else {
           expect size == at
           model.found[position].stopped_at = at
@@ -100,12 +101,12 @@ fn act(
         expect bytes[at] == byte
       }
 
-      expect size == addresses.size
+      expect size == wanted.size
     }
     :bytes(:output, _, none) => {
       size = request.write(name, edit memory, bytes[..cut], item)
         + request.write(name, edit memory, bytes[cut..], item)
-      stop = model.store(found, bytes)
+      stop = model.store(found, all_of(bytes))
       expect size == (stop else min(bytes.size, found.size()))
       model.found[position].stopped_at = stop
     }
@@ -114,17 +115,18 @@ fn act(
       expect request.room(name, item) == room
       size = request.put(name, bytes[..cut], item) + request.put(name, bytes[cut..], item)
       expect size == min(bytes.size, room) and request.room(name, item) == room - size
-      model.found[position].result = copy bytes[..size]
+      model.found[position].result = all_of(bytes[..size])
     }
-    :structure(:output | :both, _) => {
+    // These leave many structures with nothing but their fields set.
+    :structure(:output | :both, _) if rng.chance(0.5) => {
       request.edit_bytes(name, item)[9] = 0x5a
-      model.change(Origin { holder: position, offset: 9 }, [0x5a])
+      model.edit_byte(Origin { holder: position, offset: 9 }, 0x5a)
     }
-    :list(:output | :both, _) if found.count > 0 => {
+    :list(:output | :both, _) if found.count > 0 and rng.chance(0.5) => {
       chosen = rng.below(found.count)
       request.edit_bytes(name, chosen)[9] = 0x5a
       offset = chosen * record_size(found.member.fields) + 9
-      model.change(Origin { holder: position, offset }, [0x5a])
+      model.edit_byte(Origin { holder: position, offset }, 0x5a)
     }
     else => {}
   }

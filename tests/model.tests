@@ -49,7 +49,7 @@ pub data Found {
   bytes: List<u8> = [],
   count: Size = 0,
   pieces: List<(Int, Int)> = [],  // The address and size of each.
-  result: List<u8> = [],          // What's to be copied back.
+  result: List<u8?> = [],         // What's to be copied back, with none for a byte that isn't.
   stopped_at: Size? = none,       // How many bytes its stream moved before a missing page.
 }
 
@@ -61,13 +61,14 @@ pub data Record { words: List<u8>, origin: Origin? = none }
 
 pub fn Found.size(self) -> Int { @pieces.sum(((_, size)) => size) }
 
-// `reads` says how often each address may be read, and `writes` how often it has to be written.
+// `reads` says how often each address may be read, and `writes` lists those to be written, in
+// order.
 pub data Model {
   space: AddressSpace,
   user_end: Int,
   found: List<Found> = [],
   reads: Map<Int, Int> = Map(),
-  writes: Map<Int, Int> = Map(),
+  writes: List<Int> = [],
 }
 
 pub fn number_in(bytes: [u8]) -> u64 {
@@ -238,29 +239,52 @@ pub fn Found.addresses(self, wanted: Int) -> List<Int> {
   addresses
 }
 
-// Returns how many bytes came before the first that couldn't be written, if there was one.
-pub fn Model.store(edit self, found: Found, bytes: [u8]) -> Size? {
+pub fn all_of(bytes: [u8]) -> List<u8?> { bytes.map(byte => some(byte)) }
+
+// Returns the offset of the first byte that couldn't be written, if there was one.
+pub fn Model.store(edit self, found: Found, bytes: [u8?]) -> Size? {
   for at, address in found.addresses(bytes.size) {
-    if not @space.store(address, [bytes[at]]) { return at }
-    @writes.increment(address)
+    byte = bytes[at] else continue
+    if not @space.store(address, [byte]) { return at }
+    @writes.push(address)
   }
 
   none
 }
 
-// Changes some bytes of a structure, or of a list of them.
-pub fn Model.change(edit self, origin: Origin, bytes: [u8]) {
+// Sets a field of a structure, or of a list of them.
+pub fn Model.set(edit self, origin: Origin, bytes: [u8]) {
   edit found = @found[origin.holder]
-  end = origin.offset + bytes.size
-  found.bytes[origin.offset..end].copy_from(bytes)
-  size = if found.member.shape is :list(_, _) {
-    max(found.result.size, end.round_up(record_size(found.member.fields)))
+  (start, end) = (origin.offset, origin.offset + bytes.size)
+  found.bytes[start..end].copy_from(bytes)
+  if found.member.shape is :structure(:both, _) | :list(:both, _) {
+    found.send(start, end)
   } else {
-    found.size()
+    found.send_record_at(start)
   }
+}
 
-  found.result = copy found.bytes.first_items(size)
-  found.result.grow_to(size, 0)
+// Changes one byte, as a handler does by `edit_bytes`.
+pub fn Model.edit_byte(edit self, origin: Origin, byte: u8) {
+  edit found = @found[origin.holder]
+  found.bytes[origin.offset] = byte
+  found.send_record_at(origin.offset)
+}
+
+// Has all of a structure copied back. In a list that's only an output, the earlier ones go too.
+fn Found.send_record_at(edit self, offset: Size) {
+  size = record_size(@member.fields)
+  start = offset / size * size
+  match @member.shape {
+    :list(:both, _) => @send(start, start + size)
+    :list(_, _) => @send(0, start + size)
+    else => @send(0, @size())
+  }
+}
+
+fn Found.send(edit self, start: Size, end: Size) {
+  @result.grow_to(end, none)
+  for at in start..end { @result[at] = @bytes.get(at) else 0 }
 }
 
 // Ends a call whose handler returned `value`. Returns its outcome, and what the program is told.

@@ -3,7 +3,7 @@
 import callgate { Gate, Table }
 import cores
 import callgate/arguments {
-  Call, Versions, buffer_list, field, register, signed, string, unsigned, versioned,
+  Call, Versions, buffer_list, field, register, signed, string, structure_list, unsigned, versioned,
 }
 import callgate/memory { Address, AddressSpace, UserMemory }
 import callgate/registers { x86_64 }
@@ -111,5 +111,35 @@ test "a handler only sees good arguments, however another thread changes them" {
     })
 
     expect Pages.get(kernel_page, 8) == words([0])
+  }
+}
+
+fn poll_table() -> Table<Op, Name> {
+  list = structure_list(Name.items, register(0), :both, :count, max_count: 3, item_size: 8, [
+    unsigned(Name.mode, field(4, 4)),
+  ])
+
+  Table.new([Call { number: 1, op: Op.only, arguments: [unsigned(:count, register(1)), list] }])
+}
+
+// The thread writes the first half of its own item, and its call writes the second.
+fn poll_own_item(table: Table<Op, Name>, item: Size) {
+  var gate = Gate.new(table), view = ThreadView {}, saved = x86_64.registers(1, [0x1000, 3])
+  expect Pages.put(0x1000 + 8 * item, words([1], 4))
+  outcome = gate.dispatch(edit saved, edit view, (edit request, edit _) => {
+    request.set(:mode, 2, item)
+    0
+  })
+
+  expect outcome == :done(0)
+}
+
+test "threads that share a list don't undo each other's writes" {
+  var space = AddressSpace.new()
+  space.map(0x1000, 1)
+  table = poll_table()
+  with Pages = SharedPages { space } {
+    simulate(only: [], () => { _ = cores.map([0, 1, 2], item => poll_own_item(table, item)) })
+    expect Pages.get(0x1000, 24) == words([1, 2, 1, 2, 1, 2], 4)
   }
 }
