@@ -4,9 +4,6 @@
 - **Should a call's result be able to count a list's items?** Here it can only count bytes. So if
   `sendmmsg` sends one message and the next has a missing page, the program gets EFAULT where Linux
   gives 1, and may send the first again. The outcome names the item, so a kernel can correct that.
-- **Should only the changed fields of a structure be copied back?** Here all of it is. That undoes
-  what another thread stored in its other fields, and what the handler streamed to an address
-  inside it.
 
 ## Rules that must always hold
 1. A handler never runs with an argument that its table forbids, and good arguments are never
@@ -19,6 +16,8 @@
 6. When a page is missing, the progress that's reported is exactly what was copied.
 7. Whatever a program passes, its call ends, doesn't crash the kernel, and uses only the fixed
    scratch area.
+8. Writing back a structure that goes both ways stores no byte outside what the handler set or
+   edited.
 
 ## Other rules
 - Arguments are checked in the table's order, and the first bad one is reported. In a list of
@@ -50,6 +49,12 @@
 - Only what a handler wrote is copied back, even if it returns an error: the bytes that it put in a
   buffer, all of a structure that it changed, and a list up to the last item that it changed. If the
   handler fails instead of returning, nothing is copied back.
+- But in a structure or a list that goes both ways, `set` has only that field copied back, as far as
+  the program has room, even if its value is the same. `edit_bytes` has the whole structure copied
+  back, or in a list just that item. Those bytes are stored once each, in address order. If one
+  can't be, `copied` is its offset in the argument.
+- A call that has such an argument needs one more bit of scratch space for each scratch byte, up to
+  the end of the last such argument. That counts toward `max_scratch`.
 - Results are copied back in the table's order, with the counted argument last, and copying stops at
   the first missing or read-only page.
 - A list of structures can hold lists of buffers and of strings, but not another list of structures.

@@ -146,6 +146,7 @@ fn Request.fetch<Op: Plain, Name: Plain + Equal, M: UserMemory>(
   claim if result is none { @is_allowed() }
 
   plan = @table.plans[call]
+  @scratch.marks.clear(plan.footprint.marks)
   objection = @scratch.fetch_all(edit memory, plan.steps)
   @call = if objection is none { call } else { no_call }
   Objection { step, item, reason } = try objection
@@ -169,7 +170,7 @@ fn Request.deliver<Op: Plain, Name: Plain + Equal, M: UserMemory>(
     :partial(partial) => {
       partial.value == value
         and @step_named(partial.argument) is some(step)
-        and @scratch.fetched(step, partial.item).fell_short(step, partial.copied)
+        and @scratch.fell_short(step, partial.item, partial.copied)
         and partial.is_counted
           == (@table.plans[@call].counted == @table.plans[@call].names.find(partial.argument))
     }

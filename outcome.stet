@@ -25,7 +25,7 @@ pub data Partial<Name: Plain> {
   value: Int,  // What the handler returned.
   argument: Name,
   item: Size = 0,
-  copied: Size,      // How many of the argument's bytes came before the missing page.
+  copied: Size,      // The offset in the argument of the first byte that couldn't be moved.
   is_counted: Bool,  // Whether it's the argument that the call's result counts.
 }
 

@@ -13,6 +13,7 @@ pub unique type Request<Op: Plain, Name: Plain + Equal> {
   scratch: Scratch,
 }
   claim every plan in @table.plans { @scratch.suits(plan.steps) }
+  claim every plan in @table.plans { plan.footprint.marks <= @scratch.marks.size() }
   claim @scratch.user_end == @table.options.user_end
   claim if @table.plans.get(@call) is some(plan) { @scratch.is_ready(plan.steps) }
   // Nothing but `read`, `write` and a new call moves a stream. `edit_bytes` lends a place, so it
@@ -114,7 +115,8 @@ pub fn Request.uint(self, name: Name, item: Size = 0) -> u64 {
   @scratch.word(step.cell, item)
 }
 
-// Changes a number in an output structure. The value has to fit in the field.
+// Changes a number in an output structure. The value has to fit in the field. If the structure goes
+// both ways, only this field is copied back for it, and otherwise all of the structure is.
 pub fn Request.set(edit self, name: Name, value: i128, item: Size = 0) {
   claim never panics except [slip]
 
@@ -127,11 +129,18 @@ pub fn Request.set(edit self, name: Name, value: i128, item: Size = 0) {
   :number(rule) = step.kind else slip(:not_a_number)
   word = rule.encode(value, step.cell.width) else slip(:value_too_wide)
   holder = @plan().steps[step.holder else slip(:set_a_register)]
-  @mark_changed(holder, item)
-  store_word(edit @scratch.bytes, step.cell.offset_for(item), step.cell.width, word)
+  start = step.cell.offset_for(item)
+  if holder.kind.has_marks() {
+    @scratch.marks.add(start, start + step.cell.width)
+  } else {
+    @mark_changed(holder, item)
+  }
+
+  store_word(edit @scratch.bytes, start, step.cell.width, word)
 }
 
 // Returns all of an output structure, for what `set` can't write, such as an array of characters.
+// All of it is then copied back, whichever bytes were changed.
 pub fn Request.edit_bytes(edit self, name: Name, item: Size = 0) -> edit [u8] {
   step = @step_for_bytes(name, item)
   @mark_changed(step, item)

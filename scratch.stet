@@ -8,26 +8,38 @@ import ./outcome { Reason }
 import ./registers { Convention }
 import ./core/allowed { Fetched }
 import ./core/buffer_lists { copy_buffer_list }
-import ./core/copying { Span, are_in_user_space, copy_in, empty_span, is_in_user_space, user_span }
+import ./core/copying {
+  Span, are_in_user_space, copy_in, copy_out, empty_span, is_in_user_space, user_span,
+}
 import ./cursor { Cursor, is_inside, is_run_at, total_size }
 import ./core/kinds { Pieces, Sizing }
-import ./core/layout { Cell, Footprint, Step, is_laid_out, part_of, registers_size }
+import ./core/layout { Cell, Footprint, Step, have_marks, is_laid_out, part_of, registers_size }
+import ./core/marks { Marks }
 import ./core/numbers { load_word }
 import ./core/slips { slip }
 import ./core/strings { copy_string, copy_strings }
-import ./core/traffic { bytes_loaded, bytes_stored, load, reads_on_from, store, was_loaded }
+import ./core/traffic {
+  bytes_loaded, bytes_stored, load, reads_on_from, store, was_loaded, was_refused, was_stored,
+}
 import ./core/versions { check_size, copy_structure }
 
 // No list changes its size. They aren't cleared between calls, so a slot says how much of its parts
 // of the others belongs to this call.
-internal data Scratch { bytes: List<u8>, spans: List<Span>, slots: List<Slot>, user_end: Address }
+internal data Scratch {
+  bytes: List<u8>,
+  spans: List<Span>,
+  slots: List<Slot>,
+  marks: Marks,  // The bytes that the handler has changed, in structures that go both ways.
+  user_end: Address,
+}
 
 // What's known about one of a call's pointers. Keep `layout.slot_size` in step with this.
 internal data Slot {
   is_null: Bool = false,
-  size: Size = 0,    // How many bytes the program has there.
-  count: Size = 0,   // How many items it has, if it's a list.
-  filled: Size = 0,  // How many of its scratch bytes are to be copied back.
+  size: Size = 0,   // How many bytes the program has there.
+  count: Size = 0,  // How many items it has, if it's a list.
+  // How many of its first bytes are to be copied back. If none, its marked ones are.
+  filled: Size = 0,
   span_count: Size = 0,
   cursor: Cursor = Cursor(),
 }
@@ -43,6 +55,7 @@ internal fn Scratch.new(footprint: Footprint, user_end: Address) -> Scratch {
     bytes: List.filled(footprint.bytes, 0),
     spans: List.filled(footprint.spans, empty_span),
     slots: List.filled(footprint.slots, Slot {}),
+    marks: Marks.new(footprint.marks),
     user_end,
   }
 }
@@ -327,19 +340,24 @@ fn Scratch.copy_input<M: UserMemory>(edit self, edit memory: M, step: Step, item
   if cursor.read(edit memory, spans, edit into) < into.size { fail :bad_address }
 }
 
-// A structure is only copied back if its handler has changed it, and then all of it is. A list of
-// them is copied back up to the last one that was changed.
+// Has all of a structure copied back. If it's in a list that's only an output, so are the ones
+// before it.
 internal inline fn Scratch.mark_changed(edit self, step: Step, item: Size) {
   spec owner = if step.kind is :structure_list(_, _, _) { 0 } else { item }
 
   proved require @has_room_for(step, owner) and @is_sound(step, owner)
   proved require if step.kind is :structure_list(_, _, _) { item < @slot_of(step, 0).count }
+  proved require have_marks([step], @marks.size())
   claim never panics except [slip]
   claim @only_changes_slot(old self, step, owner) and @is_sound(step, owner)
 
   match step.kind {
     :structure(:output | :both, _, _) => @slots[step.slot + item].filled = step.bytes.size
-    :structure_list(:output | :both, _, item_size) => {
+    :structure_list(:both, _, item_size) => {
+      start = step.bytes.offset + item * item_size
+      @marks.add(start, start + item_size)
+    }
+    :structure_list(:output, _, item_size) => {
       edit slot = @slots[step.slot]
       slot.filled = max(slot.filled, (item + 1) * item_size)
     }
@@ -354,14 +372,14 @@ internal fn Scratch.deliver_all<M: UserMemory>(
   steps: [Step],
   results: [Size],
 ) -> Shortfall? {
-  proved require @suits(steps) and @is_ready(steps)
+  proved require @suits(steps) and @is_ready(steps) and have_marks(steps, @marks.size())
   proved require every position in results {
     position < steps.size and steps[position].is_pointer()
   }
 
   claim never panics
   claim if result is some(Shortfall { step: position, item, copied }) {
-    results.has(position) and @fetched(steps[position], item).fell_short(steps[position], copied)
+    results.has(position) and @fell_short(steps[position], item, copied)
   } else {
     every position in results { @has_delivered(steps[position], @count_of(steps[position])) }
   }
@@ -373,20 +391,55 @@ internal fn Scratch.deliver_all<M: UserMemory>(
     for item in 0..@occurrences(step) {
       invariant @has_delivered(step, item)
 
-      // A stream has nothing filled in, but its handler may have met a missing page.
-      slot = @slots[step.slot + item]
-      cursor = if slot.filled > 0 { @deliver(edit memory, step, item) } else { slot.cursor }
-      if cursor.is_stopped {
-        return Shortfall { step: position, item, copied: cursor.moved }
-      }
+      copied = @deliver(edit memory, step, item) else continue
+      return Shortfall { step: position, item, copied }
     }
   }
 
   none
 }
 
-// Copies one result back, and returns how far it got.
-fn Scratch.deliver<M: UserMemory>(self, edit memory: M, step: Step, item: Size) -> Cursor {
+// Copies one result back. If that meets a missing page, it returns how far into the argument that
+// is.
+inline fn Scratch.deliver<M: UserMemory>(self, edit memory: M, step: Step, item: Size) -> Size? {
+  slot = @slots[step.slot + item]
+  if slot.filled == 0 and step.kind.has_marks() {
+    size = if step.kind is :structure(_, _, _) {
+      min(slot.size, step.bytes.size)
+    } else {
+      slot.size
+    }
+
+    return @deliver_marked(edit memory, step, item, size)
+  }
+
+  // A stream has nothing filled in, but its handler may have met a missing page.
+  cursor = if slot.filled > 0 { @deliver_filled(edit memory, step, item) } else { slot.cursor }
+  if cursor.is_stopped { cursor.moved } else { none }
+}
+
+// Copies back each run of marked bytes that comes before `end`.
+fn Scratch.deliver_marked<M: UserMemory>(
+  self,
+  edit memory: M,
+  step: Step,
+  item: Size,
+  end: Size,
+) -> Size? {
+  span = part_of(@spans, step.spans, item)[0]
+  base = step.bytes.offset + item * step.bytes.size
+  var done = 0
+  loop {
+    first = @marks.find(true, base + done, base + end) - base
+    if first == end { return none }
+    last = @marks.find(false, base + first, base + end) - base
+    done = first + copy_out(edit memory, span.after(first), @bytes[base + first..base + last])
+    if done < last { return done }
+  }
+}
+
+// Copies back a result's first bytes, and returns how far it got.
+fn Scratch.deliver_filled<M: UserMemory>(self, edit memory: M, step: Step, item: Size) -> Cursor {
   proved require step.is_pointer() and @has_room_for(step, item) and @is_sound(step, item)
   proved require @slot_of(step, item).filled > 0
   claim never panics

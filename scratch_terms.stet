@@ -66,8 +66,45 @@ internal spec fn Slot.is_sound(self, step: Step, spans: [Span], user_end: Int) -
     and are_in_user_space(spans, user_end)
 }
 
+// Only the marked bytes of this result are to be copied back.
+internal spec fn Scratch.goes_by_marks(self, step: Step, item: Int) -> Bool {
+  step.kind.has_marks() and @slot_of(step, item).filled == 0
+}
+
+// The program has room for the byte at this offset of an argument, and the handler has changed it.
+internal spec fn Scratch.is_marked(self, step: Step, item: Int, at: Int) -> Bool {
+  0 <= at < min(@slot_of(step, item).size, @fetched(step, item).bytes.size)
+    and @marks.has(step.bytes.start_of(item) + at)
+}
+
+spec fn Scratch.has_stored_marked(self, step: Step, item: Int, start: Int, end: Int) -> Bool {
+  every at in start..end {
+    not @is_marked(step, item, at)
+      or was_stored(@spans_of(step, item)[0].address + at, @bytes[step.bytes.start_of(item) + at])
+  }
+}
+
+internal spec fn Scratch.was_delivered(self, step: Step, item: Int) -> Bool {
+  if @goes_by_marks(step, item) {
+    @has_stored_marked(step, item, 0, @slot_of(step, item).size)
+  } else {
+    @fetched(step, item).was_delivered(step)
+  }
+}
+
 internal spec fn Scratch.has_delivered(self, step: Step, count: Int) -> Bool {
-  every item in 0..count { @fetched(step, item).was_delivered(step) }
+  every item in 0..count { @was_delivered(step, item) }
+}
+
+// All of a result that comes before this offset was stored, and the byte there couldn't be.
+internal spec fn Scratch.fell_short(self, step: Step, item: Int, copied: Int) -> Bool {
+  if @goes_by_marks(step, item) {
+    @has_stored_marked(step, item, 0, copied)
+      and @is_marked(step, item, copied)
+      and was_refused(@spans_of(step, item)[0].address + copied)
+  } else {
+    @fetched(step, item).fell_short(step, copied)
+  }
 }
 
 internal spec fn Scratch.count_of(self, step: Step) -> Int {

@@ -40,6 +40,12 @@ pub fn Kind.has_result(self) -> Bool {
   }
 }
 
+// Says whether this has fields that go both ways. The program may change its own copy meanwhile, so
+// the bytes that the handler changes are marked, and only those go back.
+pub fn Kind.has_marks(self) -> Bool {
+  self is :structure(:both, _, _) | :structure_list(:both, _, _)
+}
+
 // Says whether this has fields that the program doesn't supply.
 pub fn Kind.is_only_output(self) -> Bool {
   self is :structure(:output, _, _) | :structure_list(:output, _, _)

@@ -3,6 +3,7 @@
 import ../arguments { Width }
 import ../registers { argument_registers }
 import ./kinds { Kind }
+import ./marks { space_for_marks }
 
 // The scratch area's bytes begin with a copy of the argument registers.
 pub const registers_size = argument_registers * 8
@@ -11,10 +12,18 @@ pub const registers_size = argument_registers * 8
 const span_size = 16
 const slot_size = 72
 
-// How many items each of the scratch area's three lists needs.
-pub data Footprint { bytes: Size = registers_size, spans: Size = 0, slots: Size = 0 }
+// How many items each of the scratch area's three lists needs, and how many of the first bytes need
+// a mark.
+pub data Footprint {
+  bytes: Size = registers_size,
+  spans: Size = 0,
+  slots: Size = 0,
+  marks: Size = 0,
+}
 
-pub fn Footprint.size(self) -> Int { @bytes + @spans * span_size + @slots * slot_size }
+pub fn Footprint.size(self) -> Int {
+  @bytes + @spans * span_size + @slots * slot_size + space_for_marks(@marks)
+}
 
 // Returns the smallest footprint that has room for either.
 pub fn Footprint.union(self, other: Footprint) -> Footprint {
@@ -22,11 +31,15 @@ pub fn Footprint.union(self, other: Footprint) -> Footprint {
     bytes: max(@bytes, other.bytes),
     spans: max(@spans, other.spans),
     slots: max(@slots, other.slots),
+    marks: max(@marks, other.marks),
   }
 }
 
 pub spec fn Footprint.covers(self, other: Footprint) -> Bool {
-  other.bytes <= @bytes and other.spans <= @spans and other.slots <= @slots
+  other.bytes <= @bytes
+    and other.spans <= @spans
+    and other.slots <= @slots
+    and other.marks <= @marks
 }
 
 // Where a number or a pointer is among the bytes. Inside a list of structures, each item's is
@@ -83,6 +96,11 @@ pub spec fn is_laid_out(steps: [Step], bytes: Int, spans: Int, slots: Int) -> Bo
   }
 }
 
+// This many marks are enough for every byte that may need one.
+pub spec fn have_marks(steps: [Step], marks: Int) -> Bool {
+  every step in steps { not step.kind.has_marks() or step.end_of_bytes() <= marks }
+}
+
 pub spec fn Step.is_pointer(self) -> Bool { @kind is not :number(_) }
 
 pub spec fn Step.comes_after(self, earlier: Step) -> Bool {
@@ -91,15 +109,18 @@ pub spec fn Step.comes_after(self, earlier: Step) -> Bool {
 
 // All that the step uses is among the first items of each of the three lists.
 pub spec fn Step.fits_in(self, bytes: Int, spans: Int, slots: Int) -> Bool {
-  parts = if @kind is :structure_list(_, max_count, _) { max_count } else { @copies() }
   @reads_within(bytes, slots)
     and if @is_pointer() {
-      @bytes.start_of(parts) <= bytes
+      @end_of_bytes() <= bytes
         and @spans.start_of(@copies()) <= spans
         and @slot + @copies() <= slots
     } else {
       true
     }
+}
+
+pub spec fn Step.end_of_bytes(self) -> Int {
+  @bytes.start_of(if @kind is :structure_list(_, max_count, _) { max_count } else { @copies() })
 }
 
 // The same, of just the words and the count that the step is given.
@@ -145,4 +166,5 @@ pub spec fn Step.has_holder_in(self, steps: [Step], position: Int) -> Bool {
 pub spec fn Step.is_field_of(self, holder: Step) -> Bool {
   @list == holder.list_for_fields()
     and @cell.stride == if @list is none { 0 } else { holder.bytes.size }
+    and holder.bytes.offset <= @cell.offset <= holder.bytes.start_of(1) - @cell.width
 }

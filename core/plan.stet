@@ -3,7 +3,7 @@
 
 import ../arguments { Argument, Call, Versions }
 import ../mistakes { Mistake, Problem }
-import ./layout { Area, Cell, Enclosure, Footprint, Step, is_laid_out }
+import ./layout { Area, Cell, Enclosure, Footprint, Step, have_marks, is_laid_out }
 import ./omissions { is_split_from_length }
 
 // Each step has its argument's name at the same position in `names`.
@@ -18,6 +18,7 @@ pub type Plan<Op: Plain, Name: Plain + Equal> {
   claim @names.size == @steps.size
   claim every position, name in @names { @names.find(name) == position }
   claim is_laid_out(@steps, @footprint.bytes, @footprint.spans, @footprint.slots)
+  claim have_marks(@steps, @footprint.marks)
   claim every position in @results { position < @steps.size and @steps[position].is_pointer() }
   claim every position, step in @steps { not step.kind.has_result() or @results.has(position) }
 
@@ -241,10 +242,12 @@ fn Planner.length_step(self, name: Name, list: Enclosure?) -> Step fails Problem
 // Gives a pointer its slot and its parts of the other two lists, for each item that it may be in.
 fn Planner.reserve(edit self, edit step: Step, bytes: Int = 0, spans: Size = 0) fails Problem {
   before = @plan.footprint
+  end = grown(before.bytes, bytes, step.copies())
   after = Footprint {
-    bytes: grown(before.bytes, bytes, step.copies()),
+    bytes: end,
     spans: grown(before.spans, spans, step.copies()),
     slots: grown(before.slots, 1, step.copies()),
+    marks: if step.kind.has_marks() { end } else { before.marks },
   }
 
   if after.size() > @max_scratch { fail :scratch_too_small }

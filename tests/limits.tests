@@ -1,6 +1,6 @@
 import callgate { Options, Table }
 import callgate/arguments {
-  Argument, Call, field, register, stream_list, string, structure_list, unsigned,
+  Argument, Call, Direction, field, register, stream_list, string, structure_list, unsigned,
 }
 import callgate/mistakes { Mistake }
 import ./rig { Name, Op, Rig, problem_with }
@@ -23,6 +23,13 @@ test "a table is accepted exactly if its scratch area is within the limit" {
     problem: :scratch_too_small,
     ..,
   }
+}
+
+test "only what goes both ways needs more scratch space, by a bit for each byte" {
+  (direction, marks) = each((Direction.input, 0), (:output, 0), (:both, 1024 / 8))
+  list = structure_list(Name.items, register(0), direction, :count, max_count: 122, item_size: 8)
+  table = Table.new([row(1, [unsigned(:count, register(1)), list])])
+  expect table.scratch_size() == 1024 + 16 + 72 + marks
 }
 
 test "limits that overflow are too large, like any others" {
