@@ -182,9 +182,12 @@ fn page_at(edit space: AddressSpace, address: Address) -> List<u8>? {
 }
 
 // One gate serves every call, so each finds the scratch area as another call left it.
-fn compare_kernel(seed: u64) -> List<Outcome<Int>> {
+fn compare_kernel(seed: u64, counts_items: Bool = false) -> List<Outcome<Int>> {
   var author = Author { rng: random.new(seed) }
-  rows = List.filled_by(3, _ => author.call())
+  rows = List.filled_by(3, _ => {
+    if counts_items { author.call_that_counts_items() } else { author.call() }
+  })
+
   calls = List.filled_by(3, at => Call {
     number: u64(at),
     op: at,
@@ -209,4 +212,16 @@ test "it does on a fixed sample too, which has every kind of outcome" {
   }
 
   expect outcomes.count(outcome => outcome is :refused(refusal) and refusal.item > 0) > 10
+}
+
+test "they agree on calls that count a list's items" (seed: u64) {
+  _ = compare_kernel(seed, counts_items: true)
+}
+
+test "they do on a fixed sample too, in which lists are stopped at each of their items" {
+  set_time_limit(120s)
+  outcomes = List.filled_by(200, seed => compare_kernel(u64(seed), counts_items: true)).flatten()
+  for told in [-14, 1, 2] {
+    expect outcomes.count(outcome => outcome is :partial(_) and outcome.return_value() == told) > 5
+  }
 }

@@ -287,15 +287,50 @@ fn Found.send(edit self, start: Size, end: Size) {
   for at in start..end { @result[at] = @bytes.get(at) else 0 }
 }
 
+// Says whether this is the member of that name, or is inside it at any depth.
+fn Model.belongs_to(self, found: Found, name: Int?) -> Bool {
+  found.member.name == name
+    or (found.origin is some(origin) and @belongs_to(@found[origin.holder], name))
+}
+
+// Copies a result back, and returns where it met a missing page if it did.
+fn Model.copy_back(edit self, found: Found, value: Int, counts: Int?) -> Partial<Int>? {
+  copied = try (found.stopped_at else @store(found, found.result))
+  (argument, item) = (found.member.name, found.item)
+  Partial { value, argument, item, copied, is_counted: argument == counts }
+}
+
 // Ends a call whose handler returned `value`. Returns its outcome, and what the program is told.
 pub fn Model.finish(edit self, value: Int, counts: Int?) -> (Outcome<Int>, Int) {
-  for found in @found.sorted_by(other => other.member.name == counts) {
-    copied = found.stopped_at else @store(found, found.result) else continue
-    (argument, item) = (found.member.name, found.item)
-    is_counted = argument == counts
-    told = if value < 0 or (is_counted and copied > 0) { min(value, copied) } else { -14 }
-    return (:partial(Partial { value, argument, item, copied, is_counted }), told)
+  for found in @found.filter(other => not @belongs_to(other, counts)) {
+    if @copy_back(found, value, counts) is some(partial) { return cut_short(partial, progress: 0) }
+  }
+
+  counted = @found.filter(other => @belongs_to(other, counts))
+  [first, ..] = counted else return (:done(value), value)
+  if first.member.shape is not :list(_, _) {
+    partial = @copy_back(first, value, counts) else return (:done(value), value)
+    return cut_short(partial, progress: partial.copied)
+  }
+
+  size = record_size(first.member.fields)
+  for item in 0..first.count {
+    var own = copy first
+    for at, edit byte in own.result {
+      if at / size != item { byte = none }
+    }
+
+    for found in [own].list() + counted[1..].filter(inner => inner.item == item) {
+      partial = @copy_back(found, value, counts) else continue
+      return cut_short(partial, progress: item)
+    }
   }
 
   (:done(value), value)
+}
+
+// `progress` is how much of what the result counts has been done.
+fn cut_short(partial: Partial<Int>, progress: Int) -> (Outcome<Int>, Int) {
+  told = if partial.value < 0 or progress > 0 { min(partial.value, progress) } else { -14 }
+  (:partial(partial), told)
 }

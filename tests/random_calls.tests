@@ -22,10 +22,21 @@ pub fn Author.call(edit self) -> Row {
   members =
     @members(3, Context { depth: 0, is_in_list: false, is_output: false, may_be_absent: false })
   countable = members.filter(member => {
-    member.shape is :bytes(:output | :both, _, _) | :bytes(:input, _, none)
+    member.shape is :bytes(:output | :both, _, _) | :bytes(:input, _, none) | :list(_, _)
   })
 
   Row { members, counts: if @rng.chance(0.7) { @rng.choice(countable)?.name } else { none } }
+}
+
+// Makes a call that counts a list with room for several items. It may be inside a structure.
+pub fn Author.call_that_counts_items(edit self) -> Row {
+  loop {
+    members = @call().members
+    candidates = members + members.flat_map(member => copy member.fields)
+    if candidates.first_where(member => member.shape is :list(_, 3)) is some(list) {
+      return Row { members, counts: list.name }
+    }
+  }
 }
 
 fn Author.members(edit self, most: Int, context: Context) -> List<Member> {
