@@ -1,9 +1,7 @@
 # Notes
 
 ## Open questions
-- **Should a call's result be able to count a list's items?** Here it can only count bytes. So if
-  `sendmmsg` sends one message and the next has a missing page, the program gets EFAULT where Linux
-  gives 1, and may send the first again. The outcome names the item, so a kernel can correct that.
+There are none.
 
 ## Rules that must always hold
 1. A handler never runs with an argument that its table forbids, and good arguments are never
@@ -18,6 +16,8 @@
    scratch area.
 8. Writing back a structure that goes both ways stores no byte outside what the handler set or
    edited.
+9. When a missing page stops a counted list, the program is told of no unfinished item, and of every
+   earlier one that its handler counted.
 
 ## Other rules
 - Arguments are checked in the table's order, and the first bad one is reported. In a list of
@@ -57,5 +57,17 @@
   the end of the last such argument. That counts toward `max_scratch`.
 - Results are copied back in the table's order, with the counted argument last, and copying stops at
   the first missing or read-only page.
+- If `counts` names a list of structures, in any direction, the result counts items. An item is
+  finished when its own results, and those of all that it points to, have been copied back, and none
+  of its streams has met a missing page.
+- A counted list goes back item by item, and within an item in the table's order. Items after an
+  unfinished one get nothing but what the handler streamed. In a list that isn't counted, one field
+  goes back in every item before the next field does.
+- The program then gets the number of finished items, or the handler's value if that's less. If the
+  first item is unfinished it gets EFAULT, even if the handler returned 0. A handler's own error is
+  kept. A missing page outside the counted list is EFAULT, and the list isn't copied back.
+- If the missing page is in the counted list itself, the outcome's `item` is 0 and `copied` is an
+  offset in the whole list. `is_counted` is true only then, and not for an argument inside the list.
+  Both have `finished_items`.
 - A list of structures can hold lists of buffers and of strings, but not another list of structures.
 - Numbers in memory are little-endian.

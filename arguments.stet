@@ -14,7 +14,9 @@ pub data Call<Op: Plain, Name: Plain> {
   arguments: List<Argument<Name>> = [],
 
   // The argument whose bytes the result counts, as in `read`. If a page of that one is missing, the
-  // program gets a short count. For any other, it gets EFAULT.
+  // program gets a short count. For any other, it gets EFAULT. If it's a `structure_list`, the
+  // result counts items, as in `sendmmsg`, and a missing page in or under one cuts the count short
+  // there.
   counts: Name? = none,
 }
 

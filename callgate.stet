@@ -94,7 +94,7 @@ pub fn Gate.new(table: Table<Op, Name>) -> Gate<Op, Name> {
 // Serves the call in a program's saved registers, and sets its result register. The handler only
 // runs if every argument is good. It returns the call's result, or a negative error number. If it
 // fails instead, the failure is passed on and the registers are left as they were.
-pub fn Gate.dispatch<Op: Plain, Name: Plain + Equal, M: UserMemory, E>(
+pub inline fn Gate.dispatch<Op: Plain, Name: Plain + Equal, M: UserMemory, E>(
   edit self,
   edit saved: [u64],
   edit memory: M,
@@ -122,7 +122,9 @@ internal spec fn Gate.user_end(self) -> Int { @request.table.options.user_end }
 
 fn Gate.result_register(self) -> Size { @request.table.options.convention.result }
 
-fn Request.serve<Op: Plain, Name: Plain + Equal, M: UserMemory, E>(
+// This and `dispatch` are too large to be inlined unasked, and a short call is 10% slower
+// otherwise.
+inline fn Request.serve<Op: Plain, Name: Plain + Equal, M: UserMemory, E>(
   edit self,
   saved: [u64],
   edit memory: M,
@@ -146,7 +148,7 @@ fn Request.fetch<Op: Plain, Name: Plain + Equal, M: UserMemory>(
   claim if result is none { @is_allowed() }
 
   plan = @table.plans[call]
-  @scratch.marks.clear(plan.footprint.marks)
+  if plan.footprint.marks > 0 { @scratch.marks.clear(plan.footprint.marks) }
   objection = @scratch.fetch_all(edit memory, plan.steps)
   @call = if objection is none { call } else { no_call }
   Objection { step, item, reason } = try objection
@@ -178,12 +180,18 @@ fn Request.deliver<Op: Plain, Name: Plain + Equal, M: UserMemory>(
   }
 
   plan = @plan()
-  shortfall = @scratch.deliver_all(edit memory, plan.steps, plan.results) else return :done(value)
+  shortfall = @scratch.deliver_all(edit memory, plan.steps, plan.results) else {
+    list = plan.counted_list() else return :done(value)
+    @scratch.deliver_items(edit memory, plan.steps, list, plan.item_results)
+      else return :done(value)
+  }
+
   :partial(Partial {
     value,
     argument: plan.names[shortfall.step],
     item: shortfall.item,
     copied: shortfall.copied,
     is_counted: plan.counted == shortfall.step,
+    finished_items: shortfall.finished_items,
   })
 }

@@ -27,6 +27,15 @@ pub data Partial<Name: Plain> {
   item: Size = 0,
   copied: Size,      // The offset in the argument of the first byte that couldn't be moved.
   is_counted: Bool,  // Whether it's the argument that the call's result counts.
+
+  // If the argument is a list that the result counts, or is inside one, this many of its items came
+  // before the unfinished one.
+  finished_items: Size? = none,
+}
+
+// Returns how many of the items or bytes that the result counts were moved.
+fn Partial.progress(self) -> Size {
+  @finished_items else if @is_counted { @copied } else { 0 }
 }
 
 pub type Outcome<Name: Plain> =
@@ -39,12 +48,21 @@ pub type Outcome<Name: Plain> =
 pub fn Outcome.return_value(self) -> Int {
   // After a missing page, a program is never told that more was done than really was.
   claim if self is :partial(partial) {
-    result < 0 or (partial.is_counted and result <= partial.copied and result <= partial.value)
+    result < 0
+      or (result <= partial.value and match partial.finished_items {
+        some(items) => result <= items
+        none => partial.is_counted and result <= partial.copied
+      })
   }
 
   // Nor is it told that nothing was, if some of the bytes that its result counts have moved.
   claim if self is :partial(partial) and partial.is_counted and partial.copied > 0 {
-    result == partial.value or result == partial.copied
+    result == partial.value or result == partial.copied or partial.finished_items is not none
+  }
+
+  // It's told of each finished item that its handler counted, and gets EFAULT if there's none.
+  claim if self is :partial(Partial { value, finished_items: some(items), .. }) {
+    result == if items > 0 or value < 0 { min(value, items) } else { -14 }
   }
 
   claim if self is :done(value) { result == value }
@@ -53,9 +71,7 @@ pub fn Outcome.return_value(self) -> Int {
   match self {
     :done(value) => value
     :partial(partial) if partial.value < 0 => partial.value
-    :partial(partial) if partial.is_counted and partial.copied > 0 => {
-      min(partial.value, partial.copied)
-    }
+    :partial(partial) if partial.progress() > 0 => min(partial.value, partial.progress())
     :partial(_) => -Reason.bad_address.error_number
     :unknown_call => -no_such_call_error
     :refused(refusal) => -refusal.reason.error_number

@@ -76,7 +76,7 @@ pub fn dispatch_on_any_memory(
   }
 
   claim if result is :done(_) | :partial(_) { last Request<Int, Int>.deliver returned result }
-  claim never uses store except [Scratch.deliver_filled, Scratch.deliver_marked, Request.write]
+  claim never uses store except [Scratch.deliver_filled, Scratch.deliver_runs, Request.write]
 
   // Every load and store is in user space, whether it's the gate's own or a stream's.
   claim before load(_, address, part) {

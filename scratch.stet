@@ -2,6 +2,7 @@
 
 part scratch_terms, proofs/scratch
 
+import hint
 import ./arguments { Direction, Versions }
 import ./memory { Address, UserMemory }
 import ./outcome { Reason }
@@ -47,8 +48,8 @@ internal data Slot {
 // The position of the step whose argument was refused, and why.
 internal data Objection { step: Size, item: Size, reason: Reason }
 
-// The position of the step that met a missing page, and how many bytes came before that.
-internal data Shortfall { step: Size, item: Size, copied: Size }
+// The position of the step that met a missing page, and how far it got, as in a `Partial`.
+internal data Shortfall { step: Size, item: Size, copied: Size, finished_items: Size? = none }
 
 internal fn Scratch.new(footprint: Footprint, user_end: Address) -> Scratch {
   Scratch {
@@ -378,7 +379,7 @@ internal fn Scratch.deliver_all<M: UserMemory>(
   }
 
   claim never panics
-  claim if result is some(Shortfall { step: position, item, copied }) {
+  claim if result is some(Shortfall { step: position, item, copied, finished_items: _ }) {
     results.has(position) and @fell_short(steps[position], item, copied)
   } else {
     every position in results { @has_delivered(steps[position], @count_of(steps[position])) }
@@ -399,47 +400,95 @@ internal fn Scratch.deliver_all<M: UserMemory>(
   none
 }
 
-// Copies one result back. If that meets a missing page, it returns how far into the argument that
-// is.
-inline fn Scratch.deliver<M: UserMemory>(self, edit memory: M, step: Step, item: Size) -> Size? {
-  slot = @slots[step.slot + item]
-  if slot.filled == 0 and step.kind.has_marks() {
-    size = if step.kind is :structure(_, _, _) {
-      min(slot.size, step.bytes.size)
-    } else {
-      slot.size
+// Copies a counted list back an item at a time, each with the results that are inside it, and stops
+// at the first missing page.
+internal fn Scratch.deliver_items<M: UserMemory>(
+  self,
+  edit memory: M,
+  steps: [Step],
+  list_position: Size,
+  item_results: [Size],
+) -> Shortfall? {
+  hint.no_inline()  // Inlining this slows the calls that count no list.
+  list = steps[list_position]
+  size = list.bytes.size
+
+  // Items that take no scratch space have no results, and there may be too many to visit.
+  if size == 0 and item_results.is_empty() { return none }
+
+  for item in 0..@slots[list.slot].count {
+    if @deliver_runs(edit memory, list, 0, item * size, (item + 1) * size) is some(copied) {
+      return Shortfall { step: list_position, item: 0, copied, finished_items: item }
     }
 
-    return @deliver_marked(edit memory, step, item, size)
+    for position in item_results {
+      copied = @deliver(edit memory, steps[position], item) else continue
+      return Shortfall { step: position, item, copied, finished_items: item }
+    }
+  }
+
+  none
+}
+
+// Copies one result back. If that meets a missing page, it returns the offset where it stopped.
+inline fn Scratch.deliver<M: UserMemory>(self, edit memory: M, step: Step, item: Size) -> Size? {
+  slot = @slots[step.slot + item]
+  if slot.filled > 0 {
+    cursor = @deliver_filled(edit memory, step, item)
+    return if cursor.is_stopped { cursor.moved } else { none }
   }
 
   // A stream has nothing filled in, but its handler may have met a missing page.
-  cursor = if slot.filled > 0 { @deliver_filled(edit memory, step, item) } else { slot.cursor }
-  if cursor.is_stopped { cursor.moved } else { none }
+  if slot.cursor.is_stopped { return slot.cursor.moved }
+  match step.kind {
+    :structure(:both, _, _) =>
+      @deliver_runs(edit memory, step, item, 0, min(slot.size, step.bytes.size))
+    :structure_list(:both, _, size) => @deliver_runs(edit memory, step, item, 0, slot.count * size)
+    else => none
+  }
 }
 
-// Copies back each run of marked bytes that comes before `end`.
-fn Scratch.deliver_marked<M: UserMemory>(
+// Copies back what's due of a structure or a list, between two offsets.
+fn Scratch.deliver_runs<M: UserMemory>(
   self,
   edit memory: M,
   step: Step,
   item: Size,
+  start: Size,
   end: Size,
 ) -> Size? {
+  hint.no_inline()  // Inlining this slows the calls that have no marks.
   span = part_of(@spans, step.spans, item)[0]
   base = step.bytes.offset + item * step.bytes.size
-  var done = 0
-  loop {
-    first = @marks.find(true, base + done, base + end) - base
-    if first == end { return none }
-    last = @marks.find(false, base + first, base + end) - base
+  var done = start
+  while done < end {
+    (first, last) = @next_run(step, item, done, end)
+    if first == last { break }
     done = first + copy_out(edit memory, span.after(first), @bytes[base + first..base + last])
     if done < last { return done }
   }
+
+  none
+}
+
+// Returns where the first run of bytes that are due begins and ends, between two offsets.
+inline fn Scratch.next_run(self, step: Step, item: Size, start: Size, end: Size) -> (Size, Size) {
+  if not step.kind.has_marks() {
+    return (start, @slots[step.slot + item].filled.clamp(start, end))
+  }
+
+  base = step.bytes.offset + item * step.bytes.size
+  first = @marks.find(true, base + start, base + end)
+  (first - base, @marks.find(false, first, base + end) - base)
 }
 
 // Copies back a result's first bytes, and returns how far it got.
-fn Scratch.deliver_filled<M: UserMemory>(self, edit memory: M, step: Step, item: Size) -> Cursor {
+inline fn Scratch.deliver_filled<M: UserMemory>(
+  self,
+  edit memory: M,
+  step: Step,
+  item: Size,
+) -> Cursor {
   proved require step.is_pointer() and @has_room_for(step, item) and @is_sound(step, item)
   proved require @slot_of(step, item).filled > 0
   claim never panics

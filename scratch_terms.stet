@@ -66,27 +66,46 @@ internal spec fn Slot.is_sound(self, step: Step, spans: [Span], user_end: Int) -
     and are_in_user_space(spans, user_end)
 }
 
-// Only the marked bytes of this result are to be copied back.
-internal spec fn Scratch.goes_by_marks(self, step: Step, item: Int) -> Bool {
-  step.kind.has_marks() and @slot_of(step, item).filled == 0
+// This result is a list of structures, or a structure of which only the marked bytes go back.
+spec fn Scratch.goes_in_runs(self, step: Step, item: Int) -> Bool {
+  step.kind is :structure_list(_, _, _)
+    or (step.kind is :structure(:both, _, _) and @slot_of(step, item).filled == 0)
 }
 
-// The program has room for the byte at this offset of an argument, and the handler has changed it.
-internal spec fn Scratch.is_marked(self, step: Step, item: Int, at: Int) -> Bool {
-  0 <= at < min(@slot_of(step, item).size, @fetched(step, item).bytes.size)
-    and @marks.has(step.bytes.start_of(item) + at)
+// The byte at this offset of such a result is to be copied back, and the program has room for it.
+internal spec fn Scratch.is_due(self, step: Step, item: Int, at: Int) -> Bool {
+  0 <= at < @extent(step, item)
+    and if step.kind.has_marks() {
+      @marks.has(step.bytes.start_of(item) + at)
+    } else {
+      at < @slot_of(step, item).filled
+    }
 }
 
-spec fn Scratch.has_stored_marked(self, step: Step, item: Int, start: Int, end: Int) -> Bool {
+// How many bytes of a structure or a list both the program and the kernel have.
+spec fn Scratch.extent(self, step: Step, item: Int) -> Int {
+  slot = @slot_of(step, item)
+  if step.kind is :structure_list(_, _, _) {
+    slot.count * step.bytes.size
+  } else {
+    min(slot.size, step.bytes.size)
+  }
+}
+
+spec fn Scratch.address_of(self, step: Step, item: Int) -> Int {
+  @spans.get(step.spans.start_of(item))?.address else 0
+}
+
+spec fn Scratch.has_stored_due(self, step: Step, item: Int, start: Int, end: Int) -> Bool {
   every at in start..end {
-    not @is_marked(step, item, at)
-      or was_stored(@spans_of(step, item)[0].address + at, @bytes[step.bytes.start_of(item) + at])
+    not @is_due(step, item, at)
+      or was_stored(@address_of(step, item) + at, @bytes.get(step.bytes.start_of(item) + at) else 0)
   }
 }
 
 internal spec fn Scratch.was_delivered(self, step: Step, item: Int) -> Bool {
-  if @goes_by_marks(step, item) {
-    @has_stored_marked(step, item, 0, @slot_of(step, item).size)
+  if @goes_in_runs(step, item) {
+    @has_stored_due(step, item, 0, @extent(step, item))
   } else {
     @fetched(step, item).was_delivered(step)
   }
@@ -98,10 +117,10 @@ internal spec fn Scratch.has_delivered(self, step: Step, count: Int) -> Bool {
 
 // All of a result that comes before this offset was stored, and the byte there couldn't be.
 internal spec fn Scratch.fell_short(self, step: Step, item: Int, copied: Int) -> Bool {
-  if @goes_by_marks(step, item) {
-    @has_stored_marked(step, item, 0, copied)
-      and @is_marked(step, item, copied)
-      and was_refused(@spans_of(step, item)[0].address + copied)
+  if @goes_in_runs(step, item) {
+    @has_stored_due(step, item, 0, copied)
+      and @is_due(step, item, copied)
+      and was_refused(@address_of(step, item) + copied)
   } else {
     @fetched(step, item).fell_short(step, copied)
   }

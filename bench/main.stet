@@ -8,7 +8,7 @@ import callgate/arguments {
 import callgate/memory { AddressSpace }
 import callgate/registers { x86_64 }
 
-type Op = close | fstat | poll | read | writev | openat2
+type Op = close | fstat | poll | epoll_wait | read | writev | openat2
 type Name = fd | path | size | count | data | record | events | ready | mode
 
 const calls: List<Call<Op, Name>> = [
@@ -44,6 +44,17 @@ const calls: List<Call<Op, Name>> = [
       stream_list(:data, register(1), :input, count: :count, max_count: 1024),
     ],
     counts: :data,
+  },
+  Call {
+    number: 232,
+    op: :epoll_wait,
+    arguments: [
+      unsigned(:count, register(2)),
+      structure_list(:record, register(1), :output, count: :count, max_count: 1024, item_size: 12, [
+        unsigned(:ready, field(0, 4)),
+      ]),
+    ],
+    counts: :record,
   },
   Call {
     number: 437,
@@ -99,6 +110,10 @@ fn handle(edit request: Request<Op, Name>, edit space: AddressSpace, edit block:
 
       request.count(:record)
     }
+    :epoll_wait => {
+      for item in 0..request.count(:record) { request.set(:ready, 1, item) }
+      request.count(:record)
+    }
     :read => request.write(:data, edit space, block)
     :writev => {
       var total = 0
@@ -146,6 +161,13 @@ const cases: List<Case> = [
     repeats: 100_000,
   },
   Case { title: "poll 1024", number: 7, arguments: [0x8000, 1024], result: 1024, repeats: 10_000 },
+  Case {
+    title: "epoll_wait 1024",
+    number: 232,
+    arguments: [0, zeros, 1024],
+    result: 1024,
+    repeats: 10_000,
+  },
   Case {
     title: "writev 1024 x 2 MiB",
     number: 20,

@@ -85,6 +85,9 @@ pub fn Step.list_for_fields(self) -> Enclosure? {
   }
 }
 
+// Says whether this argument is in the items of that list of structures, at any depth.
+pub fn Step.is_inside(self, list: Step) -> Bool { @list?.slot == list.slot }
+
 // Everything that a call's steps use fits in lists of these sizes, and each pointer's parts of the
 // scratch area come after all that the earlier steps use. So fetching one can't disturb another.
 pub spec fn is_laid_out(steps: [Step], bytes: Int, spans: Int, slots: Int) -> Bool {

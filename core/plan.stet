@@ -12,15 +12,43 @@ pub type Plan<Op: Plain, Name: Plain + Equal> {
   pub readonly names: List<Name> = [],
   pub readonly steps: List<Step> = [],
   pub readonly results: List<Size> = [],  // The steps to look at after the handler, in order.
-  pub readonly counted: Size? = none,     // The step whose bytes the call's result counts.
+  pub readonly counted: Size? = none,     // The step whose bytes or items the call's result counts.
+
+  // A counted list isn't among `results`, and nor are these, which are looked at for each item.
+  pub readonly item_results: List<Size> = [],
   pub readonly footprint: Footprint = Footprint {},
 }
   claim @names.size == @steps.size
   claim every position, name in @names { @names.find(name) == position }
   claim is_laid_out(@steps, @footprint.bytes, @footprint.spans, @footprint.slots)
   claim have_marks(@steps, @footprint.marks)
-  claim every position in @results { position < @steps.size and @steps[position].is_pointer() }
-  claim every position, step in @steps { not step.kind.has_result() or @results.has(position) }
+  claim (@counted else -1) < @steps.size
+  claim every position in @results {
+    position < @steps.size and @steps[position].is_pointer() and not @counts_items_of(position)
+  }
+  claim every position in @item_results {
+    position < @steps.size
+      and @steps[position].is_pointer()
+      and @counted_list() is some(list)
+      and @steps[position].is_inside(@steps[list])
+  }
+  claim every position, step in @steps {
+    not step.kind.has_result()
+      or @results.has(position)
+      or @item_results.has(position)
+      or @counted_list() == position
+  }
+
+// Returns the position of the list of structures whose items the call's result counts.
+pub fn Plan.counted_list(self) -> Size? {
+  position = try @counted
+  if @steps[position].kind is :structure_list(_, _, _) { position } else { none }
+}
+
+// This step is the counted list, or is inside it.
+pub spec fn Plan.counts_items_of(self, position: Int) -> Bool {
+  @counted_list() is some(list) and (position == list or @steps[position].is_inside(@steps[list]))
+}
 
 // Looking up each argument's name finds a step that says what its description does, and so does
 // looking up each of its fields.
@@ -87,7 +115,7 @@ pub fn plan_call<Op: Plain, Name: Plain + Equal>(
   claim if succeeds and call.counts is some(name) {
     result.counted is not none
       and result.counted == result.names.find(name)
-      and result.counted == result.results.last()
+      and (result.counted == result.results.last() or result.counted == result.counted_list())
   }
 
   claim if succeeds and call.counts is none { result.counted is none }
@@ -267,10 +295,17 @@ fn grown(total: Size, size: Int, copies: Size) -> Size fails Problem {
 fn Planner.mark_counted(edit self, name: Name) fails Problem {
   position = @plan.names.find(name) else fail :not_countable
   step = @plan.steps[position]
-  if step.kind is not :buffer(_, :output | :both, _) | :stream(_, _) { fail :not_countable }
   if step.list is not none { fail :not_countable }
 
-  @plan.results.retain(other => other != position)
-  @plan.results.push(position)
-  @plan.counted = position
+  var results = @plan.results.filter(other => other != position), item_results = List<Size>()
+  match step.kind {
+    :buffer(_, :output | :both, _) | :stream(_, _) => results.push(position)
+    :structure_list(_, _, _) => {
+      item_results = results.filter(other => @plan.steps[other].is_inside(step))
+      results.retain(other => not @plan.steps[other].is_inside(step))
+    }
+    else => fail :not_countable
+  }
+
+  @plan = Plan { ..@plan, results, item_results, counted: position }
 }

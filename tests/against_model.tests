@@ -132,6 +132,14 @@ fn act(
   }
 }
 
+// Another thread sometimes unmaps the page where an argument ends, after it has been checked.
+fn lose_a_result(edit memory: Watched, edit model: Model, edit rng: Rng) {
+  (address, size) = rng.choice(model.found.flat_map(found => copy found.pieces)) else return
+  if size == 0 or rng.chance(0.6) { return }
+  memory.space.unmap(address + size - 1, 1)
+  model.space.unmap(address + size - 1, 1)
+}
+
 fn compare_call(edit gate: Gate<Int, Int>, number: u64, row: Row, seed: u64) -> Outcome<Int> {
   var program = Program(seed)
   registers = program.lay_out(row.members)
@@ -150,6 +158,7 @@ fn compare_call(edit gate: Gate<Int, Int>, number: u64, row: Row, seed: u64) -> 
   outcome = gate.dispatch(edit saved, edit memory, (edit request, edit user) => {
     expect user.stores == 0
     for found in model.found { expect_found(request, found) }
+    if row.counts is not none { lose_a_result(edit user, edit model, edit program.rng) }
     for position in 0..model.found.size {
       if program.rng.chance(0.2) { continue }
       act(edit request, edit user, edit model, edit program.rng, position)
@@ -221,7 +230,9 @@ test "they agree on calls that count a list's items" (seed: u64) {
 test "they do on a fixed sample too, in which lists are stopped at each of their items" {
   set_time_limit(120s)
   outcomes = List.filled_by(200, seed => compare_kernel(u64(seed), counts_items: true)).flatten()
-  for told in [-14, 1, 2] {
-    expect outcomes.count(outcome => outcome is :partial(_) and outcome.return_value() == told) > 5
+  for items in 0..3 {
+    expect outcomes.count(
+      outcome => outcome is :partial(partial) and partial.finished_items == items
+    ) > 5
   }
 }

@@ -56,10 +56,10 @@ fn Rig.send(edit self, value: Int) -> (Outcome<Name>, List<Int>) {
   })
 }
 
-// Returns the argument, the item and the bytes that a partial outcome names.
-fn stop_of(outcome: Outcome<Name>) -> (Name, Size, Size) {
+// Returns the argument, the item, the bytes and the finished items that a partial outcome names.
+fn stop_of(outcome: Outcome<Name>) -> (Name, Size, Size, Size?) {
   :partial(partial) = outcome else panic("the call wasn't partial")
-  (partial.argument, partial.item, partial.copied)
+  (partial.argument, partial.item, partial.copied, partial.finished_items)
 }
 
 test "a program is told of the messages that were sent before a missing page" {
@@ -67,7 +67,7 @@ test "a program is told of the messages that were sent before a missing page" {
   var rig = rig_with_messages(sendmmsg(), [0x2000, 0x2010, missing_page])
   (outcome, stored) = rig.send(value)
   expect outcome.return_value() == expected
-  expect stop_of(outcome) == (:data, 2, 0)
+  expect stop_of(outcome) == (:data, 2, 0, some(2))
   expect stored == length_of(0) + length_of(1)
   expect rig.space.peek(messages + 56, 4) + rig.space.peek(messages + 120, 4) == words([5, 5], 4)
 }
@@ -77,7 +77,7 @@ test "if the first item is unfinished, the program gets EFAULT and no later item
   var rig = rig_with_messages(sendmmsg(), [missing_page, 0x2010, 0x2020])
   (outcome, stored) = rig.send(value)
   expect outcome.return_value() == expected and stored.is_empty()
-  expect stop_of(outcome) == (:data, 0, 0)
+  expect stop_of(outcome) == (:data, 0, 0, some(0))
 }
 
 test "a list goes back item by item, and each item in the table's order" {
@@ -88,7 +88,7 @@ test "a list goes back item by item, and each item in the table's order" {
   })
 
   expect outcome.return_value() == 1
-  expect stop_of(outcome) == (:data, 1, 2)
+  expect stop_of(outcome) == (:data, 1, 2, some(1))
   expect stored == length_of(0) + addresses(0x2000, 5) + length_of(1) + addresses(0x2ffe, 2)
   expect rig.space.peek(0x2000, 5) + rig.space.peek(0x2ffe, 2) == "hellohe".bytes
   expect rig.space.peek(messages + 56, 4) + rig.space.peek(messages + 120, 4) == words([5, 5], 4)
@@ -112,7 +112,7 @@ test "an output list counts the items that fit before a missing page" {
   })
 
   expect outcome.return_value() == expected
-  expect stop_of(outcome) == (:items, 0, room)
+  expect stop_of(outcome) == (:items, 0, room, some(room / 12))
   expect stored == addresses(missing_page - room, room)
 }
 
@@ -168,7 +168,7 @@ test "a list that's only an input counts what its items point to" {
   })
 
   expect outcome.return_value() == expected and stored == addresses(0x2000, stores)
-  expect stop_of(outcome) == (:data, 1, 0)
+  expect stop_of(outcome) == (:data, 1, 0, counts.map(_ => 1))
 }
 
 test "a counted list may be empty, null, or any number of items that have no bytes" {

@@ -322,7 +322,7 @@ pub fn Model.finish(edit self, value: Int, counts: Int?) -> (Outcome<Int>, Int) 
 
     for found in [own].list() + counted[1..].filter(inner => inner.item == item) {
       partial = @copy_back(found, value, counts) else continue
-      return cut_short(partial, progress: item)
+      return cut_short(Partial { ..partial, finished_items: item }, progress: item)
     }
   }
 

@@ -138,7 +138,9 @@ fn make_call(edit gate: Gate<Int, Int>, uses: [Use], seed: u64) -> Trace {
 // Returns how many calls reached their handler.
 fn try_table(seed: u64) -> Int {
   var author = Author { rng: random.new(seed) }
-  call = Call { number: 1, op: 1, arguments: author.arguments(depth: 0, list: none) }
+  arguments = author.arguments(depth: 0, list: none)
+  counts = if seed % 2 == 0 { author.uses.find_where(use => use.shape == :list) } else { none }
+  call = Call { number: 1, op: 1, arguments, counts }
 
   // With no limit on its scratch area, a table's sums get as large as they can.
   _ = Table.new([call], Options { max_scratch: 1 << 56 }) catch _ { return 0 }
