@@ -12,7 +12,7 @@ import ./cursor { address_at, is_run_at }
 import ./core/layout { Footprint, Step, part_of }
 import ./core/numbers { sign_extend, store_word }
 import ./core/plan { Plan, plan_call }
-import ./scratch { Objection, Scratch, Slot, stays_ready }
+import ./scratch { Objection, Scratch, Slot, is_in_item, stays_ready }
 import ./core/slips { slip }
 import ./core/traffic { bytes_loaded, bytes_stored, load, store, was_loaded, was_stored }
 import ./memory { Address, UserMemory }
@@ -179,9 +179,35 @@ fn Request.deliver<Op: Plain, Name: Plain + Equal, M: UserMemory>(
     else => false
   }
 
+  // If that stops a counted list, every earlier item is finished, and so is all that's outside it.
+  claim if result is :partial(partial) {
+    plan = @table.plans[@call]
+    plan.names.find(partial.argument) is some(position) and match partial.finished_items {
+      none => not plan.counts_items_of(position)
+      some(count) => {
+        plan.counts_items_of(position)
+          and is_in_item(plan.steps[position], partial.item, partial.copied, count)
+          and @has_finished(count)
+      }
+    }
+  }
+
   plan = @plan()
   shortfall = @scratch.deliver_all(edit memory, plan.steps, plan.results) else {
     list = plan.counted_list() else return :done(value)
+    prove every position, step in plan.steps {
+      plan.counts_items_of(position)
+        or not step.kind.has_result()
+        or @scratch.has_delivered(step, @scratch.count_of(step))
+    }
+
+    prove every position, step in plan.steps {
+      position == list
+        or not step.is_inside(plan.steps[list])
+        or not step.kind.has_result()
+        or plan.item_results.has(position)
+    }
+
     @scratch.deliver_items(edit memory, plan.steps, list, plan.item_results)
       else return :done(value)
   }

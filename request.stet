@@ -69,6 +69,19 @@ spec fn Request.has_advanced(
     and now.is_stopped == (was.is_stopped or has_met_fault)
 }
 
+// The counted list has more items than this, and all of the call's results have arrived, apart from
+// those of the later items.
+spec fn Request.has_finished(self, count: Int) -> Bool {
+  @table.plans.get(@call) is some(plan)
+    and plan.counted_list() is some(list)
+    and count < @scratch.slot_of(plan.steps[list], 0).count
+    and @scratch.has_stored_due(plan.steps[list], 0, 0, count * plan.steps[list].bytes.size)
+    and every position, step in plan.steps {
+      items = if step.is_inside(plan.steps[list]) { count } else { @scratch.count_of(step) }
+      position == list or not step.kind.has_result() or @scratch.has_delivered(step, items)
+    }
+}
+
 spec fn Request.step_named(self, name: Name) -> Step? {
   plan = @table.plans.get(@call) else return none
   position = plan.names.find(name) else return none

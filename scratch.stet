@@ -12,7 +12,7 @@ import ./core/buffer_lists { copy_buffer_list }
 import ./core/copying {
   Span, are_in_user_space, copy_in, copy_out, empty_span, is_in_user_space, user_span,
 }
-import ./cursor { Cursor, is_inside, is_run_at, total_size }
+import ./cursor { Cursor, address_at, is_inside, is_run_at, total_size }
 import ./core/kinds { Pieces, Sizing }
 import ./core/layout { Cell, Footprint, Step, have_marks, is_laid_out, part_of, registers_size }
 import ./core/marks { Marks }
@@ -379,8 +379,8 @@ internal fn Scratch.deliver_all<M: UserMemory>(
   }
 
   claim never panics
-  claim if result is some(Shortfall { step: position, item, copied, finished_items: _ }) {
-    results.has(position) and @fell_short(steps[position], item, copied)
+  claim if result is some(Shortfall { step: position, item, copied, finished_items }) {
+    results.has(position) and @fell_short(steps[position], item, copied) and finished_items is none
   } else {
     every position in results { @has_delivered(steps[position], @count_of(steps[position])) }
   }
@@ -409,6 +409,31 @@ internal fn Scratch.deliver_items<M: UserMemory>(
   list_position: Size,
   item_results: [Size],
 ) -> Shortfall? {
+  proved require @suits(steps) and @is_ready(steps) and have_marks(steps, @marks.size())
+  proved require list_position < steps.size
+    and steps[list_position].kind is :structure_list(_, _, _)
+  proved require every position in item_results {
+    position < steps.size
+      and steps[position].is_pointer()
+      and steps[position].is_inside(steps[list_position])
+  }
+
+  spec counted = steps[list_position]
+
+  claim never panics
+  claim if result is some(Shortfall { step: position, item, copied, finished_items }) {
+    (position == list_position or item_results.has(position))
+      and @fell_short(steps[position], item, copied)
+      and finished_items is some(count)
+      and count < @slot_of(counted, 0).count
+      and is_in_item(steps[position], item, copied, count)
+      and @has_finished(steps, counted, item_results, count)
+  } else {
+    @has_finished(steps, counted, item_results, @slot_of(counted, 0).count)
+  }
+
+  claim before store(_, address, part) { is_in_user_space(address, part.size, @user_end) }
+
   hint.no_inline()  // Inlining this slows the calls that count no list.
   list = steps[list_position]
   size = list.bytes.size
@@ -417,11 +442,15 @@ internal fn Scratch.deliver_items<M: UserMemory>(
   if size == 0 and item_results.is_empty() { return none }
 
   for item in 0..@slots[list.slot].count {
+    invariant @has_finished(steps, list, item_results, item)
+
     if @deliver_runs(edit memory, list, 0, item * size, (item + 1) * size) is some(copied) {
       return Shortfall { step: list_position, item: 0, copied, finished_items: item }
     }
 
-    for position in item_results {
+    for at, position in item_results {
+      invariant every earlier in item_results[..at] { @was_delivered(steps[earlier], item) }
+
       copied = @deliver(edit memory, steps[position], item) else continue
       return Shortfall { step: position, item, copied, finished_items: item }
     }
@@ -432,9 +461,21 @@ internal fn Scratch.deliver_items<M: UserMemory>(
 
 // Copies one result back. If that meets a missing page, it returns the offset where it stopped.
 inline fn Scratch.deliver<M: UserMemory>(self, edit memory: M, step: Step, item: Size) -> Size? {
+  proved require step.is_pointer() and @has_room_for(step, item) and @is_sound(step, item)
+  proved require have_marks([step], @marks.size())
+  claim never panics
+  claim if result is some(copied) {
+    @fell_short(step, item, copied)
+  } else {
+    @was_delivered(step, item)
+  }
+
+  claim before store(_, address, part) { is_in_user_space(address, part.size, @user_end) }
+
   slot = @slots[step.slot + item]
   if slot.filled > 0 {
     cursor = @deliver_filled(edit memory, step, item)
+    proof list_is_in_one_piece(self, step, item)
     return if cursor.is_stopped { cursor.moved } else { none }
   }
 
@@ -457,11 +498,27 @@ fn Scratch.deliver_runs<M: UserMemory>(
   start: Size,
   end: Size,
 ) -> Size? {
+  proved require step.kind is :structure(_, _, _) | :structure_list(_, _, _)
+  proved require @has_room_for(step, item) and @is_sound(step, item)
+  proved require have_marks([step], @marks.size()) and start <= end <= @extent(step, item)
+  claim never panics
+  claim @has_stored_due(step, item, start, result else end)
+  claim if result is some(copied) {
+    start <= copied < end
+      and @is_due(step, item, copied)
+      and was_refused(@address_of(step, item) + copied)
+  }
+
+  claim before store(_, address, part) { is_in_user_space(address, part.size, @user_end) }
+
   hint.no_inline()  // Inlining this slows the calls that have no marks.
   span = part_of(@spans, step.spans, item)[0]
   base = step.bytes.offset + item * step.bytes.size
   var done = start
   while done < end {
+    decreases end - done
+    invariant start <= done <= end and @has_stored_due(step, item, start, done)
+
     (first, last) = @next_run(step, item, done, end)
     if first == last { break }
     done = first + copy_out(edit memory, span.after(first), @bytes[base + first..base + last])
@@ -473,6 +530,14 @@ fn Scratch.deliver_runs<M: UserMemory>(
 
 // Returns where the first run of bytes that are due begins and ends, between two offsets.
 inline fn Scratch.next_run(self, step: Step, item: Size, start: Size, end: Size) -> (Size, Size) {
+  proved require step.kind is :structure(_, _, _) | :structure_list(_, _, _)
+  proved require @has_room_for(step, item) and @is_sound(step, item)
+  proved require have_marks([step], @marks.size()) and start <= end <= @extent(step, item)
+  claim never panics
+  claim start <= result.0 <= result.1 <= end
+  claim every at in start..result.1 { @is_due(step, item, at) == (at >= result.0) }
+  claim result.0 < result.1 or every at in start..end { not @is_due(step, item, at) }
+
   if not step.kind.has_marks() {
     return (start, @slots[step.slot + item].filled.clamp(start, end))
   }
@@ -497,6 +562,10 @@ inline fn Scratch.deliver_filled<M: UserMemory>(
     @fetched(step, item).fell_short(step, result.moved)
   } else {
     @fetched(step, item).was_delivered(step)
+  }
+
+  claim if result.is_stopped and step.kind is not :structure(_, _, _) {
+    result.moved < @slot_of(step, item).filled
   }
 
   // Nothing else is stored, so a buffer's other bytes are left alone.

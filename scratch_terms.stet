@@ -53,8 +53,11 @@ internal spec fn Slot.is_sound(self, step: Step, spans: [Span], user_end: Int) -
     }
     :stream(_, _) => @filled == 0
     :structure(_, _, _) => @filled <= step.bytes.size
-    :structure_list(_, max_count, item_size) =>
-      @count <= max_count and @filled <= @count * item_size <= @size
+    :structure_list(direction, max_count, item_size) => {
+      @count <= max_count
+        and @filled <= @count * item_size <= @size
+        and (direction == :output or @filled == 0)
+    }
   }
 
   stays_in_its_part
@@ -96,7 +99,7 @@ spec fn Scratch.address_of(self, step: Step, item: Int) -> Int {
   @spans.get(step.spans.start_of(item))?.address else 0
 }
 
-spec fn Scratch.has_stored_due(self, step: Step, item: Int, start: Int, end: Int) -> Bool {
+internal spec fn Scratch.has_stored_due(self, step: Step, item: Int, start: Int, end: Int) -> Bool {
   every at in start..end {
     not @is_due(step, item, at)
       or was_stored(@address_of(step, item) + at, @bytes.get(step.bytes.start_of(item) + at) else 0)
@@ -113,6 +116,22 @@ internal spec fn Scratch.was_delivered(self, step: Step, item: Int) -> Bool {
 
 internal spec fn Scratch.has_delivered(self, step: Step, count: Int) -> Bool {
   every item in 0..count { @was_delivered(step, item) }
+}
+
+// A list's first items have been copied back, and so have these results inside each.
+spec fn Scratch.has_finished(self, steps: [Step], list: Step, inside: [Size], count: Int) -> Bool {
+  @has_stored_due(list, 0, 0, count * list.bytes.size) and every position in inside {
+    position < steps.size and @has_delivered(steps[position], count)
+  }
+}
+
+// The byte at this offset of an argument belongs to the list's item at `index`.
+internal spec fn is_in_item(step: Step, item: Int, offset: Int, index: Int) -> Bool {
+  if step.kind is :structure_list(_, _, size) {
+    item == 0 and index * size <= offset < (index + 1) * size
+  } else {
+    item == index
+  }
 }
 
 // All of a result that comes before this offset was stored, and the byte there couldn't be.

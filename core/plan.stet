@@ -140,7 +140,8 @@ data Flaw<Name: Plain> { argument: Name, problem: Problem }
 
 // A structure's fields come straight after it, so they're checked in its copy.
 fn Planner.add_all(edit self, arguments: [Argument<Name>], holder: Size?) fails Flaw<Name> {
-  proved require (holder else -1) < @plan.steps.size
+  proved require (holder else -1) < @plan.steps.size and @plan.counted is none
+  claim @plan.counted is none
   claim @plan.extends(old @plan)
   claim if succeeds { @plan.has_steps_for(arguments, holder) }
 
@@ -154,7 +155,7 @@ fn Planner.add_all(edit self, arguments: [Argument<Name>], holder: Size?) fails 
 }
 
 fn Planner.add(edit self, argument: Argument<Name>, holder: Size?) fails Problem {
-  proved require (holder else -1) < @plan.steps.size
+  proved require (holder else -1) < @plan.steps.size and @plan.counted is none
   claim @plan.extends(old @plan)
   claim if succeeds {
     @plan.names.find(argument.name) == old @plan.steps.size
@@ -293,6 +294,8 @@ fn grown(total: Size, size: Int, copies: Size) -> Size fails Problem {
 // The counted argument comes last. A program takes a short count for success, so it must only get
 // one if all of its other results have arrived.
 fn Planner.mark_counted(edit self, name: Name) fails Problem {
+  proved require @plan.counted is none
+
   position = @plan.names.find(name) else fail :not_countable
   step = @plan.steps[position]
   if step.list is not none { fail :not_countable }

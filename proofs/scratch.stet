@@ -118,3 +118,18 @@ internal proof fn stays_ready(
     other == step or step.comes_after(other) and other.is_pointer() or other.comes_after(step)
   }
 }
+
+proof fn list_is_in_one_piece(scratch: Scratch, step: Step, item: Int) {
+  require scratch.has_room_for(step, item) and scratch.is_sound(step, item)
+  claim if step.kind is :structure_list(_, _, _) {
+    every at in 0..scratch.slot_of(step, item).size {
+      address_at(scratch.fetched(step, item).spans, at) == scratch.address_of(step, item) + at
+    }
+  }
+
+  claim if step.kind is :structure_list(_, _, _) {
+    every at in 0..scratch.slot_of(step, item).filled {
+      scratch.fetched(step, item).bytes.get(at) == scratch.bytes.get(step.bytes.start_of(item) + at)
+    }
+  }
+}
