@@ -145,7 +145,7 @@ fn Request.fetch<Op: Plain, Name: Plain + Equal, M: UserMemory>(
   proved require call < @table.plans.size
   claim never panics
   claim @call == if result is none { call } else { no_call }
-  claim if result is none { @is_allowed() }
+  claim if result is none { @is_allowed() and @is_unmarked() }
 
   plan = @table.plans[call]
   if plan.footprint.marks > 0 { @scratch.marks.clear(plan.footprint.marks) }

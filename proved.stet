@@ -59,6 +59,9 @@ pub fn dispatch_on_any_memory(
   // Bad arguments never reach it.
   claim before handle(request, _, _, _) { request.is_allowed() }
 
+  // Nothing is copied back for what an earlier handler changed.
+  claim before handle(request, _, _, _) { request.is_unmarked() }
+
   // It gets the call and the registers that the program gave.
   claim before handle(request, _, _, _) { request.is_from(old saved) }
 
@@ -181,8 +184,7 @@ fn make<M: UserMemory>(
     :read => request.read(name, edit memory, edit block, item)
     :write => request.write(name, edit memory, block, item)
     :edit_bytes => {
-      edit bytes = request.edit_bytes(name, item)
-      if bytes.size == block.size { bytes.copy_from(block) }
+      overwrite(edit request, name, item, block)
       0
     }
     :set(value) => {
@@ -190,4 +192,13 @@ fn make<M: UserMemory>(
       0
     }
   }
+}
+
+// `edit_bytes` returns a place, so it can't have a claim of its own.
+fn overwrite(edit request: Request<Int, Int>, name: Int, item: Size, block: [u8]) {
+  claim never panics except [slip]
+  claim request.has_edited(old request, name, item)
+
+  edit bytes = request.edit_bytes(name, item)
+  if bytes.size == block.size { bytes.copy_from(block) }
 }

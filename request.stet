@@ -26,6 +26,9 @@ pub unique type Request<Op: Plain, Name: Plain + Equal> {
     @scratch.bytes == old @scratch.bytes
       and every at, slot in old @scratch.slots { @scratch.slots.get(at)?.filled == slot.filled }
   }
+  claim every method except [serve, fetch, set, edit_bytes, mark_changed] {
+    identical(@scratch.marks, old @scratch.marks)
+  }
 
 // An optional position would cost each of a request's methods another test.
 const no_call: Size = 1 << 56
@@ -38,6 +41,9 @@ spec fn Request.steps(self) -> [Step] {
 internal spec fn Request.is_allowed(self) -> Bool {
   @call < @table.plans.size and @scratch.has_allowed(@steps())
 }
+
+// Nothing is left of what an earlier call's handler set or edited.
+internal spec fn Request.is_unmarked(self) -> Bool { @scratch.is_unmarked(@steps()) }
 
 // The call's number and its copy of the argument registers come from these saved registers.
 internal spec fn Request.is_from(self, saved: [u64]) -> Bool {
@@ -67,6 +73,18 @@ spec fn Request.has_advanced(
   @scratch.only_changes_slot(earlier.scratch, step, item)
     and now.moved == was.moved + count
     and now.is_stopped == (was.is_stopped or has_met_fault)
+}
+
+// One structure of this argument is to go back whole, and no byte has changed outside it.
+internal spec fn Request.has_edited(
+  self,
+  earlier: Request<Op, Name>,
+  name: Name,
+  item: Int,
+) -> Bool {
+  @step_named(name) is some(step)
+    and @scratch.has_changed_whole(earlier.scratch, step, item)
+    and @scratch.only_changes_bytes(earlier.scratch, step.bytes.start_of(item), step.bytes.size)
 }
 
 // The counted list has more items than this, and all of the call's results have arrived, apart from
@@ -138,6 +156,17 @@ pub fn Request.set(edit self, name: Name, value: i128, item: Size = 0) {
     and @fetched(name, item)?.word == value.floor_mod(1 << (8 * step.cell.width))
     and @scratch.only_changes_bytes(old @scratch, step.cell.offset_for(item), step.cell.width)
 
+  // If its structure goes both ways, only that field is added to what's copied back.
+  claim @step_named(name) is some(step)
+    and step.holder is some(position)
+    and @steps().get(position) is some(holder)
+    and if holder.kind.has_marks() {
+      @scratch.has_marked(old @scratch, step.cell.offset_for(item), step.cell.width)
+        and identical(@scratch.slots, old @scratch.slots)
+    } else {
+      @scratch.has_changed_whole(old @scratch, holder, item)
+    }
+
   step = @step(name, item)
   :number(rule) = step.kind else slip(:not_a_number)
   word = rule.encode(value, step.cell.width) else slip(:value_too_wide)
@@ -167,6 +196,7 @@ inline fn Request.mark_changed(edit self, step: Step, item: Size) {
   proved require item
     < if is_list { @scratch.slot_of(step, 0).count } else { @scratch.count_of(step) }
   claim never panics except [slip]
+  claim @scratch.has_changed_whole(old @scratch, step, item)
 
   spec (before, steps) = (@scratch, @steps())
   @scratch.mark_changed(step, item)

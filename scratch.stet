@@ -351,6 +351,7 @@ internal inline fn Scratch.mark_changed(edit self, step: Step, item: Size) {
   proved require have_marks([step], @marks.size())
   claim never panics except [slip]
   claim @only_changes_slot(old self, step, owner) and @is_sound(step, owner)
+  claim @has_changed_whole(old self, step, item)
 
   match step.kind {
     :structure(:output | :both, _, _) => @slots[step.slot + item].filled = step.bytes.size
@@ -510,6 +511,13 @@ fn Scratch.deliver_runs<M: UserMemory>(
   }
 
   claim before store(_, address, part) { is_in_user_space(address, part.size, @user_end) }
+
+  // Nothing is stored but bytes that are due, each in its own place.
+  claim before store(_, address, part) {
+    offset = address - @address_of(step, item)
+    appears_at(@bytes, part, step.bytes.start_of(item) + offset)
+      and every at in offset..offset + part.size { start <= at < end and @is_due(step, item, at) }
+  }
 
   hint.no_inline()  // Inlining this slows the calls that have no marks.
   span = part_of(@spans, step.spans, item)[0]

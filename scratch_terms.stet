@@ -205,6 +205,42 @@ internal spec fn Scratch.only_changes_slot(self, earlier: Scratch, step: Step, i
     and every at, slot in @slots { at == step.slot + item or identical(slot, earlier.slots[at]) }
 }
 
+// No structure that goes both ways has any marks yet.
+internal spec fn Scratch.is_unmarked(self, steps: [Step]) -> Bool {
+  every step in steps {
+    not step.kind.has_marks()
+      or every at in step.bytes.offset..step.end_of_bytes() { not @marks.has(at) }
+  }
+}
+
+// These bytes have been marked, and no other mark has changed.
+internal spec fn Scratch.has_marked(self, earlier: Scratch, start: Int, size: Int) -> Bool {
+  every at: Int {
+    @marks.has(at) == (earlier.marks.has(at) or start <= at < start + size)
+  }
+}
+
+// One more structure is to go back whole. In a list that's only an output, the earlier ones are
+// too.
+internal spec fn Scratch.has_changed_whole(self, earlier: Scratch, step: Step, item: Int) -> Bool {
+  size = step.bytes.size
+  match step.kind {
+    :structure_list(:both, _, _) => {
+      @has_marked(earlier, step.bytes.start_of(item), size) and identical(@slots, earlier.slots)
+    }
+    :structure_list(_, _, _) => {
+      @slot_of(step, 0).filled == max(earlier.slot_of(step, 0).filled, (item + 1) * size)
+        and @only_changes_slot(earlier, step, 0)
+        and identical(@marks, earlier.marks)
+    }
+    else => {
+      @slot_of(step, item).filled == size
+        and @only_changes_slot(earlier, step, item)
+        and identical(@marks, earlier.marks)
+    }
+  }
+}
+
 // No byte has changed but these.
 internal spec fn Scratch.only_changes_bytes(self, earlier: Scratch, start: Int, size: Int) -> Bool {
   @bytes.size == earlier.bytes.size

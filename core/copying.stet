@@ -86,6 +86,7 @@ pub fn copy_out<M: UserMemory>(edit memory: M, span: Span, bytes: [u8]) -> Size 
   claim every at in 0..result { was_stored(span.address + at, bytes[at]) }
   claim (result < bytes.size) == (store returned 0)
   claim result == bytes.size or was_refused(span.address + result)
+  claim before store(_, address, part) { appears_at(bytes, part, address - span.address) }
   claim before store(_, address, part) {
     address == span.address + bytes_stored()
       and 0 < part.size <= bytes.size - bytes_stored()
