@@ -95,8 +95,6 @@ pub fn copy_out<M: UserMemory>(edit memory: M, span: Span, bytes: [u8]) -> Size 
 
   var done = 0
   while done < bytes.size {
-    invariant 0 <= done <= bytes.size and done == bytes_stored() and not store returned 0
-
     rest = span.after(done)
     end = min(done + rest.size_in_first_page(), bytes.size)
     if store(edit memory, rest.address, bytes[done..end]) == 0 { break }

@@ -75,6 +75,8 @@ pub fn Marks.find(self, is_marked: Bool, start: Size, end: Size) -> Size {
   var next = start
   while next < end {
     decreases end - next
+
+    // Every byte that has been passed over is of the other kind.
     invariant start <= next and every at in start..next { @has(at) != is_marked }
 
     bit = next % marks_per_word
