@@ -93,9 +93,18 @@ of `UserMemory`.
 | Outcome | Meaning | The program gets |
 |-|-|-|
 | `:done(value)` | The handler ran, and its results were copied back | The handler's value |
-| `:partial(…)` | It ran, but a page was missing. This says where, and after how many bytes | A short count if the call `counts` that argument and some bytes moved, or else `EFAULT`. A handler's own error is kept |
+| `:partial(…)` | It ran, but a page was missing. This says where, and after how many bytes | A short count if the call `counts` that argument or its list, and some bytes moved or some items were finished. Otherwise `EFAULT`. A handler's own error is kept |
 | `:refused(…)` | An argument was bad, and the handler didn't run. This says which, and why | `EINVAL`, `EFAULT`, `E2BIG` or `ENAMETOOLONG` |
 | `:unknown_call` | The table has no such number | `ENOSYS` |
+
+If `counts` names a `structure_list`, as for `sendmmsg` or `epoll_wait`, the result counts items.
+That list goes back last, an item at a time, with all that the item points to. At a missing page,
+the outcome's `finished_items` says how many came before the unfinished one, and the program gets
+that or the handler's value, whichever is less.
+
+In a structure or a list that goes `:both` ways, `set` has only that field copied back, so it
+doesn't undo what another thread or a stream has stored beside it. `edit_bytes` has the whole
+structure copied back, or in a list that item. A structure that's only an output goes back whole.
 
 ## What's proved
 
@@ -120,13 +129,24 @@ about a whole call, and [core/allowed.stet](core/allowed.stet) says what a table
   was read and was zero. An output structure starts as zeros, apart from a size in its first field.
 - **Every load and store is in user space,** and within one page. That includes a stream's.
 - **Reported progress is what was stored.** If a call is done, all of each result has been stored,
-  with zeros in a long structure's unknown bytes, and no stream has met a missing page. If it's
-  partial, the first `copied` bytes of that argument were stored, and the next couldn't be. For a
-  stream, `copied` is what `read` or `write` had moved when it met a missing page. The program gets
-  an error, or a count that's no more than that. If some bytes of the counted argument moved, it
-  gets their number or the handler's value. A call that's done gets the handler's value, which isn't
-  compared with what the handler put. It's only tested that `put`, `set` and `edit_bytes` make the
-  right result, that `room` is right, and that no later result is copied back.
+  with zeros in a long structure's unknown bytes if it goes back whole, and no stream has met a
+  missing page. If it's partial, all of that result before the offset `copied` was stored, and the
+  byte there couldn't be. For a stream, `copied` is what `read` or `write` had moved when it met a
+  missing page. The program gets an error, or a count that's no more than what was moved. If some
+  bytes of a counted buffer or stream moved, it gets their number or the handler's value. A call
+  that's done gets the handler's value, which isn't compared with what the handler put. The order of
+  the results is only tested, as is that no later one is copied back.
+- **A counted list reports exactly its finished items.** If a missing page stops one, that page is
+  in or under item `finished_items`. Every earlier item has all of its results stored and no stream
+  that met a missing page, and so has every argument outside the list. The program gets that number
+  or the handler's value, whichever is less. If no item was finished, it gets the handler's error or
+  `EFAULT`.
+- **A result has only what its handler gave.** Every result starts empty. `put` adds exactly the
+  bytes that there's `room` for, `set` changes just its field, `edit_bytes` lends just its
+  structure, and no other method changes a result. A buffer gets no more bytes than were put.
+- **A structure that goes both ways has only its changes written back.** No byte is stored outside
+  the fields that were `set` and the structures that `edit_bytes` lent. It's only tested that those
+  are stored once each, in address order.
 - **A program can't make the gate panic,** as long as the kernel saves every register that its
   convention names and `UserMemory`'s methods don't panic. A handler's own slips are checked at run
   time, and do panic: asking for a name, a kind of value or an item that the call doesn't have, or
@@ -140,18 +160,20 @@ see the ones in core/traffic.stet, and a script checks that no other file of the
 
 ## What's tested
 
-Everything else is only tested, including that a program never gets an earlier call's bytes, and
-which descriptions `Table.new` refuses.
+Everything else is only tested, including which descriptions `Table.new` refuses. The proofs about
+results are about each step of a call. That together they keep an earlier call's bytes from a
+program is only tested.
 
 - Random programs run against random tables, through the gate and through a plain version that moves
   one byte at a time. The two have to agree on each refusal, on all that the handler sees, on the
-  outcome and on each byte that's written. The gate may not read a byte more often than the plain
-  version allows.
+  outcome, and on each byte that's written and their order. The gate may not read a byte more often
+  than the plain version allows.
 - On random tables, a program that passes an old version of a structure, or null where that's
   allowed, isn't refused for it.
 - On odd tables, such as those whose fields overlap, a used gate has to agree with a new one.
+- Results of every kind, up to 10,000 bytes long, are given on a gate that holds a secret.
 - Each of a request's methods is tried on each kind of argument.
-- Threads change a call's arguments while it's being checked.
+- Threads change a call's arguments while it's being checked, and make calls on one list at once.
 - A script adds the package to a new program, and runs the example above.
 
 ## Speed
@@ -161,8 +183,9 @@ the simulated page table.
 
 | Call | Time |
 |-|-:|
-| `close` | 16 ns |
-| `openat2`, with a path and a versioned structure | 60 ns |
-| `writev` of 8 buffers of 64 bytes | 140 ns |
-| `poll` of 1,024 descriptors | 14 µs |
-| `writev` of 1,024 buffers of 2 MiB | 67 ms |
+| `close` | 25 ns |
+| `openat2`, with a path and a versioned structure | 100 ns |
+| `writev` of 8 buffers of 64 bytes | 210 ns |
+| `poll` of 1,024 descriptors, each of them set | 48 µs |
+| `epoll_wait` that counts 1,024 events | 44 µs |
+| `writev` of 1,024 buffers of 2 MiB | 100 ms |

@@ -13,10 +13,9 @@ pub data Call<Op: Plain, Name: Plain> {
   op: Op,
   arguments: List<Argument<Name>> = [],
 
-  // The argument whose bytes the result counts, as in `read`. If a page of that one is missing, the
-  // program gets a short count. For any other, it gets EFAULT. If it's a `structure_list`, the
-  // result counts items, as in `sendmmsg`, and a missing page in or under one cuts the count short
-  // there.
+  // What the result counts: the bytes of a stream or an output buffer, as in `read`, or the items
+  // of a `structure_list`, as in `sendmmsg`. If a page of that argument is missing, or of what its
+  // items point to, the program gets a short count. For any other, it gets EFAULT.
   counts: Name? = none,
 }
 

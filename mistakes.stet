@@ -9,7 +9,7 @@ pub table Problem        | explanation: Str {
   not_a_pointer          | "only a pointer can be null"
   no_such_length         | "its size or count isn't an earlier number from the program"
   length_may_be_negative | "its size or count is allowed to be negative"
-  not_countable          | "only a stream, output buffer or structure_list, in no list, can count"
+  not_countable          | "a result can't count this kind of argument, or one that's inside a list"
   stream_both_ways       | "a stream is either an input or an output"
   misplaced              | "a call's arguments go in registers, and a structure's in fields"
   outside_structure      | "the field doesn't fit in its structure"

@@ -367,7 +367,7 @@ internal inline fn Scratch.mark_changed(edit self, step: Step, item: Size) {
   }
 }
 
-// Copies back what the handler has filled in, and stops at the first missing page.
+// Copies back what the handler has filled in or marked, and stops at the first missing page.
 internal fn Scratch.deliver_all<M: UserMemory>(
   self,
   edit memory: M,
