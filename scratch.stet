@@ -2,7 +2,6 @@
 
 part scratch_terms, proofs/scratch
 
-import hint
 import ./arguments { Direction, Versions }
 import ./memory { Address, UserMemory }
 import ./outcome { Reason }
@@ -435,7 +434,6 @@ internal fn Scratch.deliver_items<M: UserMemory>(
 
   claim before store(_, address, part) { is_in_user_space(address, part.size, @user_end) }
 
-  hint.no_inline()  // Inlining this slows the calls that count no list.
   list = steps[list_position]
   size = list.bytes.size
 
@@ -519,7 +517,6 @@ fn Scratch.deliver_runs<M: UserMemory>(
       and every at in offset..offset + part.size { start <= at < end and @is_due(step, item, at) }
   }
 
-  hint.no_inline()  // Inlining this slows the calls that have no marks.
   span = part_of(@spans, step.spans, item)[0]
   base = step.bytes.offset + item * step.bytes.size
   var done = start
