@@ -18,6 +18,9 @@ There are none.
    edited.
 9. When a missing page stops a counted list, the program is told of no unfinished item, and of every
    earlier one that its handler counted.
+10. Nothing is read, checked, shown to a handler or written for a case that wasn't chosen.
+11. A case is chosen once, by the same copy of its selector that the handler is given. Neither
+    another thread nor the handler can change it afterward.
 
 ## Other rules
 - Arguments are checked in the table's order, and the first bad one is reported. In a list of
@@ -71,3 +74,30 @@ There are none.
   Both have `finished_items`.
 - A list of structures can hold lists of buffers and of strings, but not another list of structures.
 - Numbers in memory are little-endian.
+
+### Choices
+- A choice's selector is an earlier number from the program, found as a size is. With a mask only
+  those bits choose, and the handler still sees the whole number.
+- The chosen case's arguments follow all the rules above, as if they stood in the choice's place.
+- If no case takes the selector, the call is refused as `unknown_case`, with the choice's error
+  number. An inner choice never falls back to an outer one's fallback. The refusal has the
+  selector's own item, which is 0 if the selector is outside the list.
+- In a list, every item chooses first. Then the cases are checked in the table's order, the fallback
+  last: a case's least size in every item that chose it, and then each argument. An empty list
+  chooses nothing, so it refuses no selector.
+- `Request.has` is false for a name whose case wasn't chosen, for one that the call doesn't have,
+  and for an item that it doesn't have. Any other use of those is a slip.
+- A case outside any list may replace the call's operation, and what its result counts. For each,
+  the last chosen case in the table's order wins, an inner one coming after its outer one. A case
+  may count an argument that's outside its choice, even a later one. It can't turn counting off.
+- A case's least size refuses a shorter structure as `too_small`, but not a null one that's allowed.
+  In the checks on that case's description, it takes the place of the structure's oldest size if
+  it's larger. So a field below it needn't accept zero, unless the structure may be null.
+- A selector that an old or a null structure leaves out is zero, so some case has to take zero.
+- Two arguments may share a name only if they're in different cases of one choice. Nothing outside a
+  case may name its arguments as a size, a selector or what's counted.
+- A fallback is a case, so a choice may have nothing else. Any other case needs a value. The ways in
+  which a choice can be refused are in mistakes.stet.
+- Outside a list, cases share scratch space. Inside one, each case has its own for every item. A
+  choice itself needs 8 bytes, or that much for each item.
+- A call's time doesn't grow with the cases that it didn't choose.
