@@ -3,8 +3,9 @@
 
 pub module
 
-import ./core/kinds { Kind }
+import ./core/kinds { Kind, Selection }
 import ./memory { page_size }
+import ./outcome { Reason }
 import ./registers { argument_registers }
 
 // A row of the table. The arguments are checked in the order that they're listed.
@@ -19,12 +20,14 @@ pub data Call<Op: Plain, Name: Plain> {
   counts: Name? = none,
 }
 
+// A choice has its selector's name, and no place of its own.
 pub type Argument<Name: Plain> {
   internal name: Name,
   internal place: Place,
   internal kind: Kind,
   internal length: Name? = none,
   internal fields: List<Argument<Name>> = [],
+  internal cases: List<Case<Name>> = [],
   internal may_be_null: Bool = false,
 }
 
@@ -197,6 +200,30 @@ pub fn structure_list<Name: Plain>(
 ) -> Argument<Name> {
   kind = Kind.structure_list(direction, max_count, item_size)
   Argument { name, place, kind, length: count, fields }
+}
+
+// The arguments that a call has if a choice's selector is one of these values. They lie in the
+// registers or the structure where the choice stands.
+pub data Case<Name: Plain> { values: List<i128>, arguments: List<Argument<Name>> = [] }
+
+// The case that takes every value that no other does.
+pub data Fallback<Name: Plain> { arguments: List<Argument<Name>> = [] }
+
+// Arguments that depend on the earlier number `selector`, as those of ioctl do on its command. With
+// a `mask`, only those bits of it choose. If no case takes it, the program gets `error_number`.
+//
+// Different cases may use the same places and names, and `Request.has` says which names are there.
+// In a list of structures, each item chooses for itself.
+pub fn choice<Name: Plain>(
+  selector: Name,
+  take cases: List<Case<Name>>,
+  fallback: Fallback<Name>? = none,
+  mask: u64? = none,
+  error_number: Int = Reason.unknown_case.error_number,
+) -> Argument<Name> {
+  if fallback is some(Fallback { arguments }) { cases.push(Case { values: [], arguments }) }
+  kind = Kind.choice(Selection { mask, error_number, has_fallback: fallback is not none })
+  Argument { name: selector, place: register(0), kind, cases }
 }
 
 // Lets a pointer be null. Its value is then empty, or all zeros if it's a structure, and

@@ -7,6 +7,7 @@ part request
 
 import ./arguments { Call }
 import ./core/allowed { Fetched, signed_value }
+import ./core/choices { meets }
 import ./core/copying { is_in_user_space }
 import ./cursor { address_at, is_run_at }
 import ./core/layout { Footprint, Step, part_of }
@@ -149,10 +150,15 @@ fn Request.fetch<Op: Plain, Name: Plain + Equal, M: UserMemory>(
 
   plan = @table.plans[call]
   if plan.footprint.marks > 0 { @scratch.marks.clear(plan.footprint.marks) }
-  objection = @scratch.fetch_all(edit memory, plan.steps)
+  objection = @scratch.fetch_all(edit memory, plan.steps, plan.choices)
   @call = if objection is none { call } else { no_call }
   Objection { step, item, reason } = try objection
-  Refusal { argument: plan.names[step], item, reason }
+  var refusal = Refusal { argument: plan.names[step], item, reason }
+  if plan.steps[step].kind is :choice(_) {
+    refusal.choice_error = plan.choices[plan.steps[step].chooser.choice].error_number
+  }
+
+  refusal
 }
 
 fn Request.deliver<Op: Plain, Name: Plain + Equal, M: UserMemory>(
@@ -171,10 +177,11 @@ fn Request.deliver<Op: Plain, Name: Plain + Equal, M: UserMemory>(
     }
     :partial(partial) => {
       partial.value == value
-        and @step_named(partial.argument) is some(step)
+        and @step_named(partial.argument, partial.item) is some(step)
         and @scratch.fell_short(step, partial.item, partial.copied)
         and partial.is_counted
-          == (@table.plans[@call].counted == @table.plans[@call].names.find(partial.argument))
+          == (@table.plans[@call].counted
+            == @table.plans[@call].position_of(partial.argument, @scratch.picks, partial.item))
     }
     else => false
   }
@@ -182,14 +189,15 @@ fn Request.deliver<Op: Plain, Name: Plain + Equal, M: UserMemory>(
   // If that stops a counted list, every earlier item is finished, and so is all that's outside it.
   claim if result is :partial(partial) {
     plan = @table.plans[@call]
-    plan.names.find(partial.argument) is some(position) and match partial.finished_items {
-      none => not plan.counts_items_of(position)
-      some(count) => {
-        plan.counts_items_of(position)
-          and is_in_item(plan.steps[position], partial.item, partial.copied, count)
-          and @has_finished(count)
+    plan.position_of(partial.argument, @scratch.picks, partial.item) is some(position)
+      and match partial.finished_items {
+        none => not plan.counts_items_of(position)
+        some(count) => {
+          plan.counts_items_of(position)
+            and is_in_item(plan.steps[position], partial.item, partial.copied, count)
+            and @has_finished(count)
+        }
       }
-    }
   }
 
   plan = @plan()

@@ -20,6 +20,14 @@ pub table Problem        | explanation: Str {
   list_in_list           | "a list of structures can't be inside another"
   length_in_other_list   | "its size or count is in a list that it isn't part of"
   scratch_too_small      | "the call could need more scratch space than max_scratch allows"
+  no_such_selector       | "a choice's selector has to be an earlier number from the program"
+  selector_in_other_list | "this selector is in a list that its choice isn't part of"
+  no_case                | "a choice needs a case, and each case but the fallback needs a value"
+  value_used_twice       | "its choice has a value twice"
+  impossible_value       | "its choice has a value that its width, its check or the mask rules out"
+  mask_on_signed         | "a signed selector can't have a mask"
+  bad_error_number       | "a choice's error number has to be from 1 to 4095"
+  no_case_for_zero       | "the program may leave this selector out, so a case has to take zero"
 }
 
 pub data Mistake<Name: Plain> { call: u64, argument: Name?, problem: Problem }

@@ -3,7 +3,7 @@
 pub module
 
 // Why an argument was refused, and Linux's error number for that.
-pub table Reason  | error_number: Int {
+pub table Reason  | error_number: ErrorNumber {
   out_of_range    | 22  // EINVAL
   unknown_flags   | 22
   too_many        | 22
@@ -12,12 +12,21 @@ pub table Reason  | error_number: Int {
   string_too_long | 36  // ENAMETOOLONG
   too_large       | 7   // E2BIG
   unknown_bytes   | 7
+  unknown_case    | 22  // No case of a choice takes this selector. The table may give another number.
 }
+
+// The numbers that a program takes for an error, when they're negated.
+pub type ErrorNumber = Int where 1 <= it <= 4095
 
 const no_such_call_error = 38
 
 // If the argument is inside a list of structures, `item` says which of them it belongs to.
-pub data Refusal<Name: Plain> { argument: Name, item: Size = 0, reason: Reason }
+pub data Refusal<Name: Plain> {
+  argument: Name,
+  item: Size = 0,
+  reason: Reason,
+  choice_error: ErrorNumber? = none,  // For `unknown_case`, this replaces the reason's number.
+}
 
 // The handler ran, but a page of one argument was missing. The results before that one were copied
 // back in full, and those after it weren't copied at all, apart from what the handler streamed.
@@ -74,6 +83,6 @@ pub fn Outcome.return_value(self) -> Int {
     :partial(partial) if partial.progress() > 0 => min(partial.value, partial.progress())
     :partial(_) => -Reason.bad_address.error_number
     :unknown_call => -no_such_call_error
-    :refused(refusal) => -refusal.reason.error_number
+    :refused(refusal) => -(refusal.choice_error else refusal.reason.error_number)
   }
 }

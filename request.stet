@@ -3,7 +3,8 @@
 part of callgate
 
 // A call whose arguments have all been copied and checked. Asking for a name that the call doesn't
-// have, or for the wrong kind of value, is a bug in the handler, and panics.
+// have, for one whose case wasn't chosen, or for the wrong kind of value, is a bug in the handler,
+// and panics.
 //
 // For an argument inside a `structure_list`, `item` says which of the list's structures is meant,
 // and has to be less than the list's `count`.
@@ -55,7 +56,7 @@ internal spec fn Request.is_from(self, saved: [u64]) -> Bool {
 
 // All that the kernel has of an argument.
 spec fn Request.fetched(self, name: Name, item: Int) -> Fetched? {
-  step = @step_named(name) else return none
+  step = @step_named(name, item) else return none
   @scratch.fetched(step, item)
 }
 
@@ -68,7 +69,7 @@ spec fn Request.has_advanced(
   count: Int,
   has_met_fault: Bool,
 ) -> Bool {
-  step = earlier.step_named(name) else return false
+  step = earlier.step_named(name, item) else return false
   (was, now) = (earlier.scratch.slot_of(step, item).cursor, @scratch.slot_of(step, item).cursor)
   @scratch.only_changes_slot(earlier.scratch, step, item)
     and now.moved == was.moved + count
@@ -82,7 +83,7 @@ internal spec fn Request.has_edited(
   name: Name,
   item: Int,
 ) -> Bool {
-  @step_named(name) is some(step)
+  @step_named(name, item) is some(step)
     and @scratch.has_changed_whole(earlier.scratch, step, item)
     and @scratch.only_changes_bytes(earlier.scratch, step.bytes.start_of(item), step.bytes.size)
 }
@@ -100,10 +101,10 @@ spec fn Request.has_finished(self, count: Int) -> Bool {
     }
 }
 
-spec fn Request.step_named(self, name: Name) -> Step? {
+spec fn Request.step_named(self, name: Name, item: Int) -> Step? {
   plan = @table.plans.get(@call) else return none
-  position = plan.names.find(name) else return none
-  plan.steps[position]
+  position = plan.position_of(name, @scratch.picks, item) else return none
+  plan.steps.get(position)
 }
 
 inline fn Request.plan(self) -> read Plan<Op, Name> {
@@ -113,14 +114,25 @@ inline fn Request.plan(self) -> read Plan<Op, Name> {
 
 pub fn Request.op(self) -> Op { @plan().op }
 
+// Says whether the call has an argument of this name, or this item does if it's inside a list. One
+// that's in a case is only there if that case was chosen.
+pub fn Request.has(self, name: Name, item: Size = 0) -> Bool {
+  claim never panics except [slip]
+  claim result == (@step_named(name, item) is some(step) and @scratch.has(step, item))
+
+  plan = @plan()
+  plan.find(name, @scratch.picks, item) is some(position)
+    and item < @scratch.occurrences(plan.steps[position])
+}
+
 // Returns a `signed` argument.
 pub fn Request.int(self, name: Name, item: Size = 0) -> Int {
   claim never panics except [slip]
   claim @fetched(name, item) is some(fetched)
-    and @step_named(name) is some(step)
+    and @step_named(name, item) is some(step)
     and result == signed_value(fetched.word, step.cell.width)
   claim if @is_allowed() {
-    @step_named(name)?.kind is some(:number(:signed(low, high))) and low <= result <= high
+    @step_named(name, item)?.kind is some(:number(:signed(low, high))) and low <= result <= high
   }
 
   step = @step(name, item)
@@ -133,7 +145,7 @@ pub fn Request.uint(self, name: Name, item: Size = 0) -> u64 {
   claim never panics except [slip]
   claim result == @fetched(name, item)?.word
   claim if @is_allowed() {
-    match @step_named(name)?.kind {
+    match @step_named(name, item)?.kind {
       some(:number(:unsigned(low, high))) => low <= result <= high
       some(:number(:flags(known))) => (result | known) == known
       else => false
@@ -152,12 +164,12 @@ pub fn Request.set(edit self, name: Name, value: i128, item: Size = 0) {
   claim never panics except [slip]
 
   // The field gets the value, and no other byte changes.
-  claim @step_named(name) is some(step)
+  claim @step_named(name, item) is some(step)
     and @fetched(name, item)?.word == value.floor_mod(1 << (8 * step.cell.width))
     and @scratch.only_changes_bytes(old @scratch, step.cell.offset_for(item), step.cell.width)
 
   // If its structure goes both ways, only that field is added to what's copied back.
-  claim @step_named(name) is some(step)
+  claim @step_named(name, item) is some(step)
     and step.holder is some(position)
     and @steps().get(position) is some(holder)
     and if holder.kind.has_marks() {
@@ -167,40 +179,37 @@ pub fn Request.set(edit self, name: Name, value: i128, item: Size = 0) {
       @scratch.has_changed_whole(old @scratch, holder, item)
     }
 
-  step = @step(name, item)
+  step = @table.step(@call, @position(name, item))
   :number(rule) = step.kind else slip(:not_a_number)
   word = rule.encode(value, step.cell.width) else slip(:value_too_wide)
-  holder = @plan().steps[step.holder else slip(:set_a_register)]
-  start = step.cell.offset_for(item)
-  if holder.kind.has_marks() {
-    @scratch.marks.add(start, start + step.cell.width)
+  holder = step.holder else slip(:set_a_register)
+  (start, width) = (step.cell.offset_for(item), step.cell.width)
+  if @table.step(@call, holder).kind.has_marks() {
+    @scratch.marks.add(start, start + width)
   } else {
     @mark_changed(holder, item)
   }
 
-  store_word(edit @scratch.bytes, start, step.cell.width, word)
+  store_word(edit @scratch.bytes, start, width, word)
 }
 
 // Returns all of an output structure, for what `set` can't write, such as an array of characters.
 // All of it is then copied back, whichever bytes were changed.
 pub fn Request.edit_bytes(edit self, name: Name, item: Size = 0) -> edit [u8] {
-  step = @step_for_bytes(name, item)
-  @mark_changed(step, item)
-  part_of(edit @scratch.bytes, step.bytes, item)
+  position = @position_for_bytes(name, item)
+  @mark_changed(position, item)
+  part_of(edit @scratch.bytes, @table.step(@call, position).bytes, item)
 }
 
-inline fn Request.mark_changed(edit self, step: Step, item: Size) {
-  spec is_list = step.kind is :structure_list(_, _, _)
-
-  proved require @steps().has(step)
-  proved require item
-    < if is_list { @scratch.slot_of(step, 0).count } else { @scratch.count_of(step) }
+inline fn Request.mark_changed(edit self, position: Size, item: Size) {
+  proved require position < @steps().size and @scratch.has_record(@steps()[position], item)
   claim never panics except [slip]
-  claim @scratch.has_changed_whole(old @scratch, step, item)
+  claim @scratch.has_changed_whole(old @scratch, @steps()[position], item)
 
+  step = @table.step(@call, position)
   spec (before, steps) = (@scratch, @steps())
   @scratch.mark_changed(step, item)
-  spec owner = if is_list { 0 } else { item }
+  spec owner = if step.kind is :structure_list(_, _, _) { 0 } else { item }
   proof stays_ready(before, @scratch, steps, step, owner)
 }
 
@@ -226,7 +235,7 @@ pub fn Request.bytes(self, name: Name, item: Size = 0) -> [u8] {
   claim never panics except [slip]
 
   // It never returns an output buffer, which has whatever an earlier call left there.
-  claim @step_named(name) is some(step) and match step.kind {
+  claim @step_named(name, item) is some(step) and match step.kind {
     :string(_) | :buffer(_, :input | :both, _) => @scratch.fetched(step, item).has_contents(result)
     :structure(_, _, _) => result == @scratch.fetched(step, item).bytes
     :structure_list(_, _, item_size) => {
@@ -236,7 +245,7 @@ pub fn Request.bytes(self, name: Name, item: Size = 0) -> [u8] {
     else => false
   }
 
-  step = @step_for_bytes(name, item)
+  step = @table.step(@call, @position_for_bytes(name, item))
   match step.kind {
     :string(_) | :buffer(_, :input | :both, _) => @held(step, item)
     :structure(_, _, _) | :structure_list(_, _, _) => part_of(@scratch.bytes, step.bytes, item)
@@ -249,7 +258,7 @@ pub fn Request.room(self, name: Name, item: Size = 0) -> Size {
   claim never panics except [slip]
   claim result == @fetched(name, item)?.room()
 
-  step = @output_step(name, item)
+  step = @table.step(@call, @output_position(name, item))
   room_in(step, @slot(step, item))
 }
 
@@ -267,11 +276,11 @@ pub fn Request.put(edit self, name: Name, bytes: [u8], item: Size = 0) -> Size {
     and now.bytes == was.bytes[..was.slot.filled] + bytes[..result] + was.bytes[now.slot.filled..]
 
   // Nothing else changes.
-  claim @step_named(name) is some(step)
+  claim @step_named(name, item) is some(step)
     and @scratch.only_changes_slot(old @scratch, step, item)
     and @scratch.only_changes_bytes(old @scratch, step.bytes.start_of(item), step.bytes.size)
 
-  step = @output_step(name, item)
+  step = @table.step(@call, @output_position(name, item))
   spec (before, steps) = (@scratch, @steps())
   prove before.suits(steps) and before.is_ready(steps)
   edit slot = @scratch.slots[step.slot + item]
@@ -285,11 +294,13 @@ pub fn Request.put(edit self, name: Name, bytes: [u8], item: Size = 0) -> Size {
   size
 }
 
-fn Request.output_step(self, name: Name, item: Size) -> Step {
-  step = @step(name, item)
-  if step.kind is not :buffer(_, :output | :both, _) { slip(:not_an_output_buffer) }
+fn Request.output_position(self, name: Name, item: Size) -> Size {
+  position = @position(name, item)
+  if @table.step(@call, position).kind is not :buffer(_, :output | :both, _) {
+    slip(:not_an_output_buffer)
+  }
 
-  step
+  position
 }
 
 fn room_in(step: Step, slot: Slot) -> Size { min(slot.size, step.bytes.size) - slot.filled }
@@ -308,7 +319,7 @@ pub fn Request.read<Op: Plain, Name: Plain + Equal, M: UserMemory>(
 
   // Only an input stream is read, and from where its last read ended.
   claim before load(_, address, part) {
-    (old self).step_named(name)?.kind is some(:stream(_, :input))
+    (old self).step_named(name, item)?.kind is some(:stream(_, :input))
       and (old self).fetched(name, item) is some(stream)
       and is_run_at(stream.spans, stream.slot.cursor.moved + bytes_loaded(), address, part.size)
   }
@@ -323,7 +334,7 @@ pub fn Request.read<Op: Plain, Name: Plain + Equal, M: UserMemory>(
     is_in_user_space(address, part.size, old @table.options.user_end)
   }
 
-  step = @step(name, item)
+  step = @table.step(@call, @position(name, item))
   if step.kind is not :stream(_, :input) { slip(:not_an_input_stream) }
   spec (before, steps) = (@scratch, @steps())
   prove before.suits(steps) and before.is_ready(steps)
@@ -347,7 +358,7 @@ pub fn Request.write<Op: Plain, Name: Plain + Equal, M: UserMemory>(
 ) -> Size {
   claim never panics except [slip]
   claim before store(_, _, _) {
-    (old self).step_named(name)?.kind is some(:stream(_, :output))
+    (old self).step_named(name, item)?.kind is some(:stream(_, :output))
   }
 
   claim result == bytes_stored() and result <= bytes.size
@@ -360,7 +371,7 @@ pub fn Request.write<Op: Plain, Name: Plain + Equal, M: UserMemory>(
     is_in_user_space(address, part.size, old @table.options.user_end)
   }
 
-  step = @step(name, item)
+  step = @table.step(@call, @position(name, item))
   if step.kind is not :stream(_, :output) { slip(:not_an_output_stream) }
   spec (before, steps) = (@scratch, @steps())
   prove before.suits(steps) and before.is_ready(steps)
@@ -414,40 +425,49 @@ fn Request.held(self, step: Step, item: Size) -> [u8] {
 }
 
 fn Request.slot(self, step: Step, item: Size) -> read Slot {
-  if step.kind is :number(_) { slip(:not_a_pointer) }
+  if not step.is_pointer() { slip(:not_a_pointer) }
   @scratch.slots[step.slot + item]
 }
 
-// Checking `item` keeps a handler from what an earlier, longer call left in the scratch area.
 inline fn Request.step(self, name: Name, item: Size) -> read Step {
-  claim never panics except [slip]
-  claim @step_named(name) == result
-  claim if @is_allowed() {
-    @scratch.fetched(result, item).is_allowed(result, @scratch.user_end)
-  }
-
-  claim @steps().has(result) and item < @scratch.count_of(result)
-  claim @scratch.has_room_for(result, item) and @scratch.is_sound(result, item)
-
-  step = @find(name)
-  if item >= @scratch.occurrences(step) { slip(:no_such_item) }
-  step
+  @table.step(@call, @position(name, item))
 }
 
-// Like `step`, but given a list of structures itself, `item` picks one of those.
-fn Request.step_for_bytes(self, name: Name, item: Size) -> Step {
+// This borrows only the table, so a request can change its scratch area while it holds the step.
+inline fn Contents.step(self, call: Size, position: Size) -> read Step {
+  @plans[call].steps[position]
+}
+
+// Checking `item` keeps a handler from what an earlier, longer call left in the scratch area.
+inline fn Request.position(self, name: Name, item: Size) -> Size {
   claim never panics except [slip]
-  claim @step_named(name) == result
-  claim @steps().has(result)
-  claim if result.kind is :structure_list(_, max_count, _) {
-    item < @scratch.slot_of(result, 0).count <= max_count and @scratch.has_room_for(result, 0)
-  } else {
-    item < @scratch.count_of(result)
-      and @scratch.has_room_for(result, item)
-      and @scratch.is_sound(result, item)
+  claim result < @steps().size and @step_named(name, item) == @steps()[result]
+  claim if @is_allowed() {
+    @scratch.fetched(@steps()[result], item).is_allowed(@steps()[result], @scratch.user_end)
   }
 
-  step = @find(name)
+  claim @scratch.has(@steps()[result], item)
+  claim @scratch.has_room_for(@steps()[result], item) and @scratch.is_sound(@steps()[result], item)
+
+  position = @find(name, item)
+  if item >= @scratch.occurrences(@table.step(@call, position)) { slip(:no_such_item) }
+  position
+}
+
+// Like `position`, but given a list of structures itself, `item` picks one of those.
+fn Request.position_for_bytes(self, name: Name, item: Size) -> Size {
+  claim never panics except [slip]
+  claim result < @steps().size and @step_named(name, item) == @steps()[result]
+  claim @scratch.has_record(@steps()[result], item)
+  claim if @steps()[result].kind is :structure_list(_, max_count, _) {
+    @scratch.slot_of(@steps()[result], 0).count <= max_count
+      and @scratch.has_room_for(@steps()[result], 0)
+  } else {
+    @scratch.has_room_for(@steps()[result], item) and @scratch.is_sound(@steps()[result], item)
+  }
+
+  position = @find(name, item)
+  step = @table.step(@call, position)
   count = if step.kind is :structure_list(_, _, _) {
     @scratch.slots[step.slot].count
   } else {
@@ -455,14 +475,13 @@ fn Request.step_for_bytes(self, name: Name, item: Size) -> Step {
   }
 
   if item >= count { slip(:no_such_item) }
-  step
+  position
 }
 
-inline fn Request.find(self, name: Name) -> read Step {
+inline fn Request.find(self, name: Name, item: Size) -> Size {
   claim never panics except [slip]
-  claim @step_named(name) == result
-  claim @steps().has(result)
+  claim result < @steps().size and @step_named(name, item) == @steps()[result]
+  claim meets(@scratch.picks, @steps()[result].conditions, item)
 
-  plan = @plan()
-  plan.steps[plan.names.find(name) else slip(:no_such_name)]
+  @plan().find(name, @scratch.picks, item) else slip(:no_such_name)
 }

@@ -8,6 +8,7 @@ import ./outcome { Reason }
 import ./registers { Convention }
 import ./core/allowed { Fetched }
 import ./core/buffer_lists { copy_buffer_list }
+import ./core/choices { Choice, are_met, meets }
 import ./core/copying {
   Span, are_in_user_space, copy_in, copy_out, empty_span, is_in_user_space, user_span,
 }
@@ -29,7 +30,8 @@ internal data Scratch {
   bytes: List<u8>,
   spans: List<Span>,
   slots: List<Slot>,
-  marks: Marks,  // The bytes that the handler has changed, in structures that go both ways.
+  picks: List<Size>,  // The cases that were chosen. A handler can set a selector, but not these.
+  marks: Marks,       // The bytes that the handler has changed, in structures that go both ways.
   user_end: Address,
 }
 
@@ -55,6 +57,7 @@ internal fn Scratch.new(footprint: Footprint, user_end: Address) -> Scratch {
     bytes: List.filled(footprint.bytes, 0),
     spans: List.filled(footprint.spans, empty_span),
     slots: List.filled(footprint.slots, Slot {}),
+    picks: List.filled(footprint.picks, 0),
     marks: Marks.new(footprint.marks),
     user_end,
   }
@@ -66,7 +69,12 @@ internal fn Scratch.word(self, cell: Cell, item: Size) -> u64 {
   load_word(@bytes, cell.offset_for(item), cell.width)
 }
 
-// Returns how many times an argument occurs in this call.
+// Says whether the call, or this item of its list, chose each case that a step is inside.
+internal inline fn Scratch.is_chosen(self, step: Step, item: Size) -> Bool {
+  are_met(step.conditions, @picks, item)
+}
+
+// Returns how many times an argument occurs in this call, if its case is always chosen.
 internal fn Scratch.occurrences(self, step: Step) -> Size {
   if step.list is some(list) { @slots[list.slot].count } else { 1 }
 }
@@ -85,6 +93,7 @@ internal fn Scratch.fetch_all<M: UserMemory>(
   edit self,
   edit memory: M,
   steps: [Step],
+  choices: [Choice],
 ) -> Objection? {
   proved require @suits(steps)
   claim never panics
@@ -114,15 +123,21 @@ internal fn Scratch.fetch_all<M: UserMemory>(
       for item in 0..count {
         invariant @has_allowed_items(step, item)
 
+        if not @is_chosen(step, item) { continue }
         reason = rule.objection(@word(step.cell, item), step.cell.width) else continue
         return Objection { step: position, item, reason }
       }
-    } else {
+    } else if step.kind is :choice(_) {
+      if @choose(step, choices[step.chooser.choice]) is some(item) {
+        return Objection { step: position, item, reason: :unknown_case }
+      }
+    } else if step.is_pointer() {
       for item in 0..count {
         invariant @has_allowed(steps[..position]) and @has_allowed_items(step, item)
         invariant @count_of(step) == count
         invariant has_only_followed_below(step.slot + item)
 
+        if not @is_chosen(step, item) { continue }
         spec before = self
         @follow(edit memory, step, item) catch reason {
           return Objection { step: position, item, reason }
@@ -139,6 +154,20 @@ internal fn Scratch.fetch_all<M: UserMemory>(
 spec fn has_only_followed_below(slot: Int) -> Bool {
   not Scratch.follow failed _
     and every Scratch.follow(_, _, step, item) returned _ { step.slot + item < slot }
+}
+
+// Picks a case for each item that has this choice. If no case takes a selector, it returns that
+// selector's item.
+fn Scratch.choose(edit self, step: Step, choice: Choice) -> Size? {
+  for item in 0..@occurrences(step) {
+    if not @is_chosen(step, item) { continue }
+    @picks[step.chooser.pick + item] = choice.case_for(@word(step.length, item)) else {
+      is_selector_in_list = step.length.stride > 0
+      return if is_selector_in_list { item } else { 0 }
+    }
+  }
+
+  none
 }
 
 // Fetches what a pointer leads to.
@@ -172,7 +201,7 @@ fn Scratch.follow<M: UserMemory>(edit self, edit memory: M, step: Step, item: Si
   }
 
   match step.kind {
-    :number(_) => panic("a number isn't a pointer")
+    :number(_) | :choice(_) | :case => panic("this step isn't a pointer")
     :string(_) => {
       edit area = part_of(edit @bytes, step.bytes, item)
       @slots[step.slot + item] = Slot {
@@ -392,6 +421,7 @@ internal fn Scratch.deliver_all<M: UserMemory>(
     for item in 0..@occurrences(step) {
       invariant @has_delivered(step, item)
 
+      if not @is_chosen(step, item) { continue }
       copied = @deliver(edit memory, step, item) else continue
       return Shortfall { step: position, item, copied }
     }
@@ -448,8 +478,11 @@ internal fn Scratch.deliver_items<M: UserMemory>(
     }
 
     for at, position in item_results {
-      invariant every earlier in item_results[..at] { @was_delivered(steps[earlier], item) }
+      invariant every earlier in item_results[..at] {
+        not @has(steps[earlier], item) or @was_delivered(steps[earlier], item)
+      }
 
+      if not @is_chosen(steps[position], item) { continue }
       copied = @deliver(edit memory, steps[position], item) else continue
       return Shortfall { step: position, item, copied, finished_items: item }
     }

@@ -20,23 +20,41 @@ internal spec fn Scratch.has_registers(self, saved: [u64], convention: Conventio
   }
 }
 
-// Each of the call's arguments, in each item of its list, is one that the table allows.
-internal spec fn Scratch.has_allowed(self, steps: [Step]) -> Bool {
-  every step in steps {
-    @count_of(step) <= step.copies() and @has_allowed_items(step, @count_of(step))
+// The call has this argument in this item, since each case that it's inside was chosen.
+internal spec fn Scratch.has(self, step: Step, item: Int) -> Bool {
+  0 <= item < @count_of(step) and meets(@picks, step.conditions, item)
+}
+
+// The same, but of a list of structures itself, `item` is one of those.
+internal spec fn Scratch.has_record(self, step: Step, item: Int) -> Bool {
+  if step.kind is :structure_list(_, _, _) {
+    @has(step, 0) and 0 <= item < @slot_of(step, 0).count
+  } else {
+    @has(step, item)
   }
+}
+
+// Each of the call's arguments, in each item that has it, is one that the table allows.
+internal spec fn Scratch.has_allowed(self, steps: [Step]) -> Bool {
+  every step in steps { @has_allowed_items(step, @count_of(step)) }
 }
 
 internal spec fn Scratch.has_allowed_items(self, step: Step, count: Int) -> Bool {
   every item in 0..count {
-    @fetched(step, item).is_allowed(step, @user_end) and @is_sound(step, item)
+    if @has(step, item) {
+      @count_of(step) <= step.copies()
+        and @fetched(step, item).is_allowed(step, @user_end)
+        and @is_sound(step, item)
+    }
   }
 }
 
 // What a request's methods and `deliver_all` rely on. Nothing that a handler does can break it.
 internal spec fn Scratch.is_ready(self, steps: [Step]) -> Bool {
   every step in steps {
-    @count_of(step) <= step.copies() and every item in 0..@count_of(step) { @is_sound(step, item) }
+    every item in 0..@count_of(step) {
+      if @has(step, item) { @count_of(step) <= step.copies() and @is_sound(step, item) }
+    }
   }
 }
 
@@ -46,7 +64,7 @@ internal spec fn Scratch.is_sound(self, step: Step, item: Int) -> Bool {
 
 internal spec fn Slot.is_sound(self, step: Step, spans: [Span], user_end: Int) -> Bool {
   stays_in_its_part = match step.kind {
-    :number(_) => false
+    :number(_) | :choice(_) | :case => false
     :string(_) | :string_list(_) => @size <= step.bytes.size and @filled == 0
     :buffer(_, direction, _) => {
       @filled <= min(@size, step.bytes.size) and (direction == :output or @size <= step.bytes.size)
@@ -115,7 +133,7 @@ internal spec fn Scratch.was_delivered(self, step: Step, item: Int) -> Bool {
 }
 
 internal spec fn Scratch.has_delivered(self, step: Step, count: Int) -> Bool {
-  every item in 0..count { @was_delivered(step, item) }
+  every item in 0..count { not @has(step, item) or @was_delivered(step, item) }
 }
 
 // A list's first items have been copied back, and so have these results inside each.

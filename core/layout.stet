@@ -2,27 +2,30 @@
 
 import ../arguments { Width }
 import ../registers { argument_registers }
+import ./choices { Chooser, Condition }
 import ./kinds { Kind }
 import ./marks { space_for_marks }
 
 // The scratch area's bytes begin with a copy of the argument registers.
 pub const registers_size = argument_registers * 8
 
-// The sizes in bytes of a `copying.Span` and a `scratch.Slot`.
+// The sizes in bytes of a `copying.Span`, a `scratch.Slot` and a pick.
 const span_size = 16
 const slot_size = 72
+const pick_size = 8
 
-// How many items each of the scratch area's three lists needs, and how many of the first bytes need
+// How many items each of the scratch area's four lists needs, and how many of the first bytes need
 // a mark.
 pub data Footprint {
   bytes: Size = registers_size,
   spans: Size = 0,
   slots: Size = 0,
+  picks: Size = 0,
   marks: Size = 0,
 }
 
 pub fn Footprint.size(self) -> Int {
-  @bytes + @spans * span_size + @slots * slot_size + space_for_marks(@marks)
+  @bytes + @spans * span_size + @slots * slot_size + @picks * pick_size + space_for_marks(@marks)
 }
 
 // Returns the smallest footprint that has room for either.
@@ -31,6 +34,7 @@ pub fn Footprint.union(self, other: Footprint) -> Footprint {
     bytes: max(@bytes, other.bytes),
     spans: max(@spans, other.spans),
     slots: max(@slots, other.slots),
+    picks: max(@picks, other.picks),
     marks: max(@marks, other.marks),
   }
 }
@@ -39,6 +43,7 @@ pub spec fn Footprint.covers(self, other: Footprint) -> Bool {
   other.bytes <= @bytes
     and other.spans <= @spans
     and other.slots <= @slots
+    and other.picks <= @picks
     and other.marks <= @marks
 }
 
@@ -60,18 +65,23 @@ pub fn part_of<T>(whole: [T], area: Area, item: Size) -> edit [T] {
 // A list of structures, as the arguments inside it need to know it.
 pub data Enclosure { slot: Size, max_count: Size }
 
-// How to fetch one argument. A number only has the first four fields.
+// How to fetch one argument, make a choice or open a case. A number only has the first five fields.
 pub data Step {
   kind: Kind,
   cell: Cell,
   holder: Size?,     // The step of the structure or list that it's a field of.
   list: Enclosure?,  // The list of structures that it's inside, at any depth.
+  conditions: List<Condition>,
   may_be_null: Bool = false,
-  length: Cell = Cell {},  // The number that gives its size or its count, if it has one.
+  length: Cell = Cell {},  // The number that gives its size or its count, or a choice's selector.
   slot: Size = 0,          // Inside a list, this is the first item's, and the others follow.
   bytes: Area = Area {},   // For a list of structures, this is its first item.
   spans: Area = Area {},
+  chooser: Chooser = Chooser {},
 }
+
+pub fn Step.is_argument(self) -> Bool { @kind is not :choice(_) | :case }
+pub fn Step.is_pointer(self) -> Bool { @kind is not :number(_) | :choice(_) | :case }
 
 // Returns the most times that this argument can occur in a call.
 pub fn Step.copies(self) -> Size { @list?.max_count else 1 }
@@ -103,8 +113,6 @@ pub spec fn is_laid_out(steps: [Step], bytes: Int, spans: Int, slots: Int) -> Bo
 pub spec fn have_marks(steps: [Step], marks: Int) -> Bool {
   every step in steps { not step.kind.has_marks() or step.end_of_bytes() <= marks }
 }
-
-pub spec fn Step.is_pointer(self) -> Bool { @kind is not :number(_) }
 
 pub spec fn Step.comes_after(self, earlier: Step) -> Bool {
   not @is_pointer() or earlier.fits_in(@bytes.offset, @spans.offset, @slot)
@@ -142,7 +150,7 @@ pub spec fn Area.start_of(self, item: Int) -> Int { @offset + item * @size }
 // A pointer's parts have the sizes that its kind needs, and come after what it's given.
 pub spec fn Step.has_room(self) -> Bool {
   has_sizes = match @kind {
-    :number(_) => return @bytes.size == 0
+    :number(_) | :choice(_) | :case => return @bytes.size == 0
     :string(max_length) => @bytes.size == max_length + 1
     :string_list(max_size) => @bytes.size == max_size
     :buffer(pieces, _, max_size) => @bytes.size == max_size and @spans.size == pieces.max_count()
@@ -167,6 +175,7 @@ pub spec fn Step.has_holder_in(self, steps: [Step], position: Int) -> Bool {
 }
 
 pub spec fn Step.is_field_of(self, holder: Step) -> Bool {
+  if not @is_argument() { return @list == holder.list_for_fields() }
   @list == holder.list_for_fields()
     and @cell.stride == if @list is none { 0 } else { holder.bytes.size }
     and holder.bytes.offset <= @cell.offset <= holder.bytes.start_of(1) - @cell.width

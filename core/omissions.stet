@@ -37,7 +37,7 @@ pub fn is_split_from_length(steps: [Step], pointer: Step, length: Step) -> Bool 
 }
 
 fn links_to(argument: Step, steps: [Step]) -> List<Link> {
-  var links = List<Link>(), field = argument, is_through_list = false
+  var links = List<Link>(), field: read Step = argument, is_through_list = false
   for holder, step in reverse steps {
     if field.holder != holder { continue }
     links.push(Link { holder, offset: field.cell.offset - step.bytes.offset, is_through_list })

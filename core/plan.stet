@@ -1,16 +1,22 @@
 // Turns a call's description into a flat list of steps, and gives everything that the call can
 // need a fixed place in the scratch area. Whatever is wrong with a description is found here.
 
-import ../arguments { Argument, Call, Versions }
+import ../arguments { Argument, Call, Case, Versions }
 import ../mistakes { Mistake, Problem }
+import ./choices { Choice, Chooser, Condition, are_met, diverge, meets }
+import ./kinds { Kind, Selection }
 import ./layout { Area, Cell, Enclosure, Footprint, Step, have_marks, is_laid_out }
+import ./numbers { NumberRule }
 import ./omissions { is_split_from_length }
+import ./selectors { Selector, tabulate }
 
-// Each step has its argument's name at the same position in `names`.
+// Each step has its argument's name at the same position in `names`. A choice's step is followed by
+// its cases, each of which begins with a step of its own. Those have the name that a refusal gives.
 pub type Plan<Op: Plain, Name: Plain + Equal> {
   pub readonly op: Op,
   pub readonly names: List<Name> = [],
   pub readonly steps: List<Step> = [],
+  pub readonly choices: List<Choice> = [],
   pub readonly results: List<Size> = [],  // The steps to look at after the handler, in order.
   pub readonly counted: Size? = none,     // The step whose bytes or items the call's result counts.
 
@@ -19,7 +25,13 @@ pub type Plan<Op: Plain, Name: Plain + Equal> {
   pub readonly footprint: Footprint = Footprint {},
 }
   claim @names.size == @steps.size
-  claim every position, name in @names { @names.find(name) == position }
+  claim every position, step in @steps {
+    every earlier in 0..position {
+      not step.is_argument()
+        or @names[earlier] != @names[position]
+        or diverge(@steps[earlier].conditions, step.conditions)
+    }
+  }
   claim is_laid_out(@steps, @footprint.bytes, @footprint.spans, @footprint.slots)
   claim have_marks(@steps, @footprint.marks)
   claim (@counted else -1) < @steps.size
@@ -39,6 +51,46 @@ pub type Plan<Op: Plain, Name: Plain + Equal> {
       or @counted_list() == position
   }
 
+// Returns the position of the argument that has this name, in the cases that an item chose.
+pub inline fn Plan.find(self, name: Name, picks: [Size], item: Size) -> Size? {
+  claim result == @position_of(name, picks, item)
+
+  if @choices.is_empty() { @names.find(name) } else { @find_chosen(name, picks, item) }
+}
+
+fn Plan.find_chosen(self, name: Name, picks: [Size], item: Size) -> Size? {
+  for position, step in @steps {
+    if @names[position] == name and step.is_argument() and are_met(step.conditions, picks, item) {
+      return position
+    }
+  }
+
+  none
+}
+
+pub spec fn Plan.position_of(self, name: Name, picks: [Size], item: Int) -> Int? {
+  range_list(0, @steps.size).find_where(position => @is_named(position, name, picks, item))
+}
+
+spec fn Plan.is_named(self, position: Int, name: Name, picks: [Size], item: Int) -> Bool {
+  @names.get(position) == name
+    and @steps.get(position) is some(step)
+    and step.is_argument()
+    and meets(picks, step.conditions, item)
+}
+
+// Returns the position of the argument that a name means to a description inside these cases.
+fn Plan.find_visible(self, name: Name, conditions: [Condition]) -> Size? {
+  for position, step in @steps {
+    if @names[position] == name
+        and conditions.first_items(step.conditions.size) == step.conditions {
+      return position
+    }
+  }
+
+  none
+}
+
 // Returns the position of the list of structures whose items the call's result counts.
 pub fn Plan.counted_list(self) -> Size? {
   position = try @counted
@@ -54,9 +106,10 @@ pub spec fn Plan.counts_items_of(self, position: Int) -> Bool {
 // looking up each of its fields.
 pub spec fn Plan.has_steps_for(self, arguments: [Argument<Name>], holder: Int?) -> Bool {
   every argument in arguments {
-    @names.find(argument.name) is some(position)
-      and @has_step_for(argument, position, holder)
-      and @has_steps_for(argument.fields, position)
+    argument.kind is :choice(_)
+      or (@names.find(argument.name) is some(position)
+        and @has_step_for(argument, position, holder)
+        and @has_steps_for(argument.fields, position))
   }
 }
 
@@ -121,7 +174,7 @@ pub fn plan_call<Op: Plain, Name: Plain + Equal>(
   claim if succeeds and call.counts is none { result.counted is none }
 
   var planner = Planner<Op, Name> { plan: Plan { op: call.op }, max_scratch }
-  planner.add_all(call.arguments, holder: none) catch flaw {
+  planner.add_all(call.arguments, holder: none, conditions: []) catch flaw {
     fail Mistake<Name> { call: call.number, argument: flaw.argument, problem: flaw.problem }
   }
 
@@ -139,41 +192,115 @@ pub fn plan_call<Op: Plain, Name: Plain + Equal>(
 data Flaw<Name: Plain> { argument: Name, problem: Problem }
 
 // A structure's fields come straight after it, so they're checked in its copy.
-fn Planner.add_all(edit self, arguments: [Argument<Name>], holder: Size?) fails Flaw<Name> {
+fn Planner.add_all(edit self, arguments: [Argument<Name>], holder: Size?, conditions: [Condition])
+    fails Flaw<Name> {
   proved require (holder else -1) < @plan.steps.size and @plan.counted is none
   claim @plan.counted is none
   claim @plan.extends(old @plan)
-  claim if succeeds { @plan.has_steps_for(arguments, holder) }
+  claim if succeeds and conditions.is_empty() { @plan.has_steps_for(arguments, holder) }
 
   for at, argument in arguments {
     spec before = @plan
-    position = @plan.steps.size
-    @add(argument, holder) catch problem { fail Flaw { argument: argument.name, problem } }
-    @add_all(argument.fields, holder: position)
+    if argument.kind is :choice(selection) {
+      @add_choice(argument, selection, holder, conditions)
+    } else {
+      position = @plan.steps.size
+      @add(argument, holder, conditions) catch problem {
+        fail Flaw { argument: argument.name, problem }
+      }
+
+      @add_all(argument.fields, holder: position, conditions)
+    }
+
     proof steps_are_kept(before, @plan, arguments[..at], holder)
   }
 }
 
-fn Planner.add(edit self, argument: Argument<Name>, holder: Size?) fails Problem {
+fn Planner.add_choice(
+  edit self,
+  choice: Argument<Name>,
+  selection: Selection,
+  holder: Size?,
+  conditions: [Condition],
+) fails Flaw<Name> {
+  (chooser, selector) = @open_choice(choice, holder, conditions) catch problem {
+    fail Flaw { argument: choice.name, problem }
+  }
+
+  var starts = List<Size>()
+  for case in choice.cases {
+    start = @plan.steps.size
+    inside = conditions + [Condition { chooser, case: start }]
+    @push(choice.name, @bare_step(:case, holder, inside))
+    @add_all(case.arguments, holder, inside)
+    starts.push(start)
+  }
+
+  @plan.choices[chooser.choice] = tabulate(
+    selection, selector, choice.cases, starts,
+  ) catch problem {
+    fail Flaw { argument: choice.name, problem }
+  }
+}
+
+// Adds the step that picks a case. Its entry in `choices` stays empty until its cases are laid out.
+fn Planner.open_choice(
+  edit self,
+  choice: Argument<Name>,
+  holder: Size?,
+  conditions: [Condition],
+) -> (Chooser, Selector) fails Problem {
+  if choice.may_be_null { fail :not_a_pointer }
+  var step = @bare_step(choice.kind, holder, conditions)
+  (number, rule) = @earlier_number(choice.name, conditions) else fail :no_such_selector
+  if number.list is not none and number.list != step.list { fail :selector_in_other_list }
+  may_be_left_out = number.holder is some(outer)
+    and number.cell.offset - @plan.steps[outer].bytes.offset >= supplied_size(@plan.steps[outer])
+
+  pick = @plan.footprint.picks
+  chooser = Chooser { choice: @plan.choices.size, pick, is_per_item: step.list is not none }
+  @grow_to(Footprint { ..@plan.footprint, picks: grown(pick, 1, step.copies()) })
+  (step.length, step.chooser) = (number.cell, chooser)
+  @plan.choices.push(Choice {})
+  @push(choice.name, step)
+  (chooser, Selector { rule, width: number.cell.width, may_be_left_out })
+}
+
+// Returns a step that has no place of its own among its holder's fields.
+fn Planner.bare_step(self, kind: Kind, holder: Size?, conditions: [Condition]) -> Step {
+  list = if holder is some(position) { @plan.steps[position].list_for_fields() } else { none }
+  Step { kind, cell: Cell {}, holder, list, conditions }
+}
+
+fn Planner.add(edit self, argument: Argument<Name>, holder: Size?, conditions: [Condition])
+    fails Problem {
   proved require (holder else -1) < @plan.steps.size and @plan.counted is none
   claim @plan.extends(old @plan)
-  claim if succeeds {
+  claim if succeeds and conditions.is_empty() {
     @plan.names.find(argument.name) == old @plan.steps.size
       and @plan.has_step_for(argument, old @plan.steps.size, holder)
   }
 
-  if @plan.names.has(argument.name) { fail :name_used_twice }
-  var step = @step_for(argument, holder)
-  @make_room(edit step)
+  for position, name in @plan.names {
+    if name == argument.name and not diverge(@plan.steps[position].conditions, conditions) {
+      fail :name_used_twice
+    }
+  }
 
-  position = @plan.steps.size
-  @plan.names.push(argument.name)
+  var step = @step_for(argument, holder, conditions)
+  @make_room(edit step)
+  @push(argument.name, step)
+}
+
+fn Planner.push(edit self, name: Name, take step: Step) {
+  if step.kind.has_result() { @plan.results.push(@plan.steps.size) }
+  @plan.names.push(name)
   @plan.steps.push(step)
-  if step.kind.has_result() { @plan.results.push(position) }
 }
 
 // Finds an argument's words. The step has no parts of the scratch area yet.
-fn Planner.step_for(self, argument: Argument<Name>, holder: Size?) -> Step fails Problem {
+fn Planner.step_for(self, argument: Argument<Name>, holder: Size?, conditions: [Condition]) -> Step
+    fails Problem {
   proved require (holder else -1) < @plan.steps.size
   claim if succeeds { result.has_holder_in(@plan.steps, @plan.steps.size) }
   claim if succeeds {
@@ -186,6 +313,7 @@ fn Planner.step_for(self, argument: Argument<Name>, holder: Size?) -> Step fails
     cell: Cell { offset: argument.place.offset, width: argument.place.width },
     holder,
     list: none,
+    conditions,
     may_be_null: argument.may_be_null,
   }
 
@@ -198,7 +326,7 @@ fn Planner.step_for(self, argument: Argument<Name>, holder: Size?) -> Step fails
   }
 
   if argument.length is some(name) {
-    length = @length_step(name, step.list)
+    length = @length_step(name, step)
     if is_split_from_length(@plan.steps, step, length) { fail :split_from_length }
     step.length = length.cell
   }
@@ -212,6 +340,7 @@ fn Planner.make_room(edit self, edit step: Step) fails Problem {
       if rule.has_empty_range() { fail :empty_range }
       if step.may_be_null { fail :not_a_pointer }
     }
+    :choice(_) | :case => {}
     :string(max_length) => @reserve(edit step, bytes: max_length + 1)
     :string_list(max_size) => @reserve(edit step, bytes: max_size)
     :buffer(pieces, _, max_size) => @reserve(edit step, bytes: max_size, spans: pieces.max_count())
@@ -252,20 +381,23 @@ fn accepts_zero<Name: Plain>(field: Argument<Name>) -> Bool {
     // One that's empty may be null. `is_split_from_length` sees that it will be empty.
     :buffer(_, _, _) | :stream(_, _) | :structure_list(_, _, _) => true
     :string(_) | :string_list(_) | :structure(_, _, _) => field.may_be_null
+    :choice(_) | :case => true
   }
 }
 
-// A size or a count has to be checked before it's used, so it's an earlier argument.
-fn Planner.length_step(self, name: Name, list: Enclosure?) -> Step fails Problem {
-  step = @plan.steps[@plan.names.find(name) else fail :no_such_length]
-  :number(rule) = step.kind else fail :no_such_length
-  if step.holder is some(position) and @plan.steps[position].kind.is_only_output() {
-    fail :no_such_length
-  }
-
-  if step.list is not none and step.list != list { fail :length_in_other_list }
+fn Planner.length_step(self, name: Name, pointer: Step) -> Step fails Problem {
+  (step, rule) = @earlier_number(name, pointer.conditions) else fail :no_such_length
+  if step.list is not none and step.list != pointer.list { fail :length_in_other_list }
   if rule is :signed(low, _) and low < 0 { fail :length_may_be_negative }
   step
+}
+
+// A size, a count or a selector has to be checked before it's used, so it's an earlier argument.
+fn Planner.earlier_number(self, name: Name, conditions: [Condition]) -> (Step, NumberRule)? {
+  step = @plan.steps[try @plan.find_visible(name, conditions)]
+  :number(rule) = step.kind else return none
+  if step.holder is some(position) and @plan.steps[position].kind.is_only_output() { return none }
+  (step, rule)
 }
 
 // Gives a pointer its slot and its parts of the other two lists, for each item that it may be in.
@@ -273,17 +405,22 @@ fn Planner.reserve(edit self, edit step: Step, bytes: Int = 0, spans: Size = 0) 
   before = @plan.footprint
   end = grown(before.bytes, bytes, step.copies())
   after = Footprint {
+    ..before,
     bytes: end,
     spans: grown(before.spans, spans, step.copies()),
     slots: grown(before.slots, 1, step.copies()),
     marks: if step.kind.has_marks() { end } else { before.marks },
   }
 
-  if after.size() > @max_scratch { fail :scratch_too_small }
+  @grow_to(after)
   step.slot = before.slots
   step.bytes = Area { offset: before.bytes, size: bytes }
   step.spans = Area { offset: before.spans, size: spans }
-  @plan.footprint = after
+}
+
+fn Planner.grow_to(edit self, footprint: Footprint) fails Problem {
+  if footprint.size() > @max_scratch { fail :scratch_too_small }
+  @plan.footprint = footprint
 }
 
 fn grown(total: Size, size: Int, copies: Size) -> Size fails Problem {
@@ -296,7 +433,7 @@ fn grown(total: Size, size: Int, copies: Size) -> Size fails Problem {
 fn Planner.mark_counted(edit self, name: Name) fails Problem {
   proved require @plan.counted is none
 
-  position = @plan.names.find(name) else fail :not_countable
+  position = @plan.find_visible(name, []) else fail :not_countable
   step = @plan.steps[position]
   if step.list is not none { fail :not_countable }
 

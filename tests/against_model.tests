@@ -216,7 +216,9 @@ test "it does on a fixed sample too, which has every kind of outcome" {
   expect outcomes.count(outcome => outcome is :done(_)) > 1000
   expect outcomes.count(outcome => outcome is :partial(_)) > 100
   expect outcomes.count(outcome => outcome is :partial(partial) and partial.is_counted) > 20
-  for reason in Reason.all {
+
+  // These tables have no choices.
+  for reason in Reason.all.filter(reason => reason != :unknown_case) {
     expect outcomes.any(outcome => outcome is :refused(refusal) and refusal.reason == reason)
   }
 

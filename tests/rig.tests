@@ -8,9 +8,24 @@ import callgate/outcome { Outcome, Reason, Refusal }
 import callgate/registers { x86_64 }
 
 pub type Op = only | other
-pub type Name = fd | offset | mode | path | argv | data | size | count | extra | header | items
 
-pub data Rig { gate: Gate<Op, Name>, space: AddressSpace }
+pub type Name =
+  | fd
+  | offset
+  | mode
+  | path
+  | argv
+  | data
+  | size
+  | count
+  | extra
+  | header
+  | items
+  | kind
+  | option
+
+// `loaded` has the addresses that the last call of `record` tried to read.
+pub data Rig { gate: Gate<Op, Name>, space: AddressSpace, loaded: List<Int> = [] }
 
 fn table_of(arguments: List<Argument<Name>>, options: Options, counts: Name?) -> Table<Op, Name> {
   Table.new([Call { number: 1, op: Op.only, arguments, counts }], options)
@@ -38,11 +53,14 @@ pub fn Rig.call(
   outcome
 }
 
-// Memory that lists the address of each byte that's stored, in order.
-pub data Recorder { space: AddressSpace, stored: List<Int> = [] }
+// Memory that lists the address of each byte that's loaded or stored, in order.
+pub data Recorder { space: AddressSpace, loaded: List<Int> = [], stored: List<Int> = [] }
 
 pub Recorder is UserMemory {
-  fn load(edit self, address: Address, edit into: [u8]) -> Bool { @space.load(address, edit into) }
+  fn load(edit self, address: Address, edit into: [u8]) -> Bool {
+    @loaded.append(addresses(address, into.size))
+    @space.load(address, edit into)
+  }
 
   fn store(edit self, address: Address, bytes: [u8]) -> Bool {
     if not @space.store(address, bytes) { return false }
@@ -62,7 +80,7 @@ pub fn Rig.record(
   var saved = x86_64.registers(1, arguments), recorder = Recorder { space: @space }
   outcome = @gate.dispatch(edit saved, edit recorder, handler)
   expect Int.wrap(saved[0]) == outcome.return_value()
-  @space = recorder.space
+  (@space, @loaded) = (recorder.space, recorder.loaded)
   (outcome, recorder.stored)
 }
 
