@@ -204,10 +204,16 @@ pub fn structure_list<Name: Plain>(
 
 // The arguments that a call has if a choice's selector is one of these values. They lie in the
 // registers or the structure where the choice stands.
-pub data Case<Name: Plain> { values: List<i128>, arguments: List<Argument<Name>> = [] }
+pub data Case<Name: Plain> {
+  values: List<i128>,
+  arguments: List<Argument<Name>> = [],
+
+  // Among the fields of a `versioned` structure, this refuses a shorter one, unless it's null.
+  least_size: Size? = none,
+}
 
 // The case that takes every value that no other does.
-pub data Fallback<Name: Plain> { arguments: List<Argument<Name>> = [] }
+pub data Fallback<Name: Plain> { arguments: List<Argument<Name>> = [], least_size: Size? = none }
 
 // Arguments that depend on the earlier number `selector`, as those of ioctl do on its command. With
 // a `mask`, only those bits of it choose. If no case takes it, the program gets `error_number`.
@@ -221,7 +227,10 @@ pub fn choice<Name: Plain>(
   mask: u64? = none,
   error_number: Int = Reason.unknown_case.error_number,
 ) -> Argument<Name> {
-  if fallback is some(Fallback { arguments }) { cases.push(Case { values: [], arguments }) }
+  if fallback is some(Fallback { arguments, least_size }) {
+    cases.push(Case { values: [], arguments, least_size })
+  }
+
   kind = Kind.choice(Selection { mask, error_number, has_fallback: fallback is not none })
   Argument { name: selector, place: register(0), kind, cases }
 }

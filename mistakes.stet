@@ -28,6 +28,7 @@ pub table Problem        | explanation: Str {
   mask_on_signed         | "a signed selector can't have a mask"
   bad_error_number       | "a choice's error number has to be from 1 to 4095"
   no_case_for_zero       | "the program may leave this selector out, so a case has to take zero"
+  bad_least_size         | "a least size goes in a versioned structure, and is at most its largest"
 }
 
 pub data Mistake<Name: Plain> { call: u64, argument: Name?, problem: Problem }

@@ -131,7 +131,11 @@ internal fn Scratch.fetch_all<M: UserMemory>(
       if @choose(step, choices[step.chooser.choice]) is some(item) {
         return Objection { step: position, item, reason: :unknown_case }
       }
-    } else if step.is_pointer() {
+    } else if step.kind is :case(least_size) {
+      if least_size is some(least) and @find_shorter(step, least) is some(item) {
+        return Objection { step: position, item, reason: :too_small }
+      }
+    } else {
       for item in 0..count {
         invariant @has_allowed(steps[..position]) and @has_allowed_items(step, item)
         invariant @count_of(step) == count
@@ -170,6 +174,17 @@ fn Scratch.choose(edit self, step: Step, choice: Choice) -> Size? {
   none
 }
 
+// Returns the first item that chose this case, and whose structure is too short for it.
+fn Scratch.find_shorter(self, step: Step, least_size: Size) -> Size? {
+  for item in 0..@occurrences(step) {
+    if not @is_chosen(step, item) { continue }
+    slot = @slots[step.slot + item]
+    if not slot.is_null and slot.size < least_size { return item }
+  }
+
+  none
+}
+
 // Fetches what a pointer leads to.
 fn Scratch.follow<M: UserMemory>(edit self, edit memory: M, step: Step, item: Size) fails Reason {
   proved require step.is_pointer() and @has_room_for(step, item)
@@ -201,7 +216,7 @@ fn Scratch.follow<M: UserMemory>(edit self, edit memory: M, step: Step, item: Si
   }
 
   match step.kind {
-    :number(_) | :choice(_) | :case => panic("this step isn't a pointer")
+    :number(_) | :choice(_) | :case(_) => panic("this step isn't a pointer")
     :string(_) => {
       edit area = part_of(edit @bytes, step.bytes, item)
       @slots[step.slot + item] = Slot {

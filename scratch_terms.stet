@@ -64,7 +64,7 @@ internal spec fn Scratch.is_sound(self, step: Step, item: Int) -> Bool {
 
 internal spec fn Slot.is_sound(self, step: Step, spans: [Span], user_end: Int) -> Bool {
   stays_in_its_part = match step.kind {
-    :number(_) | :choice(_) | :case => false
+    :number(_) | :choice(_) | :case(_) => false
     :string(_) | :string_list(_) => @size <= step.bytes.size and @filled == 0
     :buffer(_, direction, _) => {
       @filled <= min(@size, step.bytes.size) and (direction == :output or @size <= step.bytes.size)

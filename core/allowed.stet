@@ -57,7 +57,7 @@ pub spec fn Fetched.is_allowed(self, step: Step, user_end: Int) -> Bool {
 spec fn Fetched.leads_to_allowed(self, step: Step, user_end: Int) -> Bool {
   (size, count) = (@slot.size, @slot.count)
   match step.kind {
-    :number(_) | :choice(_) | :case => false
+    :number(_) | :choice(_) | :case(_) => false
     :string(max_length) => {
       size <= max_length
         and size <= @bytes.size
@@ -147,7 +147,7 @@ pub spec fn Fetched.input_size(self, step: Step) -> Int? {
   is_listed = step.kind is :buffer(:listed(_), _, _) | :stream(:listed(_), _)
   list_size = if is_listed { @length * 2 * step.cell.width } else { 0 }
   match step.kind {
-    :number(_) | :string(_) | :string_list(_) | :choice(_) | :case => none
+    :number(_) | :string(_) | :string_list(_) | :choice(_) | :case(_) => none
     :structure(:output, sizing, _) => sizing.leading_size()
     :stream(_, _) | :buffer(_, :output, _) | :structure_list(:output, _, _) => list_size
     :buffer(_, _, _) | :structure(_, _, _) | :structure_list(_, _, _) => list_size + @slot.size

@@ -12,7 +12,7 @@ pub type Kind =
   | structure(Direction, Sizing, Versions)
   | structure_list(Direction, Size, Size)  // The most items that it holds, and the size of each.
   | choice(Selection)
-  | case  // This is never in a description. It's the step that opens one of a choice's cases.
+  | case(Size?)  // The step that opens one of a choice's cases, with its least size.
 
 // How a choice was described. If it has a fallback, that's its last case.
 pub data Selection { mask: u64?, error_number: Int, has_fallback: Bool }
@@ -38,7 +38,7 @@ pub fn Pieces.max_count(self) -> Size {
 // Says whether there may be something to copy back or report once the handler has returned.
 pub fn Kind.has_result(self) -> Bool {
   match self {
-    :number(_) | :string(_) | :string_list(_) | :choice(_) | :case => false
+    :number(_) | :string(_) | :string_list(_) | :choice(_) | :case(_) => false
     :buffer(_, direction, _) | :structure(direction, _, _) => direction.is_written
     :structure_list(direction, _, _) => direction.is_written
     :stream(_, _) => true

@@ -66,6 +66,7 @@ pub fn part_of<T>(whole: [T], area: Area, item: Size) -> edit [T] {
 pub data Enclosure { slot: Size, max_count: Size }
 
 // How to fetch one argument, make a choice or open a case. A number only has the first five fields.
+// A case with a least size has its structure's slot.
 pub data Step {
   kind: Kind,
   cell: Cell,
@@ -80,8 +81,8 @@ pub data Step {
   chooser: Chooser = Chooser {},
 }
 
-pub fn Step.is_argument(self) -> Bool { @kind is not :choice(_) | :case }
-pub fn Step.is_pointer(self) -> Bool { @kind is not :number(_) | :choice(_) | :case }
+pub fn Step.is_argument(self) -> Bool { @kind is not :choice(_) | :case(_) }
+pub fn Step.is_pointer(self) -> Bool { @kind is not :number(_) | :choice(_) | :case(_) }
 
 // Returns the most times that this argument can occur in a call.
 pub fn Step.copies(self) -> Size { @list?.max_count else 1 }
@@ -93,6 +94,17 @@ pub fn Step.list_for_fields(self) -> Enclosure? {
   } else {
     @list
   }
+}
+
+// Returns the fewest bytes that this structure can have inside these cases, unless it's null.
+pub fn least_size(steps: [Step], structure: Size, oldest: Size, conditions: [Condition]) -> Size {
+  var size = oldest
+  for condition in conditions {
+    opener = steps[condition.case]
+    if opener.holder == structure and opener.kind is :case(some(least)) { size = max(size, least) }
+  }
+
+  size
 }
 
 // Says whether this argument is in the items of that list of structures, at any depth.
@@ -150,7 +162,7 @@ pub spec fn Area.start_of(self, item: Int) -> Int { @offset + item * @size }
 // A pointer's parts have the sizes that its kind needs, and come after what it's given.
 pub spec fn Step.has_room(self) -> Bool {
   has_sizes = match @kind {
-    :number(_) | :choice(_) | :case => return @bytes.size == 0
+    :number(_) | :choice(_) | :case(_) => return @bytes.size == 0
     :string(max_length) => @bytes.size == max_length + 1
     :string_list(max_size) => @bytes.size == max_size
     :buffer(pieces, _, max_size) => @bytes.size == max_size and @spans.size == pieces.max_count()

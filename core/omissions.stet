@@ -2,7 +2,7 @@
 // then read as zeros, which mustn't make the gate refuse a pointer whose size is somewhere else.
 
 import ../arguments { Versions }
-import ./layout { Step }
+import ./layout { Step, least_size }
 
 // A structure or a list that an argument is inside, and the field of it that leads there.
 data Link { holder: Size, offset: Int, is_through_list: Bool }
@@ -18,7 +18,8 @@ pub fn is_split_from_length(steps: [Step], pointer: Step, length: Step) -> Bool 
   refuses_no_size = pointer.kind is :structure(_, _, versions) and versions.oldest > 0
   for holder, step in steps {
     :structure(_, _, Versions { oldest, .. }) = step.kind else continue
-    match (fate(to_pointer, holder, kept: oldest), fate(to_length, holder, kept: oldest)) {
+    kept = least_size(steps, holder, oldest, pointer.conditions)
+    match (fate(to_pointer, holder, kept), fate(to_length, holder, kept)) {
       (:zero, :supplied) if refuses_null => return true
       (:supplied, :zero) if refuses_no_size => return true
       else => {}

@@ -5,7 +5,7 @@ import ../arguments { Argument, Call, Case, Versions }
 import ../mistakes { Mistake, Problem }
 import ./choices { Choice, Chooser, Condition, are_met, diverge, meets }
 import ./kinds { Kind, Selection }
-import ./layout { Area, Cell, Enclosure, Footprint, Step, have_marks, is_laid_out }
+import ./layout { Area, Cell, Enclosure, Footprint, Step, have_marks, is_laid_out, least_size }
 import ./numbers { NumberRule }
 import ./omissions { is_split_from_length }
 import ./selectors { Selector, tabulate }
@@ -231,7 +231,10 @@ fn Planner.add_choice(
   for case in choice.cases {
     start = @plan.steps.size
     inside = conditions + [Condition { chooser, case: start }]
-    @push(choice.name, @bare_step(:case, holder, inside))
+    @open_case(case, choice.name, holder, inside) catch problem {
+      fail Flaw { argument: choice.name, problem }
+    }
+
     @add_all(case.arguments, holder, inside)
     starts.push(start)
   }
@@ -255,7 +258,7 @@ fn Planner.open_choice(
   (number, rule) = @earlier_number(choice.name, conditions) else fail :no_such_selector
   if number.list is not none and number.list != step.list { fail :selector_in_other_list }
   may_be_left_out = number.holder is some(outer)
-    and number.cell.offset - @plan.steps[outer].bytes.offset >= supplied_size(@plan.steps[outer])
+    and number.cell.offset - @plan.steps[outer].bytes.offset >= @supplied_size(outer, conditions)
 
   pick = @plan.footprint.picks
   chooser = Chooser { choice: @plan.choices.size, pick, is_per_item: step.list is not none }
@@ -264,6 +267,25 @@ fn Planner.open_choice(
   @plan.choices.push(Choice {})
   @push(choice.name, step)
   (chooser, Selector { rule, width: number.cell.width, may_be_left_out })
+}
+
+fn Planner.open_case(
+  edit self,
+  case: Case<Name>,
+  selector: Name,
+  holder: Size?,
+  conditions: [Condition],
+) fails Problem {
+  var step = @bare_step(:case(case.least_size), holder, conditions), name = selector
+  if case.least_size is some(least) {
+    position = holder else fail :bad_least_size
+    :structure(_, :argument | :leading(_), versions) =
+      @plan.steps[position].kind else fail :bad_least_size
+    if least > versions.largest { fail :bad_least_size }
+    (name, step.slot) = (@plan.names[position], @plan.steps[position].slot)
+  }
+
+  @push(name, step)
 }
 
 // Returns a step that has no place of its own among its holder's fields.
@@ -319,7 +341,7 @@ fn Planner.step_for(self, argument: Argument<Name>, holder: Size?, conditions: [
 
   if holder is some(position) {
     outer = @plan.steps[position]
-    check_field(argument, outer)
+    check_field(argument, outer, supplied: @supplied_size(position, conditions))
     step.cell.offset = Size.of(outer.bytes.offset + step.cell.offset) else fail :scratch_too_small
     step.list = outer.list_for_fields()
     if step.list is not none { step.cell.stride = outer.bytes.size }
@@ -340,7 +362,7 @@ fn Planner.make_room(edit self, edit step: Step) fails Problem {
       if rule.has_empty_range() { fail :empty_range }
       if step.may_be_null { fail :not_a_pointer }
     }
-    :choice(_) | :case => {}
+    :choice(_) | :case(_) => {}
     :string(max_length) => @reserve(edit step, bytes: max_length + 1)
     :string_list(max_size) => @reserve(edit step, bytes: max_size)
     :buffer(pieces, _, max_size) => @reserve(edit step, bytes: max_size, spans: pieces.max_count())
@@ -359,17 +381,20 @@ fn Planner.make_room(edit self, edit step: Step) fails Problem {
   }
 }
 
-fn check_field<Name: Plain>(field: Argument<Name>, holder: Step) fails Problem {
+fn check_field<Name: Plain>(field: Argument<Name>, holder: Step, supplied: Size) fails Problem {
   place = field.place
   if place.offset + place.width > holder.bytes.size { fail :outside_structure }
   if holder.kind.is_only_output() and field.kind is not :number(_) { fail :pointer_in_output }
-  if place.offset >= supplied_size(holder) and not accepts_zero(field) { fail :refuses_zero }
+  if place.offset >= supplied and not accepts_zero(field) { fail :refuses_zero }
 }
 
-// Returns how many of a structure's bytes every program supplies. The rest may be left as zeros.
-fn supplied_size(holder: Step) -> Size {
+// Returns how many of a structure's bytes every program supplies, if it chooses these cases. The
+// rest may be left as zeros.
+fn Planner.supplied_size(self, position: Size, conditions: [Condition]) -> Size {
+  holder = @plan.steps[position]
   match holder.kind {
-    :structure(:input | :both, _, versions) if not holder.may_be_null => versions.oldest
+    :structure(:input | :both, _, versions) if not holder.may_be_null =>
+      least_size(@plan.steps, position, versions.oldest, conditions)
     :structure_list(:input | :both, _, item_size) => item_size
     else => 0
   }
@@ -381,7 +406,7 @@ fn accepts_zero<Name: Plain>(field: Argument<Name>) -> Bool {
     // One that's empty may be null. `is_split_from_length` sees that it will be empty.
     :buffer(_, _, _) | :stream(_, _) | :structure_list(_, _, _) => true
     :string(_) | :string_list(_) | :structure(_, _, _) => field.may_be_null
-    :choice(_) | :case => true
+    :choice(_) | :case(_) => true
   }
 }
 
