@@ -29,6 +29,8 @@ pub table Problem        | explanation: Str {
   bad_error_number       | "a choice's error number has to be from 1 to 4095"
   no_case_for_zero       | "the program may leave this selector out, so a case has to take zero"
   bad_least_size         | "a least size goes in a versioned structure, and is at most its largest"
+  not_for_an_item        | "a case inside a list can't give an operation, or say what's counted"
+  op_of_other_call       | "a case's operation is in the case_ops of another call"
 }
 
 pub data Mistake<Name: Plain> { call: u64, argument: Name?, problem: Problem }

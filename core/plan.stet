@@ -17,8 +17,9 @@ pub type Plan<Op: Plain, Name: Plain + Equal> {
   pub readonly names: List<Name> = [],
   pub readonly steps: List<Step> = [],
   pub readonly choices: List<Choice> = [],
+  pub readonly case_ops: Map<Size, Op> = Map(),  // By the step that opens the case.
   pub readonly results: List<Size> = [],  // The steps to look at after the handler, in order.
-  pub readonly counted: Size? = none,     // The step whose bytes or items the call's result counts.
+  pub readonly counted: Size? = none,  // The step whose bytes or items the call's result counts.
 
   // A counted list isn't among `results`, and nor are these, which are looked at for each item.
   pub readonly item_results: List<Size> = [],
@@ -50,6 +51,27 @@ pub type Plan<Op: Plain, Name: Plain + Equal> {
       or @item_results.has(position)
       or @counted_list() == position
   }
+
+// Returns the operation of a call that made these picks.
+pub inline fn Plan.op_for(self, picks: [Size]) -> Op {
+  if @case_ops.is_empty() { @op } else { @last_given(@case_ops, picks) else @op }
+}
+
+// Returns what's given by the last chosen case that gives anything.
+fn Plan.last_given<Op: Plain, Name: Plain + Equal, T: Plain>(
+  self,
+  given: Map<Size, T>,
+  picks: [Size],
+) -> T? {
+  var last: T? = none
+  for position, step in @steps {
+    if step.kind is :case(_) and are_met(step.conditions, picks, 0) {
+      last = given.get(position) else last
+    }
+  }
+
+  last
+}
 
 // Returns the position of the argument that has this name, in the cases that an item chose.
 pub inline fn Plan.find(self, name: Name, picks: [Size], item: Size) -> Size? {
@@ -153,7 +175,11 @@ proof fn steps_are_kept<Op: Plain, Name: Plain + Equal>(
   }
 }
 
-type Planner<Op: Plain, Name: Plain + Equal> { plan: Plan<Op, Name>, max_scratch: Size }
+type Planner<Op: Plain, Name: Plain + Equal> {
+  plan: Plan<Op, Name>,
+  case_ops: List<Op>,
+  max_scratch: Size,
+}
 
 pub fn plan_call<Op: Plain, Name: Plain + Equal>(
   call: Call<Op, Name>,
@@ -173,7 +199,12 @@ pub fn plan_call<Op: Plain, Name: Plain + Equal>(
 
   claim if succeeds and call.counts is none { result.counted is none }
 
-  var planner = Planner<Op, Name> { plan: Plan { op: call.op }, max_scratch }
+  var planner = Planner<Op, Name> {
+    plan: Plan { op: call.op },
+    case_ops: call.case_ops,
+    max_scratch,
+  }
+
   planner.add_all(call.arguments, holder: none, conditions: []) catch flaw {
     fail Mistake<Name> { call: call.number, argument: flaw.argument, problem: flaw.problem }
   }
@@ -283,6 +314,11 @@ fn Planner.open_case(
       @plan.steps[position].kind else fail :bad_least_size
     if least > versions.largest { fail :bad_least_size }
     (name, step.slot) = (@plan.names[position], @plan.steps[position].slot)
+  }
+
+  if case.op is some(listed) {
+    if step.list is not none { fail :not_for_an_item }
+    @plan.case_ops[@plan.steps.size] = @case_ops.get(listed.position) else fail :op_of_other_call
   }
 
   @push(name, step)
