@@ -49,8 +49,14 @@ fn list_ops<Name: Plain, Op: Plain>(
     for case in argument.cases {
       op = case.op.map(_ => ListedOp { position: ops.size })
       if case.op is some(given) { ops.push(given) }
-      Case { values, least_size, .. } = case
-      cases.push(Case { values, arguments: list_ops(case.arguments, edit ops), op, least_size })
+      Case { values, counts, least_size, .. } = case
+      cases.push(Case {
+        values,
+        arguments: list_ops(case.arguments, edit ops),
+        op,
+        counts,
+        least_size,
+      })
     }
 
     Argument { name, place, kind, length, may_be_null, .. } = argument
@@ -257,9 +263,10 @@ pub data Case<Name: Plain, Op: Plain = ListedOp> {
   values: List<i128>,
   arguments: List<Argument<Name, Op>> = [],
 
-  // Outside any list, this replaces the call's operation. If several chosen cases give one, the
-  // last in the table wins. The call has to be made by `Call.new`.
+  // Outside any list, these replace the call's. If several chosen cases give one, the last in the
+  // table wins. A call whose cases give operations has to be made by `Call.new`.
   op: Op? = none,
+  counts: Name? = none,
 
   // Among the fields of a `versioned` structure, this refuses a shorter one, unless it's null.
   least_size: Size? = none,
@@ -269,6 +276,7 @@ pub data Case<Name: Plain, Op: Plain = ListedOp> {
 pub data Fallback<Name: Plain, Op: Plain = ListedOp> {
   arguments: List<Argument<Name, Op>> = [],
   op: Op? = none,
+  counts: Name? = none,
   least_size: Size? = none,
 }
 
@@ -284,8 +292,8 @@ pub fn choice<Name: Plain, Op: Plain>(
   mask: u64? = none,
   error_number: Int = Reason.unknown_case.error_number,
 ) -> Argument<Name, Op> {
-  if fallback is some(Fallback { arguments, op, least_size }) {
-    cases.push(Case { values: [], arguments, op, least_size })
+  if fallback is some(Fallback { arguments, op, counts, least_size }) {
+    cases.push(Case { values: [], arguments, op, counts, least_size })
   }
 
   kind = Kind.choice(Selection { mask, error_number, has_fallback: fallback is not none })

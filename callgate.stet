@@ -12,8 +12,8 @@ import ./core/copying { is_in_user_space }
 import ./cursor { address_at, is_run_at }
 import ./core/layout { Footprint, Step, part_of }
 import ./core/numbers { sign_extend, store_word }
-import ./core/plan { Plan, plan_call }
-import ./scratch { Objection, Scratch, Slot, is_in_item, stays_ready }
+import ./core/plan { Counted, Plan, plan_call }
+import ./scratch { Objection, Scratch, Shortfall, Slot, is_in_item, stays_ready }
 import ./core/slips { slip }
 import ./core/traffic { bytes_loaded, bytes_stored, load, store, was_loaded, was_stored }
 import ./memory { Address, UserMemory }
@@ -179,45 +179,30 @@ fn Request.deliver<Op: Plain, Name: Plain + Equal, M: UserMemory>(
       partial.value == value
         and @step_named(partial.argument, partial.item) is some(step)
         and @scratch.fell_short(step, partial.item, partial.copied)
-        and partial.is_counted
-          == (@table.plans[@call].counted
-            == @table.plans[@call].position_of(partial.argument, @scratch.picks, partial.item))
+        and partial.is_counted == (@counted() == @position_of(partial.argument, partial.item))
     }
     else => false
   }
 
   // If that stops a counted list, every earlier item is finished, and so is all that's outside it.
   claim if result is :partial(partial) {
-    plan = @table.plans[@call]
-    plan.position_of(partial.argument, @scratch.picks, partial.item) is some(position)
+    @position_of(partial.argument, partial.item) is some(position)
       and match partial.finished_items {
-        none => not plan.counts_items_of(position)
+        none => not @counts_items_of(position)
         some(count) => {
-          plan.counts_items_of(position)
-            and is_in_item(plan.steps[position], partial.item, partial.copied, count)
+          @counts_items_of(position)
+            and is_in_item(@steps()[position], partial.item, partial.copied, count)
             and @has_finished(count)
         }
       }
   }
 
+  // The counted argument comes last. A program takes a short count for success, so it must only get
+  // one if all of its other results have arrived.
   plan = @plan()
-  shortfall = @scratch.deliver_all(edit memory, plan.steps, plan.results) else {
-    list = plan.counted_list() else return :done(value)
-    prove every position, step in plan.steps {
-      plan.counts_items_of(position)
-        or not step.kind.has_result()
-        or @scratch.has_delivered(step, @scratch.count_of(step))
-    }
-
-    prove every position, step in plan.steps {
-      position == list
-        or not step.is_inside(plan.steps[list])
-        or not step.kind.has_result()
-        or plan.item_results.has(position)
-    }
-
-    @scratch.deliver_items(edit memory, plan.steps, list, plan.item_results)
-      else return :done(value)
+  counted = plan.counted_for(@scratch.picks)
+  shortfall = @scratch.deliver_all(edit memory, plan.steps, plan.results, counted?.position) else {
+    @deliver_counted(edit memory, counted else return :done(value)) else return :done(value)
   }
 
   :partial(Partial {
@@ -225,7 +210,22 @@ fn Request.deliver<Op: Plain, Name: Plain + Equal, M: UserMemory>(
     argument: plan.names[shortfall.step],
     item: shortfall.item,
     copied: shortfall.copied,
-    is_counted: plan.counted == shortfall.step,
+    is_counted: counted?.position == shortfall.step,
     finished_items: shortfall.finished_items,
   })
+}
+
+fn Request.deliver_counted<Op: Plain, Name: Plain + Equal, M: UserMemory>(
+  self,
+  edit memory: M,
+  counted: Counted,
+) -> Shortfall? {
+  plan = @plan()
+  step = plan.steps[counted.position]
+  if step.kind is :structure_list(_, _, _) {
+    inside = plan.results[counted.first_result..counted.end_of_results]
+    return @scratch.deliver_items(edit memory, plan.steps, counted.position, inside)
+  }
+
+  Shortfall { step: counted.position, item: 0, copied: try @scratch.deliver(edit memory, step, 0) }
 }

@@ -91,20 +91,42 @@ internal spec fn Request.has_edited(
 // The counted list has more items than this, and all of the call's results have arrived, apart from
 // those of the later items.
 spec fn Request.has_finished(self, count: Int) -> Bool {
-  @table.plans.get(@call) is some(plan)
-    and plan.counted_list() is some(list)
-    and count < @scratch.slot_of(plan.steps[list], 0).count
-    and @scratch.has_stored_due(plan.steps[list], 0, 0, count * plan.steps[list].bytes.size)
-    and every position, step in plan.steps {
-      items = if step.is_inside(plan.steps[list]) { count } else { @scratch.count_of(step) }
-      position == list or not step.kind.has_result() or @scratch.has_delivered(step, items)
+  @counted_list() is some(list)
+    and count < @scratch.slot_of(list, 0).count
+    and @scratch.has_stored_due(list, 0, 0, count * list.bytes.size)
+    and every position, step in @steps() {
+      items = if step.is_inside(list) { count } else { @scratch.count_of(step) }
+      @counted() == position or not step.kind.has_result() or @scratch.has_delivered(step, items)
     }
 }
 
-spec fn Request.step_named(self, name: Name, item: Int) -> Step? {
+spec fn Request.counted(self) -> Int? {
   plan = @table.plans.get(@call) else return none
-  position = plan.position_of(name, @scratch.picks, item) else return none
-  plan.steps.get(position)
+  plan.counted_for(@scratch.picks)?.position
+}
+
+// The list of structures whose items the call's result counts.
+spec fn Request.counted_list(self) -> Step? {
+  position = @counted() else return none
+  step = @steps().get(position) else return none
+  if step.kind is :structure_list(_, _, _) { step } else { none }
+}
+
+// This step is the counted list, or is inside it.
+spec fn Request.counts_items_of(self, position: Int) -> Bool {
+  @counted_list() is some(list)
+    and @steps().get(position) is some(step)
+    and (@counted() == position or step.is_inside(list))
+}
+
+spec fn Request.position_of(self, name: Name, item: Int) -> Int? {
+  plan = @table.plans.get(@call) else return none
+  plan.position_of(name, @scratch.picks, item)
+}
+
+spec fn Request.step_named(self, name: Name, item: Int) -> Step? {
+  position = @position_of(name, item) else return none
+  @steps().get(position)
 }
 
 inline fn Request.plan(self) -> read Plan<Op, Name> {

@@ -14,7 +14,9 @@ import ./core/copying {
 }
 import ./cursor { Cursor, address_at, is_inside, is_run_at, total_size }
 import ./core/kinds { Pieces, Sizing }
-import ./core/layout { Cell, Footprint, Step, have_marks, is_laid_out, part_of, registers_size }
+import ./core/layout {
+  Cell, Footprint, Step, have_marks, is_counted, is_laid_out, part_of, registers_size,
+}
 import ./core/marks { Marks }
 import ./core/numbers { load_word }
 import ./core/slips { slip }
@@ -410,13 +412,16 @@ internal inline fn Scratch.mark_changed(edit self, step: Step, item: Size) {
   }
 }
 
-// Copies back what the handler has filled in or marked, and stops at the first missing page.
+// Copies back what the handler has filled in or marked, apart from what the call's result counts,
+// and stops at the first missing page.
 internal fn Scratch.deliver_all<M: UserMemory>(
   self,
   edit memory: M,
   steps: [Step],
   results: [Size],
+  counted: Size?,
 ) -> Shortfall? {
+  proved require (counted else -1) < steps.size
   proved require @suits(steps) and @is_ready(steps) and have_marks(steps, @marks.size())
   proved require every position in results {
     position < steps.size and steps[position].is_pointer()
@@ -424,14 +429,21 @@ internal fn Scratch.deliver_all<M: UserMemory>(
 
   claim never panics
   claim if result is some(Shortfall { step: position, item, copied, finished_items }) {
-    results.has(position) and @fell_short(steps[position], item, copied) and finished_items is none
+    results.has(position)
+      and not is_counted(steps, position, counted)
+      and @fell_short(steps[position], item, copied)
+      and finished_items is none
   } else {
-    every position in results { @has_delivered(steps[position], @count_of(steps[position])) }
+    every position in results {
+      is_counted(steps, position, counted)
+        or @has_delivered(steps[position], @count_of(steps[position]))
+    }
   }
 
   claim before store(_, address, part) { is_in_user_space(address, part.size, @user_end) }
 
   for position in results {
+    if is_counted(steps, position, counted) { continue }
     step = steps[position]
     for item in 0..@occurrences(step) {
       invariant @has_delivered(step, item)
@@ -507,7 +519,12 @@ internal fn Scratch.deliver_items<M: UserMemory>(
 }
 
 // Copies one result back. If that meets a missing page, it returns the offset where it stopped.
-inline fn Scratch.deliver<M: UserMemory>(self, edit memory: M, step: Step, item: Size) -> Size? {
+internal inline fn Scratch.deliver<M: UserMemory>(
+  self,
+  edit memory: M,
+  step: Step,
+  item: Size,
+) -> Size? {
   proved require step.is_pointer() and @has_room_for(step, item) and @is_sound(step, item)
   proved require have_marks([step], @marks.size())
   claim never panics

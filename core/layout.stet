@@ -108,7 +108,14 @@ pub fn least_size(steps: [Step], structure: Size, oldest: Size, conditions: [Con
 }
 
 // Says whether this argument is in the items of that list of structures, at any depth.
-pub fn Step.is_inside(self, list: Step) -> Bool { @list?.slot == list.slot }
+pub fn Step.is_inside(self, list: Step) -> Bool {
+  list.kind is :structure_list(_, _, _) and @list?.slot == list.slot
+}
+
+// Says whether a step is the one that the call's result counts, or is in that one's items.
+pub inline fn is_counted(steps: [Step], position: Size, counted: Size?) -> Bool {
+  counted is some(at) and (position == at or steps[position].is_inside(steps[at]))
+}
 
 // Everything that a call's steps use fits in lists of these sizes, and each pointer's parts of the
 // scratch area come after all that the earlier steps use. So fetching one can't disturb another.

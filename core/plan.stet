@@ -17,13 +17,13 @@ pub type Plan<Op: Plain, Name: Plain + Equal> {
   pub readonly names: List<Name> = [],
   pub readonly steps: List<Step> = [],
   pub readonly choices: List<Choice> = [],
-  pub readonly case_ops: Map<Size, Op> = Map(),  // By the step that opens the case.
   pub readonly results: List<Size> = [],  // The steps to look at after the handler, in order.
-  pub readonly counted: Size? = none,  // The step whose bytes or items the call's result counts.
-
-  // A counted list isn't among `results`, and nor are these, which are looked at for each item.
-  pub readonly item_results: List<Size> = [],
+  pub readonly counted: Counted? = none,
   pub readonly footprint: Footprint = Footprint {},
+
+  // What replaces `op` and `counted`, by the step that opens the case.
+  pub readonly case_ops: Map<Size, Op> = Map(),
+  pub readonly case_counts: Map<Size, Counted> = Map(),
 }
   claim @names.size == @steps.size
   claim every position, step in @steps {
@@ -35,26 +35,21 @@ pub type Plan<Op: Plain, Name: Plain + Equal> {
   }
   claim is_laid_out(@steps, @footprint.bytes, @footprint.spans, @footprint.slots)
   claim have_marks(@steps, @footprint.marks)
-  claim (@counted else -1) < @steps.size
-  claim every position in @results {
-    position < @steps.size and @steps[position].is_pointer() and not @counts_items_of(position)
-  }
-  claim every position in @item_results {
-    position < @steps.size
-      and @steps[position].is_pointer()
-      and @counted_list() is some(list)
-      and @steps[position].is_inside(@steps[list])
-  }
-  claim every position, step in @steps {
-    not step.kind.has_result()
-      or @results.has(position)
-      or @item_results.has(position)
-      or @counted_list() == position
-  }
+  claim every position in @results { position < @steps.size and @steps[position].is_pointer() }
+  claim every position, step in @steps { not step.kind.has_result() or @results.has(position) }
+
+// The step whose bytes or items a call's result counts. If it's a list, what its items point to is
+// among `results[first_result..end_of_results]`.
+pub data Counted { position: Size, first_result: Size, end_of_results: Size }
 
 // Returns the operation of a call that made these picks.
 pub inline fn Plan.op_for(self, picks: [Size]) -> Op {
   if @case_ops.is_empty() { @op } else { @last_given(@case_ops, picks) else @op }
+}
+
+// Returns what the result counts, in a call that made these picks.
+pub inline fn Plan.counted_for(self, picks: [Size]) -> Counted? {
+  if @case_counts.is_empty() { @counted } else { @last_given(@case_counts, picks) else @counted }
 }
 
 // Returns what's given by the last chosen case that gives anything.
@@ -113,17 +108,6 @@ fn Plan.find_visible(self, name: Name, conditions: [Condition]) -> Size? {
   none
 }
 
-// Returns the position of the list of structures whose items the call's result counts.
-pub fn Plan.counted_list(self) -> Size? {
-  position = try @counted
-  if @steps[position].kind is :structure_list(_, _, _) { position } else { none }
-}
-
-// This step is the counted list, or is inside it.
-pub spec fn Plan.counts_items_of(self, position: Int) -> Bool {
-  @counted_list() is some(list) and (position == list or @steps[position].is_inside(@steps[list]))
-}
-
 // Looking up each argument's name finds a step that says what its description does, and so does
 // looking up each of its fields.
 pub spec fn Plan.has_steps_for(self, arguments: [Argument<Name>], holder: Int?) -> Bool {
@@ -179,6 +163,9 @@ type Planner<Op: Plain, Name: Plain + Equal> {
   plan: Plan<Op, Name>,
   case_ops: List<Op>,
   max_scratch: Size,
+
+  // What each case counts. That may be a later argument, so it's only looked up at the end.
+  case_counts: Map<Size, Name> = Map(),
 }
 
 pub fn plan_call<Op: Plain, Name: Plain + Equal>(
@@ -190,11 +177,9 @@ pub fn plan_call<Op: Plain, Name: Plain + Equal>(
     identical(result.op, call.op) and result.has_steps_for(call.arguments, holder: none)
   }
 
-  // The counted argument is the one that the call names, and is copied back last.
+  // The counted argument is the one that the call names.
   claim if succeeds and call.counts is some(name) {
-    result.counted is not none
-      and result.counted == result.names.find(name)
-      and (result.counted == result.results.last() or result.counted == result.counted_list())
+    result.counted is some(counted) and result.names.get(counted.position) == name
   }
 
   claim if succeeds and call.counts is none { result.counted is none }
@@ -209,15 +194,20 @@ pub fn plan_call<Op: Plain, Name: Plain + Equal>(
     fail Mistake<Name> { call: call.number, argument: flaw.argument, problem: flaw.problem }
   }
 
-  spec complete = planner.plan
+  var plan = take planner.plan
+  spec complete = plan
   if call.counts is some(name) {
-    planner.mark_counted(name) catch problem {
-      fail Mistake<Name> { call: call.number, argument: name, problem }
-    }
+    plan.counted = plan.find_counted(name, conditions: [])
+      else fail Mistake<Name> { call: call.number, argument: name, problem: :not_countable }
   }
 
-  proof steps_are_kept(complete, planner.plan, call.arguments, holder: none)
-  planner.plan
+  for case, name in planner.case_counts {
+    plan.case_counts[case] = plan.find_counted(name, plan.steps[case].conditions)
+      else fail Mistake<Name> { call: call.number, argument: name, problem: :not_countable }
+  }
+
+  proof steps_are_kept(complete, plan, call.arguments, holder: none)
+  plan
 }
 
 data Flaw<Name: Plain> { argument: Name, problem: Problem }
@@ -225,8 +215,7 @@ data Flaw<Name: Plain> { argument: Name, problem: Problem }
 // A structure's fields come straight after it, so they're checked in its copy.
 fn Planner.add_all(edit self, arguments: [Argument<Name>], holder: Size?, conditions: [Condition])
     fails Flaw<Name> {
-  proved require (holder else -1) < @plan.steps.size and @plan.counted is none
-  claim @plan.counted is none
+  proved require (holder else -1) < @plan.steps.size
   claim @plan.extends(old @plan)
   claim if succeeds and conditions.is_empty() { @plan.has_steps_for(arguments, holder) }
 
@@ -316,8 +305,12 @@ fn Planner.open_case(
     (name, step.slot) = (@plan.names[position], @plan.steps[position].slot)
   }
 
+  if step.list is not none and (case.op is not none or case.counts is not none) {
+    fail :not_for_an_item
+  }
+
+  if case.counts is some(counted) { @case_counts[@plan.steps.size] = counted }
   if case.op is some(listed) {
-    if step.list is not none { fail :not_for_an_item }
     @plan.case_ops[@plan.steps.size] = @case_ops.get(listed.position) else fail :op_of_other_call
   }
 
@@ -332,7 +325,7 @@ fn Planner.bare_step(self, kind: Kind, holder: Size?, conditions: [Condition]) -
 
 fn Planner.add(edit self, argument: Argument<Name>, holder: Size?, conditions: [Condition])
     fails Problem {
-  proved require (holder else -1) < @plan.steps.size and @plan.counted is none
+  proved require (holder else -1) < @plan.steps.size
   claim @plan.extends(old @plan)
   claim if succeeds and conditions.is_empty() {
     @plan.names.find(argument.name) == old @plan.steps.size
@@ -489,24 +482,21 @@ fn grown(total: Size, size: Int, copies: Size) -> Size fails Problem {
   Size.of(i128(total) + i128(size) * copies) else fail :scratch_too_small
 }
 
-// The counted argument comes last. A program takes a short count for success, so it must only get
-// one if all of its other results have arrived.
-fn Planner.mark_counted(edit self, name: Name) fails Problem {
-  proved require @plan.counted is none
+// Returns none unless a result can count the argument that this name means inside these cases.
+fn Plan.find_counted(self, name: Name, conditions: [Condition]) -> Counted? {
+  position = try @find_visible(name, conditions)
+  step = @steps[position]
+  is_countable =
+    step.kind is :buffer(_, :output | :both, _) | :stream(_, _) | :structure_list(_, _, _)
+  if not is_countable or step.list is not none { return none }
 
-  position = @plan.find_visible(name, []) else fail :not_countable
-  step = @plan.steps[position]
-  if step.list is not none { fail :not_countable }
+  last = @results.find_last_where(other => @is_in_list(other, step))
+    else return Counted { position, first_result: 0, end_of_results: 0 }
+  first_result = @results[..last].find_where(other => @is_in_list(other, step)) else last
+  Counted { position, first_result, end_of_results: last + 1 }
+}
 
-  var results = @plan.results.filter(other => other != position), item_results = List<Size>()
-  match step.kind {
-    :buffer(_, :output | :both, _) | :stream(_, _) => results.push(position)
-    :structure_list(_, _, _) => {
-      item_results = results.filter(other => @plan.steps[other].is_inside(step))
-      results.retain(other => not @plan.steps[other].is_inside(step))
-    }
-    else => fail :not_countable
-  }
-
-  @plan = Plan { ..@plan, results, item_results, counted: position }
+// A list in another case may have the same slot, so that alone doesn't say.
+fn Plan.is_in_list(self, position: Size, list: Step) -> Bool {
+  @steps[position].is_inside(list) and not diverge(@steps[position].conditions, list.conditions)
 }
