@@ -163,6 +163,7 @@ type Planner<Op: Plain, Name: Plain + Equal> {
   plan: Plan<Op, Name>,
   case_ops: List<Op>,
   max_scratch: Size,
+  used: Footprint = Footprint {},  // The scratch space that the next step has to keep clear of.
 
   // What each case counts. That may be a later argument, so it's only looked up at the end.
   case_counts: Map<Size, Name> = Map(),
@@ -247,8 +248,11 @@ fn Planner.add_choice(
     fail Flaw { argument: choice.name, problem }
   }
 
-  var starts = List<Size>()
+  // Outside a list only one case is chosen, so they all begin at the same place.
+  before_cases = @used
+  var starts = List<Size>(), after_cases = @used
   for case in choice.cases {
+    if not chooser.is_per_item { @used = before_cases }
     start = @plan.steps.size
     inside = conditions + [Condition { chooser, case: start }]
     @open_case(case, choice.name, holder, inside) catch problem {
@@ -257,8 +261,10 @@ fn Planner.add_choice(
 
     @add_all(case.arguments, holder, inside)
     starts.push(start)
+    after_cases = after_cases.union(@used)
   }
 
+  @used = after_cases
   @plan.choices[chooser.choice] = tabulate(
     selection, selector, choice.cases, starts,
   ) catch problem {
@@ -280,9 +286,9 @@ fn Planner.open_choice(
   may_be_left_out = number.holder is some(outer)
     and number.cell.offset - @plan.steps[outer].bytes.offset >= @supplied_size(outer, conditions)
 
-  pick = @plan.footprint.picks
+  pick = @used.picks
   chooser = Chooser { choice: @plan.choices.size, pick, is_per_item: step.list is not none }
-  @grow_to(Footprint { ..@plan.footprint, picks: grown(pick, 1, step.copies()) })
+  @grow_to(Footprint { ..@used, picks: grown(pick, 1, step.copies()) })
   (step.length, step.chooser) = (number.cell, chooser)
   @plan.choices.push(Choice {})
   @push(choice.name, step)
@@ -354,9 +360,7 @@ fn Planner.step_for(self, argument: Argument<Name>, holder: Size?, conditions: [
     fails Problem {
   proved require (holder else -1) < @plan.steps.size
   claim if succeeds { result.has_holder_in(@plan.steps, @plan.steps.size) }
-  claim if succeeds {
-    result.reads_within(@plan.footprint.bytes, @plan.footprint.slots)
-  }
+  claim if succeeds { result.reads_within(@used.bytes, @used.slots) }
 
   if argument.place.is_register != (holder is none) { fail :misplaced }
   var step = Step {
@@ -456,7 +460,7 @@ fn Planner.earlier_number(self, name: Name, conditions: [Condition]) -> (Step, N
 
 // Gives a pointer its slot and its parts of the other two lists, for each item that it may be in.
 fn Planner.reserve(edit self, edit step: Step, bytes: Int = 0, spans: Size = 0) fails Problem {
-  before = @plan.footprint
+  before = @used
   end = grown(before.bytes, bytes, step.copies())
   after = Footprint {
     ..before,
@@ -474,7 +478,8 @@ fn Planner.reserve(edit self, edit step: Step, bytes: Int = 0, spans: Size = 0) 
 
 fn Planner.grow_to(edit self, footprint: Footprint) fails Problem {
   if footprint.size() > @max_scratch { fail :scratch_too_small }
-  @plan.footprint = footprint
+  @used = footprint
+  @plan.footprint = @plan.footprint.union(footprint)
 }
 
 fn grown(total: Size, size: Int, copies: Size) -> Size fails Problem {
