@@ -19,53 +19,13 @@ pub data Call<Op: Plain, Name: Plain> {
   // items point to, the program gets a short count. For any other, it gets EFAULT.
   counts: Name? = none,
 
-  // The operations that its cases give. `Call.new` fills this in, for just these arguments.
+  // The operations that its cases give. `call_with_ops` fills this in, for just these arguments.
   case_ops: List<Op> = [],
-}
-
-// Makes a call whose cases may give their own operations. Write it as `Call(number: 16, …)`.
-pub fn Call.new(
-  number: u64,
-  op: Op,
-  arguments: [Argument<Name, Op>],
-  counts: Name? = none,
-) -> Call<Op, Name> {
-  var case_ops = List<Op>()
-  listed = list_ops(arguments, edit case_ops)
-  Call { number, op, arguments: listed, counts, case_ops }
 }
 
 // Stands for one of a call's `case_ops`, so that a description needn't name the type of the
 // operations unless it gives one.
 pub type ListedOp { internal position: Size }
-
-fn list_ops<Name: Plain, Op: Plain>(
-  arguments: [Argument<Name, Op>],
-  edit ops: List<Op>,
-) -> List<Argument<Name>> {
-  var listed = List<Argument<Name>>()
-  for argument in arguments {
-    var cases = List<Case<Name>>()
-    for case in argument.cases {
-      op = case.op.map(_ => ListedOp { position: ops.size })
-      if case.op is some(given) { ops.push(given) }
-      Case { values, counts, least_size, .. } = case
-      cases.push(Case {
-        values,
-        arguments: list_ops(case.arguments, edit ops),
-        op,
-        counts,
-        least_size,
-      })
-    }
-
-    Argument { name, place, kind, length, may_be_null, .. } = argument
-    fields = list_ops(argument.fields, edit ops)
-    listed.push(Argument { name, place, kind, length, fields, cases, may_be_null })
-  }
-
-  listed
-}
 
 // A choice has its selector's name, and no place of its own.
 pub type Argument<Name: Plain, Op: Plain = ListedOp> {
@@ -264,7 +224,7 @@ pub data Case<Name: Plain, Op: Plain = ListedOp> {
   arguments: List<Argument<Name, Op>> = [],
 
   // Outside any list, these replace the call's. If several chosen cases give one, the last in the
-  // table wins. A call whose cases give operations has to be made by `Call.new`.
+  // table wins. A call whose cases give operations has to be made by `call_with_ops`.
   op: Op? = none,
   counts: Name? = none,
 

@@ -5,12 +5,13 @@ pub module
 
 part request
 
-import ./arguments { Call }
+import ./arguments { Argument, Call }
 import ./core/allowed { Fetched, signed_value }
 import ./core/choices { meets }
 import ./core/copying { is_in_user_space }
 import ./cursor { address_at, is_run_at }
 import ./core/layout { Footprint, Step, part_of }
+import ./core/listed_ops { list_ops }
 import ./core/numbers { sign_extend, store_word }
 import ./core/plan { Counted, Plan, plan_call }
 import ./scratch { Objection, Scratch, Shortfall, Slot, is_in_item, stays_ready }
@@ -25,6 +26,18 @@ pub data Options {
   convention: Convention = x86_64,
   user_end: Address = 1 << 47,  // The first address that's above user space.
   max_scratch: Size = 4096,     // A table is refused if its calls could need more bytes.
+}
+
+// Makes a row of the table, for a call whose cases give their own operations.
+pub fn call_with_ops<Op: Plain, Name: Plain>(
+  number: u64,
+  op: Op,
+  arguments: [Argument<Name, Op>],
+  counts: Name? = none,
+) -> Call<Op, Name> {
+  var case_ops = List<Op>()
+  listed = list_ops(arguments, edit case_ops)
+  Call { number, op, arguments: listed, counts, case_ops }
 }
 
 // A kernel's calls, checked and laid out once. Copies of a table share its memory.
@@ -138,7 +151,7 @@ inline fn Request.serve<Op: Plain, Name: Plain + Equal, M: UserMemory, E>(
   @deliver(edit memory, value)
 }
 
-fn Request.fetch<Op: Plain, Name: Plain + Equal, M: UserMemory>(
+inline fn Request.fetch<Op: Plain, Name: Plain + Equal, M: UserMemory>(
   edit self,
   call: Size,
   edit memory: M,
@@ -149,19 +162,29 @@ fn Request.fetch<Op: Plain, Name: Plain + Equal, M: UserMemory>(
   claim if result is none { @is_allowed() and @is_unmarked() }
 
   plan = @table.plans[call]
-  if plan.footprint.marks > 0 { @scratch.marks.clear(plan.footprint.marks) }
   objection = @scratch.fetch_all(edit memory, plan.steps, plan.choices)
   @call = if objection is none { call } else { no_call }
-  Objection { step, item, reason } = try objection
-  var refusal = Refusal { argument: plan.names[step], item, reason }
-  if plan.steps[step].kind is :choice(_) {
-    refusal.choice_error = plan.choices[plan.steps[step].chooser.choice].error_number
+  refusal_for(try objection, plan)
+}
+
+fn refusal_for<Op: Plain, Name: Plain + Equal>(
+  objection: Objection,
+  plan: Plan<Op, Name>,
+) -> Refusal<Name> {
+  Objection { step: position, item, reason } = objection
+  step = plan.steps[position]
+  var refusal = Refusal { argument: plan.names[position], item, reason }
+  if step.kind is :choice(_) {
+    refusal.choice_error = plan.choices[step.chooser.choice].error_number
+
+    // The items of a list may all choose by one selector that's outside it.
+    if step.length.stride == 0 { refusal.item = 0 }
   }
 
   refusal
 }
 
-fn Request.deliver<Op: Plain, Name: Plain + Equal, M: UserMemory>(
+inline fn Request.deliver<Op: Plain, Name: Plain + Equal, M: UserMemory>(
   self,
   edit memory: M,
   value: Int,
@@ -197,11 +220,19 @@ fn Request.deliver<Op: Plain, Name: Plain + Equal, M: UserMemory>(
       }
   }
 
+  plan = @plan()
+  if plan.results.is_empty() { return :done(value) }
+
   // The counted argument comes last. A program takes a short count for success, so it must only get
   // one if all of its other results have arrived.
-  plan = @plan()
   counted = plan.counted_for(@scratch.picks)
-  shortfall = @scratch.deliver_all(edit memory, plan.steps, plan.results, counted?.position) else {
+  shortfall = @scratch.deliver_all(
+    edit memory,
+    plan.steps,
+    plan.choices,
+    plan.results,
+    counted?.position,
+  ) else {
     @deliver_counted(edit memory, counted else return :done(value)) else return :done(value)
   }
 
@@ -215,7 +246,7 @@ fn Request.deliver<Op: Plain, Name: Plain + Equal, M: UserMemory>(
   })
 }
 
-fn Request.deliver_counted<Op: Plain, Name: Plain + Equal, M: UserMemory>(
+inline fn Request.deliver_counted<Op: Plain, Name: Plain + Equal, M: UserMemory>(
   self,
   edit memory: M,
   counted: Counted,
@@ -223,8 +254,15 @@ fn Request.deliver_counted<Op: Plain, Name: Plain + Equal, M: UserMemory>(
   plan = @plan()
   step = plan.steps[counted.position]
   if step.kind is :structure_list(_, _, _) {
-    inside = plan.results[counted.first_result..counted.end_of_results]
-    return @scratch.deliver_items(edit memory, plan.steps, counted.position, inside)
+    return @scratch.deliver_items(
+      edit memory,
+      plan.steps,
+      plan.choices,
+      plan.results,
+      counted.position,
+      counted.first_result,
+      counted.end_of_results,
+    )
   }
 
   Shortfall { step: counted.position, item: 0, copied: try @scratch.deliver(edit memory, step, 0) }

@@ -135,7 +135,7 @@ inline fn Request.plan(self) -> read Plan<Op, Name> {
 }
 
 // Returns the operation of the last chosen case that gives one, or else the call's own.
-pub fn Request.op(self) -> Op { @plan().op_for(@scratch.picks) }
+pub inline fn Request.op(self) -> Op { @plan().op_for(@scratch.picks) }
 
 // Says whether the call has an argument of this name, or this item does if it's inside a list. One
 // that's in a case is only there if that case was chosen.

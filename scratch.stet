@@ -19,6 +19,7 @@ import ./core/layout {
 }
 import ./core/marks { Marks }
 import ./core/numbers { load_word }
+import ./core/skipping { Items, result_after, step_after }
 import ./core/slips { slip }
 import ./core/strings { copy_string, copy_strings }
 import ./core/traffic {
@@ -73,7 +74,7 @@ internal fn Scratch.word(self, cell: Cell, item: Size) -> u64 {
 
 // Says whether the call, or this item of its list, chose each case that a step is inside.
 internal inline fn Scratch.is_chosen(self, step: Step, item: Size) -> Bool {
-  are_met(step.conditions, @picks, item)
+  step.conditions.is_empty() or are_met(step.conditions, @picks, item)
 }
 
 // Returns how many times an argument occurs in this call, if its case is always chosen.
@@ -91,7 +92,7 @@ internal fn Scratch.copy_registers(edit self, saved: [u64], convention: Conventi
 }
 
 // Copies and checks each argument in turn, and stops at the first that's bad.
-internal fn Scratch.fetch_all<M: UserMemory>(
+internal inline fn Scratch.fetch_all<M: UserMemory>(
   edit self,
   edit memory: M,
   steps: [Step],
@@ -109,48 +110,43 @@ internal fn Scratch.fetch_all<M: UserMemory>(
   claim never uses load except [Scratch.follow]
   claim before Scratch.follow(_, _, step, item) { has_only_followed_below(step.slot + item) }
 
-  for position, step in steps {
-    // What has been checked stays good, since each step only writes to later parts of the scratch
-    // area.
-    invariant @has_allowed(steps[..position])
-    invariant every later in steps[position..] {
-      not later.is_pointer() or has_only_followed_below(later.slot)
+  var position: Size = 0
+  while position < steps.size {
+    step = steps[position]
+
+    // Most steps are outside any list, and setting up a loop costs more than checking a number.
+    if step.list is none {
+      @take_step(edit memory, step, 0, choices) catch reason {
+        return Objection { step: position, item: 0, reason }
+      }
+    } else if @take_step_in_items(edit memory, step, choices) is some((item, reason)) {
+      return Objection { step: position, item, reason }
     }
 
-    proof count_is_limited(self, steps, position)
-    count = @occurrences(step)
+    position = step_after(steps, choices, @picks, position, Items { count: @occurrences(step) })
+  }
 
-    // Most arguments are numbers, so they get a loop of their own that makes no calls.
-    if step.kind is :number(rule) {
-      for item in 0..count {
-        invariant @has_allowed_items(step, item)
+  none
+}
 
-        if not @is_chosen(step, item) { continue }
-        reason = rule.objection(@word(step.cell, item), step.cell.width) else continue
-        return Objection { step: position, item, reason }
-      }
-    } else if step.kind is :choice(_) {
-      if @choose(step, choices[step.chooser.choice]) is some(item) {
-        return Objection { step: position, item, reason: :unknown_case }
-      }
-    } else if step.kind is :case(least_size) {
-      if least_size is some(least) and @find_shorter(step, least) is some(item) {
-        return Objection { step: position, item, reason: :too_small }
-      }
-    } else {
-      for item in 0..count {
-        invariant @has_allowed(steps[..position]) and @has_allowed_items(step, item)
-        invariant @count_of(step) == count
-        invariant has_only_followed_below(step.slot + item)
+// Returns the first item in which a step finds something wrong, and what that is.
+fn Scratch.take_step_in_items<M: UserMemory>(
+  edit self,
+  edit memory: M,
+  step: Step,
+  choices: [Choice],
+) -> (Size, Reason)? {
+  count = @occurrences(step)
 
-        if not @is_chosen(step, item) { continue }
-        spec before = self
-        @follow(edit memory, step, item) catch reason {
-          return Objection { step: position, item, reason }
-        }
-
-        proof allowed_are_kept(before, self, steps, position, item)
-      }
+  // Most fields are numbers outside any case, so they get a loop of their own that makes no calls.
+  if step.kind is :number(rule) and step.conditions.is_empty() {
+    for item in 0..count {
+      reason = rule.objection(@word(step.cell, item), step.cell.width) else continue
+      return (item, reason)
+    }
+  } else {
+    for item in 0..count {
+      @take_step(edit memory, step, item, choices) catch reason { return (item, reason) }
     }
   }
 
@@ -162,29 +158,41 @@ spec fn has_only_followed_below(slot: Int) -> Bool {
     and every Scratch.follow(_, _, step, item) returned _ { step.slot + item < slot }
 }
 
-// Picks a case for each item that has this choice. If no case takes a selector, it returns that
-// selector's item.
-fn Scratch.choose(edit self, step: Step, choice: Choice) -> Size? {
-  for item in 0..@occurrences(step) {
-    if not @is_chosen(step, item) { continue }
-    @picks[step.chooser.pick + item] = choice.case_for(@word(step.length, item)) else {
-      is_selector_in_list = step.length.stride > 0
-      return if is_selector_in_list { item } else { 0 }
+// Checks a number, makes a choice, opens a case or follows a pointer, if this item has the step.
+inline fn Scratch.take_step<M: UserMemory>(
+  edit self,
+  edit memory: M,
+  step: Step,
+  item: Size,
+  choices: [Choice],
+) fails Reason {
+  if not @is_chosen(step, item) { return }
+  match step.kind {
+    :number(rule) => {
+      if rule.objection(@word(step.cell, item), step.cell.width) is some(reason) { fail reason }
+    }
+    :choice(_) => {
+      selector = @word(step.length, item)
+      @picks[step.chooser.pick + item] =
+        choices[step.chooser.choice].case_for(selector) else fail :unknown_case
+    }
+    :case(none) => {}
+    :case(some(least_size)) => {
+      structure = @slots[step.slot + item]
+      if not structure.is_null and structure.size < least_size { fail :too_small }
+    }
+    else => {
+      @follow(edit memory, step, item)
+      if step.kind.has_marks() { @unmark(step, item) }
     }
   }
-
-  none
 }
 
-// Returns the first item that chose this case, and whose structure is too short for it.
-fn Scratch.find_shorter(self, step: Step, least_size: Size) -> Size? {
-  for item in 0..@occurrences(step) {
-    if not @is_chosen(step, item) { continue }
-    slot = @slots[step.slot + item]
-    if not slot.is_null and slot.size < least_size { return item }
-  }
-
-  none
+// Forgets what an earlier call's handler changed in this item's bytes.
+fn Scratch.unmark(edit self, step: Step, item: Size) {
+  records = if step.kind is :structure_list(_, max_count, _) { max_count } else { 1 }
+  start = step.bytes.offset + item * step.bytes.size
+  @marks.clear(start, start + records * step.bytes.size)
 }
 
 // Fetches what a pointer leads to.
@@ -245,7 +253,7 @@ fn Scratch.follow<M: UserMemory>(edit self, edit memory: M, step: Step, item: Si
   }
 }
 
-fn Scratch.fetch_structure<M: UserMemory>(
+inline fn Scratch.fetch_structure<M: UserMemory>(
   edit self,
   edit memory: M,
   step: Step,
@@ -418,6 +426,7 @@ internal fn Scratch.deliver_all<M: UserMemory>(
   self,
   edit memory: M,
   steps: [Step],
+  choices: [Choice],
   results: [Size],
   counted: Size?,
 ) -> Shortfall? {
@@ -442,16 +451,20 @@ internal fn Scratch.deliver_all<M: UserMemory>(
 
   claim before store(_, address, part) { is_in_user_space(address, part.size, @user_end) }
 
-  for position in results {
-    if is_counted(steps, position, counted) { continue }
+  var at: Size = 0
+  while at < results.size {
+    position = results[at]
     step = steps[position]
-    for item in 0..@occurrences(step) {
-      invariant @has_delivered(step, item)
-
-      if not @is_chosen(step, item) { continue }
-      copied = @deliver(edit memory, step, item) else continue
-      return Shortfall { step: position, item, copied }
+    count = @occurrences(step)
+    if step.is_pointer() and not is_counted(steps, position, counted) {
+      for item in 0..count {
+        if not @is_chosen(step, item) { continue }
+        copied = @deliver(edit memory, step, item) else continue
+        return Shortfall { step: position, item, copied }
+      }
     }
+
+    at = result_after(steps, choices, results, @picks, at, Items { count })
   }
 
   none
@@ -463,18 +476,17 @@ internal fn Scratch.deliver_items<M: UserMemory>(
   self,
   edit memory: M,
   steps: [Step],
+  choices: [Choice],
+  results: [Size],
   list_position: Size,
-  item_results: [Size],
+  first_result: Size,
+  end_of_results: Size,
 ) -> Shortfall? {
   proved require @suits(steps) and @is_ready(steps) and have_marks(steps, @marks.size())
   proved require list_position < steps.size
     and steps[list_position].kind is :structure_list(_, _, _)
-  proved require every position in item_results {
-    position < steps.size
-      and steps[position].is_pointer()
-      and steps[position].is_inside(steps[list_position])
-  }
 
+  spec item_results = results[first_result..end_of_results]
   spec counted = steps[list_position]
 
   claim never panics
@@ -495,7 +507,7 @@ internal fn Scratch.deliver_items<M: UserMemory>(
   size = list.bytes.size
 
   // Items that take no scratch space have no results, and there may be too many to visit.
-  if size == 0 and item_results.is_empty() { return none }
+  if size == 0 and end_of_results == 0 { return none }
 
   for item in 0..@slots[list.slot].count {
     invariant @has_finished(steps, list, item_results, item)
@@ -504,14 +516,16 @@ internal fn Scratch.deliver_items<M: UserMemory>(
       return Shortfall { step: list_position, item: 0, copied, finished_items: item }
     }
 
-    for at, position in item_results {
-      invariant every earlier in item_results[..at] {
-        not @has(steps[earlier], item) or @was_delivered(steps[earlier], item)
+    var at = first_result
+    while at < end_of_results {
+      position = results[at]
+      step = steps[position]
+      is_due = step.is_pointer() and step.is_inside(list) and @is_chosen(step, item)
+      if is_due and @deliver(edit memory, step, item) is some(copied) {
+        return Shortfall { step: position, item, copied, finished_items: item }
       }
 
-      if not @is_chosen(steps[position], item) { continue }
-      copied = @deliver(edit memory, steps[position], item) else continue
-      return Shortfall { step: position, item, copied, finished_items: item }
+      at = result_after(steps, choices, results, @picks, at, Items { start: item })
     }
   }
 
@@ -647,7 +661,7 @@ inline fn Scratch.deliver_filled<M: UserMemory>(
   start = step.bytes.offset + item * step.bytes.size
   var cursor = Cursor()
   _ = cursor.write(edit memory, spans, @bytes[start..start + slot.filled])
-  if step.kind is :structure(_, _, _) {
+  if step.kind is :structure(_, _, _) and cursor.moved < slot.size {
     cursor.write_zeros(edit memory, spans, slot.size - cursor.moved)
   }
 

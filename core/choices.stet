@@ -9,6 +9,7 @@ pub data Choice {
   cases: Map<u64, Size> = Map(),
   fallback: Size? = none,
   error_number: ErrorNumber = Reason.unknown_case.error_number,
+  end: Size = 0,  // The position of the first step after its cases.
 }
 
 pub fn Choice.case_for(self, word: u64) -> Size? { @cases.get(word & @mask) else @fallback }
@@ -18,7 +19,7 @@ pub fn Choice.case_for(self, word: u64) -> Size? { @cases.get(word & @mask) else
 // follow.
 pub data Chooser { choice: Size = 0, pick: Size = 0, is_per_item: Bool = false }
 
-pub fn Chooser.picked(self, picks: [Size], item: Size) -> Size? {
+pub fn Chooser.picked(self, picks: [Size], item: Int) -> Size? {
   claim result == @case_in(picks, item)
 
   picks.get(if @is_per_item { @pick + item } else { @pick })
@@ -32,7 +33,7 @@ pub spec fn Chooser.case_in(self, picks: [Size], item: Int) -> Size? {
 pub data Condition { chooser: Chooser, case: Size }
 
 // Says whether each of these cases was chosen, by the call or by this item of its list.
-pub inline fn are_met(conditions: [Condition], picks: [Size], item: Size) -> Bool {
+pub fn are_met(conditions: [Condition], picks: [Size], item: Int) -> Bool {
   claim result == meets(picks, conditions, item)
 
   conditions.all(condition => condition.chooser.picked(picks, item) == condition.case)

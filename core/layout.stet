@@ -78,7 +78,8 @@ pub data Step {
   slot: Size = 0,          // Inside a list, this is the first item's, and the others follow.
   bytes: Area = Area {},   // For a list of structures, this is its first item.
   spans: Area = Area {},
-  chooser: Chooser = Chooser {},
+  chooser: Chooser = Chooser {},  // A case has its choice's.
+  results_before: Size = 0,       // How many of the plan's `results` are earlier steps.
 }
 
 pub fn Step.is_argument(self) -> Bool { @kind is not :choice(_) | :case(_) }

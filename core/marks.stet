@@ -27,13 +27,14 @@ pub spec fn Marks.has(self, at: Int) -> Bool {
     and has_bit(@words[at / marks_per_word], at % marks_per_word)
 }
 
-// Removes the marks of at least the first `count` bytes.
-pub fn Marks.clear(edit self, count: Size) {
-  require count <= @size()
+// Removes the marks from `start` up to `end`, and perhaps some on either side.
+pub fn Marks.clear(edit self, start: Size, end: Size) {
+  require start <= end <= @size()
   claim @size() == (old self).size()
-  claim every at in 0..count { not @has(at) }
+  claim every at in start..end { not @has(at) }
+  claim every at: Int { (old self).has(at) or not @has(at) }
 
-  @words[..words_for(count)].fill(0)
+  @words[start / marks_per_word..words_for(end)].fill(0)
 }
 
 // Marks the bytes from `start` up to `end`.

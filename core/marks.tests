@@ -11,6 +11,6 @@ test "marks agree with a list of Bools" (ranges: List<(Position, Position)>, sta
     }
   }
 
-  marks.clear(200)
+  marks.clear(0, 200)
   expect marks.find(true, 0, 200) == 200
 }

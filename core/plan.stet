@@ -9,6 +9,7 @@ import ./layout { Area, Cell, Enclosure, Footprint, Step, have_marks, is_laid_ou
 import ./numbers { NumberRule }
 import ./omissions { is_split_from_length }
 import ./selectors { Selector, tabulate }
+import ./skipping { Items, step_after }
 
 // Each step has its argument's name at the same position in `names`. A choice's step is followed by
 // its cases, each of which begins with a step of its own. Those have the name that a refusal gives.
@@ -17,7 +18,7 @@ pub type Plan<Op: Plain, Name: Plain + Equal> {
   pub readonly names: List<Name> = [],
   pub readonly steps: List<Step> = [],
   pub readonly choices: List<Choice> = [],
-  pub readonly results: List<Size> = [],  // The steps to look at after the handler, in order.
+  pub readonly results: List<Size> = [],  // The steps that have a result or open a case.
   pub readonly counted: Counted? = none,
   pub readonly footprint: Footprint = Footprint {},
 
@@ -35,7 +36,7 @@ pub type Plan<Op: Plain, Name: Plain + Equal> {
   }
   claim is_laid_out(@steps, @footprint.bytes, @footprint.spans, @footprint.slots)
   claim have_marks(@steps, @footprint.marks)
-  claim every position in @results { position < @steps.size and @steps[position].is_pointer() }
+  claim every position in @results { position < @steps.size }
   claim every position, step in @steps { not step.kind.has_result() or @results.has(position) }
 
 // The step whose bytes or items a call's result counts. If it's a list, what its items point to is
@@ -58,11 +59,14 @@ fn Plan.last_given<Op: Plain, Name: Plain + Equal, T: Plain>(
   given: Map<Size, T>,
   picks: [Size],
 ) -> T? {
-  var last: T? = none
-  for position, step in @steps {
+  var last: T? = none, position: Size = 0
+  while position < @steps.size {
+    step = @steps[position]
     if step.kind is :case(_) and are_met(step.conditions, picks, 0) {
       last = given.get(position) else last
     }
+
+    position = step_after(@steps, @choices, picks, position, Items {})
   }
 
   last
@@ -76,10 +80,14 @@ pub inline fn Plan.find(self, name: Name, picks: [Size], item: Size) -> Size? {
 }
 
 fn Plan.find_chosen(self, name: Name, picks: [Size], item: Size) -> Size? {
-  for position, step in @steps {
+  var position: Size = 0
+  while position < @steps.size {
+    step = @steps[position]
     if @names[position] == name and step.is_argument() and are_met(step.conditions, picks, item) {
       return position
     }
+
+    position = step_after(@steps, @choices, picks, position, Items { start: item })
   }
 
   none
@@ -266,7 +274,11 @@ fn Planner.add_choice(
 
   @used = after_cases
   @plan.choices[chooser.choice] = tabulate(
-    selection, selector, choice.cases, starts,
+    selection,
+    selector,
+    choice.cases,
+    starts,
+    end: @plan.steps.size,
   ) catch problem {
     fail Flaw { argument: choice.name, problem }
   }
@@ -303,6 +315,7 @@ fn Planner.open_case(
   conditions: [Condition],
 ) fails Problem {
   var step = @bare_step(:case(case.least_size), holder, conditions), name = selector
+  step.chooser = conditions[conditions.size - 1].chooser
   if case.least_size is some(least) {
     position = holder else fail :bad_least_size
     :structure(_, :argument | :leading(_), versions) =
@@ -350,7 +363,8 @@ fn Planner.add(edit self, argument: Argument<Name>, holder: Size?, conditions: [
 }
 
 fn Planner.push(edit self, name: Name, take step: Step) {
-  if step.kind.has_result() { @plan.results.push(@plan.steps.size) }
+  step.results_before = @plan.results.size
+  if step.kind.has_result() or step.kind is :case(_) { @plan.results.push(@plan.steps.size) }
   @plan.names.push(name)
   @plan.steps.push(step)
 }

@@ -10,18 +10,21 @@ import ./numbers { NumberRule }
 // What a choice needs to know of the number that it chooses by.
 pub data Selector { rule: NumberRule, width: Width, may_be_left_out: Bool }
 
-// `starts` has the position of the step that opens each case.
+// `starts` has the position of the step that opens each case, and `end` is where the last case
+// ends.
 pub fn tabulate<Name: Plain>(
   selection: Selection,
   selector: Selector,
   cases: [Case<Name>],
   starts: [Size],
+  end: Size,
 ) -> Choice fails Problem {
   require starts.size == cases.size
 
   if cases.is_empty() { fail :no_case }
   var choice = Choice {
     error_number: ErrorNumber.of(selection.error_number) else fail :bad_error_number,
+    end,
   }
 
   if selection.mask is some(mask) {

@@ -1,6 +1,6 @@
 // A case may replace its call's operation.
 
-import callgate { Gate, Request, Table }
+import callgate { Gate, Request, Table, call_with_ops }
 import callgate/arguments {
   Argument, Call, Case, Fallback, choice, field, register, structure, structure_list, unsigned,
 }
@@ -12,8 +12,10 @@ import ./rig { Name, Recorder, addresses }
 
 type Op = ioctl | get_size | set_size
 
-const ioctl: Call<Op, Name> =
-  Call(16, :ioctl, [unsigned(:kind, register(1, 4)), choice(:kind, commands, error_number: 25)])
+const ioctl: Call<Op, Name> = call_with_ops(16, :ioctl, [
+  unsigned(:kind, register(1, 4)),
+  choice(:kind, commands, error_number: 25),
+])
 
 const commands: List<Case<Name, Op>> = [
   Case {
@@ -79,7 +81,7 @@ fn on_bit(bit: u64, arguments: List<Argument<Name, u64>> = []) -> Argument<Name,
 
 fn op_chosen_by(bits: u64) -> Int {
   call: Call<u64, Name> =
-    Call(1, 0, [unsigned(:kind, register(0)), on_bit(1, [on_bit(2)]), on_bit(4)])
+    call_with_ops(1, 0, [unsigned(:kind, register(0)), on_bit(1, [on_bit(2)]), on_bit(4)])
   var gate = Gate.new(Table.new([call])), space = AddressSpace.new()
   var saved = x86_64.registers(1, [bits])
   gate.dispatch(edit saved, edit space, (edit request, edit _) => Int(request.op())).return_value()
@@ -96,7 +98,7 @@ test op_chosen_by {
 }
 
 test "a case in a list can't give an operation" {
-  call: Call<u64, Name> = Call(1, 0, [
+  call: Call<u64, Name> = call_with_ops(1, 0, [
     unsigned(:kind, register(0)),
     structure_list(:items, register(1), :input, :kind, 2, 8, [on_bit(1)]),
   ])
