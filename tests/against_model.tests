@@ -1,12 +1,13 @@
 // Runs random programs against random tables, through both the gate and the plain version.
 
-import callgate { Gate, Options, Request, Table }
+import callgate { Gate, Options, Request, Table, call_with_ops }
 import random { Rng }
-import callgate/arguments { Call }
 import callgate/memory { Address, AddressSpace, UserMemory }
 import callgate/outcome { Outcome, Reason }
 import callgate/registers { x86_64 }
-import ./model { Found, Model, Origin, Record, Row, all_of, number_in, record_size, signed_value }
+import ./model {
+  Found, Member, Model, Origin, Record, Row, all_of, number_in, record_size, signed_value,
+}
 import ./random_calls { Author, Program, describe, heap_end, user_end }
 import ./rig { addresses }
 
@@ -39,6 +40,7 @@ fn expect_found(request: Request<Int, Int>, found: Found) {
   (name, item) = (found.member.name, found.item)
   if found.member.may_be_null { expect request.is_null(name, item) == (found.word == 0) }
   match found.member.shape {
+    :choice(_) => panic("a choice is never found")
     :signed(_, _) => expect request.int(name, item) == signed_value(found.word, found.member.width)
     :unsigned(_, _) | :flags(_) => expect request.uint(name, item) == found.word
     :string(_) => expect request.bytes(name, item) == found.bytes
@@ -59,6 +61,22 @@ fn expect_found(request: Request<Int, Int>, found: Found) {
         == found.bytes
     }
   }
+}
+
+// Asks for every name in the table, in one more item than a list can have.
+fn expect_same_cases(request: Request<Int, Int>, model: Model, members: [Member]) {
+  expect request.op() == model.op
+  present = Set.of(model.found.map(found => (found.member.name, found.item)))
+  for name in Set.of(names_in(members)) {
+    for item in 0..4 { expect request.has(name, item) == present.has((name, item)) }
+  }
+}
+
+fn names_in(members: [Member]) -> List<Int> {
+  members.flat_map(member => match member.shape {
+    :choice(fork) => fork.branches.flat_map(branch => names_in(branch.members))
+    else => names_in(member.fields) + [member.name]
+  })
 }
 
 // Does something random with one argument, in both the request and the model.
@@ -145,7 +163,8 @@ fn compare_call(edit gate: Gate<Int, Int>, number: u64, row: Row, seed: u64) -> 
   registers = program.lay_out(row.members)
   program.lose_a_page()
 
-  var model = Model { space: program.space, user_end }, memory = Watched { space: program.space }
+  var model = Model { space: program.space, user_end, op: Int(number), counts: row.counts }
+  var memory = Watched { space: program.space }
   var saved = x86_64.registers(number, registers.chunks(8).map(number_in))
   model.check_all(row.members, [Record { words: registers }]) catch refusal {
     outcome = gate.dispatch(edit saved, edit memory, (edit _, edit _) => panic("bad arguments"))
@@ -157,14 +176,16 @@ fn compare_call(edit gate: Gate<Int, Int>, number: u64, row: Row, seed: u64) -> 
   value = program.rng.below(200) - 20
   outcome = gate.dispatch(edit saved, edit memory, (edit request, edit user) => {
     expect user.stores == 0
+    expect_same_cases(request, model, row.members)
     for found in model.found { expect_found(request, found) }
-    if row.counts is not none { lose_a_result(edit user, edit model, edit program.rng) }
+    if model.counts is not none { lose_a_result(edit user, edit model, edit program.rng) }
     for position in 0..model.found.size {
       if program.rng.chance(0.2) { continue }
       act(edit request, edit user, edit model, edit program.rng, position)
     }
 
-    // What the handler did with one argument hasn't disturbed another.
+    // What the handler did with one argument hasn't disturbed another, or changed a case.
+    expect_same_cases(request, model, row.members)
     for found in model.found {
       if found.member.shape is not :bytes(:both, _, _) { expect_found(request, found) }
     }
@@ -172,7 +193,7 @@ fn compare_call(edit gate: Gate<Int, Int>, number: u64, row: Row, seed: u64) -> 
     value
   })
 
-  expect (outcome, Int.wrap(saved[0])) == model.finish(value, row.counts)
+  expect (outcome, Int.wrap(saved[0])) == model.finish(value)
   expect_same_traffic(edit memory, edit model)
   outcome
 }
@@ -191,20 +212,26 @@ fn page_at(edit space: AddressSpace, address: Address) -> List<u8>? {
 }
 
 // One gate serves every call, so each finds the scratch area as another call left it.
-fn compare_kernel(seed: u64, counts_items: Bool = false) -> List<Outcome<Int>> {
-  var author = Author { rng: random.new(seed) }
+fn compare_kernel(
+  seed: u64,
+  counts_items: Bool = false,
+  makes_choices: Bool = false,
+) -> List<Outcome<Int>> {
+  var author = Author { rng: random.new(seed), makes_choices }
   rows = List.filled_by(3, _ => {
     if counts_items { author.call_that_counts_items() } else { author.call() }
   })
 
-  calls = List.filled_by(3, at => Call {
-    number: u64(at),
-    op: at,
-    arguments: describe(rows[at].members, true),
-    counts: rows[at].counts,
+  calls = List.filled_by(3, at => {
+    call_with_ops(
+      u64(at),
+      at,
+      describe(rows[at].members, is_call: true, offset: 0),
+      rows[at].counts,
+    )
   })
 
-  var gate = Gate.new(Table.new(calls, Options { user_end, max_scratch: 1 << 16 }))
+  var gate = Gate.new(Table.new(calls, Options { user_end, max_scratch: 1 << 20 }))
   List.filled_by(12, at => compare_call(edit gate, u64(at % 3), rows[at % 3], author.rng.next()))
 }
 
@@ -236,5 +263,26 @@ test "they do on a fixed sample too, in which lists are stopped at each of their
     expect outcomes.count(
       outcome => outcome is :partial(partial) and partial.finished_items == items
     ) > 5
+  }
+}
+
+test "they agree on calls with choices" (seed: u64, counts_items: Bool) {
+  _ = compare_kernel(seed, counts_items, makes_choices: true)
+}
+
+test "they do on a fixed sample too, in which choices are refused in calls and in items" {
+  set_time_limit(120s)
+  outcomes = List
+    .filled_by(300, seed => {
+      compare_kernel(u64(seed), counts_items: seed % 2 == 0, makes_choices: true)
+    })
+    .flatten()
+
+  expect outcomes.count(outcome => outcome is :done(_)) > 1000
+  expect outcomes.count(outcome => outcome is :partial(_)) > 100
+  for item in 0..3 {
+    expect outcomes.any(outcome => {
+      outcome is :refused(refusal) and refusal.reason == :unknown_case and refusal.item == item
+    })
   }
 }

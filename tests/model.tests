@@ -3,10 +3,11 @@
 
 import callgate/arguments { Direction }
 import callgate/memory { AddressSpace, UserMemory }
-import callgate/outcome { Outcome, Partial, Reason, Refusal }
+import callgate/outcome { ErrorNumber, Outcome, Partial, Reason, Refusal }
 
 // An argument takes two words: its number or pointer, and then its size or count. Members are
-// named by numbers, which rise in the order that they're listed.
+// named by numbers, which rise in the order that they're listed. A choice has its selector's name,
+// and as many words as its largest case. Its cases all begin with the same word and the same name.
 pub data Member {
   name: Int,
   width: Int,
@@ -33,12 +34,40 @@ pub type Shape =
   | bytes(Direction, Size?, Size?)  // The limits on its buffers, and on its size unless it streams.
   | structure(Direction, Sizes)
   | list(Direction, Size)
+  | choice(Fork)
+
+pub data Fork { selector: Selector, error_number: ErrorNumber, branches: List<Branch> }
+pub data Selector { name: Int, width: Int, is_signed: Bool, mask: u64?, may_be_absent: Bool }
+
+// One of a choice's cases. The fallback has no values, and comes last.
+pub data Branch {
+  values: List<i128>,
+  members: List<Member>,
+  op: Int?,
+  counts: Int?,
+  least_size: Size?,
+}
+
+// Returns the position of the case that takes a selector.
+pub fn Fork.branch_for(self, word: u64) -> Size? {
+  bits = if @selector.mask is some(mask) { word & mask } else { word }
+  value = if @selector.is_signed { signed_value(word, @selector.width) } else { i128(bits) }
+  @branches.find_where(branch => branch.values.has(value) or branch.values.is_empty())
+}
+
+// Returns how many bytes these members take up.
+pub fn extent(members: [Member]) -> Size {
+  members.sum(member => match member.shape {
+    :choice(fork) => fork.branches.map(branch => extent(branch.members)).max() else 0
+    else => member_size
+  })
+}
 
 pub type Source = fixed | argument | first_field
 pub data Sizes { source: Source, oldest: Size, current: Size, largest: Size }
 
 // A structure's first 16 bytes are kept for its size, and its members follow.
-pub fn record_size(fields: [Member]) -> Size { (fields.size + 1) * member_size }
+pub fn record_size(fields: [Member]) -> Size { member_size + extent(fields) }
 
 // What a handler should find for one member, and what it has done with it.
 pub data Found {
@@ -57,7 +86,7 @@ pub data Found {
 pub data Origin { holder: Size, offset: Size }
 
 // The words of some members, and where the first of them is unless it's in a register.
-pub data Record { words: List<u8>, origin: Origin? = none }
+pub data Record { words: List<u8>, origin: Origin? = none, item: Size = 0 }
 
 pub fn Found.size(self) -> Int { @pieces.sum(((_, size)) => size) }
 
@@ -66,6 +95,8 @@ pub fn Found.size(self) -> Int { @pieces.sum(((_, size)) => size) }
 pub data Model {
   space: AddressSpace,
   user_end: Int,
+  op: Int,
+  counts: Int?,
   found: List<Found> = [],
   reads: Map<Int, Int> = Map(),
   writes: List<Int> = [],
@@ -126,18 +157,23 @@ fn Model.fetch_string(edit self, pointer: u64, room: Int) -> List<u8>? fails Rea
 // There's a record for each item of the members' list. Outside a list there's just one.
 pub fn Model.check_all(edit self, members: [Member], records: [Record]) fails Refusal<Int> {
   for position, member in members {
-    start = position * member_size
+    start = extent(members[..position])
+    if member.shape is :choice(fork) {
+      @choose(fork, records.map(record => record.after(start)))
+      continue
+    }
+
     lengths = records.map(record => number_in(record.words[start + 8..][..member.length.width]))
-    if lengths.find_where(length => length > member.length.high) is some(item) {
-      fail Refusal { argument: -member.name, item, reason: :out_of_range }
+    if lengths.find_where(length => length > member.length.high) is some(at) {
+      fail Refusal { argument: -member.name, item: records[at].item, reason: :out_of_range }
     }
 
     var inner_records = List<Record>()
-    for item, record in records {
+    for at, record in records {
       word = number_in(record.words[start..][..member.width])
-      origin = record.origin.map(first => Origin { ..first, offset: first.offset + start })
+      Record { origin, item, .. } = record.after(start)
       var found = Found { member, item, word, origin }
-      @check(edit found, lengths[item]) catch reason {
+      @check(edit found, lengths[at]) catch reason {
         fail Refusal { argument: member.name, item, reason }
       }
 
@@ -149,12 +185,49 @@ pub fn Model.check_all(edit self, members: [Member], records: [Record]) fails Re
   }
 }
 
+fn Record.after(self, count: Size) -> Record {
+  origin = @origin.map(first => Origin { ..first, offset: first.offset + count })
+  Record { words: copy @words[count..], origin, item: @item }
+}
+
+fn Model.choose(edit self, fork: Fork, records: [Record]) fails Refusal<Int> {
+  var chosen = List.filled(fork.branches.size, List<Record>())
+  for record in records {
+    // A selector that's outside the list was only found once.
+    copies = @found.filter(found => found.member.name == fork.selector.name)
+    Found { word, item, .. } = copies[copies.find_where(found => found.item == record.item) else 0]
+    at = fork.branch_for(word) else fail Refusal {
+      argument: fork.selector.name,
+      item,
+      reason: :unknown_case,
+      choice_error: fork.error_number,
+    }
+
+    chosen[at].push(record)
+  }
+
+  for at, branch in fork.branches {
+    if chosen[at].is_empty() { continue }
+    (@op, @counts) = (branch.op else @op, branch.counts else @counts)
+    for record in chosen[at] {
+      (some(least_size), some(origin)) = (branch.least_size, record.origin) else continue
+      structure = @found[origin.holder]
+      if structure.word != 0 and structure.size() < least_size {
+        fail Refusal { argument: structure.member.name, item: structure.item, reason: :too_small }
+      }
+    }
+
+    @check_all(branch.members, chosen[at])
+  }
+}
+
 fn Found.records(self, holder: Size) -> List<Record> {
   if @member.shape is not :structure(_, _) | :list(_, _) { return [] }
   size = record_size(@member.fields)
   List.filled_by(@bytes.size / size, at => {
     offset = at * size + member_size
-    Record { words: copy @bytes[offset..], origin: Origin { holder, offset } }
+    item = if @member.shape is :list(_, _) { at } else { @item }
+    Record { words: copy @bytes[offset..], origin: Origin { holder, offset }, item }
   })
 }
 
@@ -166,6 +239,7 @@ fn Model.check(edit self, edit found: Found, length: u64) fails Reason {
   }
 
   match found.member.shape {
+    :choice(_) => panic("a choice has no word of its own")
     :signed(low, high) => refuse_if(not (low <= signed_value(word, width) <= high), :out_of_range)
     :unsigned(low, high) => refuse_if(word < low or word > high, :out_of_range)
     :flags(known) => refuse_if((word & known) != word, :unknown_flags)
@@ -301,7 +375,8 @@ fn Model.copy_back(edit self, found: Found, value: Int, counts: Int?) -> Partial
 }
 
 // Ends a call whose handler returned `value`. Returns its outcome, and what the program is told.
-pub fn Model.finish(edit self, value: Int, counts: Int?) -> (Outcome<Int>, Int) {
+pub fn Model.finish(edit self, value: Int) -> (Outcome<Int>, Int) {
+  counts = @counts
   for found in @found.filter(other => not @belongs_to(other, counts)) {
     if @copy_back(found, value, counts) is some(partial) { return cut_short(partial, progress: 0) }
   }

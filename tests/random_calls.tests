@@ -2,30 +2,46 @@
 
 import random { Rng }
 import callgate/arguments {
-  Argument, Direction, Place, SizeSource, Versions, buffer, buffer_list, field, flags, register,
-  signed, stream, stream_list, string, string_list, structure, structure_list, unsigned, versioned,
+  Argument, Case, Direction, Fallback, Place, SizeSource, Versions, buffer, buffer_list, choice,
+  field, flags, register, signed, stream, stream_list, string, string_list, structure,
+  structure_list, unsigned, versioned,
 }
 import callgate/memory { AddressSpace }
-import ./model { Length, Member, Row, Shape, Sizes, Source, member_size, record_size }
+import ./model {
+  Branch, Fork, Length, Member, Row, Selector, Shape, Sizes, Source, extent, member_size, number_in,
+  record_size,
+}
 import ./rig { words }
 
 // A program has the pages below `heap_end`, including page zero. The last isn't in user space.
 pub const heap_end = 0x6000
 pub const user_end = 0x5000
 
-pub data Author { rng: Rng, names: Int = 0 }
+// `selectors` are those that the next choice could name.
+pub data Author { rng: Rng, makes_choices: Bool, names: Int = 0, selectors: List<Selector> = [] }
 
 // What the members that are being made are inside.
-data Context { depth: Int, is_in_list: Bool, is_output: Bool, may_be_absent: Bool }
+data Context {
+  depth: Int,
+  is_in_list: Bool,
+  is_output: Bool,
+  may_be_absent: Bool,
+  is_versioned: Bool = false,
+}
 
 pub fn Author.call(edit self) -> Row {
+  @selectors.clear()
   members =
     @members(3, Context { depth: 0, is_in_list: false, is_output: false, may_be_absent: false })
+  Row { members, counts: @counted_among(members) }
+}
+
+fn Author.counted_among(edit self, members: [Member]) -> Int? {
   countable = members.filter(member => {
     member.shape is :bytes(:output | :both, _, _) | :bytes(:input, _, none) | :list(_, _)
   })
 
-  Row { members, counts: if @rng.chance(0.7) { @rng.choice(countable)?.name } else { none } }
+  if @rng.chance(0.7) { @rng.choice(countable)?.name } else { none }
 }
 
 // Makes a call that counts a list with room for several items. It may be inside a structure.
@@ -40,7 +56,91 @@ pub fn Author.call_that_counts_items(edit self) -> Row {
 }
 
 fn Author.members(edit self, most: Int, context: Context) -> List<Member> {
+  if @makes_choices { return @members_and_choices(3, context) }
   List.filled_by(1 + @rng.below(most), _ => @member(context))
+}
+
+fn Author.members_and_choices(edit self, most: Int, context: Context) -> List<Member> {
+  var members = List<Member>()
+  for _ in 0..1 + @rng.below(4) {
+    room = most - extent(members) / member_size
+    if context.depth < 3 and @rng.chance(0.4) and @rng.choice(@selectors) is some(selector) {
+      members.push(@choice(selector, room, context))
+    } else if room > 0 {
+      wants_selector = @rng.chance(if members.is_empty() { 0.6 } else { 0.1 })
+      members.push(
+        if wants_selector and context.depth < 3 and not context.is_output {
+          @selector(context)
+        } else {
+          @member(context)
+        }
+      )
+    }
+  }
+
+  members
+}
+
+// A selector chooses by a value from 0 to 3, or if it's signed from -3 to 0.
+fn Author.selector(edit self, context: Context) -> Member {
+  @names += 1
+  (name, width) = (@names, 1 << @rng.below(4))
+  shape: Shape = match @rng.below(3) {
+    0 => :unsigned(0, 3)
+    1 => :signed(-3, 0)
+    else => :flags(0x33)
+  }
+
+  mask: u64? = if shape is :flags(_) { 0xf } else { none }
+  is_signed = shape is :signed(_, _)
+  @selectors.push(Selector { name, width, is_signed, mask, may_be_absent: context.may_be_absent })
+  plain_member(name, width, shape)
+}
+
+fn plain_member(name: Int, width: Int, shape: Shape) -> Member {
+  length = Length { width: 8, high: u64.max_value() }
+  Member { name, width, may_be_null: false, shape, length, fields: [] }
+}
+
+fn Author.choice(edit self, selector: Selector, room: Int, context: Context) -> Member {
+  var groups = List.filled(3, List<i128>())
+  for value in 0..4 {
+    if @rng.chance(0.85) {
+      groups[@rng.below(3)].push(if selector.is_signed { -value } else { value })
+    }
+  }
+
+  groups.retain(values => not values.is_empty())
+  lacks_zero = selector.may_be_absent and not groups.any(values => values.has(0))
+  if groups.is_empty() or lacks_zero or @rng.chance(0.6) { groups.push([]) }
+
+  (first_name, visible) = (@names, @selectors.size)
+  var branches = List<Branch>(), last_name = @names
+  for values in groups {
+    @names = first_name
+    members = @members_and_choices(if @rng.chance(0.15) { 0 } else { room }, Context {
+      ..context,
+      depth: context.depth + 1,
+    })
+
+    var branch = Branch { values, members, op: none, counts: none, least_size: none }
+    if not context.is_in_list {
+      branch.counts = @counted_among(branch.members)
+      if @rng.chance(0.5) { branch.op = @rng.below(1000) }
+    }
+
+    if context.is_versioned and @rng.chance(0.4) { branch.least_size = @rng.below(5) * member_size }
+    branches.push(branch)
+    last_name = max(last_name, @names)
+    @selectors.truncate(visible)
+  }
+
+  @names = last_name
+  plain_member(selector.name, 8, :choice(Fork {
+    selector,
+    error_number: 1 + @rng.below(4095),
+    branches,
+  }))
 }
 
 fn Author.member(edit self, context: Context) -> Member {
@@ -48,7 +148,13 @@ fn Author.member(edit self, context: Context) -> Member {
   name = @names
   direction = Direction.all[@rng.below(3)]
   may_be_null = context.may_be_absent or @rng.chance(0.2)
-  inner = Context { ..context, depth: context.depth + 1, is_output: direction == :output }
+  inner = Context {
+    ..context,
+    depth: context.depth + 1,
+    is_output: direction == :output,
+    is_versioned: false,
+  }
+
   var fields = List<Member>()
   choices = if context.is_output { 2 } else if context.depth == 3 { 6 } else { 10 }
   shape: Shape = match @rng.below(choices) {
@@ -63,12 +169,16 @@ fn Author.member(edit self, context: Context) -> Member {
     4 => :bytes(direction, @max_count(), @rng.below(80))
     5 => :bytes(if direction == :both { :output } else { direction }, @max_count(), none)
     6 | 7 if not context.is_in_list => {
+      visible = @selectors.size
       fields = @members(2, Context { ..inner, is_in_list: true, may_be_absent: false })
+      @selectors.truncate(visible)
       :list(direction, @rng.below(4))
     }
     else => {
       source = Source.all[@rng.below(3)]
-      fields = @members(2, Context { ..inner, may_be_absent: may_be_null or source != :fixed })
+      is_versioned = source != :fixed
+      fields =
+        @members(2, Context { ..inner, may_be_absent: may_be_null or is_versioned, is_versioned })
       current = record_size(fields)
       (oldest, largest) = if source == :fixed { (current, current) } else { (16, current + 200) }
       :structure(direction, Sizes { source, oldest, current, largest })
@@ -86,15 +196,21 @@ fn Author.max_count(edit self) -> Size? {
   if @rng.chance(0.5) { @rng.below(12) } else { none }
 }
 
-// Puts members in the package's own words.
-pub fn describe(members: [Member], is_call: Bool) -> List<Argument<Int>> {
-  var arguments = List<Argument<Int>>()
+// Puts members in the package's own words. The first is `offset` bytes into the registers or its
+// structure.
+pub fn describe(members: [Member], is_call: Bool, offset: Size) -> List<Argument<Int, Int>> {
+  var arguments = List<Argument<Int, Int>>()
   for at, member in members {
-    start = (at + 1) * member_size
+    start = offset + extent(members[..at])
+    if member.shape is :choice(fork) {
+      arguments.push(describe_choice(fork, is_call, start))
+      continue
+    }
+
     Length { width, high } = member.length
-    length_place = if is_call { register(2 * at + 1, width) } else { field(start + 8, width) }
+    length_place = if is_call { register(start / 8 + 1, width) } else { field(start + 8, width) }
     arguments.push(unsigned(-member.name, length_place, high: high))
-    place = if is_call { register(2 * at, member.width) } else { field(start, member.width) }
+    place = if is_call { register(start / 8, member.width) } else { field(start, member.width) }
     argument = describe_one(member, place)
     arguments.push(if member.may_be_null { argument.or_null() } else { argument })
   }
@@ -102,9 +218,25 @@ pub fn describe(members: [Member], is_call: Bool) -> List<Argument<Int>> {
   arguments
 }
 
-fn describe_one(member: Member, place: Place) -> Argument<Int> {
-  (name, length, fields) = (member.name, -member.name, describe(member.fields, is_call: false))
+fn describe_choice(fork: Fork, is_call: Bool, offset: Size) -> Argument<Int, Int> {
+  var cases = List<Case<Int, Int>>(), fallback: Fallback<Int, Int>? = none
+  for Branch { values, members, op, counts, least_size } in fork.branches {
+    arguments = describe(members, is_call, offset)
+    if values.is_empty() {
+      fallback = Fallback { arguments, op, counts, least_size }
+    } else {
+      cases.push(Case { values, arguments, op, counts, least_size })
+    }
+  }
+
+  choice(fork.selector.name, cases, fallback, fork.selector.mask, fork.error_number)
+}
+
+fn describe_one(member: Member, place: Place) -> Argument<Int, Int> {
+  (name, length, fields) =
+    (member.name, -member.name, describe(member.fields, is_call: false, offset: member_size))
   match member.shape {
+    :choice(_) => panic("a choice has no place")
     :signed(low, high) => signed(name, place, low, high)
     :unsigned(low, high) => unsigned(name, place, low, high)
     :flags(known) => flags(name, place, known)
@@ -128,8 +260,15 @@ fn describe_one(member: Member, place: Place) -> Argument<Int> {
   }
 }
 
-// `spite` is the chance that each word that it writes is a nasty one.
-pub data Program { rng: Rng, spite: F64, space: AddressSpace, next: Int = 0x100 }
+// `spite` is the chance that each word that it writes is a nasty one. `latest` has the last word
+// that it gave for each name.
+pub data Program {
+  rng: Rng,
+  spite: F64,
+  space: AddressSpace,
+  next: Int = 0x100,
+  latest: Map<Int, u64> = Map(),
+}
 
 pub fn Program.new(seed: u64) -> Program {
   var rng = random.new(seed), space = AddressSpace.new()
@@ -140,10 +279,17 @@ pub fn Program.new(seed: u64) -> Program {
 // Returns the words for some members, having put all that they point to in memory.
 pub fn Program.lay_out(edit self, members: [Member]) -> List<u8> {
   members.flat_map(member => {
+    if member.shape is :choice(fork) {
+      chosen = fork.branch_for(@latest.get(member.name) else 0)
+      laid_out = if chosen is some(at) { @lay_out(fork.branches[at].members) } else { [] }
+      return laid_out + @rng.bytes(extent([member]) - laid_out.size)
+    }
+
     (word, length) = @value(member)
     var bytes = words([@twist(word), @twist(length)])
     bytes[member.width..8].copy_from(@rng.bytes(8 - member.width))
     bytes[8 + member.length.width..].copy_from(@rng.bytes(8 - member.length.width))
+    @latest[member.name] = number_in(bytes[..member.width])
     bytes
   })
 }
@@ -189,6 +335,7 @@ fn Program.text(edit self, size: Int) -> u64 {
 fn Program.value(edit self, member: Member) -> (u64, u64) {
   if member.may_be_null and @rng.chance(0.15) { return (0, u64(@rng.below(3))) }
   match member.shape {
+    :choice(_) => panic("a choice has no word of its own")
     :signed(low, high) => (u64.wrap(low + @near(high - low)), 0)
     :unsigned(low, high) => (low + u64(@near(Int(high - low))), 0)
     :flags(known) => (@rng.next() & known, 0)
