@@ -5,8 +5,9 @@
 import callgate { Gate, Options, Request, Table }
 import random { Rng }
 import callgate/arguments {
-  Argument, Call, Direction, SizeSource, Versions, Width, buffer, buffer_list, field, register,
-  stream, stream_list, string, string_list, structure, structure_list, unsigned, versioned,
+  Argument, Call, Case, Direction, Fallback, SizeSource, Versions, Width, buffer, buffer_list,
+  choice, field, register, stream, stream_list, string, string_list, structure, structure_list,
+  unsigned, versioned,
 }
 import callgate/memory { AddressSpace }
 import callgate/outcome { Outcome }
@@ -16,9 +17,9 @@ import ./rig { words }
 type Shape = number | string | strings | buffer | stream | structure | list
 
 // What a handler needs to know of an argument. Its name is its position among its call's uses.
-data Use { shape: Shape, direction: Direction, list: Size? }
+data Use { shape: Shape, direction: Direction, list: Size?, is_in_case: Bool }
 
-data Author { rng: Rng, uses: List<Use> = [] }
+data Author { rng: Rng, makes_choices: Bool, uses: List<Use> = [], open_cases: Int = 0 }
 
 fn Author.limit(edit self) -> Size {
   if @rng.chance(0.04) { (1 << @rng.between(20, 56)) - @rng.below(9) } else { 4 * @rng.below(8) }
@@ -34,9 +35,13 @@ fn Author.argument(edit self, depth: Int, list: Size?) -> Argument<Int> {
   name = @uses.size
   numbers = List.filled_by(name, at => at).filter(at => @uses[at].shape == :number)
   length = @rng.choice(numbers) else 0
+  if @makes_choices and name > 0 and @open_cases < 2 and @rng.chance(0.3) {
+    return @choice(length, depth, list)
+  }
+
   shape = if name == 0 { Shape.number } else { Shape.all[@rng.below(Shape.all.size)] }
   way = Direction.all[@rng.below(3)]
-  @uses.push(Use { shape, direction: way, list })
+  @uses.push(Use { shape, direction: way, list, is_in_case: @open_cases > 0 })
 
   width = if shape == :number { @width() } else { max(@width(), 2) }
   place = if depth == 0 { register(@rng.below(6), width) } else { field(@limit() / 2, width) }
@@ -59,6 +64,16 @@ fn Author.argument(edit self, depth: Int, list: Size?) -> Argument<Int> {
   }
 
   if @rng.chance(0.4) { argument.or_null() } else { argument }
+}
+
+fn Author.choice(edit self, selector: Int, depth: Int, list: Size?) -> Argument<Int> {
+  @open_cases += 1
+  var case = Case { values: [0, 1], arguments: @arguments(depth, list) }
+  if @rng.chance(0.2) { case.counts = @rng.below(@uses.size + 1) }
+  if @rng.chance(0.1) { case.least_size = @limit() }
+  fallback = Fallback { arguments: @arguments(depth, list) }
+  @open_cases -= 1
+  choice(selector, [case], fallback)
 }
 
 // Most words are small numbers or good pointers. The page at 0x2000 is missing.
@@ -124,7 +139,9 @@ fn make_call(edit gate: Gate<Int, Int>, uses: [Use], seed: u64) -> Trace {
   var saved = x86_64.registers(1, List.filled_by(6, _ => any_word(edit rng)))
   outcome = gate.dispatch(edit saved, edit space, (edit request, edit user) => {
     for name, use in uses {
+      if use.is_in_case and not request.has(use.list else name) { continue }
       for item in 0..(if use.list is some(list) { request.count(list) } else { 1 }) {
+        if use.is_in_case and not request.has(name, item) { continue }
         seen.push(look(edit request, edit user, name, use, item))
       }
     }
@@ -136,8 +153,8 @@ fn make_call(edit gate: Gate<Int, Int>, uses: [Use], seed: u64) -> Trace {
 }
 
 // Returns how many calls reached their handler.
-fn try_table(seed: u64) -> Int {
-  var author = Author { rng: random.new(seed) }
+fn try_table(seed: u64, makes_choices: Bool = false) -> Int {
+  var author = Author { rng: random.new(seed), makes_choices }
   arguments = author.arguments(depth: 0, list: none)
   counts = if seed % 2 == 0 { author.uses.find_where(use => use.shape == :list) } else { none }
   call = Call { number: 1, op: 1, arguments, counts }
@@ -164,4 +181,13 @@ test "no table panics, and no call depends on an earlier one" (seed: u64) {
 
 test "none does in a fixed sample, in which many calls reach their handlers" {
   expect List.filled_by(2000, seed => try_table(u64(seed))).sum() > 1000
+}
+
+test "nor does one with choices" (seed: u64) {
+  expect try_table(seed, makes_choices: true) succeeds
+}
+
+test "nor does one in a fixed sample with choices" {
+  set_time_limit(120s)
+  expect List.filled_by(4000, seed => try_table(u64(seed), makes_choices: true)).sum() > 1000
 }

@@ -3,7 +3,8 @@
 import callgate { Gate, Table }
 import cores
 import callgate/arguments {
-  Call, Versions, buffer_list, field, register, signed, string, structure_list, unsigned, versioned,
+  Argument, Call, Case, Versions, buffer_list, choice, field, register, signed, string, structure,
+  structure_list, unsigned, versioned,
 }
 import callgate/memory { Address, AddressSpace, UserMemory }
 import callgate/registers { x86_64 }
@@ -141,5 +142,48 @@ test "threads that share a list don't undo each other's writes" {
   with Pages = SharedPages { space } {
     simulate(only: [], () => { _ = cores.map([0, 1, 2], item => poll_own_item(table, item)) })
     expect Pages.get(0x1000, 24) == words([1, 2, 1, 2, 1, 2], 4)
+  }
+}
+
+// The same word is a number for one kind, and a string for the other.
+fn tagged_table() -> Table<Op, Name> {
+  header: Argument<Name> = structure(:header, register(0), :input, 16, [
+    unsigned(:kind, field(0)),
+    choice(:kind, [
+      Case { values: [1], arguments: [unsigned(:offset, field(8))] },
+      Case { values: [2], arguments: [string(:path, field(8), 4)] },
+    ]),
+  ])
+
+  Table.new([Call { number: 1, op: Op.only, arguments: [header] }])
+}
+
+fn make_tagged_calls(table: Table<Op, Name>) {
+  var gate = Gate.new(table), view = ThreadView {}
+  for _ in 0..3 {
+    var saved = x86_64.registers(1, [0x1000])
+    outcome = gate.dispatch(edit saved, edit view, (edit request, edit _) => {
+      kind = request.uint(:kind)
+      expect request.has(:offset) == (kind == 1) and request.has(:path) == (kind == 2)
+      expect kind == 1 or request.bytes(:path) == "ab".bytes
+      0
+    })
+
+    expect outcome == :done(0)
+  }
+}
+
+test "a handler's case matches its selector, however another thread changes that" {
+  var space = good_program()
+  space.poke(0x1000, words([1, 0x1100]))
+  table = tagged_table()
+  with Pages = SharedPages { space } {
+    simulate(only: [], () => {
+      _ = cores.map([0, 1, 2], thread => if thread == 0 {
+        meddle(Target { address: 0x1000, good: 1, bad: 2 })
+      } else {
+        make_tagged_calls(table)
+      })
+    })
   }
 }
