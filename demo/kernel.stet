@@ -1,18 +1,56 @@
-// A tiny kernel with three of Linux's calls: a pipe that can be written and read, and an openat2
-// whose structure has grown a field.
+// A tiny kernel with four of Linux's calls: a pipe that can be written and read, an openat2 whose
+// structure has grown a field, and an ioctl whose argument depends on its command.
 
-import callgate { Gate, Request, Table }
+import callgate { Gate, Request, Table, call_with_ops }
 import callgate/arguments {
-  Call, Versions, field, flags, register, signed, stream, stream_list, string, unsigned, versioned,
+  Argument, Call, Case, Versions, choice, field, flags, register, signed, stream, stream_list,
+  string, structure, unsigned, versioned,
 }
 import callgate/memory { AddressSpace }
 import callgate/outcome { Outcome }
 
-pub type Op = read | writev | openat2
-pub type Name = fd | data | size | count | path | how | open_flags | resolve
+pub type Op = read | writev | openat2 | ioctl | get_window | set_window | flush
+
+pub type Name =
+  | fd
+  | data
+  | size
+  | count
+  | path
+  | how
+  | open_flags
+  | resolve
+  | command
+  | window
+  | rows
+  | columns
+  | queue
 
 // In this kernel, the first version of the structure had no `resolve`.
 const open_how = Versions { oldest: 16, current: 24 }
+
+const window_fields: List<Argument<Name, Op>> = [
+  unsigned(:rows, field(0, width: 2)),
+  unsigned(:columns, field(2, width: 2)),
+]
+
+// These are TIOCGWINSZ, TIOCSWINSZ, TCFLSH, and then FIONCLEX and FIOCLEX, which take no argument.
+const commands: List<Case<Name, Op>> = [
+  Case {
+    values: [0x5413],
+    arguments: [structure(:window, register(2), :output, 8, window_fields)],
+    op: :get_window,
+  },
+  Case {
+    values: [0x5414],
+    arguments: [structure(:window, register(2), :input, 8, window_fields)],
+    op: :set_window,
+  },
+  Case { values: [0x540b], arguments: [unsigned(:queue, register(2), high: 2)], op: :flush },
+  Case { values: [0x5450, 0x5451] },
+]
+
+const no_such_command = 25  // ENOTTY
 
 const calls: List<Call<Op, Name>> = [
   Call {
@@ -25,6 +63,11 @@ const calls: List<Call<Op, Name>> = [
     ],
     counts: :data,
   },
+  call_with_ops(16, :ioctl, [
+    signed(:fd, register(0, width: 4), low: 0),
+    unsigned(:command, register(1, width: 4)),
+    choice(:command, commands, error_number: no_such_command),
+  ]),
   Call {
     number: 20,
     op: :writev,
@@ -51,7 +94,7 @@ const calls: List<Call<Op, Name>> = [
 
 const pipe_capacity = 4096
 
-pub data Kernel { pipe: List<u8> = [], next_fd: Int = 3 }
+pub data Kernel { pipe: List<u8> = [], next_fd: Int = 3, rows: u64 = 24, columns: u64 = 80 }
 
 pub fn new_gate() -> Gate<Op, Name> { Gate.new(Table.new(calls)) }
 
@@ -66,6 +109,10 @@ pub fn Kernel.trap(
     :read => @read_pipe(edit request, edit memory)
     :writev => @write_pipe(edit request, edit memory)
     :openat2 => @open(request)
+    :get_window => @get_window(edit request)
+    :set_window => @set_window(request)
+    :flush => @flush()
+    :ioctl => 0  // This kernel has no exec, so close-on-exec makes no difference.
   })
 }
 
@@ -89,4 +136,21 @@ fn Kernel.open(edit self, request: Request<Op, Name>) -> Int {
   Console.print("  kernel: opening {path} with resolve = {request.uint(:resolve)}")
   @next_fd += 1
   @next_fd - 1
+}
+
+fn Kernel.get_window(self, edit request: Request<Op, Name>) -> Int {
+  request.set(:rows, @rows)
+  request.set(:columns, @columns)
+  0
+}
+
+fn Kernel.set_window(edit self, request: Request<Op, Name>) -> Int {
+  (@rows, @columns) = (request.uint(:rows), request.uint(:columns))
+  0
+}
+
+// The pipe is both the input queue and the output queue.
+fn Kernel.flush(edit self) -> Int {
+  @pipe.clear()
+  0
 }

@@ -42,4 +42,13 @@ fn main() {
 
   received = machine.space.peek(0x1ffb, 5) + machine.space.peek(0x1400, 6)
   Console.print("The program got: {received.utf8_lossy()}")
+
+  machine.space.poke(0x1500, [50, 0, 132, 0])
+  machine.call("ioctl that sets the window's size", 16, [0, 0x5414, 0x1500])
+  machine.call("one that gets it", 16, [0, 0x5413, 0x1600])
+  Console.print("The program got: {machine.space.peek(0x1600, 4).map(byte => Int(byte))}")
+  machine.call("one that takes a number", 16, [0, 0x540b, 2])
+  machine.call("with a number that's out of range", 16, [0, 0x540b, 3])
+  machine.call("one that takes nothing, with junk in its register", 16, [0, 0x5451, 1 << 63])
+  machine.call("one that this kernel lacks", 16, [0, 0x9999, 0x1500])
 }

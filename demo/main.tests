@@ -22,6 +22,19 @@ test "the demo tells its story" {
     read of the rest
       returns 6
     The program got: hello world
+    ioctl that sets the window's size
+      returns 0
+    one that gets it
+      returns 0
+    The program got: [50, 0, 132, 0]
+    one that takes a number
+      returns 0
+    with a number that's out of range
+      returns -22 (queue: out_of_range)
+    one that takes nothing, with junk in its register
+      returns 0
+    one that this kernel lacks
+      returns -25 (command: unknown_case)
 
     """
 }
