@@ -37,6 +37,8 @@ pub type Argument<Name: Plain, Op: Plain = ListedOp> {
   internal cases: List<Case<Name, Op>> = [],
   internal may_be_null: Bool = false,
 }
+  where kind is not :case(_)
+    and if kind is :choice(_) { fields.is_empty() } else { cases.is_empty() }
 
 // Whether the kernel reads the program's bytes, writes them, or both.
 pub table Direction | is_read: Bool | is_written: Bool {

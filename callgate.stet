@@ -10,11 +10,11 @@ import ./core/allowed { Fetched, signed_value }
 import ./core/choices { meets }
 import ./core/copying { is_in_user_space }
 import ./cursor { address_at, is_run_at }
-import ./core/layout { Footprint, Step, part_of }
+import ./core/layout { Counted, Footprint, Step, part_of }
 import ./core/listed_ops { list_ops }
 import ./core/numbers { sign_extend, store_word }
-import ./core/plan { Counted, Plan, plan_call }
-import ./scratch { Objection, Scratch, Shortfall, Slot, is_in_item, stays_ready }
+import ./core/plan { Plan, plan_call }
+import ./scratch { Objection, Scratch, Shortfall, Slot, holder_is_there, is_in_item, stays_ready }
 import ./core/slips { slip }
 import ./core/traffic { bytes_loaded, bytes_stored, load, store, was_loaded, was_stored }
 import ./memory { Address, UserMemory }
@@ -56,7 +56,7 @@ spec fn Contents.has_plan_for(self, call: Call<Op, Name>) -> Bool {
   @positions.get(call.number) is some(position)
     and @plans.get(position) is some(plan)
     and identical(plan.op, call.op)
-    and plan.has_steps_for(call.arguments, holder: none)
+    and plan.has_steps_for(call.arguments, holder: none, conditions: [])
 }
 
 pub fn Table.new(calls: [Call<Op, Name>], options: Options = Options {}) -> Table<Op, Name>
@@ -159,7 +159,7 @@ inline fn Request.fetch<Op: Plain, Name: Plain + Equal, M: UserMemory>(
   proved require call < @table.plans.size
   claim never panics
   claim @call == if result is none { call } else { no_call }
-  claim if result is none { @is_allowed() and @is_unmarked() }
+  claim if result is none { @is_allowed() and @is_rightly_chosen() and @is_unmarked() }
 
   plan = @table.plans[call]
   objection = @scratch.fetch_all(edit memory, plan.steps, plan.choices)
@@ -171,6 +171,9 @@ fn refusal_for<Op: Plain, Name: Plain + Equal>(
   objection: Objection,
   plan: Plan<Op, Name>,
 ) -> Refusal<Name> {
+  proved require objection.step < plan.steps.size
+  claim never panics
+
   Objection { step: position, item, reason } = objection
   step = plan.steps[position]
   var refusal = Refusal { argument: plan.names[position], item, reason }
@@ -220,11 +223,13 @@ inline fn Request.deliver<Op: Plain, Name: Plain + Equal, M: UserMemory>(
       }
   }
 
+  // The counted argument comes last. A program takes a short count for success, so it must only get
+  // one if all of its other results have arrived.
+  claim before Request.deliver_counted(_, _, _) { last Scratch.deliver_all returned none }
+
   plan = @plan()
   if plan.results.is_empty() { return :done(value) }
 
-  // The counted argument comes last. A program takes a short count for success, so it must only get
-  // one if all of its other results have arrived.
   counted = plan.counted_for(@scratch.picks)
   shortfall = @scratch.deliver_all(
     edit memory,
@@ -236,6 +241,8 @@ inline fn Request.deliver<Op: Plain, Name: Plain + Equal, M: UserMemory>(
     @deliver_counted(edit memory, counted else return :done(value)) else return :done(value)
   }
 
+  prove shortfall.step < plan.steps.size and plan.names.size == plan.steps.size
+  proof name_leads_back(plan, @scratch.picks, shortfall.step, shortfall.item)
   :partial(Partial {
     value,
     argument: plan.names[shortfall.step],
@@ -251,19 +258,30 @@ inline fn Request.deliver_counted<Op: Plain, Name: Plain + Equal, M: UserMemory>
   edit memory: M,
   counted: Counted,
 ) -> Shortfall? {
+  proved require @call < @table.plans.size and counted.suits(@steps(), @table.plans[@call].results)
+  proved require @scratch.has(@steps()[counted.position], 0)
+  claim never panics
+  claim if result is some(shortfall) { shortfall.step < @steps().size }
+
   plan = @plan()
   step = plan.steps[counted.position]
   if step.kind is :structure_list(_, _, _) {
-    return @scratch.deliver_items(
-      edit memory,
-      plan.steps,
-      plan.choices,
-      plan.results,
-      counted.position,
-      counted.first_result,
-      counted.end_of_results,
-    )
+    return @scratch.deliver_items(edit memory, plan.steps, plan.choices, plan.results, counted)
   }
 
   Shortfall { step: counted.position, item: 0, copied: try @scratch.deliver(edit memory, step, 0) }
+}
+
+// No item has two arguments of one name.
+proof fn name_leads_back<Op: Plain, Name: Plain + Equal>(
+  plan: Plan<Op, Name>,
+  picks: [Size],
+  position: Int,
+  item: Int,
+) {
+  require 0 <= position < plan.steps.size and plan.steps[position].is_argument()
+  require meets(picks, plan.steps[position].conditions, item)
+  claim plan.position_of(plan.names[position], picks, item) == position
+
+  prove plan.is_named(position, plan.names[position], picks, item)
 }

@@ -59,6 +59,9 @@ pub fn dispatch_on_any_memory(
   // Bad arguments never reach it.
   claim before handle(request, _, _, _) { request.is_allowed() }
 
+  // Its cases are the ones for the selectors that it's given.
+  claim before handle(request, _, _, _) { request.is_rightly_chosen() }
+
   // Nothing is copied back for what an earlier handler changed.
   claim before handle(request, _, _, _) { request.is_unmarked() }
 

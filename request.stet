@@ -30,6 +30,10 @@ pub unique type Request<Op: Plain, Name: Plain + Equal> {
   claim every method except [serve, fetch, set, edit_bytes, mark_changed] {
     identical(@scratch.marks, old @scratch.marks)
   }
+  // Only a new call changes which cases were chosen.
+  claim every method except [serve, fetch, edit_bytes] {
+    identical(@scratch.picks, old @scratch.picks)
+  }
 
 // An optional position would cost each of a request's methods another test.
 const no_call: Size = 1 << 56
@@ -41,6 +45,11 @@ spec fn Request.steps(self) -> [Step] {
 // Every argument is one that the table allows. A handler may go on to change its outputs.
 internal spec fn Request.is_allowed(self) -> Bool {
   @call < @table.plans.size and @scratch.has_allowed(@steps())
+}
+
+// Each case was chosen by the copy of its selector that the handler gets.
+internal spec fn Request.is_rightly_chosen(self) -> Bool {
+  @call < @table.plans.size and @scratch.has_chosen(@steps(), @table.plans[@call].choices)
 }
 
 // Nothing is left of what an earlier call's handler set or edited.
@@ -85,6 +94,7 @@ internal spec fn Request.has_edited(
 ) -> Bool {
   @step_named(name, item) is some(step)
     and @scratch.has_changed_whole(earlier.scratch, step, item)
+    and identical(@scratch.picks, earlier.scratch.picks)
     and @scratch.only_changes_bytes(earlier.scratch, step.bytes.start_of(item), step.bytes.size)
 }
 
@@ -202,7 +212,9 @@ pub fn Request.set(edit self, name: Name, value: i128, item: Size = 0) {
       @scratch.has_changed_whole(old @scratch, holder, item)
     }
 
-  step = @table.step(@call, @position(name, item))
+  position = @position(name, item)
+  proof holder_is_there(@scratch, @steps(), position, item)
+  step = @table.step(@call, position)
   :number(rule) = step.kind else slip(:not_a_number)
   word = rule.encode(value, step.cell.width) else slip(:value_too_wide)
   holder = step.holder else slip(:set_a_register)

@@ -8,18 +8,18 @@ import ./outcome { Reason }
 import ./registers { Convention }
 import ./core/allowed { Fetched }
 import ./core/buffer_lists { copy_buffer_list }
-import ./core/choices { Choice, are_met, meets }
+import ./core/choices { Choice, are_met, are_rivals, meets }
 import ./core/copying {
   Span, are_in_user_space, copy_in, copy_out, empty_span, is_in_user_space, user_span,
 }
 import ./cursor { Cursor, address_at, is_inside, is_run_at, total_size }
 import ./core/kinds { Pieces, Sizing }
 import ./core/layout {
-  Cell, Footprint, Step, have_marks, is_counted, is_laid_out, part_of, registers_size,
+  Cell, Counted, Footprint, Step, have_marks, is_counted, is_laid_out, part_of, registers_size,
 }
 import ./core/marks { Marks }
 import ./core/numbers { load_word }
-import ./core/skipping { Items, result_after, step_after }
+import ./skipping { Items, can_skip, lists_results, result_after, step_after }
 import ./core/slips { slip }
 import ./core/strings { copy_string, copy_strings }
 import ./core/traffic {
@@ -98,75 +98,146 @@ internal inline fn Scratch.fetch_all<M: UserMemory>(
   steps: [Step],
   choices: [Choice],
 ) -> Objection? {
-  proved require @suits(steps)
+  proved require @can_follow(steps, choices)
   claim never panics
-  claim @bytes.size == old @bytes.size and @spans.size == old @spans.size
-  claim @slots.size == old @slots.size and @user_end == old @user_end
+  claim @has_sizes_of(old self)
   claim @bytes[..registers_size] == (old @bytes)[..registers_size]
   claim before load(_, address, part) { is_in_user_space(address, part.size, old @user_end) }
   claim if result is some(objection) { objection.step < steps.size } else { @has_allowed(steps) }
+  claim if result is none { @has_chosen(steps, choices) and @is_unmarked(steps) }
 
-  // No pointer is followed twice, since each has a later slot than the last.
+  // No pointer is followed twice, and `follow` requires that its case was chosen.
   claim never uses load except [Scratch.follow]
-  claim before Scratch.follow(_, _, step, item) { has_only_followed_below(step.slot + item) }
+  claim before Scratch.follow(_, _, step, item) { has_only_followed_below(step, item) }
 
   var position: Size = 0
   while position < steps.size {
+    decreases steps.size - position
+
+    // What has been checked stays good, since each step only writes to later parts of the scratch
+    // area.
+    invariant @is_checked_up_to(steps, choices, position, 0)
+    invariant @has_sizes_of(old self) and @bytes[..registers_size] == (old @bytes)[..registers_size]
+    invariant every later in position..steps.size { has_only_followed_below(steps[later], 0) }
+
     step = steps[position]
+    proof pointers_differ(self, steps, position)
 
     // Most steps are outside any list, and setting up a loop costs more than checking a number.
     if step.list is none {
-      @take_step(edit memory, step, 0, choices) catch reason {
+      @take_step(edit memory, steps, choices, position, 0) catch reason {
         return Objection { step: position, item: 0, reason }
       }
-    } else if @take_step_in_items(edit memory, step, choices) is some((item, reason)) {
-      return Objection { step: position, item, reason }
+    } else if @take_step_in_items(edit memory, steps, choices, position) is some(objection) {
+      return objection
     }
 
-    position = step_after(steps, choices, @picks, position, Items { count: @occurrences(step) })
+    prove @is_checked_up_to(steps, choices, position, @count_of(step))
+    next = step_after(steps, choices, @picks, position, Items { count: @occurrences(step) })
+    proof skipped_are_checked(self, steps, choices, position, next)
+    position = next
   }
 
   none
 }
 
-// Returns the first item in which a step finds something wrong, and what that is.
 fn Scratch.take_step_in_items<M: UserMemory>(
   edit self,
   edit memory: M,
-  step: Step,
+  steps: [Step],
   choices: [Choice],
-) -> (Size, Reason)? {
+  position: Size,
+) -> Objection? {
+  proved require @can_follow(steps, choices) and position < steps.size
+  proved require @is_checked_up_to(steps, choices, position, 0)
+  claim never panics
+  claim @has_sizes_of(old self) and @bytes[..registers_size] == (old @bytes)[..registers_size]
+  claim before load(_, address, part) { is_in_user_space(address, part.size, old @user_end) }
+  claim if result is some(objection) {
+    objection.step == position
+  } else {
+    @is_checked_up_to(steps, choices, position, @count_of(steps[position]))
+  }
+
+  claim before Scratch.follow(_, _, step, item) {
+    step == steps[position] and has_only_followed_below(step, item)
+  }
+
+  claim if result is none { has_only_followed(steps[position]) }
+
+  step = steps[position]
   count = @occurrences(step)
 
   // Most fields are numbers outside any case, so they get a loop of their own that makes no calls.
   if step.kind is :number(rule) and step.conditions.is_empty() {
+    proof count_is_limited(self, steps, choices, position)
     for item in 0..count {
+      invariant @has_checked(step, item, choices)
+
       reason = rule.objection(@word(step.cell, item), step.cell.width) else continue
-      return (item, reason)
+      return Objection { step: position, item, reason }
     }
   } else {
     for item in 0..count {
-      @take_step(edit memory, step, item, choices) catch reason { return (item, reason) }
+      invariant @is_checked_up_to(steps, choices, position, item) and @count_of(step) == count
+      invariant @has_sizes_of(old self)
+        and @bytes[..registers_size] == (old @bytes)[..registers_size]
+      invariant has_only_followed_below(step, item) and has_only_followed(step)
+
+      @take_step(edit memory, steps, choices, position, item) catch reason {
+        return Objection { step: position, item, reason }
+      }
     }
   }
 
   none
 }
 
-spec fn has_only_followed_below(slot: Int) -> Bool {
+// This pointer has only been followed in earlier items, and none has been refused.
+spec fn has_only_followed_below(pointer: Step, count: Int) -> Bool {
   not Scratch.follow failed _
-    and every Scratch.follow(_, _, step, item) returned _ { step.slot + item < slot }
+    and every Scratch.follow(_, _, step, item) returned _ { step != pointer or item < count }
+}
+
+spec fn has_only_followed(pointer: Step) -> Bool {
+  not Scratch.follow failed _
+    and every Scratch.follow(_, _, step, _) returned _ {
+      step == pointer and step.is_pointer() and step.copies() > 0
+    }
 }
 
 // Checks a number, makes a choice, opens a case or follows a pointer, if this item has the step.
 inline fn Scratch.take_step<M: UserMemory>(
   edit self,
   edit memory: M,
-  step: Step,
-  item: Size,
+  steps: [Step],
   choices: [Choice],
+  position: Size,
+  item: Size,
 ) fails Reason {
+  proved require @can_follow(steps, choices) and position < steps.size
+  proved require @is_checked_up_to(steps, choices, position, item)
+    and item < @count_of(steps[position])
+  claim never panics
+  claim @has_sizes_of(old self) and @bytes[..registers_size] == (old @bytes)[..registers_size]
+  claim before load(_, address, part) { is_in_user_space(address, part.size, old @user_end) }
+  claim if succeeds { @is_checked_up_to(steps, choices, position, item + 1) }
+  claim if succeeds {
+    @count_of(steps[position]) == (old self).count_of(steps[position])
+  }
+
+  claim before Scratch.follow(_, _, step, at) {
+    step == steps[position] and at == item and not Scratch.follow called
+  }
+
+  claim if succeeds {
+    has_only_followed(steps[position]) and has_only_followed_below(steps[position], item + 1)
+  }
+
+  step = steps[position]
   if not @is_chosen(step, item) { return }
+  spec before = self
+  proof count_is_limited(self, steps, choices, position)
   match step.kind {
     :number(rule) => {
       if rule.objection(@word(step.cell, item), step.cell.width) is some(reason) { fail reason }
@@ -175,6 +246,7 @@ inline fn Scratch.take_step<M: UserMemory>(
       selector = @word(step.length, item)
       @picks[step.chooser.pick + item] =
         choices[step.chooser.choice].case_for(selector) else fail :unknown_case
+      proof checked_are_kept(before, self, steps, choices, position, item)
     }
     :case(none) => {}
     :case(some(least_size)) => {
@@ -182,14 +254,26 @@ inline fn Scratch.take_step<M: UserMemory>(
       if not structure.is_null and structure.size < least_size { fail :too_small }
     }
     else => {
-      @follow(edit memory, step, item)
       if step.kind.has_marks() { @unmark(step, item) }
+      @follow(edit memory, step, item)
+      proof checked_are_kept(before, self, steps, choices, position, item)
     }
   }
+
+  prove @is_checked(step, item, choices)
 }
 
 // Forgets what an earlier call's handler changed in this item's bytes.
 fn Scratch.unmark(edit self, step: Step, item: Size) {
+  proved require step.kind.has_marks()
+    and @has_room_for(step, item)
+    and have_marks([step], @marks.size())
+  claim never panics
+  claim identical(self, Scratch { ..old self, marks: @marks })
+    and @marks.size() == (old @marks).size()
+  claim @has_no_marks(step, item)
+  claim every at: Int { (old @marks).has(at) or not @marks.has(at) }
+
   records = if step.kind is :structure_list(_, max_count, _) { max_count } else { 1 }
   start = step.bytes.offset + item * step.bytes.size
   @marks.clear(start, start + records * step.bytes.size)
@@ -197,9 +281,10 @@ fn Scratch.unmark(edit self, step: Step, item: Size) {
 
 // Fetches what a pointer leads to.
 fn Scratch.follow<M: UserMemory>(edit self, edit memory: M, step: Step, item: Size) fails Reason {
-  proved require step.is_pointer() and @has_room_for(step, item)
+  proved require step.is_pointer() and @has_room_for(step, item) and @has(step, item)
   claim never panics
   claim @keeps_all_before(old self, step, item)
+  claim identical(@picks, old @picks) and identical(@marks, old @marks)
   claim if succeeds { @is_sound(step, item) }
   claim before load(_, address, part) { is_in_user_space(address, part.size, old @user_end) }
   claim if succeeds { @fetched(step, item).is_allowed(step, @user_end) }
@@ -430,22 +515,21 @@ internal fn Scratch.deliver_all<M: UserMemory>(
   results: [Size],
   counted: Size?,
 ) -> Shortfall? {
+  proved require @can_follow(steps, choices) and @is_ready(steps) and lists_results(steps, results)
   proved require (counted else -1) < steps.size
-  proved require @suits(steps) and @is_ready(steps) and have_marks(steps, @marks.size())
-  proved require every position in results {
-    position < steps.size and steps[position].is_pointer()
-  }
-
   claim never panics
   claim if result is some(Shortfall { step: position, item, copied, finished_items }) {
-    results.has(position)
+    position < steps.size
       and not is_counted(steps, position, counted)
+      and steps[position].is_pointer()
+      and @has(steps[position], item)
       and @fell_short(steps[position], item, copied)
       and finished_items is none
   } else {
-    every position in results {
-      is_counted(steps, position, counted)
-        or @has_delivered(steps[position], @count_of(steps[position]))
+    every position, step in steps {
+      not step.kind.has_result()
+        or is_counted(steps, position, counted)
+        or @has_delivered(step, @count_of(step))
     }
   }
 
@@ -453,11 +537,21 @@ internal fn Scratch.deliver_all<M: UserMemory>(
 
   var at: Size = 0
   while at < results.size {
+    decreases results.size - at
+    invariant at <= results.size and every earlier in 0..at {
+      not steps[results[earlier]].is_pointer()
+        or is_counted(steps, results[earlier], counted)
+        or @has_delivered(steps[results[earlier]], @count_of(steps[results[earlier]]))
+    }
+
     position = results[at]
     step = steps[position]
+    prove step.reads_within(@bytes.size, @slots.size)
     count = @occurrences(step)
     if step.is_pointer() and not is_counted(steps, position, counted) {
       for item in 0..count {
+        invariant @has_delivered(step, item)
+
         if not @is_chosen(step, item) { continue }
         copied = @deliver(edit memory, step, item) else continue
         return Shortfall { step: position, item, copied }
@@ -478,46 +572,57 @@ internal fn Scratch.deliver_items<M: UserMemory>(
   steps: [Step],
   choices: [Choice],
   results: [Size],
-  list_position: Size,
-  first_result: Size,
-  end_of_results: Size,
+  counted: Counted,
 ) -> Shortfall? {
-  proved require @suits(steps) and @is_ready(steps) and have_marks(steps, @marks.size())
-  proved require list_position < steps.size
-    and steps[list_position].kind is :structure_list(_, _, _)
+  proved require @can_follow(steps, choices) and @is_ready(steps) and lists_results(steps, results)
+  proved require counted.suits(steps, results) and @has(steps[counted.position], 0)
+  proved require steps[counted.position].kind is :structure_list(_, _, _)
 
-  spec item_results = results[first_result..end_of_results]
-  spec counted = steps[list_position]
+  spec items = @slot_of(steps[counted.position], 0).count
 
   claim never panics
   claim if result is some(Shortfall { step: position, item, copied, finished_items }) {
-    (position == list_position or item_results.has(position))
+    position < steps.size
+      and is_counted(steps, position, counted.position)
+      and steps[position].is_pointer()
+      and @has(steps[position], item)
       and @fell_short(steps[position], item, copied)
       and finished_items is some(count)
-      and count < @slot_of(counted, 0).count
+      and count < items
       and is_in_item(steps[position], item, copied, count)
-      and @has_finished(steps, counted, item_results, count)
+      and @has_finished(steps, steps[counted.position], count)
   } else {
-    @has_finished(steps, counted, item_results, @slot_of(counted, 0).count)
+    @has_finished(steps, steps[counted.position], items)
   }
 
   claim before store(_, address, part) { is_in_user_space(address, part.size, @user_end) }
 
-  list = steps[list_position]
+  list = steps[counted.position]
   size = list.bytes.size
+  proof results_are_in_range(self, steps, results, counted)
 
   // Items that take no scratch space have no results, and there may be too many to visit.
-  if size == 0 and end_of_results == 0 { return none }
+  if size == 0 and counted.end_of_results == 0 { return none }
 
   for item in 0..@slots[list.slot].count {
-    invariant @has_finished(steps, list, item_results, item)
+    invariant @has_finished(steps, list, item)
 
     if @deliver_runs(edit memory, list, 0, item * size, (item + 1) * size) is some(copied) {
-      return Shortfall { step: list_position, item: 0, copied, finished_items: item }
+      return Shortfall { step: counted.position, item: 0, copied, finished_items: item }
     }
 
-    var at = first_result
-    while at < end_of_results {
+    var at: Size = counted.first_result
+    while at < counted.end_of_results {
+      decreases results.size - at
+      invariant at <= results.size and every earlier in steps {
+        if earlier.results_before < at
+            and earlier.kind.has_result()
+            and earlier.is_inside(list)
+            and @has(earlier, item) {
+          @was_delivered(earlier, item)
+        }
+      }
+
       position = results[at]
       step = steps[position]
       is_due = step.is_pointer() and step.is_inside(list) and @is_chosen(step, item)
@@ -540,7 +645,7 @@ internal inline fn Scratch.deliver<M: UserMemory>(
   item: Size,
 ) -> Size? {
   proved require step.is_pointer() and @has_room_for(step, item) and @is_sound(step, item)
-  proved require have_marks([step], @marks.size())
+  proved require have_marks([step], @marks.size()) and @has(step, item)
   claim never panics
   claim if result is some(copied) {
     @fell_short(step, item, copied)

@@ -4,7 +4,7 @@ part of scratch
 
 // The scratch area is large enough for these steps, and they don't overlap in it.
 internal spec fn Scratch.suits(self, steps: [Step]) -> Bool {
-  is_laid_out(steps, @bytes.size, @spans.size, @slots.size)
+  is_laid_out(steps, @bytes.size, @spans.size, @slots.size, @picks.size)
 }
 
 internal spec fn Scratch.has_room_for(self, step: Step, item: Int) -> Bool {
@@ -47,6 +47,56 @@ internal spec fn Scratch.has_allowed_items(self, step: Step, count: Int) -> Bool
         and @is_sound(step, item)
     }
   }
+}
+
+// Each choice that the call has picked the case for the kernel's copy of its selector.
+internal spec fn Scratch.has_chosen(self, steps: [Step], choices: [Choice]) -> Bool {
+  every step in steps {
+    every item in 0..@count_of(step) {
+      if @has(step, item) { @has_right_pick(step, item, choices) }
+    }
+  }
+}
+
+spec fn Scratch.has_right_pick(self, step: Step, item: Int, choices: [Choice]) -> Bool {
+  step.kind is not :choice(_)
+    or (choices.get(step.chooser.choice) is some(choice)
+      and choice.case_for(@fetched(step, item).length) is some(case)
+      and step.chooser.case_in(@picks, item) == case)
+}
+
+// All that `fetch_all` promises holds of the steps before this one, and of its first items.
+spec fn Scratch.is_checked_up_to(
+  self,
+  steps: [Step],
+  choices: [Choice],
+  position: Int,
+  count: Int,
+) -> Bool {
+  0 <= position <= steps.size
+    and (every earlier in 0..position {
+      @has_checked(steps[earlier], @count_of(steps[earlier]), choices)
+    })
+    and (position == steps.size or @has_checked(steps[position], count, choices))
+}
+
+spec fn Scratch.has_checked(self, step: Step, count: Int, choices: [Choice]) -> Bool {
+  every item in 0..count {
+    if @has(step, item) { @is_checked(step, item, choices) }
+  }
+}
+
+spec fn Scratch.is_checked(self, step: Step, item: Int, choices: [Choice]) -> Bool {
+  @count_of(step) <= step.copies()
+    and @fetched(step, item).is_allowed(step, @user_end)
+    and @is_sound(step, item)
+    and @has_right_pick(step, item, choices)
+    and @has_no_marks(step, item)
+}
+
+// The scratch area suits these steps, and they suit their choices.
+internal spec fn Scratch.can_follow(self, steps: [Step], choices: [Choice]) -> Bool {
+  @suits(steps) and have_marks(steps, @marks.size()) and can_skip(steps, choices)
 }
 
 // What a request's methods and `deliver_all` rely on. Nothing that a handler does can break it.
@@ -136,10 +186,10 @@ internal spec fn Scratch.has_delivered(self, step: Step, count: Int) -> Bool {
   every item in 0..count { not @has(step, item) or @was_delivered(step, item) }
 }
 
-// A list's first items have been copied back, and so have these results inside each.
-spec fn Scratch.has_finished(self, steps: [Step], list: Step, inside: [Size], count: Int) -> Bool {
-  @has_stored_due(list, 0, 0, count * list.bytes.size) and every position in inside {
-    position < steps.size and @has_delivered(steps[position], count)
+// A list's first items have been copied back, and so have the results inside each.
+internal spec fn Scratch.has_finished(self, steps: [Step], list: Step, count: Int) -> Bool {
+  @has_stored_due(list, 0, 0, count * list.bytes.size) and every step in steps {
+    if step.kind.has_result() and step.is_inside(list) { @has_delivered(step, count) }
   }
 }
 
@@ -170,7 +220,9 @@ internal spec fn Scratch.count_of(self, step: Step) -> Int {
 internal spec fn Scratch.fetched(self, step: Step, item: Int) -> Fetched {
   word = word_at(@bytes, step.cell, item)
   if not step.is_pointer() {
-    return Fetched { word, length: 0, slot: unused_slot, bytes: [], spans: [] }
+    length = if step.kind is :choice(_) { word_at(@bytes, step.length, item) } else { 0 }
+    holder = if step.kind is :case(some(_)) { @slot_of(step, item) } else { unused_slot }
+    return Fetched { word, length, slot: holder, bytes: [], spans: [] }
   }
 
   slot = @slot_of(step, item)
@@ -213,11 +265,34 @@ spec fn Scratch.keeps_all_before(self, earlier: Scratch, step: Step, item: Int) 
     and agree_up_to(@slots, earlier.slots, step.slot + item)
 }
 
+// A step has changed nothing that comes before this item's parts or its pick, and added no mark.
+spec fn Scratch.has_only_taken(self, earlier: Scratch, step: Step, item: Int) -> Bool {
+  @has_sizes_of(earlier)
+    and (every at: Int { earlier.marks.has(at) or not @marks.has(at) })
+    and if step.is_pointer() {
+      @keeps_all_before(earlier, step, item) and identical(@picks, earlier.picks)
+    } else {
+      step.kind is :choice(_)
+        and identical(self, Scratch { ..earlier, picks: @picks })
+        and agree_up_to(@picks, earlier.picks, step.chooser.pick + item)
+    }
+}
+
+internal spec fn Scratch.has_sizes_of(self, earlier: Scratch) -> Bool {
+  @bytes.size == earlier.bytes.size
+    and @spans.size == earlier.spans.size
+    and @slots.size == earlier.slots.size
+    and @picks.size == earlier.picks.size
+    and @marks.size() == earlier.marks.size()
+    and @user_end == earlier.user_end
+}
+
 // Apart from the bytes' values, nothing has changed but this item's slot, which keeps its count.
 internal spec fn Scratch.only_changes_slot(self, earlier: Scratch, step: Step, item: Int) -> Bool {
   @user_end == earlier.user_end
     and @bytes.size == earlier.bytes.size
     and identical(@spans, earlier.spans)
+    and identical(@picks, earlier.picks)
     and @slots.size == earlier.slots.size
     and @slot_of(step, item).count == earlier.slot_of(step, item).count
     and every at, slot in @slots { at == step.slot + item or identical(slot, earlier.slots[at]) }
@@ -226,9 +301,20 @@ internal spec fn Scratch.only_changes_slot(self, earlier: Scratch, step: Step, i
 // No structure that goes both ways has any marks yet.
 internal spec fn Scratch.is_unmarked(self, steps: [Step]) -> Bool {
   every step in steps {
-    not step.kind.has_marks()
-      or every at in step.bytes.offset..step.end_of_bytes() { not @marks.has(at) }
+    every item in 0..@count_of(step) {
+      if @has(step, item) { @has_no_marks(step, item) }
+    }
   }
+}
+
+spec fn Scratch.has_no_marks(self, step: Step, item: Int) -> Bool {
+  end = if step.kind is :structure_list(_, _, _) {
+    step.end_of_bytes()
+  } else {
+    step.bytes.start_of(item + 1)
+  }
+
+  not step.kind.has_marks() or every at in step.bytes.start_of(item)..end { not @marks.has(at) }
 }
 
 // These bytes have been marked, and no other mark has changed.

@@ -42,6 +42,7 @@ pub spec fn Fetched.is_allowed(self, step: Step, user_end: Int) -> Bool {
   opaque
 
   if step.kind is :number(rule) { return is_allowed_number(rule, @word, step.cell.width) }
+  if step.kind is :case(some(least_size)) { return @slot.is_null or @slot.size >= least_size }
   if not step.is_argument() { return true }
 
   // Nothing is left of what an earlier call filled in or streamed.

@@ -19,7 +19,7 @@ pub fn Choice.case_for(self, word: u64) -> Size? { @cases.get(word & @mask) else
 // follow.
 pub data Chooser { choice: Size = 0, pick: Size = 0, is_per_item: Bool = false }
 
-pub fn Chooser.picked(self, picks: [Size], item: Int) -> Size? {
+pub fn Chooser.picked(self, picks: [Size], item: Size) -> Size? {
   claim result == @case_in(picks, item)
 
   picks.get(if @is_per_item { @pick + item } else { @pick })
@@ -33,7 +33,7 @@ pub spec fn Chooser.case_in(self, picks: [Size], item: Int) -> Size? {
 pub data Condition { chooser: Chooser, case: Size }
 
 // Says whether each of these cases was chosen, by the call or by this item of its list.
-pub fn are_met(conditions: [Condition], picks: [Size], item: Int) -> Bool {
+pub fn are_met(conditions: [Condition], picks: [Size], item: Size) -> Bool {
   claim result == meets(picks, conditions, item)
 
   conditions.all(condition => condition.chooser.picked(picks, item) == condition.case)
@@ -45,10 +45,35 @@ pub spec fn meets(picks: [Size], conditions: [Condition], item: Int) -> Bool {
 
 // Says whether these lead into different cases of one choice, so that no item meets both.
 pub fn diverge(a: [Condition], b: [Condition]) -> Bool {
+  claim result == are_exclusive(a, b)
+
   for depth, condition in a {
     other = b.get(depth) else break
     if other.chooser == condition.chooser and other.case != condition.case { return true }
   }
 
   false
+}
+
+pub spec fn are_exclusive(a: [Condition], b: [Condition]) -> Bool {
+  any depth in 0..min(a.size, b.size) {
+    a[depth].chooser == b[depth].chooser and a[depth].case != b[depth].case
+  }
+}
+
+// The same, of a choice that's outside any list. So no call meets both, even in different items.
+pub spec fn are_rivals(a: [Condition], b: [Condition]) -> Bool {
+  any depth in 0..min(a.size, b.size) {
+    a[depth].chooser == b[depth].chooser
+      and a[depth].case != b[depth].case
+      and not a[depth].chooser.is_per_item
+  }
+}
+
+pub spec fn Chooser.end_of_picks(self, copies: Int) -> Int {
+  @pick + if @is_per_item { copies } else { 1 }
+}
+
+pub spec fn are_for_whole_call(conditions: [Condition]) -> Bool {
+  every condition in conditions { not condition.chooser.is_per_item }
 }

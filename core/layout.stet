@@ -2,7 +2,7 @@
 
 import ../arguments { Width }
 import ../registers { argument_registers }
-import ./choices { Chooser, Condition }
+import ./choices { Chooser, Condition, are_exclusive, are_for_whole_call, are_rivals }
 import ./kinds { Kind }
 import ./marks { space_for_marks }
 
@@ -98,7 +98,12 @@ pub fn Step.list_for_fields(self) -> Enclosure? {
 }
 
 // Returns the fewest bytes that this structure can have inside these cases, unless it's null.
-pub fn least_size(steps: [Step], structure: Size, oldest: Size, conditions: [Condition]) -> Size {
+pub inline fn least_size(
+  steps: [Step],
+  structure: Size,
+  oldest: Size,
+  conditions: [Condition],
+) -> Size {
   var size = oldest
   for condition in conditions {
     opener = steps[condition.case]
@@ -113,19 +118,41 @@ pub fn Step.is_inside(self, list: Step) -> Bool {
   list.kind is :structure_list(_, _, _) and @list?.slot == list.slot
 }
 
+// The step whose bytes or items a call's result counts. If it's a list, what its items point to is
+// among the plan's `results[first_result..end_of_results]`.
+pub data Counted { position: Size, first_result: Size, end_of_results: Size }
+
+pub spec fn Counted.suits(self, steps: [Step], results: [Size]) -> Bool {
+  @position < steps.size
+    and steps[@position].is_pointer()
+    and steps[@position].list is none
+    and @first_result <= @end_of_results <= results.size
+    and every step in steps {
+      if step.kind.has_result() and step.is_inside(steps[@position]) {
+        @first_result <= step.results_before < @end_of_results
+          or are_exclusive(step.conditions, steps[@position].conditions)
+      }
+    }
+}
+
 // Says whether a step is the one that the call's result counts, or is in that one's items.
 pub inline fn is_counted(steps: [Step], position: Size, counted: Size?) -> Bool {
   counted is some(at) and (position == at or steps[position].is_inside(steps[at]))
 }
 
 // Everything that a call's steps use fits in lists of these sizes, and each pointer's parts of the
-// scratch area come after all that the earlier steps use. So fetching one can't disturb another.
-pub spec fn is_laid_out(steps: [Step], bytes: Int, spans: Int, slots: Int) -> Bool {
+// scratch area come after all that the earlier steps use, unless no call has both. So fetching one
+// can't disturb another. The same goes for a choice's picks.
+pub spec fn is_laid_out(steps: [Step], bytes: Int, spans: Int, slots: Int, picks: Int) -> Bool {
   bytes >= registers_size and every position, step in steps {
     step.fits_in(bytes, spans, slots)
+      and step.picks_fit_in(picks)
       and step.has_room()
+      and step.has_own_picks()
       and step.has_holder_in(steps, position)
-      and every earlier in 0..position { step.comes_after(steps[earlier]) }
+      and every earlier in 0..position {
+        step.comes_after(steps[earlier]) or are_rivals(steps[earlier].conditions, step.conditions)
+      }
   }
 }
 
@@ -135,7 +162,26 @@ pub spec fn have_marks(steps: [Step], marks: Int) -> Bool {
 }
 
 pub spec fn Step.comes_after(self, earlier: Step) -> Bool {
+  if @kind is :choice(_) { return earlier.picks_fit_in(@chooser.pick) }
   not @is_pointer() or earlier.fits_in(@bytes.offset, @spans.offset, @slot)
+}
+
+pub spec fn Step.picks_fit_in(self, picks: Int) -> Bool {
+  conditions_fit_in(@conditions, @list, picks)
+    and (@kind is not :choice(_) or @chooser.pick + @copies() <= picks)
+}
+
+pub spec fn conditions_fit_in(conditions: [Condition], list: Enclosure?, picks: Int) -> Bool {
+  (list is not none or are_for_whole_call(conditions)) and every condition in conditions {
+    condition.chooser.end_of_picks(list?.max_count else 1) <= picks
+  }
+}
+
+// A choice has a pick for each time that it occurs, after those that lead to it.
+pub spec fn Step.has_own_picks(self) -> Bool {
+  @kind is not :choice(_)
+    or (@chooser.is_per_item == (@list is not none)
+      and conditions_fit_in(@conditions, @list, @chooser.pick))
 }
 
 // All that the step uses is among the first items of each of the three lists.
@@ -146,7 +192,7 @@ pub spec fn Step.fits_in(self, bytes: Int, spans: Int, slots: Int) -> Bool {
         and @spans.start_of(@copies()) <= spans
         and @slot + @copies() <= slots
     } else {
-      true
+      @kind is not :case(some(_)) or @slot + @copies() <= slots
     }
 }
 
@@ -195,8 +241,11 @@ pub spec fn Step.has_holder_in(self, steps: [Step], position: Int) -> Bool {
 }
 
 pub spec fn Step.is_field_of(self, holder: Step) -> Bool {
-  if not @is_argument() { return @list == holder.list_for_fields() }
-  @list == holder.list_for_fields()
-    and @cell.stride == if @list is none { 0 } else { holder.bytes.size }
+  if @list != holder.list_for_fields() or not holder.conditions.is_prefix_of(@conditions) {
+    return false
+  }
+
+  if not @is_argument() { return true }
+  @cell.stride == if @list is none { 0 } else { holder.bytes.size }
     and holder.bytes.offset <= @cell.offset <= holder.bytes.start_of(1) - @cell.width
 }

@@ -12,7 +12,7 @@ type Fate = supplied | zero | absent
 
 // Says whether a program could be refused for leaving out just one of a pointer and its length.
 // `steps` are those that come before the pointer.
-pub fn is_split_from_length(steps: [Step], pointer: Step, length: Step) -> Bool {
+pub inline fn is_split_from_length(steps: [Step], pointer: Step, length: Step) -> Bool {
   (to_pointer, to_length) = (links_to(pointer, steps), links_to(length, steps))
   refuses_null = not pointer.may_be_null
   refuses_no_size = pointer.kind is :structure(_, _, versions) and versions.oldest > 0

@@ -1,15 +1,20 @@
 // Turns a call's description into a flat list of steps, and gives everything that the call can
 // need a fixed place in the scratch area. Whatever is wrong with a description is found here.
 
+part plan_terms
+
 import ../arguments { Argument, Call, Case, Versions }
 import ../mistakes { Mistake, Problem }
-import ./choices { Choice, Chooser, Condition, are_met, diverge, meets }
+import ./choices { Choice, Chooser, Condition, are_exclusive, are_met, are_rivals, diverge, meets }
 import ./kinds { Kind, Selection }
-import ./layout { Area, Cell, Enclosure, Footprint, Step, have_marks, is_laid_out, least_size }
+import ./layout {
+  Area, Cell, Counted, Enclosure, Footprint, Step, conditions_fit_in, have_marks, is_laid_out,
+  least_size, registers_size,
+}
 import ./numbers { NumberRule }
 import ./omissions { is_split_from_length }
 import ./selectors { Selector, tabulate }
-import ./skipping { Items, step_after }
+import ../skipping { Items, can_skip, is_in_case_between, lists_results, step_after }
 
 // Each step has its argument's name at the same position in `names`. A choice's step is followed by
 // its cases, each of which begins with a step of its own. Those have the name that a refusal gives.
@@ -31,39 +36,70 @@ pub type Plan<Op: Plain, Name: Plain + Equal> {
     every earlier in 0..position {
       not step.is_argument()
         or @names[earlier] != @names[position]
-        or diverge(@steps[earlier].conditions, step.conditions)
+        or are_exclusive(@steps[earlier].conditions, step.conditions)
     }
   }
-  claim is_laid_out(@steps, @footprint.bytes, @footprint.spans, @footprint.slots)
+  claim is_laid_out(@steps, @footprint.bytes, @footprint.spans, @footprint.slots, @footprint.picks)
   claim have_marks(@steps, @footprint.marks)
-  claim every position in @results { position < @steps.size }
-  claim every position, step in @steps { not step.kind.has_result() or @results.has(position) }
-
-// The step whose bytes or items a call's result counts. If it's a list, what its items point to is
-// among `results[first_result..end_of_results]`.
-pub data Counted { position: Size, first_result: Size, end_of_results: Size }
+  claim can_skip(@steps, @choices)
+  claim lists_results(@steps, @results)
+  claim if @choices.is_empty() {
+    every step in @steps { step.conditions.is_empty() }
+  }
+  claim if @counted is some(counted) { @can_count(counted, []) }
+  claim every case, counted in @case_counts {
+    case < @steps.size and @can_count(counted, @steps[case].conditions)
+  }
 
 // Returns the operation of a call that made these picks.
 pub inline fn Plan.op_for(self, picks: [Size]) -> Op {
-  if @case_ops.is_empty() { @op } else { @last_given(@case_ops, picks) else @op }
+  if not @case_ops.is_empty() and @last_chosen(@case_ops, picks) is some(case) {
+    @case_ops[case]
+  } else {
+    @op
+  }
 }
 
 // Returns what the result counts, in a call that made these picks.
 pub inline fn Plan.counted_for(self, picks: [Size]) -> Counted? {
-  if @case_counts.is_empty() { @counted } else { @last_given(@case_counts, picks) else @counted }
+  claim never panics
+  claim terminates
+  claim if result is some(counted) {
+    counted.suits(@steps, @results) and meets(picks, @steps[counted.position].conditions, 0)
+  }
+
+  if not @case_counts.is_empty() and @last_chosen(@case_counts, picks) is some(case) {
+    @case_counts[case]
+  } else {
+    @counted
+  }
 }
 
-// Returns what's given by the last chosen case that gives anything.
-fn Plan.last_given<Op: Plain, Name: Plain + Equal, T: Plain>(
+// Returns the last of these cases that was chosen.
+fn Plan.last_chosen<Op: Plain, Name: Plain + Equal, T>(
   self,
-  given: Map<Size, T>,
+  cases: Map<Size, T>,
   picks: [Size],
-) -> T? {
-  var last: T? = none, position: Size = 0
+) -> Size? {
+  claim never panics
+  claim terminates
+  claim if result is some(case) { cases.has(case) and @opens_chosen_case(case, picks) }
+  claim every case, _ in cases {
+    case <= (result else -1) or not @opens_chosen_case(case, picks)
+  }
+
+  var last: Size? = none, position: Size = 0
   while position < @steps.size {
+    decreases @steps.size - position
+    invariant position <= @steps.size
+    invariant if last is some(case) { cases.has(case) and @opens_chosen_case(case, picks) }
+    invariant every case, _ in cases {
+      not ((last else -1) < case < position and @opens_chosen_case(case, picks))
+    }
+
     step = @steps[position]
-    if step.kind is :case(_) and are_met(step.conditions, picks, 0) {
-      last = given.get(position) else last
+    if step.kind is :case(_) and are_met(step.conditions, picks, 0) and cases.has(position) {
+      last = position
     }
 
     position = step_after(@steps, @choices, picks, position, Items {})
@@ -80,8 +116,15 @@ pub inline fn Plan.find(self, name: Name, picks: [Size], item: Size) -> Size? {
 }
 
 fn Plan.find_chosen(self, name: Name, picks: [Size], item: Size) -> Size? {
+  claim never panics
+  claim result == @position_of(name, picks, item)
+
   var position: Size = 0
   while position < @steps.size {
+    decreases @steps.size - position
+    invariant position <= @steps.size
+    invariant every earlier in 0..position { not @is_named(earlier, name, picks, item) }
+
     step = @steps[position]
     if @names[position] == name and step.is_argument() and are_met(step.conditions, picks, item) {
       return position
@@ -93,19 +136,12 @@ fn Plan.find_chosen(self, name: Name, picks: [Size], item: Size) -> Size? {
   none
 }
 
-pub spec fn Plan.position_of(self, name: Name, picks: [Size], item: Int) -> Int? {
-  range_list(0, @steps.size).find_where(position => @is_named(position, name, picks, item))
-}
-
-spec fn Plan.is_named(self, position: Int, name: Name, picks: [Size], item: Int) -> Bool {
-  @names.get(position) == name
-    and @steps.get(position) is some(step)
-    and step.is_argument()
-    and meets(picks, step.conditions, item)
-}
-
 // Returns the position of the argument that a name means to a description inside these cases.
 fn Plan.find_visible(self, name: Name, conditions: [Condition]) -> Size? {
+  claim if result is some(at) {
+    at < @steps.size and @names[at] == name and @steps[at].conditions.is_prefix_of(conditions)
+  }
+
   for position, step in @steps {
     if @names[position] == name
         and conditions.first_items(step.conditions.size) == step.conditions {
@@ -114,57 +150,6 @@ fn Plan.find_visible(self, name: Name, conditions: [Condition]) -> Size? {
   }
 
   none
-}
-
-// Looking up each argument's name finds a step that says what its description does, and so does
-// looking up each of its fields.
-pub spec fn Plan.has_steps_for(self, arguments: [Argument<Name>], holder: Int?) -> Bool {
-  every argument in arguments {
-    argument.kind is :choice(_)
-      or (@names.find(argument.name) is some(position)
-        and @has_step_for(argument, position, holder)
-        and @has_steps_for(argument.fields, position))
-  }
-}
-
-spec fn Plan.has_step_for(self, argument: Argument<Name>, position: Int, holder: Int?) -> Bool {
-  step = @steps.get(position) else return false
-  if holder is some(outer) and not (0 <= outer < position) { return false }
-  start = if holder is some(outer) { @steps[outer].bytes.offset } else { 0 }
-  if argument.length is some(name) {
-    source = @names.find(name) else return false
-    if source >= position or step.length != @steps[source].cell { return false }
-  }
-
-  step.kind == argument.kind
-    and step.may_be_null == argument.may_be_null
-    and step.holder == holder
-    and step.cell.offset == start + argument.place.offset
-    and step.cell.width == argument.place.width
-}
-
-spec fn Plan.extends(self, earlier: Plan<Op, Name>) -> Bool {
-  earlier.names.is_prefix_of(@names) and earlier.steps.is_prefix_of(@steps)
-}
-
-proof fn steps_are_kept<Op: Plain, Name: Plain + Equal>(
-  earlier: Plan<Op, Name>,
-  later: Plan<Op, Name>,
-  arguments: [Argument<Name>],
-  holder: Int?,
-) {
-  require later.extends(earlier) and earlier.has_steps_for(arguments, holder)
-  claim later.has_steps_for(arguments, holder)
-
-  prove every argument in arguments {
-    later.names.find(argument.name) is some(position)
-      and later.has_step_for(argument, position, holder)
-      and later.has_steps_for(argument.fields, position)
-  } by {
-    if earlier.names.find(argument.name) is some(at) {
-      steps_are_kept(earlier, later, argument.fields, at)
-    }
-  }
 }
 
 type Planner<Op: Plain, Name: Plain + Equal> {
@@ -183,7 +168,8 @@ pub fn plan_call<Op: Plain, Name: Plain + Equal>(
 ) -> Plan<Op, Name> fails Mistake<Name> {
   // No argument is left out or changed, at any depth.
   claim if succeeds {
-    identical(result.op, call.op) and result.has_steps_for(call.arguments, holder: none)
+    identical(result.op, call.op)
+      and result.has_steps_for(call.arguments, holder: none, conditions: [])
   }
 
   // The counted argument is the one that the call names.
@@ -210,12 +196,15 @@ pub fn plan_call<Op: Plain, Name: Plain + Equal>(
       else fail Mistake<Name> { call: call.number, argument: name, problem: :not_countable }
   }
 
+  spec counting = plan
   for case, name in planner.case_counts {
+    invariant identical(plan, Plan { ..counting, case_counts: plan.case_counts })
+
     plan.case_counts[case] = plan.find_counted(name, plan.steps[case].conditions)
       else fail Mistake<Name> { call: call.number, argument: name, problem: :not_countable }
   }
 
-  proof steps_are_kept(complete, plan, call.arguments, holder: none)
+  proof steps_are_kept(complete, plan, call.arguments, holder: none, conditions: [])
   plan
 }
 
@@ -224,11 +213,22 @@ data Flaw<Name: Plain> { argument: Name, problem: Problem }
 // A structure's fields come straight after it, so they're checked in its copy.
 fn Planner.add_all(edit self, arguments: [Argument<Name>], holder: Size?, conditions: [Condition])
     fails Flaw<Name> {
-  proved require (holder else -1) < @plan.steps.size
-  claim @plan.extends(old @plan)
-  claim if succeeds and conditions.is_empty() { @plan.has_steps_for(arguments, holder) }
+  proved require @is_at(holder, conditions) and @has_opened(conditions)
+  claim if succeeds {
+    @is_at(holder, conditions) and @has_grown(old self, holder, conditions)
+  }
+
+  claim if succeeds {
+    @plan.has_only_choices_from(old @plan.choices.size, old @plan.steps.size)
+  }
+
+  claim if succeeds { @plan.has_steps_for(arguments, holder, conditions) }
 
   for at, argument in arguments {
+    invariant @is_at(holder, conditions) and @has_grown(old self, holder, conditions)
+    invariant @plan.has_only_choices_from(old @plan.choices.size, old @plan.steps.size)
+    invariant @plan.has_steps_for(arguments[..at], holder, conditions)
+
     spec before = @plan
     if argument.kind is :choice(selection) {
       @add_choice(argument, selection, holder, conditions)
@@ -239,9 +239,10 @@ fn Planner.add_all(edit self, arguments: [Argument<Name>], holder: Size?, condit
       }
 
       @add_all(argument.fields, holder: position, conditions)
+      prove @plan.has_step_for(argument, position, holder, conditions)
     }
 
-    proof steps_are_kept(before, @plan, arguments[..at], holder)
+    proof steps_are_kept(before, @plan, arguments[..at], holder, conditions)
   }
 }
 
@@ -252,6 +253,26 @@ fn Planner.add_choice(
   holder: Size?,
   conditions: [Condition],
 ) fails Flaw<Name> {
+  proved require @is_at(holder, conditions)
+    and @has_opened(conditions)
+    and choice.kind is :choice(_)
+  claim if succeeds {
+    @is_at(holder, conditions) and @has_grown(old self, holder, conditions)
+  }
+
+  claim if succeeds {
+    @plan.has_step_for(choice, old @plan.steps.size, holder, conditions)
+  }
+
+  claim if succeeds {
+    @plan.has_only_choices_from(old @plan.choices.size, old @plan.steps.size)
+  }
+
+  claim if succeeds {
+    @plan.has_cases_for(choice.cases, old @plan.steps.size, holder)
+  }
+
+  position = @plan.steps.size
   (chooser, selector) = @open_choice(choice, holder, conditions) catch problem {
     fail Flaw { argument: choice.name, problem }
   }
@@ -259,29 +280,93 @@ fn Planner.add_choice(
   // Outside a list only one case is chosen, so they all begin at the same place.
   before_cases = @used
   var starts = List<Size>(), after_cases = @used
-  for case in choice.cases {
+  spec opened = self
+  for at, case in choice.cases {
+    invariant starts.size == at and @is_at_next_case(opened, after_cases)
+    invariant @plan.has_cases_for(choice.cases[..at], position, holder)
+
+    spec before = @plan
     if not chooser.is_per_item { @used = before_cases }
-    start = @plan.steps.size
-    inside = conditions + [Condition { chooser, case: start }]
-    @open_case(case, choice.name, holder, inside) catch problem {
-      fail Flaw { argument: choice.name, problem }
+    starts.push(@plan.steps.size)
+    inside = conditions + [Condition { chooser, case: @plan.steps.size }]
+    prove every other in 0..=position {
+      if are_rivals(@plan.steps[other].conditions, conditions) {
+        are_rivals(@plan.steps[other].conditions, inside)
+      }
     }
 
-    @add_all(case.arguments, holder, inside)
-    starts.push(start)
+    prove chooser.is_per_item or every other in position + 1..@plan.steps.size {
+      are_rivals(@plan.steps[other].conditions, inside)
+    }
+
+    @add_case(case, choice.name, holder, inside)
+    prove @plan.steps[before.steps.size].list == @plan.steps[position].list
+    proof cases_are_kept(before, @plan, choice.cases[..at], position, holder)
     after_cases = after_cases.union(@used)
   }
 
-  @used = after_cases
-  @plan.choices[chooser.choice] = tabulate(
-    selection,
-    selector,
-    choice.cases,
-    starts,
-    end: @plan.steps.size,
-  ) catch problem {
+  spec complete = @plan
+  table = tabulate(selection, selector, choice.cases, starts, end: @plan.steps.size) catch problem {
     fail Flaw { argument: choice.name, problem }
   }
+
+  @plan.close_choice(position, table)
+  @used = after_cases
+  proof cases_are_kept(complete, @plan, choice.cases, position, holder)
+}
+
+// Fills in the entry of the choice at this position, whose cases are the last steps so far.
+fn Plan.close_choice(edit self, position: Size, take choice: Choice) {
+  proved require are_cases_of(@steps, position) and choice.end == @steps.size
+  proved require @is_first_of_its_choice(position)
+  claim identical(self, Plan { ..old self, choices: @choices })
+  claim @choices.size == old @choices.size
+  claim every earlier in 0..@steps[position].chooser.choice {
+    identical(@choices[earlier], (old @choices)[earlier])
+  }
+
+  prove every start in position + 1..@steps.size {
+    if @steps[start].kind is :case(_)
+        and @steps[start].chooser.choice == @steps[position].chooser.choice {
+      every later in start..@steps.size {
+        is_in_case_between(@steps[later], @steps[start], start, later)
+      }
+    }
+  }
+
+  @choices[@steps[position].chooser.choice] = choice
+}
+
+// The last of the conditions is this case's own.
+fn Planner.add_case(
+  edit self,
+  case: Case<Name>,
+  selector: Name,
+  holder: Size?,
+  conditions: [Condition],
+) fails Flaw<Name> {
+  spec start = old @plan.steps.size
+
+  proved require @is_at(holder, conditions) and not conditions.is_empty()
+  proved require every condition in conditions { condition.case <= @plan.steps.size }
+  claim if succeeds {
+    @is_at(holder, conditions) and @has_grown(old self, holder, conditions)
+  }
+
+  claim if succeeds {
+    @plan.opens(case, start, holder, conditions)
+      and @plan.has_steps_for(case.arguments, holder, conditions)
+  }
+
+  claim if succeeds {
+    @plan.has_only_choices_from(old @plan.choices.size, start + 1)
+  }
+
+  @open_case(case, selector, holder, conditions) catch problem {
+    fail Flaw { argument: selector, problem }
+  }
+
+  @add_all(case.arguments, holder, conditions)
 }
 
 // Adds the step that picks a case. Its entry in `choices` stays empty until its cases are laid out.
@@ -291,6 +376,24 @@ fn Planner.open_choice(
   holder: Size?,
   conditions: [Condition],
 ) -> (Chooser, Selector) fails Problem {
+  proved require @is_at(holder, conditions)
+    and @has_opened(conditions)
+    and choice.kind is :choice(_)
+  claim if succeeds {
+    @is_at(holder, conditions) and @has_added_one(old self, holder, conditions)
+  }
+
+  claim if succeeds {
+    @plan.has_step_for(choice, old @plan.steps.size, holder, conditions)
+  }
+
+  claim if succeeds {
+    @plan.steps[old @plan.steps.size].chooser == result.0
+      and @plan.is_first_of_its_choice(old @plan.steps.size)
+      and result.0.choice == old @plan.choices.size
+      and @plan.choices.size == old @plan.choices.size + 1
+  }
+
   if choice.may_be_null { fail :not_a_pointer }
   var step = @bare_step(choice.kind, holder, conditions)
   (number, rule) = @earlier_number(choice.name, conditions) else fail :no_such_selector
@@ -314,6 +417,13 @@ fn Planner.open_case(
   holder: Size?,
   conditions: [Condition],
 ) fails Problem {
+  proved require @is_at(holder, conditions) and not conditions.is_empty()
+  claim if succeeds {
+    @is_at(holder, conditions) and @has_added_one(old self, holder, conditions)
+  }
+
+  claim if succeeds { @plan.opens(case, old @plan.steps.size, holder, conditions) }
+
   var step = @bare_step(:case(case.least_size), holder, conditions), name = selector
   step.chooser = conditions[conditions.size - 1].chooser
   if case.least_size is some(least) {
@@ -344,11 +454,16 @@ fn Planner.bare_step(self, kind: Kind, holder: Size?, conditions: [Condition]) -
 
 fn Planner.add(edit self, argument: Argument<Name>, holder: Size?, conditions: [Condition])
     fails Problem {
-  proved require (holder else -1) < @plan.steps.size
-  claim @plan.extends(old @plan)
-  claim if succeeds and conditions.is_empty() {
-    @plan.names.find(argument.name) == old @plan.steps.size
-      and @plan.has_step_for(argument, old @plan.steps.size, holder)
+  proved require @is_at(holder, conditions)
+    and @has_opened(conditions)
+    and argument.kind is not :choice(_)
+  claim if succeeds {
+    @is_at(old @plan.steps.size, conditions) and @has_added_one(old self, holder, conditions)
+  }
+
+  claim if succeeds {
+    @plan.has_step_for(argument, old @plan.steps.size, holder, conditions)
+      and @plan.steps[old @plan.steps.size].is_argument()
   }
 
   for position, name in @plan.names {
@@ -363,6 +478,13 @@ fn Planner.add(edit self, argument: Argument<Name>, holder: Size?, conditions: [
 }
 
 fn Planner.push(edit self, name: Name, take step: Step) {
+  proved require @plan.can_take(name, step)
+  claim @plan.names == old @plan.names + [name]
+    and @plan.extends(old @plan)
+    and @plan.steps.size == old @plan.steps.size + 1
+  claim @plan.steps[old @plan.steps.size]
+    == Step { ..old step, results_before: old @plan.results.size }
+
   step.results_before = @plan.results.size
   if step.kind.has_result() or step.kind is :case(_) { @plan.results.push(@plan.steps.size) }
   @plan.names.push(name)
@@ -372,7 +494,7 @@ fn Planner.push(edit self, name: Name, take step: Step) {
 // Finds an argument's words. The step has no parts of the scratch area yet.
 fn Planner.step_for(self, argument: Argument<Name>, holder: Size?, conditions: [Condition]) -> Step
     fails Problem {
-  proved require (holder else -1) < @plan.steps.size
+  proved require @is_at(holder, conditions) and @has_opened(conditions)
   claim if succeeds { result.has_holder_in(@plan.steps, @plan.steps.size) }
   claim if succeeds { result.reads_within(@used.bytes, @used.slots) }
 
@@ -438,6 +560,9 @@ fn check_field<Name: Plain>(field: Argument<Name>, holder: Step, supplied: Size)
 // Returns how many of a structure's bytes every program supplies, if it chooses these cases. The
 // rest may be left as zeros.
 fn Planner.supplied_size(self, position: Size, conditions: [Condition]) -> Size {
+  proved require position < @plan.steps.size and @has_opened(conditions)
+  claim never panics
+
   holder = @plan.steps[position]
   match holder.kind {
     :structure(:input | :both, _, versions) if not holder.may_be_null =>

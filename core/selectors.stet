@@ -20,6 +20,7 @@ pub fn tabulate<Name: Plain>(
   end: Size,
 ) -> Choice fails Problem {
   require starts.size == cases.size
+  claim if succeeds { result.end == end }
 
   if cases.is_empty() { fail :no_case }
   var choice = Choice {
