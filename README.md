@@ -53,9 +53,9 @@ fn main() {
 }
 ```
 
-[demo/kernel.stet](demo/kernel.stet) is a small kernel to start from, with a pipe and a structure
-that has grown. [demo/main.stet](demo/main.stet) makes good and bad calls to it. Build that with
-`stet build demo/main.stet -o tmp/demo`, and run `tmp/demo`.
+[demo/kernel.stet](demo/kernel.stet) is a small kernel to start from, with a pipe, a structure that
+has grown and an ioctl. [demo/main.stet](demo/main.stet) makes good and bad calls to it. Build that
+with `stet build demo/main.stet -o tmp/demo`, and run `tmp/demo`.
 
 ## Describing a call
 
@@ -75,6 +75,7 @@ details.
 | `structure` | A structure of one size | its fields, `bytes`, `edit_bytes` |
 | `versioned` | A structure that grows between versions | the same, and `size` |
 | `structure_list` | An array of structures, as for `poll` | the same with `item:`, and `count` |
+| `choice` | Arguments that depend on an earlier number | `has`, and those of the chosen case |
 
 A pointer's limits don't limit the number that gives its size or count. That can be anything in its
 own range if the pointer is an output, or is null and marked `or_null`. So have a handler ask the
@@ -86,6 +87,35 @@ unless you raise it. `Options` also picks the registers (x86-64, ARM64, RISC-V o
 end of user space. To use your own page tables in place of `AddressSpace`, implement the two methods
 of `UserMemory`.
 
+## Arguments that depend on a command
+
+A `choice` can stand among a call's arguments or any structure's fields. It names an earlier number,
+its selector, and the arguments of the case that takes that number are treated as if they stood in
+its place. In a list of structures, each item chooses for itself.
+
+```
+const commands: List<Case<Name, Op>> = [
+  Case { values: [0x5413], arguments: [structure(:window, register(2), :output, 8)], op: :get },
+  Case { values: [0x5414], arguments: [structure(:window, register(2), :input, 8)], op: :set },
+  Case { values: [0x5450, 0x5451] },
+]
+
+const ioctl: Call<Op, Name> = call_with_ops(16, :ioctl, [
+  unsigned(:command, register(1, width: 4)),
+  choice(:command, commands, error_number: 25),
+])
+```
+
+- A choice may have a `mask`, so that only some bits choose, and a `Fallback` for all other values.
+- A case may hold further choices. Different cases may use the same places and names, and a handler
+  can ask `request.has(name, item)`.
+- Outside a list, a case may replace the call's `op` and `counts`. In a `versioned` structure, it
+  may give a `least_size`.
+- If no case gives an `op`, write `Call { … }` as usual. Otherwise make the call with
+  `call_with_ops`, whose arguments have the type `Argument<Name, Op>`. Where Stet can't infer that,
+  spell it out, as in `structure<Name, Op>(…).or_null()`.
+- Outside a list, cases share scratch space. Inside one, every case needs room for every item.
+
 ## How a call ends
 
 `dispatch` returns an `Outcome`, and sets the result register as Linux would.
@@ -94,7 +124,7 @@ of `UserMemory`.
 |-|-|-|
 | `:done(value)` | The handler ran, and its results were copied back | The handler's value |
 | `:partial(…)` | It ran, but a page was missing. This says where, and after how many bytes | A short count if the call `counts` that argument or its list, and some bytes moved or some items were finished. Otherwise `EFAULT`. A handler's own error is kept |
-| `:refused(…)` | An argument was bad, and the handler didn't run. This says which, and why | `EINVAL`, `EFAULT`, `E2BIG` or `ENAMETOOLONG` |
+| `:refused(…)` | An argument was bad, and the handler didn't run. This says which, and why | `EINVAL`, `EFAULT`, `E2BIG`, `ENAMETOOLONG` or a choice's own number |
 | `:unknown_call` | The table has no such number | `ENOSYS` |
 
 If `counts` names a `structure_list`, as for `sendmmsg` or `epoll_wait`, the result counts items.
@@ -120,6 +150,13 @@ about a whole call, and [core/allowed.stet](core/allowed.stet) says what a table
   only tested that `string`, `buffer` and the rest record what you give them, that good calls are
   accepted, that a refusal has the right argument, item and reason, and that changing an output
   leaves the other arguments' bytes alone.
+- **Only the chosen cases count.** Wherever this list says every argument or result, it means those
+  outside any case and those in the cases that were chosen. No other case's pointer is followed, and
+  no method gives a handler its arguments. A structure is as long as its case's least size, or null.
+  Each case is looked up by the copy of the selector that the handler gets, and no method of a
+  request changes it. It's only tested that the lookup follows the description's values, mask and
+  fallback, that no other case's number is checked and nothing is stored for it, and that a call
+  gets the right operation, counted argument and error number.
 - **Each input is read once.** No pointer is followed twice, and what it leads to is read forward
   only. Once the handler starts, only its input streams are read, each from where it left off. The
   kernel's copy of a string, a buffer, a structure or a list of structures has the bytes that were
@@ -164,16 +201,17 @@ Everything else is only tested, including which descriptions `Table.new` refuses
 results are about each step of a call. That together they keep an earlier call's bytes from a
 program is only tested.
 
-- Random programs run against random tables, through the gate and through a plain version that moves
-  one byte at a time. The two have to agree on each refusal, on all that the handler sees, on the
-  outcome, and on each byte that's written and their order. The gate may not read a byte more often
-  than the plain version allows.
+- Random programs run against random tables, with and without choices, through the gate and through
+  a plain version that moves one byte at a time. The two have to agree on each refusal, on all that
+  the handler sees, on the outcome, and on each byte that's written and their order. The gate may
+  not read a byte more often than the plain version allows.
 - On random tables, a program that passes an old version of a structure, or null where that's
   allowed, isn't refused for it.
 - On odd tables, such as those whose fields overlap, a used gate has to agree with a new one.
 - Results of every kind, up to 10,000 bytes long, are given on a gate that holds a secret.
 - Each of a request's methods is tried on each kind of argument.
 - Threads change a call's arguments while it's being checked, and make calls on one list at once.
+- A script checks that a call takes about as long with 500 cases as with two.
 - A script adds the package to a new program, and runs the example above.
 
 ## Speed
