@@ -1,7 +1,10 @@
 # Notes
 
 ## Open questions
-There are none.
+- Should a case's least size count in the checks on its description? The ticket for choices only
+  says that today's checks apply to each case. It does count here, since no shorter structure can
+  reach that case. So a field below it may refuse zero, and a table is refused if it falls between a
+  buffer's size and its pointer.
 
 ## Rules that must always hold
 1. A handler never runs with an argument that its table forbids, and good arguments are never

@@ -152,11 +152,11 @@ about a whole call, and [core/allowed.stet](core/allowed.stet) says what a table
   leaves the other arguments' bytes alone.
 - **Only the chosen cases count.** Wherever this list says every argument or result, it means those
   outside any case and those in the cases that were chosen. No other case's pointer is followed, and
-  no method gives a handler its arguments. A structure is as long as its case's least size, or null.
-  Each case is looked up by the copy of the selector that the handler gets, and no method of a
-  request changes it. It's only tested that the lookup follows the description's values, mask and
-  fallback, that no other case's number is checked and nothing is stored for it, and that a call
-  gets the right operation, counted argument and error number.
+  no method gives a handler its arguments. A structure is no shorter than its case's least size,
+  unless it's null. Each case is looked up by the copy of the selector that the handler gets, and no
+  method of a request changes which was chosen. It's only tested that the lookup follows the
+  description's values, mask and fallback, that no other case's number is checked and nothing is
+  stored for it, and that a call gets the right operation, counted argument and error number.
 - **Each input is read once.** No pointer is followed twice, and what it leads to is read forward
   only. Once the handler starts, only its input streams are read, each from where it left off. The
   kernel's copy of a string, a buffer, a structure or a list of structures has the bytes that were
@@ -228,3 +228,7 @@ the simulated page table.
 | `poll` of 1,024 descriptors, each of them set | 48 µs |
 | `epoll_wait` that counts 1,024 events | 44 µs |
 | `writev` of 1,024 buffers of 2 MiB | 100 ms |
+
+In [bench/choices.stet](bench/choices.stet), an ioctl with a 1,000-byte structure takes about 170 ns
+whether it has two commands or 500. A list is gone through again for each different case that its
+items chose, so 1,024 items take 0.1 ms if they choose two of the 500, and 4 ms if they choose all.
