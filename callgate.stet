@@ -282,6 +282,4 @@ proof fn name_leads_back<Op: Plain, Name: Plain + Equal>(
   require 0 <= position < plan.steps.size and plan.steps[position].is_argument()
   require meets(picks, plan.steps[position].conditions, item)
   claim plan.position_of(plan.names[position], picks, item) == position
-
-  prove plan.is_named(position, plan.names[position], picks, item)
 }

@@ -104,7 +104,7 @@ internal spec fn can_skip(steps: [Step], choices: [Choice]) -> Bool {
 }
 
 // The step is in a case of the opener's choice, which begins at one of these positions.
-internal spec fn is_in_case_between(step: Step, opener: Step, first: Int, last: Int) -> Bool {
+spec fn is_in_case_between(step: Step, opener: Step, first: Int, last: Int) -> Bool {
   depth = opener.conditions.size - 1
   0 <= depth < step.conditions.size
     and opener.conditions[..depth].is_prefix_of(step.conditions)

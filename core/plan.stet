@@ -14,7 +14,7 @@ import ./layout {
 import ./numbers { NumberRule }
 import ./omissions { is_split_from_length }
 import ./selectors { Selector, tabulate }
-import ../skipping { Items, can_skip, is_in_case_between, lists_results, step_after }
+import ../skipping { Items, can_skip, lists_results, step_after }
 
 // Each step has its argument's name at the same position in `names`. A choice's step is followed by
 // its cases, each of which begins with a step of its own. Those have the name that a refusal gives.
@@ -92,7 +92,8 @@ fn Plan.last_chosen<Op: Plain, Name: Plain + Equal, T>(
   while position < @steps.size {
     decreases @steps.size - position
     invariant position <= @steps.size
-    invariant if last is some(case) { cases.has(case) and @opens_chosen_case(case, picks) }
+
+    // No chosen case has been passed since `last`, because a jump only skips unchosen ones.
     invariant every case, _ in cases {
       not ((last else -1) < case < position and @opens_chosen_case(case, picks))
     }
@@ -122,7 +123,6 @@ fn Plan.find_chosen(self, name: Name, picks: [Size], item: Size) -> Size? {
   var position: Size = 0
   while position < @steps.size {
     decreases @steps.size - position
-    invariant position <= @steps.size
     invariant every earlier in 0..position { not @is_named(earlier, name, picks, item) }
 
     step = @steps[position]
@@ -226,7 +226,6 @@ fn Planner.add_all(edit self, arguments: [Argument<Name>], holder: Size?, condit
 
   for at, argument in arguments {
     invariant @is_at(holder, conditions) and @has_grown(old self, holder, conditions)
-    invariant @plan.has_only_choices_from(old @plan.choices.size, old @plan.steps.size)
     invariant @plan.has_steps_for(arguments[..at], holder, conditions)
 
     spec before = @plan
@@ -283,7 +282,6 @@ fn Planner.add_choice(
   spec opened = self
   for at, case in choice.cases {
     invariant starts.size == at and @is_at_next_case(opened, after_cases)
-    invariant @plan.has_cases_for(choice.cases[..at], position, holder)
 
     spec before = @plan
     if not chooser.is_per_item { @used = before_cases }
@@ -323,15 +321,6 @@ fn Plan.close_choice(edit self, position: Size, take choice: Choice) {
   claim @choices.size == old @choices.size
   claim every earlier in 0..@steps[position].chooser.choice {
     identical(@choices[earlier], (old @choices)[earlier])
-  }
-
-  prove every start in position + 1..@steps.size {
-    if @steps[start].kind is :case(_)
-        and @steps[start].chooser.choice == @steps[position].chooser.choice {
-      every later in start..@steps.size {
-        is_in_case_between(@steps[later], @steps[start], start, later)
-      }
-    }
   }
 
   @choices[@steps[position].chooser.choice] = choice

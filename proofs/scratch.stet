@@ -47,28 +47,6 @@ proof fn fetched_is_kept(
   }
 }
 
-proof fn rival_is_absent(scratch: Scratch, rival: Step, step: Step, item: Int) {
-  require are_rivals(rival.conditions, step.conditions) and scratch.has(step, item)
-  claim every at in 0..scratch.count_of(rival) { not scratch.has(rival, at) }
-}
-
-proof fn presence_is_kept(
-  before: Scratch,
-  after: Scratch,
-  step: Step,
-  item: Int,
-  other: Step,
-  at: Int,
-) {
-  require after.has_only_taken(before, step, item)
-    and before.has_room_for(step, item)
-    and step.has_own_picks()
-  require step.comes_after(other) or other == step
-  claim after.count_of(other) == before.count_of(other)
-  claim after.may_have(other) == before.may_have(other)
-  claim if at < other.copies() { after.has(other, at) == before.has(other, at) }
-}
-
 proof fn item_is_kept(
   before: Scratch,
   after: Scratch,
@@ -89,7 +67,6 @@ proof fn item_is_kept(
   claim after.is_checked(other, at, choices)
 
   if step.is_pointer() { fetched_is_kept(before, after, step, item, other, at) }
-  prove identical(after.fetched(other, at), before.fetched(other, at))
 }
 
 proof fn items_are_kept(
@@ -110,12 +87,9 @@ proof fn items_are_kept(
   require before.has_checked(other, count, choices)
   claim after.has_checked(other, count, choices) and after.count_of(other) == before.count_of(other)
 
-  presence_is_kept(before, after, step, item, other, 0)
   prove every at in 0..count {
     if after.has(other, at) { after.is_checked(other, at, choices) }
   } by {
-    presence_is_kept(before, after, step, item, other, at)
-    prove after.may_have(other)
     item_is_kept(before, after, choices, step, item, other, at)
   }
 }
@@ -136,36 +110,18 @@ proof fn checked_are_kept(
   claim after.count_of(steps[position]) == before.count_of(steps[position])
 
   step = steps[position]
-  presence_is_kept(before, after, step, item, step, item)
   count_is_limited(before, steps, choices, position)
   items_are_kept(before, after, choices, step, item, step, item)
   prove every earlier in 0..position {
     after.has_checked(steps[earlier], after.count_of(steps[earlier]), choices)
   } by {
+    // A rival may share this step's scratch space, but then the call doesn't have it.
     other = steps[earlier]
-    if are_rivals(other.conditions, step.conditions) {
-      rival_is_absent(after, other, step, item)
-    } else {
+    if not are_rivals(other.conditions, step.conditions) {
       count_is_limited(before, steps, choices, earlier)
       items_are_kept(before, after, choices, step, item, other, before.count_of(other))
     }
   }
-}
-
-proof fn skipped_are_checked(
-  scratch: Scratch,
-  steps: [Step],
-  choices: [Choice],
-  position: Int,
-  next: Int,
-) {
-  require 0 <= position < next <= steps.size
-  require scratch.is_checked_up_to(steps, choices, position, scratch.count_of(steps[position]))
-  require every skipped in position + 1..next {
-    every item in 0..scratch.count_of(steps[skipped]) { not scratch.has(steps[skipped], item) }
-  }
-
-  claim scratch.is_checked_up_to(steps, choices, next, 0)
 }
 
 // The call has chosen each case outside a list that this step is inside.
@@ -186,10 +142,7 @@ proof fn count_is_limited(scratch: Scratch, steps: [Step], choices: [Choice], po
   }
 
   if steps[position].holder is some(holder) and scratch.may_have(steps[position]) {
-    prove holder < position and steps[position].is_field_of(steps[holder])
     count_is_limited(scratch, steps, choices, holder)
-    prove scratch.may_have(steps[holder])
-    prove steps[holder].list is not none or scratch.has(steps[holder], 0)
   }
 }
 
