@@ -1,10 +1,11 @@
 # Notes
 
 ## Open questions
-- Should a case's least size count in the checks on its description? The ticket for choices only
-  says that today's checks apply to each case. It does count here, since no shorter structure can
-  reach that case. So a field below it may refuse zero, and a table is refused if it falls between a
-  buffer's size and its pointer.
+- What should a program get in a gap, where a handler put bytes further on but none there? The
+  ticket for offsets has the result run to the furthest byte, and doesn't say. The scratch area has
+  an earlier call's bytes there, which rule 5 forbids, and no room to remember gaps and skip them.
+  So an output gets zeros, as an output structure does. A buffer that goes both ways gets its own
+  bytes back as they were copied in, which undoes what another thread has stored there since.
 
 ## Rules that must always hold
 1. A handler never runs with an argument that its table forbids, and good arguments are never
@@ -52,9 +53,9 @@
   with `flags(known: 0)`.
 - On the way out, an older program silently misses the fields that it has no room for, and a newer
   one gets zeros in those that the kernel doesn't know.
-- Only what a handler wrote is copied back, even if it returns an error: the bytes that it put in a
-  buffer, all of a structure that it changed, and a list up to the last item that it changed. If the
-  handler fails instead of returning, nothing is copied back.
+- Only what a handler wrote is copied back, even if it returns an error: a buffer up to the furthest
+  byte that it put, all of a structure that it changed, and a list up to the last item that it
+  changed. If the handler fails instead of returning, nothing is copied back.
 - But in a structure or a list that goes both ways, `set` has only that field copied back, as far as
   the program has room, even if its value is the same. `edit_bytes` has the whole structure copied
   back, or in a list just that item. Those bytes are stored once each, in address order. If one
@@ -78,6 +79,17 @@
 - A list of structures can hold lists of buffers and of strings, but not another list of structures.
 - Numbers in memory are little-endian.
 
+### Putting bytes at an offset
+- `put_at` works wherever `put` does, and is a slip anywhere else, even if it would change nothing.
+- An offset counts from the buffer's start, and a list of buffers counts as one. So puts overlap
+  only by their offsets. If a program's buffers share memory, they're still stored in its order.
+- A buffer's limit is the program's size or the table's, whichever is less. Bytes that don't fit are
+  dropped, and the handler is told how many did fit.
+- An offset at or past the limit changes nothing and gives 0, and so does putting no bytes.
+- `put` goes on from the furthest byte put so far, and `room` is measured from there.
+- A gap is part of the result, so it counts in a short count. It's zeros in an output, and the
+  kernel's copy of the program's own bytes in a buffer that goes both ways.
+
 ### Choices
 - A choice's selector is an earlier number from the program, found as a size is. With a mask only
   those bits choose, and the handler still sees the whole number.
@@ -95,7 +107,8 @@
   may count an argument that's outside its choice, even a later one. It can't turn counting off.
 - A case's least size refuses a shorter structure as `too_small`, but not a null one that's allowed.
   In the checks on that case's description, it takes the place of the structure's oldest size if
-  it's larger. So a field below it needn't accept zero, unless the structure may be null.
+  it's larger. So a field below it needn't accept zero, unless the structure may be null, and a
+  table is refused if it falls between a buffer's size and its pointer.
 - A selector that an old or a null structure leaves out is zero, so some case has to take zero.
 - Two arguments may share a name only if they're in different cases of one choice. Nothing outside a
   case may name its arguments as a size, a selector or what's counted.
