@@ -85,7 +85,8 @@
   only by their offsets. If a program's buffers share memory, they're still stored in its order.
 - A buffer's limit is the program's size or the table's, whichever is less. Bytes that don't fit are
   dropped, and the handler is told how many did fit.
-- An offset at or past the limit changes nothing and gives 0, and so does putting no bytes.
+- An offset at or past the limit changes nothing and gives 0, and so does putting no bytes. A
+  negative offset is a slip.
 - `put` goes on from the furthest byte put so far, and `room` is measured from there.
 - A gap is part of the result, so it counts in a short count. It's zeros in an output, and the
   kernel's copy of the program's own bytes in a buffer that goes both ways.

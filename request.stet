@@ -22,8 +22,8 @@ pub unique type Request<Op: Plain, Name: Plain + Equal> {
   claim every method except [serve, fetch, read, write, edit_bytes] {
     every at, slot in old @scratch.slots { @scratch.slots.get(at)?.cursor == slot.cursor }
   }
-  // Nor does anything but `put`, `set` and `edit_bytes` change a result, or add to one.
-  claim every method except [serve, fetch, put, set, edit_bytes, mark_changed] {
+  // Nor does anything but `put`, `put_at`, `set` and `edit_bytes` change a result, or add to one.
+  claim every method except [serve, fetch, put, put_at, set, edit_bytes, mark_changed] {
     @scratch.bytes == old @scratch.bytes
       and every at, slot in old @scratch.slots { @scratch.slots.get(at)?.filled == slot.filled }
   }
@@ -297,9 +297,9 @@ pub fn Request.room(self, name: Name, item: Size = 0) -> Size {
   room_in(step, @slot(step, item))
 }
 
-// Adds bytes to an output buffer, to be copied back once the handler returns. Returns how many
-// there was room for. The program's other bytes are left alone. In a buffer that goes both ways,
-// they replace the first of those that `bytes` returns.
+// Adds bytes to an output buffer, after the furthest that was put, to be copied back once the
+// handler returns. Returns how many there was room for. The program's later bytes are left alone.
+// In a buffer that goes both ways, they replace those that `bytes` returns at the same offsets.
 pub fn Request.put(edit self, name: Name, bytes: [u8], item: Size = 0) -> Size {
   claim never panics except [slip]
 
@@ -329,6 +329,33 @@ pub fn Request.put(edit self, name: Name, bytes: [u8], item: Size = 0) -> Size {
   size
 }
 
+// Like `put`, but at an offset from the buffer's start, in place of any bytes that were put there.
+// Returns how many fit. If none do, nothing changes. The offset can't be negative, but may be as
+// large as any number that a program passes.
+//
+// All of the buffer up to the furthest byte that was put is copied back. A gap that's left in that
+// has zeros, or if the buffer goes both ways, the bytes that were copied in.
+pub fn Request.put_at(edit self, name: Name, offset: i128, bytes: [u8], item: Size = 0) -> Size {
+  step = @table.step(@call, @output_position(name, item))
+  if offset < 0 { slip(:negative_offset) }
+  edit slot = @scratch.slots[step.slot + item]
+  limit = limit_of(step, slot)
+  if offset >= limit or bytes.is_empty() { return 0 }
+
+  start = Size(offset)
+  size = min(bytes.size, limit - start)
+  edit area = part_of(edit @scratch.bytes, step.bytes, item)
+
+  // Past its result, an output has whatever an earlier call left there.
+  if step.kind is :buffer(_, :output, _) and start > slot.filled {
+    area[slot.filled..start].fill(0)
+  }
+
+  area[start..start + size].copy_from(bytes[..size])
+  slot.filled = max(slot.filled, start + size)
+  size
+}
+
 fn Request.output_position(self, name: Name, item: Size) -> Size {
   position = @position(name, item)
   if @table.step(@call, position).kind is not :buffer(_, :output | :both, _) {
@@ -338,7 +365,8 @@ fn Request.output_position(self, name: Name, item: Size) -> Size {
   position
 }
 
-fn room_in(step: Step, slot: Slot) -> Size { min(slot.size, step.bytes.size) - slot.filled }
+fn limit_of(step: Step, slot: Slot) -> Size { min(slot.size, step.bytes.size) }
+fn room_in(step: Step, slot: Slot) -> Size { limit_of(step, slot) - slot.filled }
 
 // Fills `into` with an input stream's next bytes, and returns how many there were. That's fewer
 // only if the stream has ended, or a page is missing. The call's outcome is then partial, and the

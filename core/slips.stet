@@ -17,6 +17,7 @@ pub type Slip =
   | not_an_output_structure
   | set_a_register
   | value_too_wide
+  | negative_offset
 
 // These panics are kept together so that a claim can rule out all others. Each has its own literal,
 // since a release leaves the values out of a panic's message.
@@ -38,5 +39,6 @@ pub fn slip(kind: Slip) -> never {
     :not_an_output_structure => panic("this isn't an output structure")
     :set_a_register => panic("a register can't be set")
     :value_too_wide => panic("the value doesn't fit in its field")
+    :negative_offset => panic("an offset can't be negative")
   }
 }

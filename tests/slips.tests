@@ -65,6 +65,7 @@ type Method =
   | bytes
   | room
   | put
+  | put_at
   | read
   | write
   | count
@@ -82,6 +83,7 @@ fn use_data(edit request: Request<Op, Name>, edit space: AddressSpace, method: M
     :bytes => _ = request.bytes(:data)
     :room => _ = request.room(:data)
     :put => _ = request.put(:data, block)
+    :put_at => _ = request.put_at(:data, 0, block)
     :read => _ = request.read(:data, edit space, edit block)
     :write => _ = request.write(:data, edit space, block)
     :count => _ = request.count(:data)
@@ -103,11 +105,11 @@ const usages: List<Usage> = [
   pointer(string(:data, register(0), 4), [:bytes]),
   pointer(string_list(:data, register(0), 4), [:count, :strings]),
   pointer(buffer(:data, register(0), :input, :size, 4), [:bytes]),
-  pointer(buffer(:data, register(0), :output, :size, 4), [:room, :put]),
-  pointer(buffer(:data, register(0), :both, :size, 4), [:bytes, :room, :put]),
+  pointer(buffer(:data, register(0), :output, :size, 4), [:room, :put, :put_at]),
+  pointer(buffer(:data, register(0), :both, :size, 4), [:bytes, :room, :put, :put_at]),
   pointer(buffer_list(:data, register(0), :input, :size, 1, 4), [:bytes]),
-  pointer(buffer_list(:data, register(0), :output, :size, 1, 4), [:room, :put]),
-  pointer(buffer_list(:data, register(0), :both, :size, 1, 4), [:bytes, :room, :put]),
+  pointer(buffer_list(:data, register(0), :output, :size, 1, 4), [:room, :put, :put_at]),
+  pointer(buffer_list(:data, register(0), :both, :size, 1, 4), [:bytes, :room, :put, :put_at]),
   pointer(stream(:data, register(0), :input, :size), [:read]),
   pointer(stream(:data, register(0), :output, :size), [:write]),
   pointer(stream_list(:data, register(0), :input, :size, 1), [:read]),
