@@ -128,12 +128,15 @@ fn act(
       expect size == (stop else min(bytes.size, found.size()))
       model.found[position].stopped_at = stop
     }
+    :bytes(:output | :both, _, some(max_size)) if rng.chance(0.5) => {
+      put_anywhere(edit request, edit model.found[position], edit rng, max_size)
+    }
     :bytes(:output | :both, _, some(max_size)) => {
       room = min(found.size(), max_size)
       expect request.room(name, item) == room
       size = request.put(name, bytes[..cut], item) + request.put(name, bytes[cut..], item)
       expect size == min(bytes.size, room) and request.room(name, item) == room - size
-      model.found[position].result = all_of(bytes[..size])
+      expect size == model.found[position].put_at(0, bytes, max_size)
     }
     // These leave many structures with nothing but their fields set.
     :structure(:output | :both, _) if rng.chance(0.5) => {
@@ -147,6 +150,23 @@ fn act(
       model.edit_byte(Origin { holder: position, offset }, 0x5a)
     }
     else => {}
+  }
+}
+
+// Makes a few puts of either kind, which may overlap, leave gaps, be empty or miss the buffer.
+fn put_anywhere(edit request: Request<Int, Int>, edit found: Found, edit rng: Rng, max_size: Size) {
+  (name, item, limit) = (found.member.name, found.item, min(found.size(), max_size))
+  for _ in 0..rng.below(6) {
+    bytes = rng.bytes(rng.below(limit / 2 + 3))
+    if rng.chance(0.3) {
+      expect request.put(name, bytes, item) == found.put_at(found.result.size, bytes, max_size)
+    } else {
+      offset = rng.below(limit + 3)
+      expect request.put_at(name, offset, bytes, item) == found.put_at(offset, bytes, max_size)
+    }
+
+    expect request.room(name, item) == limit - found.result.size
+    expect_found(request, found)
   }
 }
 
@@ -186,10 +206,7 @@ fn compare_call(edit gate: Gate<Int, Int>, number: u64, row: Row, seed: u64) -> 
 
     // What the handler did with one argument hasn't disturbed another, or changed a case.
     expect_same_cases(request, model, row.members)
-    for found in model.found {
-      if found.member.shape is not :bytes(:both, _, _) { expect_found(request, found) }
-    }
-
+    for found in model.found { expect_found(request, found) }
     value
   })
 

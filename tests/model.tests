@@ -326,6 +326,22 @@ pub fn Model.store(edit self, found: Found, bytes: [u8?]) -> Size? {
   none
 }
 
+// Puts bytes in a buffer whose table allows `max_size`, and returns how many fit. Only a buffer
+// that goes both ways has any `bytes` for a gap to keep.
+pub fn Found.put_at(edit self, offset: Int, bytes: [u8], max_size: Size) -> Size {
+  var count = 0
+  for at, byte in bytes {
+    place = offset + at
+    if place >= @size() or place >= max_size { break }
+    while @result.size <= place { @result.push(@bytes.get(@result.size) else 0) }
+    @result[place] = byte
+    if place < @bytes.size { @bytes[place] = byte }
+    count += 1
+  }
+
+  count
+}
+
 // Sets a field of a structure, or of a list of them.
 pub fn Model.set(edit self, origin: Origin, bytes: [u8]) {
   edit found = @found[origin.holder]

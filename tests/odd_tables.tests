@@ -102,7 +102,10 @@ fn look(
     :strings => for bytes in request.strings(name, item) { seen.append(bytes + [0]) }
     :buffer => {
       if way.is_read { seen.extend(request.bytes(name, item)) }
-      if way.is_written { seen.push(u8(request.put(name, "result", item))) }
+      if way.is_written {
+        seen.push(u8(request.put(name, "result", item)))
+        seen.push(u8(request.put_at(name, 9, "after a gap", item)))
+      }
     }
     :stream if way.is_written => seen.push(u8(request.write(name, edit space, "result", item)))
     :stream => {
