@@ -70,7 +70,7 @@ details.
 | `signed`, `unsigned`, `flags` | A number in a range, or a word of known bits | `int`, `uint`, `set` |
 | `string` | Bytes that end at a zero | `bytes` |
 | `string_list` | A list such as argv | `strings`, `count` |
-| `buffer`, `buffer_list` | A buffer or iovecs, copied through the scratch area | `bytes`, `put`, `room` |
+| `buffer`, `buffer_list` | A buffer or iovecs, copied through the scratch area | `bytes`, `put`, `put_at`, `room` |
 | `stream`, `stream_list` | The same, of any size, moved as the handler asks | `read`, `write`, `size` |
 | `structure` | A structure of one size | its fields, `bytes`, `edit_bytes` |
 | `versioned` | A structure that grows between versions | the same, and `size` |
@@ -86,6 +86,23 @@ fail. It also refuses one that could need more than `Options.max_scratch` bytes,
 unless you raise it. `Options` also picks the registers (x86-64, ARM64, RISC-V or your own) and the
 end of user space. To use your own page tables in place of `AddressSpace`, implement the two methods
 of `UserMemory`.
+
+## Putting bytes at an offset
+
+`put` adds to the end of a buffer's result. `put_at` puts bytes anywhere in the buffer, in any
+order, so a reply can begin with a length that's only known once the rest is written.
+
+```
+size = request.put_at(:reply, 4, body)
+_ = request.put_at(:reply, 0, u32(size).le_bytes())
+```
+
+- Both return how many bytes fit, and drop the rest. An offset past the buffer's limit gives 0.
+- Later bytes replace earlier ones, and a list of buffers counts as one buffer.
+- The result runs from the buffer's start to the furthest byte that was put. `put` and `room` go on
+  from there, and nothing is stored past it.
+- A gap in the result is copied back too. In an output it's zeros. In a buffer that goes `:both`
+  ways it's the bytes that were copied in, even if another thread has changed them since.
 
 ## Arguments that depend on a command
 
@@ -178,17 +195,21 @@ about a whole call, and [core/allowed.stet](core/allowed.stet) says what a table
   that met a missing page, and so has every argument outside the list. The program gets that number
   or the handler's value, whichever is less. If no item was finished, it gets the handler's error or
   `EFAULT`.
-- **A result has only what its handler gave.** Every result starts empty. `put` adds exactly the
-  bytes that there's `room` for, `set` changes just its field, `edit_bytes` lends just its
-  structure, and no other method changes a result. A buffer gets no more bytes than were put.
+- **A result has only what its handler gave, apart from its gaps.** Every result starts empty. `put`
+  adds exactly the bytes that there's `room` for, `set` changes just its field, and `edit_bytes`
+  lends just its structure. `put_at` replaces exactly the bytes that fit at its offset, and changes
+  nothing if none do. A gap that it leaves is zeros in an output, and is kept as it was in a buffer
+  that goes both ways. No other method changes a result. A buffer's result ends at the furthest byte
+  that was put, and no more bytes than that are stored.
 - **A structure that goes both ways has only its changes written back.** No byte is stored outside
   the fields that were `set` and the structures that `edit_bytes` lent. It's only tested that those
   are stored once each, in address order.
 - **A program can't make the gate panic,** as long as the kernel saves every register that its
   convention names and `UserMemory`'s methods don't panic. A handler's own slips are checked at run
-  time, and do panic: asking for a name, a kind of value or an item that the call doesn't have, or
-  setting a value that doesn't fit its field. It's only tested that a proper use isn't taken for a
-  slip. `Table.new` never panics, unless structures are nested so deeply that the stack runs out.
+  time, and do panic: asking for a name, a kind of value or an item that the call doesn't have,
+  setting a value that doesn't fit its field, or giving a negative offset. It's only tested that a
+  proper use isn't taken for a slip. `Table.new` never panics, unless structures are nested so
+  deeply that the stack runs out.
 - **The gate's part of every call ends,** as long as `UserMemory`'s methods do. On `AddressSpace`,
   it allocates nothing.
 
@@ -209,7 +230,8 @@ program is only tested.
   allowed, isn't refused for it. Nor is one that passes its case's least size, or leaves out a
   selector.
 - On odd tables, such as those whose fields overlap, a used gate has to agree with a new one.
-- Results of every kind, up to 10,000 bytes long, are given on a gate that holds a secret.
+- Results of every kind and gaps in buffers, up to 10,000 bytes long, are given on a gate that holds
+  a secret.
 - Each of a request's methods is tried on each kind of argument.
 - Threads change a call's arguments while it's being checked, and make calls on one list at once.
 - A script checks that a call takes about as long with 500 cases as with two.

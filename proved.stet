@@ -140,6 +140,7 @@ pub type Method =
   | strings
   | room
   | put
+  | put_at(i128)
   | read
   | write
   | edit_bytes
@@ -186,6 +187,7 @@ fn make<M: UserMemory>(
     }
     :room => request.room(name, item)
     :put => request.put(name, block, item)
+    :put_at(offset) => request.put_at(name, offset, block, item)
     :read => request.read(name, edit memory, edit block, item)
     :write => request.write(name, edit memory, block, item)
     :edit_bytes => {

@@ -23,8 +23,9 @@ pub spec fn Fetched.has_contents(self, contents: [u8]) -> Bool {
   contents.size == @slot.size and contents.is_prefix_of(@bytes)
 }
 
-// How many more bytes an output buffer can take.
-pub spec fn Fetched.room(self) -> Int { min(@slot.size, @bytes.size) - @slot.filled }
+// How many bytes an output buffer can take in all, and how many more.
+pub spec fn Fetched.limit(self) -> Int { min(@slot.size, @bytes.size) }
+pub spec fn Fetched.room(self) -> Int { @limit() - @slot.filled }
 
 pub spec fn signed_value(word: u64, width: Width) -> Int {
   if word < 1 << (8 * width - 1) { word } else { word - (1 << (8 * width)) }
