@@ -48,6 +48,13 @@
 - A table is refused if an old or a null structure would leave out a pointer but not its size,
   unless the pointer is `or_null`. It's also refused if an old structure would leave out the size of
   a `versioned` one that's still there, or a null one would and the `versioned` one can't be null.
+  "Old" here is the oldest size, or the pointer's case's least size.
+- A table doesn't list its middle versions. So it's refused if any size that it accepts would keep a
+  number and one pointer that it sizes, but leave out another that it sizes and that isn't
+  `or_null`. The mistake names the one that's left out. Otherwise a new pointer and its new size are
+  taken to have come together.
+- For that rule, a pointer outside the structure is always kept. Two pointers are taken to be in one
+  call unless they're in different cases of one choice, whatever their selectors can be.
 - Bytes of a structure that no field covers aren't checked, since C leaves junk in padding. So a
   newer program's field is ignored if it's in this version's padding, unless the table covers that
   with `flags(known: 0)`.

@@ -87,6 +87,12 @@ unless you raise it. `Options` also picks the registers (x86-64, ARM64, RISC-V o
 end of user space. To use your own page tables in place of `AddressSpace`, implement the two methods
 of `UserMemory`.
 
+A table gives a structure's oldest and current sizes, and not those in between. So a new pointer has
+to be `.or_null()` if some size would leave it out, but keep its size or count and another pointer
+that shares it. Otherwise a new pointer and its new size are taken to have come together, and so
+adding a size for an earlier version's pointer isn't always caught. Nor is adding the first pointer
+for an earlier version's number.
+
 ## Putting bytes at an offset
 
 `put` adds to the end of a buffer's result. `put_at` puts bytes anywhere in the buffer, in any
@@ -237,6 +243,8 @@ Everything else is only tested, including which descriptions `Table.new` refuses
 - On random tables, a program that passes an old version of a structure, or null where that's
   allowed, isn't refused for it. Nor is one that passes its case's least size, or leaves out a
   selector.
+- On random structures that grow, a table that's accepted serves a program of every size, if it only
+  fills in the counts of pointers that it passes. One that's refused could have failed a program.
 - On odd tables, such as those whose fields overlap, a used gate has to agree with a new one.
 - Results of every kind and gaps in buffers, up to 10,000 bytes long, are given on a gate that holds
   a secret.

@@ -12,7 +12,7 @@ import ./layout {
   least_size, registers_size,
 }
 import ./numbers { NumberRule }
-import ./omissions { is_split_from_length }
+import ./omissions { is_newer_than_shared_length, is_split_from_length }
 import ./selectors { Selector, tabulate }
 import ../skipping { Items, can_skip, lists_results, step_after }
 
@@ -190,6 +190,10 @@ pub fn plan_call<Op: Plain, Name: Plain + Equal>(
   }
 
   var plan = take planner.plan
+  if plan.flaw_in_versions() is some(flaw) {
+    fail Mistake<Name> { call: call.number, argument: flaw.argument, problem: flaw.problem }
+  }
+
   spec complete = plan
   if call.counts is some(name) {
     plan.counted = plan.find_counted(name, conditions: [])
@@ -209,6 +213,19 @@ pub fn plan_call<Op: Plain, Name: Plain + Equal>(
 }
 
 data Flaw<Name: Plain> { argument: Name, problem: Problem }
+
+// What a structure's sizes do to a pointer may depend on later steps, so this waits for them all.
+fn Plan.flaw_in_versions(self) -> Flaw<Name>? {
+  claim never panics
+
+  for position, step in @steps {
+    if is_newer_than_shared_length(@steps, step) {
+      return Flaw { argument: @names[position], problem: :split_from_length }
+    }
+  }
+
+  none
+}
 
 // A structure's fields come straight after it, so they're checked in its copy.
 fn Planner.add_all(edit self, arguments: [Argument<Name>], holder: Size?, conditions: [Condition])
