@@ -151,7 +151,9 @@ pub inline fn Request.op(self) -> Op { @plan().op_for(@scratch.picks) }
 // that's in a case is only there if that case was chosen.
 pub fn Request.has(self, name: Name, item: Size = 0) -> Bool {
   claim never panics except [slip]
-  claim result == (@step_named(name, item) is some(step) and @scratch.has(step, item))
+
+  // It's true of just the items that `bytes` and `edit_bytes` would take.
+  claim result == (@step_named(name, item) is some(step) and @scratch.has_record(step, item))
 
   plan = @plan()
   plan.find(name, @scratch.picks, item) is some(position)

@@ -66,9 +66,18 @@ fn expect_found(request: Request<Int, Int>, found: Found) {
 // Asks for every name in the table, in one more item than a list can have.
 fn expect_same_cases(request: Request<Int, Int>, model: Model, members: [Member]) {
   expect request.op() == model.op
-  present = Set.of(model.found.map(found => (found.member.name, found.item)))
+  present =
+    Set.of(model.found.flat_map(found => items_of(found).map(item => (found.member.name, item))))
   for name in Set.of(names_in(members)) {
     for item in 0..4 { expect request.has(name, item) == present.has((name, item)) }
+  }
+}
+
+fn items_of(found: Found) -> List<Int> {
+  if found.member.shape is :list(_, _) {
+    List.filled_by(found.count, at => at)
+  } else {
+    [found.item]
   }
 }
 
