@@ -83,6 +83,9 @@
 - If the missing page is in the counted list itself, the outcome's `item` is 0 and `copied` is an
   offset in the whole list. `is_counted` is true only then, and not for an argument inside the list.
   Both have `finished_items`.
+- Asked about a list of structures and an item, `Request.has` says whether the handler has that
+  item. Asked with no item, it says whether the list is there, even an empty or a null one. For any
+  other name, no item means item 0.
 - A list of structures can hold lists of buffers and of strings, but not another list of structures.
 - Numbers in memory are little-endian.
 

@@ -79,7 +79,8 @@ details.
 
 A pointer's limits don't limit the number that gives its size or count. That can be anything in its
 own range if the pointer is an output, or is null and marked `or_null`. So have a handler ask the
-pointer, with `bytes`, `room` or `count`.
+pointer, with `bytes`, `room` or `count`. For a `structure_list`, `has(name, item)` says whether the
+handler has that item, and `has(name)` whether the list is there, even an empty or a null one.
 
 `Table.new` refuses a description that makes no sense, such as a new field that old programs would
 fail. It also refuses one that could need more than `Options.max_scratch` bytes, which is 4096

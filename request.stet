@@ -149,15 +149,22 @@ pub inline fn Request.op(self) -> Op { @plan().op_for(@scratch.picks) }
 
 // Says whether the call has an argument of this name, or this item does if it's inside a list. One
 // that's in a case is only there if that case was chosen.
-pub fn Request.has(self, name: Name, item: Size = 0) -> Bool {
+//
+// Given a list of structures itself, it says whether the list has this item. With no item it says
+// whether the list is there, even if it's empty or null. For any other name, no item means item 0.
+pub fn Request.has(self, name: Name, item: Size? = none) -> Bool {
   claim never panics except [slip]
 
   // It's true of just the items that `bytes` and `edit_bytes` would take.
-  claim result == (@step_named(name, item) is some(step) and @scratch.has_record(step, item))
+  claim if item is some(at) {
+    result == (@step_named(name, at) is some(step) and @scratch.has_record(step, at))
+  } else {
+    result == (@step_named(name, 0) is some(step) and @scratch.has(step, 0))
+  }
 
   plan = @plan()
-  plan.find(name, @scratch.picks, item) is some(position)
-    and item < @scratch.occurrences(plan.steps[position])
+  step = plan.steps[plan.find(name, @scratch.picks, item else 0) else return false]
+  if item is some(at) { at < @scratch.record_count(step) } else { @scratch.occurrences(step) > 0 }
 }
 
 // Returns a `signed` argument.
@@ -567,14 +574,7 @@ fn Request.position_for_bytes(self, name: Name, item: Size) -> Size {
   }
 
   position = @find(name, item)
-  step = @table.step(@call, position)
-  count = if step.kind is :structure_list(_, _, _) {
-    @scratch.slots[step.slot].count
-  } else {
-    @scratch.occurrences(step)
-  }
-
-  if item >= count { slip(:no_such_item) }
+  if item >= @scratch.record_count(@table.step(@call, position)) { slip(:no_such_item) }
   position
 }
 

@@ -82,6 +82,11 @@ internal fn Scratch.occurrences(self, step: Step) -> Size {
   if step.list is some(list) { @slots[list.slot].count } else { 1 }
 }
 
+// The same, but of a list of structures itself, it's how many of those there are.
+internal inline fn Scratch.record_count(self, step: Step) -> Size {
+  if step.kind is :structure_list(_, _, _) { @slots[step.slot].count } else { @occurrences(step) }
+}
+
 internal fn Scratch.copy_registers(edit self, saved: [u64], convention: Convention) {
   proved require @bytes.size >= registers_size
   claim @has_registers(saved, convention)

@@ -69,6 +69,8 @@ fn expect_same_cases(request: Request<Int, Int>, model: Model, members: [Member]
   present =
     Set.of(model.found.flat_map(found => items_of(found).map(item => (found.member.name, item))))
   for name in Set.of(names_in(members)) {
+    expect request.has(name)
+      == model.found.any(found => found.member.name == name and found.item == 0)
     for item in 0..4 { expect request.has(name, item) == present.has((name, item)) }
   }
 }
