@@ -25,6 +25,7 @@
 10. Nothing is read, checked, shown to a handler or written for a case that wasn't chosen.
 11. A case is chosen once, by the same copy of its selector that the handler is given. Neither
     another thread nor the handler can change it afterward.
+12. A handler is given only the operation that its call or its chosen case was written with.
 
 ## Other rules
 - Arguments are checked in the table's order, and the first bad one is reported. In a list of
@@ -116,6 +117,8 @@
 - A case outside any list may replace the call's operation, and what its result counts. For each,
   the last chosen case in the table's order wins, an inner one coming after its outer one. A case
   may count an argument that's outside its choice, even a later one. It can't turn counting off.
+- A call may be given another's arguments. Its table is refused as `op_of_other_call` unless each of
+  their cases finds its own operation in the call's `case_ops`, at the position that it had.
 - A case's least size refuses a shorter structure as `too_small`, but not a null one that's allowed.
   In the checks on that case's description, it takes the place of the structure's oldest size if
   it's larger. So a field below it needn't accept zero, unless the structure may be null, and a

@@ -138,6 +138,11 @@ const ioctl: Call<Op, Name> = call_with_ops(16, :ioctl, [
 - If no case gives an `op`, write `Call { … }` as usual. Otherwise make the call with
   `call_with_ops`, whose arguments have the type `Argument<Name, Op>`. Where Stet can't infer that,
   spell it out, as in `structure<Name, Op>(…).or_null()`.
+- A call that `call_with_ops` made can be copied whole. If its arguments are moved to a call that
+  doesn't list the same operations, `Table.new` refuses that, so join arguments before you make the
+  call. Operations are told apart by a 64-bit hash of their [spelling](spelling.stet). Numbers,
+  variants and `data` records have one, and a record with private fields needs the line
+  `is Spelled { may read }`.
 - Outside a list, cases share scratch space. Inside one, every case needs room for every item.
 
 ## How a call ends
@@ -246,6 +251,8 @@ Everything else is only tested, including which descriptions `Table.new` refuses
   selector.
 - On random structures that grow, a table that's accepted serves a program of every size, if it only
   fills in the counts of pointers that it passes. One that's refused could have failed a program.
+- Calls are put together from the arguments of others, which may differ only in their operations.
+  Each is refused, or gives the operations that its cases were written with.
 - On odd tables, such as those whose fields overlap, a used gate has to agree with a new one.
 - Results of every kind and gaps in buffers, up to 10,000 bytes long, are given on a gate that holds
   a secret.

@@ -19,13 +19,17 @@ pub data Call<Op: Plain, Name: Plain> {
   // items point to, the program gets a short count. For any other, it gets EFAULT.
   counts: Name? = none,
 
-  // The operations that its cases give. `call_with_ops` fills this in, for just these arguments.
-  case_ops: List<Op> = [],
+  // The operations that its cases give, which `call_with_ops` fills in. A table is refused if one
+  // of its cases doesn't find its own here.
+  case_ops: List<CaseOp<Op>> = [],
 }
 
 // Stands for one of a call's `case_ops`, so that a description needn't name the type of the
-// operations unless it gives one.
-pub type ListedOp { internal position: Size }
+// operations unless it gives one. Arguments can be moved to another call, which may have a
+// different operation at that position, so this also has a hash of the operation's spelling.
+pub type ListedOp { internal position: Size, internal fingerprint: u64 }
+
+pub type CaseOp<Op: Plain> { internal op: Op, internal listed: ListedOp }
 
 // A choice has its selector's name, and no place of its own.
 pub type Argument<Name: Plain, Op: Plain = ListedOp> {

@@ -1,18 +1,19 @@
 // Moves the operations that cases give into a list beside their description. This recurses, so it
 // can't be in arguments.stet, which modules under `must not panic` import.
 
-import ../arguments { Argument, Case, ListedOp }
+import fnv
+import ../arguments { Argument, Case, CaseOp, ListedOp }
+import ../spelling { Spelled }
 
-pub fn list_ops<Name: Plain, Op: Plain>(
+pub fn list_ops<Name: Plain, Op: Plain + Spelled>(
   arguments: [Argument<Name, Op>],
-  edit ops: List<Op>,
+  edit ops: List<CaseOp<Op>>,
 ) -> List<Argument<Name>> {
   var listed = List<Argument<Name>>()
   for argument in arguments {
     var cases = List<Case<Name>>()
     for case in argument.cases {
-      op = case.op.map(_ => ListedOp { position: ops.size })
-      if case.op is some(given) { ops.push(given) }
+      op = case.op.map(given => list_op(given, edit ops))
       Case { values, counts, least_size, .. } = case
       cases.push(Case {
         values,
@@ -29,4 +30,16 @@ pub fn list_ops<Name: Plain, Op: Plain>(
   }
 
   listed
+}
+
+fn list_op<Op: Plain + Spelled>(op: Op, edit ops: List<CaseOp<Op>>) -> ListedOp {
+  listed = ListedOp { position: ops.size, fingerprint: fnv.hash_64(op.spelling()) }
+  ops.push(CaseOp { op, listed })
+  listed
+}
+
+// Returns the operation that a case was written with, unless these are another call's and lack it.
+pub fn find_op<Op: Plain>(listed: ListedOp, ops: [CaseOp<Op>]) -> Op? {
+  found = try ops.get(listed.position)
+  if found.listed == listed { found.op } else { none }
 }

@@ -3,7 +3,7 @@
 
 part plan_terms
 
-import ../arguments { Argument, Call, Case, Versions }
+import ../arguments { Argument, Call, Case, CaseOp, Versions }
 import ../mistakes { Mistake, Problem }
 import ./choices { Choice, Chooser, Condition, are_exclusive, are_met, are_rivals, diverge, meets }
 import ./kinds { Kind, Selection }
@@ -11,6 +11,7 @@ import ./layout {
   Area, Cell, Counted, Enclosure, Footprint, Step, conditions_fit_in, have_marks, is_laid_out,
   least_size, registers_size,
 }
+import ./listed_ops { find_op }
 import ./numbers { NumberRule }
 import ./omissions { is_newer_than_shared_length, is_split_from_length }
 import ./selectors { Selector, tabulate }
@@ -154,7 +155,7 @@ fn Plan.find_visible(self, name: Name, conditions: [Condition]) -> Size? {
 
 type Planner<Op: Plain, Name: Plain + Equal> {
   plan: Plan<Op, Name>,
-  case_ops: List<Op>,
+  case_ops: List<CaseOp<Op>>,
   max_scratch: Size,
   used: Footprint = Footprint {},  // The scratch space that the next step has to keep clear of.
 
@@ -446,7 +447,7 @@ fn Planner.open_case(
 
   if case.counts is some(counted) { @case_counts[@plan.steps.size] = counted }
   if case.op is some(listed) {
-    @plan.case_ops[@plan.steps.size] = @case_ops.get(listed.position) else fail :op_of_other_call
+    @plan.case_ops[@plan.steps.size] = find_op(listed, @case_ops) else fail :op_of_other_call
   }
 
   @push(name, step)

@@ -5,7 +5,9 @@ import callgate { Gate, Table, call_with_ops }
 import random { Rng }
 import callgate/arguments { Argument, Call, Case, Fallback, choice, register, unsigned }
 import callgate/memory { AddressSpace }
+import callgate/mistakes { Mistake }
 import callgate/registers { x86_64 }
+import callgate/spelling { Spelled }
 
 type Op = ioctl | get | erase | seek(Position) | resize(u8, u8?)
 data Position { from_end: Bool, offset: Int }
@@ -81,4 +83,23 @@ test "a handler only gets the operation that its case was written with" (seed: u
 
 test "it does in a fixed sample too, in which many tables are accepted" {
   expect List.filled_by(3000, seed => try_mixture(u64(seed))).count(is_good => is_good) > 400
+}
+
+// An author's own record can be an operation too, if it lends its private fields.
+type Command { code: [u8; 2], unit: Unit }
+Command is Spelled { may read }
+type Unit = Int where it >= 0
+
+fn commanding(command: Command) -> Call<Command, Int> {
+  call_with_ops(1, command, [unsigned(0, register(0)), choice(0, [], Fallback { op: command })])
+}
+
+test "calls that differ only in a private field of an operation can't swap their arguments" {
+  call = commanding(Command { code: [1, 11], unit: 0 })
+  other = commanding(each(Command { code: [11, 1], unit: 0 }, Command { code: [1, 11], unit: 1 }))
+  expect Table.new([call]) succeeds
+  expect Table.new([Call { ..call, arguments: other.arguments }]) fails Mistake {
+    problem: :op_of_other_call,
+    ..,
+  }
 }
