@@ -34,6 +34,16 @@ internal spec fn Scratch.has_record(self, step: Step, item: Int) -> Bool {
   }
 }
 
+// If this is a structure's field, the program's size takes in every byte of it or none.
+spec fn Scratch.has_all_or_none(self, steps: [Step], field: Step, item: Int) -> Bool {
+  position = field.holder else return true
+  structure = steps.get(position) else return false
+  end = structure.bytes.offset + @slot_of(structure, item).size
+  structure.kind is not :structure(_, _, _)
+    or end >= field.cell.offset + field.cell.width
+    or end <= field.cell.offset
+}
+
 // Each of the call's arguments, in each item that has it, is one that the table allows.
 internal spec fn Scratch.has_allowed(self, steps: [Step]) -> Bool {
   every step in steps { @has_allowed_items(step, @count_of(step)) }

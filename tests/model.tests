@@ -172,6 +172,7 @@ pub fn Model.check_all(edit self, members: [Member], records: [Record]) fails Re
     for at, record in records {
       word = number_in(record.words[start..][..member.width])
       Record { origin, item, .. } = record.after(start)
+      if origin is some(place) { @refuse_if_cut(member, place) }
       var found = Found { member, item, word, origin }
       @check(edit found, lengths[at]) catch reason {
         fail Refusal { argument: member.name, item, reason }
@@ -182,6 +183,16 @@ pub fn Model.check_all(edit self, members: [Member], records: [Record]) fails Re
     }
 
     @check_all(member.fields, inner_records)
+  }
+}
+
+// A structure is too small if its size keeps only some of a pointer's bytes.
+fn Model.refuse_if_cut(self, member: Member, origin: Origin) fails Refusal<Int> {
+  if member.shape is :signed(_, _) | :unsigned(_, _) | :flags(_) { return }
+  holder = @found[origin.holder]
+  kept = List.filled_by(member.width, at => origin.offset + at).count(at => at < holder.size())
+  if kept != 0 and kept != member.width {
+    fail Refusal { argument: holder.member.name, item: holder.item, reason: :too_small }
   }
 }
 
