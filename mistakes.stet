@@ -31,6 +31,7 @@ pub table Problem        | explanation: Str {
   bad_least_size         | "a least size goes in a versioned structure, and is at most its largest"
   not_for_an_item        | "a case inside a list can't give an operation, or say what's counted"
   op_of_other_call       | "a case's operation is in the case_ops of another call"
+  cut_pointer            | "its structure's oldest size, or a case's least size, ends inside it"
 }
 
 pub data Mistake<Name: Plain> { call: u64, argument: Name?, problem: Problem }

@@ -97,6 +97,12 @@ pub fn Step.list_for_fields(self) -> Enclosure? {
   }
 }
 
+// Says whether this size of its structure keeps only some of a field's bytes.
+pub fn Step.is_cut_by(self, size: Size, structure: Step) -> Bool {
+  start = @cell.offset - structure.bytes.offset
+  start < size < start + @cell.width
+}
+
 // Returns the fewest bytes that this structure can have inside these cases, unless it's null.
 pub inline fn least_size(
   steps: [Step],

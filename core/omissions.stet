@@ -67,6 +67,22 @@ pub inline fn is_newer_than_shared_length(steps: [Step], pointer: Step) -> Bool 
   keeps_length and keeps_other
 }
 
+// Says whether the least size that a call can give a structure would end inside this pointer. That
+// depends on the pointer's own cases, and on any other that a call may choose with them.
+pub inline fn is_cut_by_least_size(steps: [Step], pointer: Step) -> Bool {
+  if not pointer.is_pointer() { return false }
+  holder = pointer.holder else return false
+  :structure(_, _, Versions { oldest, .. }) = steps[holder].kind else return false
+
+  least = least_size(steps, holder, oldest, pointer.conditions)
+  pointer.is_cut_by(least, steps[holder]) or steps.any(opener => {
+    opener.kind is :case(some(_))
+      and opener.holder == holder
+      and not diverge(opener.conditions, pointer.conditions)
+      and pointer.is_cut_by(least_size(steps, holder, least, opener.conditions), steps[holder])
+  })
+}
+
 fn links_to(argument: Step, steps: [Step]) -> List<Link> {
   var links = List<Link>(), field: read Step = argument, is_through_list = false
   for holder, step in reverse steps {

@@ -13,7 +13,7 @@ import ./layout {
 }
 import ./listed_ops { find_op }
 import ./numbers { NumberRule }
-import ./omissions { is_newer_than_shared_length, is_split_from_length }
+import ./omissions { is_cut_by_least_size, is_newer_than_shared_length, is_split_from_length }
 import ./selectors { Selector, tabulate }
 import ../skipping { Items, can_skip, lists_results, step_after }
 
@@ -220,6 +220,10 @@ fn Plan.flaw_in_versions(self) -> Flaw<Name>? {
   claim never panics
 
   for position, step in @steps {
+    if is_cut_by_least_size(@steps, step) {
+      return Flaw { argument: @names[position], problem: :cut_pointer }
+    }
+
     if is_newer_than_shared_length(@steps, step) {
       return Flaw { argument: @names[position], problem: :split_from_length }
     }

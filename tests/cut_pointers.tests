@@ -84,7 +84,12 @@ fn at_least(least_size: Size, arguments: List<Argument<Name>> = []) -> Case<Name
 }
 
 test "a table's oldest size can't cut a pointer, unless the pointer's case needs more" {
-  expect Rig(grown([count, output], oldest: 20)) fails Mistake { argument: some(:data), .. }
+  expect Rig(grown([count, output], oldest: 20)) fails Mistake {
+    argument: some(:data),
+    problem: :cut_pointer,
+    ..,
+  }
+
   expect problem_with(grown([count, choice(:kind, [at_least(24, [output])])], oldest: 20)) is none
   expect problem_with(grown([count, unsigned(:offset, field(16))], oldest: 20)) is none
 }
@@ -100,7 +105,7 @@ test "nor can the least size of a case that a call may have with the pointer" {
     [short, choice(:size, [at_least(8, [path])])],
   )
 
-  expect Rig(grown(fields)) fails Mistake { argument: some(:path), .. }
+  expect Rig(grown(fields)) fails Mistake { argument: some(:path), problem: :cut_pointer, .. }
 }
 
 test "a least size cuts nothing in another case, or if a larger size is needed anyway" {
