@@ -204,7 +204,9 @@ fn compare_call(edit gate: Gate<Int, Int>, number: u64, row: Row, seed: u64) -> 
     return outcome
   }
 
-  value = program.rng.below(200) - 20
+  // Some values are around the lowest error number.
+  draw = program.rng.below(220) - 20
+  value = if draw < 180 { draw } else { draw - 190 - 4095 }
   outcome = gate.dispatch(edit saved, edit memory, (edit request, edit user) => {
     expect user.stores == 0
     expect_same_cases(request, model, row.members)

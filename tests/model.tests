@@ -433,6 +433,11 @@ pub fn Model.finish(edit self, value: Int) -> (Outcome<Int>, Int) {
 
 // `progress` is how much of what the result counts has been done.
 fn cut_short(partial: Partial<Int>, progress: Int) -> (Outcome<Int>, Int) {
-  told = if partial.value < 0 or progress > 0 { min(partial.value, progress) } else { -14 }
+  told = match partial.value {
+    -4095..=-1 => partial.value
+    count if count >= 0 and progress > 0 => min(count, progress)
+    else => -14
+  }
+
   (:partial(partial), told)
 }
