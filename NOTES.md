@@ -27,6 +27,7 @@
     another thread nor the handler can change it afterward.
 12. A handler is given only the operation that its call or its chosen case was written with.
 13. The gate follows only pointers that the program passed whole.
+14. After a missing page, a program gets a short count or an error, and nothing else.
 
 ## Other rules
 - Arguments are checked in the table's order, and the first bad one is reported. In a list of
@@ -80,6 +81,8 @@
   the end of the last such argument. That counts toward `max_scratch`.
 - Results are copied back in the table's order, with the counted argument last, and copying stops at
   the first missing or read-only page.
+- Only -1 to -4095 are a handler's own errors, which are kept after a missing page. Any lower value
+  then gives EFAULT, whatever was moved. A call that's done gets any value.
 - If `counts` names a list of structures, in any direction, the result counts items. An item is
   finished when its own results, and those of all that it points to, have been copied back, and none
   of its streams has met a missing page.

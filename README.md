@@ -155,14 +155,14 @@ const ioctl: Call<Op, Name> = call_with_ops(16, :ioctl, [
 | Outcome | Meaning | The program gets |
 |-|-|-|
 | `:done(value)` | The handler ran, and its results were copied back | The handler's value |
-| `:partial(…)` | It ran, but a page was missing. This says where, and after how many bytes | A short count if the call `counts` that argument or its list, and some bytes moved or some items were finished. Otherwise `EFAULT`. A handler's own error is kept |
+| `:partial(…)` | It ran, but a page was missing. This says where, and after how many bytes | A short count if the call `counts` that argument or its list, and some bytes moved or some items were finished. Otherwise `EFAULT`. A handler's own error, from -1 to -4095, is kept, and any lower value gives `EFAULT` |
 | `:refused(…)` | An argument was bad, and the handler didn't run. This says which, and why | `EINVAL`, `EFAULT`, `E2BIG`, `ENAMETOOLONG` or a choice's own number |
 | `:unknown_call` | The table has no such number | `ENOSYS` |
 
 If `counts` names a `structure_list`, as for `sendmmsg` or `epoll_wait`, the result counts items.
 That list goes back last, an item at a time, with all that the item points to. At a missing page,
 the outcome's `finished_items` says how many came before the unfinished one, and the program gets
-that or the handler's value, whichever is less.
+that or the handler's count, whichever is less.
 
 In a structure or a list that goes `:both` ways, `set` has only that field copied back, so it
 doesn't undo what another thread or a stream has stored beside it. `edit_bytes` has the whole
@@ -204,15 +204,16 @@ about a whole call, and [core/allowed.stet](core/allowed.stet) says what a table
   unknown bytes. If a call is partial, the result that it names was stored up to the offset
   `copied`, and the byte there couldn't be. For a stream, `copied` is what `read` or `write` had
   moved. It's only tested that results go back in order, and that none does after a missing page.
-- **A short count is never more than what was moved.** If a missing page stops the counted buffer
+- **After a missing page, a program gets a short count or an error.** A handler's value from -1 to
+  -4095 is kept, and any lower one gives `EFAULT`. Otherwise, if the page stops the counted buffer
   or stream after some bytes, the program gets their number or the handler's value, whichever is
   less. If the page is outside what's counted, the program gets an error, even if a stream has moved
   bytes. A call that's done gets the handler's value, which isn't compared with what it put.
 - **A counted list reports exactly its finished items.** If a missing page stops one, that page
   belongs to item `finished_items` or to something that it points to. Every earlier item is
   finished, and so is every argument outside the list: its results are stored, and none of its
-  streams met a missing page. The program gets that number or the handler's value, whichever is
-  less. If no item was finished, it gets the handler's error or `EFAULT`.
+  streams met a missing page. Unless the handler's value is negative, the program gets that number
+  or the value, whichever is less, or `EFAULT` if no item was finished.
 - **A result has only what its handler gave, apart from its gaps.** Every result starts empty. `put`
   adds exactly the bytes that there's `room` for, `set` changes just its field, and `edit_bytes`
   lends just its structure. `put_at` replaces exactly the bytes that fit at its offset, and changes
