@@ -1,11 +1,7 @@
 # Notes
 
 ## Open questions
-- What should a program get in a gap, where a handler put bytes further on but none there? The
-  ticket for offsets has the result run to the furthest byte, and doesn't say. The scratch area has
-  an earlier call's bytes there, which rule 5 forbids, and no room to remember gaps and skip them.
-  So an output gets zeros, as an output structure does. A buffer that goes both ways gets its own
-  bytes back as they were copied in, which undoes what another thread has stored there since.
+None.
 
 ## Rules that must always hold
 1. A handler never runs with an argument that its table forbids, and good arguments are never
@@ -14,7 +10,9 @@
 3. A short structure is padded with zeros, and a longer one is accepted only if its unknown bytes
    are zero.
 4. A program can't make the kernel touch memory outside user space, or outside what the call names.
-5. A program never gets bytes that its handler didn't give it, such as an earlier call's.
+5. A program never gets bytes that its handler didn't give it, such as an earlier call's. The only
+   others that it gets are zeros, or its own bytes back. A gap gets zeros in an output, and the
+   program's own bytes in a buffer that goes both ways.
 6. When a page is missing, the progress that's reported is exactly what was copied.
 7. Whatever a program passes, its call ends, doesn't crash the kernel, and uses only the fixed
    scratch area.
@@ -41,20 +39,24 @@
 - A null pointer is refused even if page zero is mapped. A buffer, a list or a structure that's
   empty may have any pointer.
 - A null structure that's marked `or_null` reads as zeros, and what's set in it is dropped.
-- An input that's over its table's limit is refused, never cut short. An output buffer or list may
-  be over it, and the handler then gets only that much room.
+- An input that's over its table's limit is refused, never cut short. An output buffer, or an output
+  list of buffers, may be over its `max_size`, and an output list of structures over its
+  `max_count`. The handler then gets only that much room. A list of buffers or a `stream_list`
+  that's over its `max_count` is refused in any direction.
 - Each pointer is an input of its own, so bytes that two pointers share are copied once for each.
-- The gate may read up to 127 bytes past a string's end, within the same page. It never uses them.
+- The gate may read up to 127 bytes past a string's end, within the same page. It never uses them,
+  but a `UserMemory` sees the loads. So strings that lie together, as in argv, may be loaded more
+  than once.
 - A structure's size may be anything from its oldest to its largest, even in the middle of a number.
   That number keeps its low bytes, so -1 can read as 255. The largest is 4096 unless the table says
   otherwise.
 - If the size keeps only some of a pointer's bytes, the call is refused when that pointer's turn
   comes, whatever it holds. The refusal names the structure and its item, as `too_small`. So a
   pointer in a case that wasn't chosen may be cut.
-- A table is refused as `cut_pointer`, naming the pointer, if its structure's oldest size or a case's
-  least size ends inside it. That includes a case that the pointer isn't in, unless they're in
-  different cases of one choice. A size doesn't count if the pointer's cases or the structure need a
-  larger one.
+- A table is refused as `cut_pointer`, naming the pointer, if its structure's oldest size or a
+  case's least size ends inside it. That includes a case that the pointer isn't in, unless they're
+  in different cases of one choice. A size doesn't count if the pointer's cases or the structure
+  need a larger one.
 - A table is refused if an old or a null structure would leave out a pointer but not its size,
   unless the pointer is `or_null`. It's also refused if an old structure would leave out the size of
   a `versioned` one that's still there, or a null one would and the `versioned` one can't be null.
@@ -65,9 +67,12 @@
   taken to have come together.
 - For that rule, a pointer outside the structure is always kept. Two pointers are taken to be in one
   call unless they're in different cases of one choice, whatever their selectors can be.
+- An old buffer, stream or list may take its size or count from a new field. An old program's is
+  then empty, whatever it points to, and the call goes ahead.
 - Bytes of a structure that no field covers aren't checked, since C leaves junk in padding. So a
   newer program's field is ignored if it's in this version's padding, unless the table covers that
-  with `flags(known: 0)`.
+  with `flags(known: 0)`. In a union such as bpf's, that goes for all of the current size that the
+  chosen case doesn't cover, so each short case has to cover its own tail.
 - On the way out, an older program silently misses the fields that it has no room for, and a newer
   one gets zeros in those that the kernel doesn't know.
 - Only what a handler wrote is copied back, even if it returns an error: a buffer up to the furthest
@@ -77,12 +82,20 @@
   the program has room, even if its value is the same. `edit_bytes` has the whole structure copied
   back, or in a list just that item. Those bytes are stored once each, in address order. If one
   can't be, `copied` is its offset in the argument.
+- So `edit_bytes` undoes what has been stored in that structure since it was copied in, whether by
+  another thread or by the handler's own stream.
 - A call that has such an argument needs one more bit of scratch space for each scratch byte, up to
   the end of the last such argument. That counts toward `max_scratch`.
+- The scratch area has separate parts for bytes, buffers' addresses, pointers, choices and those
+  bits, and each is as large as any call needs. So two calls that each fit `max_scratch` can be
+  refused together. The mistake names the later one, as `scratch_too_small`.
 - Results are copied back in the table's order, with the counted argument last, and copying stops at
   the first missing or read-only page.
 - Only -1 to -4095 are a handler's own errors, which are kept after a missing page. Any lower value
-  then gives EFAULT, whatever was moved. A call that's done gets any value.
+  then gives EFAULT, whatever was moved. A call that's done gets any value, which isn't compared
+  with what was moved. So a handler that returns 8 for a 4-byte buffer has its program told 8.
+- A missing page outside what's counted gives EFAULT, even if a counted stream has already moved
+  bytes. The program isn't told of those, so a pipe would lose them.
 - If `counts` names a list of structures, in any direction, the result counts items. An item is
   finished when its own results, and those of all that it points to, have been copied back, and none
   of its streams has met a missing page.
@@ -112,6 +125,10 @@
 - `put` goes on from the furthest byte put so far, and `room` is measured from there.
 - A gap is part of the result, so it counts in a short count. It's zeros in an output, and the
   kernel's copy of the program's own bytes in a buffer that goes both ways.
+- So a gap replaces what the program had in an output. In a buffer that goes both ways, it undoes
+  what another thread or the handler's own stream has stored there since the copy was made.
+- If a gap's page is missing or read-only, copying stops there, and none of the bytes that were put
+  after it arrive.
 
 ### Choices
 - A choice's selector is an earlier number from the program, found as a size is. With a mask only
