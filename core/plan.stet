@@ -42,6 +42,9 @@ pub type Plan<Op: Plain, Name: Plain + Equal> {
   }
   claim is_laid_out(@steps, @footprint.bytes, @footprint.spans, @footprint.slots, @footprint.picks)
   claim have_marks(@steps, @footprint.marks)
+  claim every step in @steps {
+    every condition in step.conditions { condition.case < @steps.size }
+  }
   claim can_skip(@steps, @choices)
   claim lists_results(@steps, @results)
   claim if @choices.is_empty() {
@@ -429,6 +432,7 @@ fn Planner.open_case(
   conditions: [Condition],
 ) fails Problem {
   proved require @is_at(holder, conditions) and not conditions.is_empty()
+  proved require every condition in conditions { condition.case <= @plan.steps.size }
   claim if succeeds {
     @is_at(holder, conditions) and @has_added_one(old self, holder, conditions)
   }
