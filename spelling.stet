@@ -1,5 +1,5 @@
-// How a table tells one case's operation from another's. Numbers, variants and `data` records are
-// spelled by their parts, since the text that an author has them print may be the same for several.
+// How a table tells one case's operation from another's. Variants and `data` records are spelled by
+// their parts, since the text that an author has them print may be the same for several.
 
 pub module
 
@@ -40,11 +40,27 @@ every wrapper of Spelled is Spelled {
   }
 }
 
-// What's left has no parts to read.
-every Shown is Spelled {
-  fn spelling(self) -> Text { "{self}" }
-}
-
 Array<T: Spelled, n> is Spelled {
   fn spelling(self) -> Text { @map(item => item.spelling()).join(",") }
 }
+
+// These have no parts, and no two of their values print alike.
+trait Scalar: Shown {}
+
+every Scalar is Spelled {
+  fn spelling(self) -> Text { "{self}" }
+}
+
+Bool is Scalar
+Char is Scalar
+Int is Scalar
+i8 is Scalar
+i16 is Scalar
+i32 is Scalar
+i128 is Scalar
+u8 is Scalar
+u16 is Scalar
+u32 is Scalar
+u64 is Scalar
+F32 is Scalar
+F64 is Scalar
