@@ -41,7 +41,8 @@ pub inline fn is_split_from_length(steps: [Step], pointer: Step, length: Step) -
 // Says whether a middle version of a structure could lack this pointer, and yet have its length for
 // the sake of another. A table doesn't list its middle versions, so any size may be one. `steps`
 // are all of the call's.
-pub inline fn is_newer_than_shared_length(steps: [Step], pointer: Step) -> Bool {
+pub inline fn is_newer_than_shared_length(steps: [Step], position: Size) -> Bool {
+  pointer = steps[position]
   if not pointer.is_pointer() or pointer.may_be_null { return false }
 
   // A pointer that's left out with all of its structure is for `is_split_from_length`.
@@ -52,34 +53,45 @@ pub inline fn is_newer_than_shared_length(steps: [Step], pointer: Step) -> Bool 
   size = Size(pointer.cell.offset - steps[holder].bytes.offset)
   if size < least_size(steps, holder, oldest, pointer.conditions) { return false }
 
-  var keeps_length = false, keeps_other = false
-  for step in steps {
-    is_length = step.kind is :number(_) and step.cell == pointer.length
-    shares_length = step.is_pointer() and step.length == pointer.length
-    if (is_length or shares_length)
-        and not diverge(step.conditions, pointer.conditions)
-        and least_size(steps, holder, oldest, step.conditions) <= size
-        and fate(links_to(step, steps), holder, size) == :supplied {
-      if is_length { keeps_length = true } else { keeps_other = true }
+  at = steps[..position].find_last_where(step => {
+    step.kind is :number(_)
+      and step.cell == pointer.length
+      and not diverge(step.conditions, pointer.conditions)
+  }) else return false
+
+  length = steps[at]
+  if fate(links_to(length, steps), holder, size) != :supplied { return false }
+
+  for other in steps[at..] {
+    // Nothing outside the length's case can name it.
+    if not other.conditions.starts_with(length.conditions) { break }
+    if other.is_pointer()
+        and other.length == pointer.length
+        and not diverge(other.conditions, pointer.conditions)
+        and least_size(steps, holder, oldest, other.conditions) <= size
+        and fate(links_to(other, steps), holder, size) == :supplied {
+      return true
     }
   }
 
-  keeps_length and keeps_other
+  false
 }
 
 // Says whether the least size that a call can give a structure would end inside this pointer. That
 // depends on the pointer's own cases, and on any other that a call may choose with them.
-pub inline fn is_cut_by_least_size(steps: [Step], pointer: Step) -> Bool {
+// `openers` are the steps of the cases that have a least size.
+pub inline fn is_cut_by_least_size(steps: [Step], pointer: Step, openers: [Step]) -> Bool {
   if not pointer.is_pointer() { return false }
   holder = pointer.holder else return false
   :structure(_, _, Versions { oldest, .. }) = steps[holder].kind else return false
 
   least = least_size(steps, holder, oldest, pointer.conditions)
-  pointer.is_cut_by(least, steps[holder]) or steps.any(opener => {
-    opener.kind is :case(some(_))
+  pointer.is_cut_by(least, steps[holder]) or openers.any(opener => {
+    opener.kind is :case(some(size))
+      and pointer.is_cut_by(size, steps[holder])
       and opener.holder == holder
       and not diverge(opener.conditions, pointer.conditions)
-      and pointer.is_cut_by(least_size(steps, holder, least, opener.conditions), steps[holder])
+      and least_size(steps, holder, least, opener.conditions) == size
   })
 }
 

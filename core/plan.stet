@@ -222,12 +222,13 @@ data Flaw<Name: Plain> { argument: Name, problem: Problem }
 fn Plan.flaw_in_versions(self) -> Flaw<Name>? {
   claim never panics
 
+  openers = @steps.filter(step => step.kind is :case(some(_)))
   for position, step in @steps {
-    if is_cut_by_least_size(@steps, step) {
+    if is_cut_by_least_size(@steps, step, openers) {
       return Flaw { argument: @names[position], problem: :cut_pointer }
     }
 
-    if is_newer_than_shared_length(@steps, step) {
+    if is_newer_than_shared_length(@steps, position) {
       return Flaw { argument: @names[position], problem: :split_from_length }
     }
   }
