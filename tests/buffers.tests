@@ -166,3 +166,17 @@ test "a narrow size ignores the rest of its register" {
   outcome = rig.call([0x1000, 0x1_0000_0003], (edit request, edit _) => request.size(:data))
   expect outcome == :done(3)
 }
+
+test "a handler's count is only compared with what was copied if a page is missing" {
+  (address, value, is_done, expected) =
+    each((0x1000, 8, true, 8), (0x2ffe, 8, false, 2), (0x2ffe, 0, false, 0))
+  var rig = Rig(one_buffer(:output), counts: :data)
+  outcome = rig.call([u64(address), 4], (edit request, edit _) => {
+    expect request.put(:data, "abcdefgh") == 4
+    value
+  })
+
+  partial = Partial { value, argument: Name.data, copied: 2, is_counted: true }
+  expect outcome == if is_done { :done(value) } else { :partial(partial) }
+  expect outcome.return_value() == expected
+}

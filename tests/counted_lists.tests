@@ -183,3 +183,29 @@ test "a counted list may be empty, null, or any number of items that have no byt
   var rig = Rig([unsigned(:count, register(1)), list.or_null()], counts: :items)
   expect rig.call([pointer, count], (edit _, edit _) => 0) == :done(0)
 }
+
+test "an item is unfinished if a gap in its buffer meets a missing page" {
+  list: Argument<Name> = structure_list(:items, register(0), :both, :count, 2, item_size: 24, [
+    unsigned(:size, field(0)),
+    buffer(:data, field(8), :output, :size, 8),
+    unsigned(:extra, field(16)),
+  ])
+
+  var rig = Rig([unsigned(:count, register(1)), list], counts: :items)
+  rig.space.poke(0x1000, words([8, 0x2000, 0, 8, 0x2ffc, 0]))
+  rig.space.poke(0x2000, "........")
+  rig.space.poke(0x2ffc, "....")
+  outcome = rig.call([0x1000, 2], (edit request, edit _) => {
+    for item in 0..2 {
+      expect request.put_at(:data, 5, "AB", item) == 2
+      request.set(:extra, 7, item)
+    }
+
+    2
+  })
+
+  expect outcome.return_value() == 1 and stop_of(outcome) == (:data, 1, 4, 1)
+  expect rig.space.peek(0x1000, 48) == words([8, 0x2000, 7, 8, 0x2ffc, 7])
+  expect rig.space.peek(0x2000, 8) == "\0\0\0\0\0AB.".bytes
+  expect rig.space.peek(0x2ffc, 4) == [0, 0, 0, 0]
+}

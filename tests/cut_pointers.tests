@@ -117,3 +117,18 @@ test "a least size cuts nothing in another case, or if a larger size is needed a
   expect problem_with(grown([choice(:kind, [at_least(20)]), choice(:size, [at_least(24, [path])])]))
     is none
 }
+
+test "a cut pointer is reported after a mistake in any argument, and before one in what's counted" {
+  arguments = grown([count, output], oldest: 20)
+  expect Rig(arguments, counts: :size) fails Mistake {
+    argument: some(:data),
+    problem: :cut_pointer,
+    ..,
+  }
+
+  expect Rig(arguments + [unsigned(Name.fd, register(3), low: 2, high: 1)]) fails Mistake {
+    argument: some(:fd),
+    problem: :empty_range,
+    ..,
+  }
+}

@@ -87,3 +87,26 @@ test "a selector outside the list is only refused if an item chooses by it, and 
   expect rig.call([0x1000, 2, 5], (edit _, edit _) => 0)
     is :refused(Refusal { argument: :option, item: 0, reason: :unknown_case, .. })
 }
+
+test "has takes no item for item 0, and an argument outside the list is only in that one" {
+  var rig = messages()
+  rig.space.poke(0x1000, words([0, 0, 0, 1, 0, 0]))
+  outcome = rig.call([0x1000, 2], (edit request, edit _) => {
+    expect not request.has(:data)
+    for item in 0..3 { expect request.has(:data, item) == (item == 1) }
+    expect request.has(:count) and request.has(:count, 0) and not request.has(:count, 1)
+    0
+  })
+
+  expect outcome == :done(0)
+}
+
+test "an empty list is there, but its fields aren't" {
+  var rig = messages()
+  outcome = rig.call([0x1000, 0], (edit request, edit _) => {
+    expect request.has(:items) and not request.has(:kind)
+    0
+  })
+
+  expect outcome == :done(0)
+}

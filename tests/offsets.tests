@@ -194,3 +194,20 @@ test "it's a slip in anything but a chosen output buffer, even if nothing would 
 }
 
 test "a negative offset is a slip" { expect is_slip(output, -1, "Q") }
+
+test "a buffer's result replaces what its handler streamed there, as far as the furthest put" {
+  (offset, told, expected) =
+    each((some(7), 1, ".......X"), (none, 1, "Xello..."), (8, 0, "hello..."))
+  var rig = Rig(
+    one_buffer(:both)
+      + [unsigned(:count, register(3)), stream(:extra, register(2), :output, :count)]
+  )
+
+  rig.space.poke(0x1000, "........")
+  outcome = rig.call([0x1000, 8, 0x1000, 5], (edit request, edit space) => {
+    expect request.write(:extra, edit space, "hello") == 5
+    if offset is some(at) { request.put_at(:data, at, "X") } else { request.put(:data, "X") }
+  })
+
+  expect outcome == :done(told) and rig.space.peek(0x1000, 8) == expected.bytes
+}

@@ -1,5 +1,6 @@
 import callgate/arguments {
-  Argument, Direction, SizeSource, Versions, field, register, signed, string, unsigned, versioned,
+  Argument, Case, Direction, SizeSource, Versions, choice, field, flags, register, signed, string,
+  unsigned, versioned,
 }
 import callgate/mistakes { Problem }
 import callgate/outcome { Partial }
@@ -145,3 +146,33 @@ test "a new field has to accept zero, or old programs would stop working" {
 expect problem_of(Versions { oldest: 3, current: 8 }) == :bad_versions
 expect problem_of(Versions { oldest: 9, current: 8 }) == :bad_versions
 expect problem_of(Versions { oldest: 4, current: 8, largest: 7 }) == :bad_versions
+
+test "a union's known bytes are only checked where its chosen case covers them" {
+  number = unsigned(Name.fd, field(8))
+  cases: List<Case<Name>> = [
+    Case { values: [1], arguments: [number] },
+    Case { values: [2], arguments: [number, flags(:extra, field(16), known: 0)] },
+  ]
+
+  var rig = Rig([
+    unsigned(:size, register(1)),
+    versioned(:header, register(0), :input, :argument(:size), Versions { oldest: 8, current: 32 }, [
+      unsigned(:kind, field(0)),
+      choice(:kind, cases),
+    ]),
+  ])
+
+  rig.space.poke(0x1000, words([1, 7, 0xdead, 0, 1]))
+  outcome = rig.call([0x1000, 32], (edit request, edit _) => {
+    expect request.bytes(:header) == words([1, 7, 0xdead, 0])
+    0
+  })
+
+  expect outcome == :done(0)
+  expect rig.refusal([0x1000, 40]) == (:header, :unknown_bytes)
+  expect rig.call([0x1000, 40], (edit _, edit _) => 0).return_value() == -7
+
+  rig.space.poke(0x1000, words([2]))
+  expect rig.refusal([0x1000, 32]) == (:extra, :unknown_flags)
+  expect rig.call([0x1000, 32], (edit _, edit _) => 0).return_value() == -22
+}
