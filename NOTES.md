@@ -5,7 +5,8 @@
   lists a count, then keys, then the count's field again under another name, and then newer values.
   It's accepted, though a program that has only the keys gets EFAULT for the values. Without the
   second name, or with it before the keys, it's refused as `split_from_length`. That looks like a
-  fault, but mending it would refuse tables that are accepted today.
+  fault, but mending it would refuse tables that are accepted today. Only `second_name` in
+  core/omissions.stet would have to go.
 
 ## Rules that must always hold
 1. A handler never runs with an argument that its table forbids, and good arguments are never

@@ -19,6 +19,7 @@ import ./core/layout {
 }
 import ./core/marks { Marks }
 import ./core/numbers { load_word }
+import ./core/omissions { is_cut }
 import ./skipping { Items, can_skip, lists_results, result_after, step_after }
 import ./core/slips { slip }
 import ./core/strings { copy_string, copy_strings }
@@ -264,7 +265,7 @@ inline fn Scratch.take_step<M: UserMemory>(
     else => {
       if step.holder is some(holder)
           and steps[holder].kind is :structure(_, _, _)
-          and step.is_cut_by(@slots[steps[holder].slot + item].size, steps[holder]) {
+          and is_cut(step, steps[holder], @slots[steps[holder].slot + item].size) {
         fail Objection { step: holder, item, reason: :too_small }
       }
 

@@ -75,8 +75,9 @@ pub data Step {
   conditions: List<Condition>,
   may_be_null: Bool = false,
   length: Cell = Cell {},  // The number that gives its size or its count, or a choice's selector.
-  slot: Size = 0,          // Inside a list, this is the first item's, and the others follow.
-  bytes: Area = Area {},   // For a list of structures, this is its first item.
+  length_step: Size? = none,  // Where a pointer's `length` is among the steps.
+  slot: Size = 0,  // Inside a list, this is the first item's, and the others follow.
+  bytes: Area = Area {},  // For a list of structures, this is its first item.
   spans: Area = Area {},
   chooser: Chooser = Chooser {},  // A case has its choice's.
   results_before: Size = 0,       // How many of the plan's `results` are earlier steps.
@@ -97,27 +98,8 @@ pub fn Step.list_for_fields(self) -> Enclosure? {
   }
 }
 
-// Says whether this size of its structure keeps only some of a field's bytes.
-pub fn Step.is_cut_by(self, size: Size, structure: Step) -> Bool {
-  start = @cell.offset - structure.bytes.offset
-  start < size < start + @cell.width
-}
-
-// Returns the fewest bytes that this structure can have inside these cases, unless it's null.
-pub inline fn least_size(
-  steps: [Step],
-  structure: Size,
-  oldest: Size,
-  conditions: [Condition],
-) -> Size {
-  var size = oldest
-  for condition in conditions {
-    opener = steps[condition.case]
-    if opener.holder == structure and opener.kind is :case(some(least)) { size = max(size, least) }
-  }
-
-  size
-}
+// Returns where this field is in the structure that holds it, or in an item of the list that does.
+pub fn Step.offset_in(self, holder: Step) -> Int { @cell.offset - holder.bytes.offset }
 
 // Says whether this argument is in the items of that list of structures, at any depth.
 pub fn Step.is_inside(self, list: Step) -> Bool {
@@ -244,6 +226,10 @@ pub spec fn Step.has_room(self) -> Bool {
 pub spec fn Step.has_holder_in(self, steps: [Step], position: Int) -> Bool {
   at = @holder else return @list is none and @cell.stride == 0
   at < position <= steps.size and @is_field_of(steps[at])
+}
+
+pub spec fn Step.has_length_before(self, position: Int) -> Bool {
+  (@length_step else -1) < position
 }
 
 pub spec fn Step.is_field_of(self, holder: Step) -> Bool {

@@ -9,11 +9,11 @@ import ./choices { Choice, Chooser, Condition, are_exclusive, are_met, are_rival
 import ./kinds { Kind, Selection }
 import ./layout {
   Area, Cell, Counted, Enclosure, Footprint, Step, conditions_fit_in, have_marks, is_laid_out,
-  least_size, registers_size,
+  registers_size,
 }
 import ./listed_ops { find_op }
 import ./numbers { NumberRule }
-import ./omissions { is_cut_by_least_size, is_newer_than_shared_length, is_split_from_length }
+import ./omissions { is_split_from_length, may_be_left_out, problem_in_versions, refuses_omission }
 import ./selectors { Selector, tabulate }
 import ../skipping { Items, can_skip, lists_results, step_after }
 
@@ -45,6 +45,7 @@ pub type Plan<Op: Plain, Name: Plain + Equal> {
   claim every step in @steps {
     every condition in step.conditions { condition.case < @steps.size }
   }
+  claim every position, step in @steps { step.has_length_before(position) }
   claim can_skip(@steps, @choices)
   claim lists_results(@steps, @results)
   claim if @choices.is_empty() {
@@ -218,22 +219,11 @@ pub fn plan_call<Op: Plain, Name: Plain + Equal>(
 
 data Flaw<Name: Plain> { argument: Name, problem: Problem }
 
-// What a structure's sizes do to a pointer may depend on later steps, so this waits for them all.
 fn Plan.flaw_in_versions(self) -> Flaw<Name>? {
   claim never panics
 
-  openers = @steps.filter(step => step.kind is :case(some(_)))
-  for position, step in @steps {
-    if is_cut_by_least_size(@steps, step, openers) {
-      return Flaw { argument: @names[position], problem: :cut_pointer }
-    }
-
-    if is_newer_than_shared_length(@steps, position) {
-      return Flaw { argument: @names[position], problem: :split_from_length }
-    }
-  }
-
-  none
+  (position, problem) = try problem_in_versions(@steps)
+  Flaw { argument: @names[position], problem }
 }
 
 // A structure's fields come straight after it, so they're checked in its copy.
@@ -411,10 +401,14 @@ fn Planner.open_choice(
 
   if choice.may_be_null { fail :not_a_pointer }
   var step = @bare_step(choice.kind, holder, conditions)
-  (number, rule) = @earlier_number(choice.name, conditions) else fail :no_such_selector
+  (at, rule) = @earlier_number(choice.name, conditions) else fail :no_such_selector
+  number = @plan.steps[at]
   if number.list is not none and number.list != step.list { fail :selector_in_other_list }
-  may_be_left_out = number.holder is some(outer)
-    and number.cell.offset - @plan.steps[outer].bytes.offset >= @supplied_size(outer, conditions)
+  selector = Selector {
+    rule,
+    width: number.cell.width,
+    may_be_left_out: may_be_left_out(@plan.steps, number, conditions),
+  }
 
   pick = @used.picks
   chooser = Chooser { choice: @plan.choices.size, pick, is_per_item: step.list is not none }
@@ -422,7 +416,7 @@ fn Planner.open_choice(
   (step.length, step.chooser) = (number.cell, chooser)
   @plan.choices.push(Choice {})
   @push(choice.name, step)
-  (chooser, Selector { rule, width: number.cell.width, may_be_left_out })
+  (chooser, selector)
 }
 
 fn Planner.open_case(
@@ -512,6 +506,7 @@ fn Planner.step_for(self, argument: Argument<Name>, holder: Size?, conditions: [
     fails Problem {
   proved require @is_at(holder, conditions) and @has_opened(conditions)
   claim if succeeds { result.has_holder_in(@plan.steps, @plan.steps.size) }
+  claim if succeeds { result.has_length_before(@plan.steps.size) }
   claim if succeeds { result.reads_within(@used.bytes, @used.slots) }
 
   if argument.place.is_register != (holder is none) { fail :misplaced }
@@ -526,16 +521,18 @@ fn Planner.step_for(self, argument: Argument<Name>, holder: Size?, conditions: [
 
   if holder is some(position) {
     outer = @plan.steps[position]
-    check_field(argument, outer, supplied: @supplied_size(position, conditions))
+    check_field(argument, outer)
+    if refuses_omission(@plan.steps, argument, position, conditions) { fail :refuses_zero }
     step.cell.offset = Size.of(outer.bytes.offset + step.cell.offset) else fail :scratch_too_small
     step.list = outer.list_for_fields()
     if step.list is not none { step.cell.stride = outer.bytes.size }
   }
 
   if argument.length is some(name) {
-    length = @length_step(name, step)
+    at = @find_length(name, step)
+    length = @plan.steps[at]
     if is_split_from_length(@plan.steps, step, length) { fail :split_from_length }
-    step.length = length.cell
+    (step.length, step.length_step) = (length.cell, at)
   }
 
   step
@@ -566,51 +563,29 @@ fn Planner.make_room(edit self, edit step: Step) fails Problem {
   }
 }
 
-fn check_field<Name: Plain>(field: Argument<Name>, holder: Step, supplied: Size) fails Problem {
+fn check_field<Name: Plain>(field: Argument<Name>, holder: Step) fails Problem {
   place = field.place
   if place.offset + place.width > holder.bytes.size { fail :outside_structure }
   if holder.kind.is_only_output() and field.kind is not :number(_) { fail :pointer_in_output }
-  if place.offset >= supplied and not accepts_zero(field) { fail :refuses_zero }
 }
 
-// Returns how many of a structure's bytes every program supplies, if it chooses these cases. The
-// rest may be left as zeros.
-fn Planner.supplied_size(self, position: Size, conditions: [Condition]) -> Size {
-  proved require position < @plan.steps.size and @has_opened(conditions)
-  claim never panics
-
-  holder = @plan.steps[position]
-  match holder.kind {
-    :structure(:input | :both, _, versions) if not holder.may_be_null =>
-      least_size(@plan.steps, position, versions.oldest, conditions)
-    :structure_list(:input | :both, _, item_size) => item_size
-    else => 0
-  }
-}
-
-fn accepts_zero<Name: Plain>(field: Argument<Name>) -> Bool {
-  match field.kind {
-    :number(rule) => rule.objection(0, field.place.width) is none
-    // One that's empty may be null. `is_split_from_length` sees that it will be empty.
-    :buffer(_, _, _) | :stream(_, _) | :structure_list(_, _, _) => true
-    :string(_) | :string_list(_) | :structure(_, _, _) => field.may_be_null
-    :choice(_) | :case(_) => true
-  }
-}
-
-fn Planner.length_step(self, name: Name, pointer: Step) -> Step fails Problem {
-  (step, rule) = @earlier_number(name, pointer.conditions) else fail :no_such_length
-  if step.list is not none and step.list != pointer.list { fail :length_in_other_list }
+// Returns the position of the number that gives a pointer's size or count.
+fn Planner.find_length(self, name: Name, pointer: Step) -> Size fails Problem {
+  (at, rule) = @earlier_number(name, pointer.conditions) else fail :no_such_length
+  list = @plan.steps[at].list
+  if list is not none and list != pointer.list { fail :length_in_other_list }
   if rule is :signed(low, _) and low < 0 { fail :length_may_be_negative }
-  step
+  at
 }
 
 // A size, a count or a selector has to be checked before it's used, so it's an earlier argument.
-fn Planner.earlier_number(self, name: Name, conditions: [Condition]) -> (Step, NumberRule)? {
-  step = @plan.steps[try @plan.find_visible(name, conditions)]
+// Returns its position and its rule.
+fn Planner.earlier_number(self, name: Name, conditions: [Condition]) -> (Size, NumberRule)? {
+  at = try @plan.find_visible(name, conditions)
+  step = @plan.steps[at]
   :number(rule) = step.kind else return none
   if step.holder is some(position) and @plan.steps[position].kind.is_only_output() { return none }
-  (step, rule)
+  (at, rule)
 }
 
 // Gives a pointer its slot and its parts of the other two lists, for each item that it may be in.

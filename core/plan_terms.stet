@@ -229,6 +229,7 @@ spec fn Plan.can_take(self, name: Name, step: Step) -> Bool {
     and step.has_room()
     and step.has_own_picks()
     and step.has_holder_in(@steps, @steps.size)
+    and step.has_length_before(@steps.size)
     and (every condition in step.conditions { condition.case <= @steps.size })
     and (step.conditions.is_empty() or not @choices.is_empty())
     and (step.is_argument() or step.chooser.choice < @choices.size)
