@@ -19,7 +19,7 @@ import ./core/layout {
   Cell, Counted, Footprint, Step, have_marks, is_counted, is_laid_out, part_of, registers_size,
 }
 import ./core/marks { Marks }
-import ./core/numbers { load_word }
+import ./core/numbers { NumberRule, load_word }
 import ./core/omissions { is_cut }
 import ./skipping { Items, can_skip, lists_results, result_after, step_after }
 import ./core/slips { slip }
@@ -98,7 +98,7 @@ internal inline fn Scratch.mark_changed(edit self, step: Step, item: Size) {
   match step.kind {
     :structure(:output | :both, _, _) => @slots[step.slot + item].filled = step.bytes.size
     :structure_list(:both, _, item_size) => {
-      start = step.bytes.offset + item * item_size
+      start = step.bytes.offset_for(item)
       @marks.add(start, start + item_size)
     }
     :structure_list(:output, _, item_size) => {

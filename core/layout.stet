@@ -57,8 +57,10 @@ pub fn Cell.offset_for(self, item: Size) -> Size { @offset + item * @stride }
 // has a part of this size, one after another.
 pub data Area { offset: Size = 0, size: Size = 0 }
 
+pub inline fn Area.offset_for(self, item: Size) -> Int { @offset + item * @size }
+
 pub fn part_of<T>(whole: [T], area: Area, item: Size) -> edit [T] {
-  start = area.offset + item * area.size
+  start = area.offset_for(item)
   whole[start..start + area.size]
 }
 
