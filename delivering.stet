@@ -46,7 +46,7 @@ internal fn Scratch.deliver_all<M: UserMemory>(
 
     position = results[at]
     step = steps[position]
-    count = @occurrences(step)
+    count = @item_count(step)
     if step.is_pointer() and not is_counted(steps, position, counted) {
       for item in 0..count {
         invariant @has_delivered(step, item)

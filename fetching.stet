@@ -57,7 +57,7 @@ internal inline fn Scratch.fetch_all<M: UserMemory>(
       return objection
     }
 
-    position = step_after(steps, choices, @picks, position, Items { count: @occurrences(step) })
+    position = step_after(steps, choices, @picks, position, Items { count: @item_count(step) })
   }
 
   none
@@ -90,7 +90,7 @@ fn Scratch.take_step_in_items<M: UserMemory>(
   claim if result is none { has_only_followed(steps[position]) }
 
   step = steps[position]
-  count = @occurrences(step)
+  count = @item_count(step)
 
   // Most fields are numbers outside any case, so they get a loop of their own that makes no calls.
   if step.kind is :number(rule) and step.conditions.is_empty() {
@@ -216,7 +216,7 @@ inline fn Scratch.structure_that_cuts(self, steps: [Step], step: Step, item: Siz
   if is_cut(step, structure, @slots[structure.slot + item].size) { holder } else { none }
 }
 
-// Forgets what an earlier call's handler changed in this item's bytes.
+// Forgets what an earlier call's handler changed in any of this item's records.
 fn Scratch.unmark(edit self, step: Step, item: Size) {
   proved require step.kind.has_marks()
     and @has_room_for(step, item)

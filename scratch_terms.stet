@@ -25,12 +25,12 @@ internal spec fn Scratch.has(self, step: Step, item: Int) -> Bool {
   0 <= item < @count_of(step) and meets(@picks, step.conditions, item)
 }
 
-// The same, but of a list of structures itself, `item` is one of those.
-internal spec fn Scratch.has_record(self, step: Step, item: Int) -> Bool {
+// The call has this record of the argument.
+internal spec fn Scratch.has_record(self, step: Step, record: Int) -> Bool {
   if step.kind is :structure_list(_, _, _) {
-    @has(step, 0) and 0 <= item < @slot_of(step, 0).count
+    @has(step, 0) and 0 <= record < @slot_of(step, 0).count
   } else {
-    @has(step, item)
+    @has(step, record)
   }
 }
 
@@ -336,20 +336,25 @@ internal spec fn Scratch.has_marked(self, earlier: Scratch, start: Int, size: In
 
 // One more structure is to go back whole. In a list that's only an output, the earlier ones are
 // too.
-internal spec fn Scratch.has_changed_whole(self, earlier: Scratch, step: Step, item: Int) -> Bool {
+internal spec fn Scratch.has_changed_whole(
+  self,
+  earlier: Scratch,
+  step: Step,
+  record: Int,
+) -> Bool {
   size = step.bytes.size
   match step.kind {
     :structure_list(:both, _, _) => {
-      @has_marked(earlier, step.bytes.start_of(item), size) and identical(@slots, earlier.slots)
+      @has_marked(earlier, step.bytes.start_of(record), size) and identical(@slots, earlier.slots)
     }
     :structure_list(_, _, _) => {
-      @slot_of(step, 0).filled == max(earlier.slot_of(step, 0).filled, (item + 1) * size)
+      @slot_of(step, 0).filled == max(earlier.slot_of(step, 0).filled, (record + 1) * size)
         and @only_changes_slot(earlier, step, 0)
         and identical(@marks, earlier.marks)
     }
     else => {
-      @slot_of(step, item).filled == size
-        and @only_changes_slot(earlier, step, item)
+      @slot_of(step, record).filled == size
+        and @only_changes_slot(earlier, step, record)
         and identical(@marks, earlier.marks)
     }
   }

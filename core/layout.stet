@@ -53,14 +53,14 @@ pub data Cell { offset: Size = 0, stride: Size = 0, width: Width = 8 }
 
 pub fn Cell.offset_for(self, item: Size) -> Size { @offset + item * @stride }
 
-// The part of one of the lists that belongs to an argument. Inside a list of structures, each item
-// has a part of this size, one after another.
+// The part of one of the lists that belongs to an argument. Each of its records has a part of this
+// size, one after another.
 pub data Area { offset: Size = 0, size: Size = 0 }
 
-pub inline fn Area.offset_for(self, item: Size) -> Int { @offset + item * @size }
+pub inline fn Area.offset_for(self, record: Size) -> Int { @offset + record * @size }
 
-pub fn part_of<T>(whole: [T], area: Area, item: Size) -> edit [T] {
-  start = area.offset_for(item)
+pub fn part_of<T>(whole: [T], area: Area, record: Size) -> edit [T] {
+  start = area.offset_for(record)
   whole[start..start + area.size]
 }
 
@@ -79,7 +79,7 @@ pub data Step {
   length: Cell = Cell {},  // The number that gives its size or its count, or a choice's selector.
   length_step: Size? = none,  // Where a pointer's `length` is among the steps.
   slot: Size = 0,  // Inside a list, this is the first item's, and the others follow.
-  bytes: Area = Area {},  // For a list of structures, this is its first item.
+  bytes: Area = Area {},  // This is its first record's, and the others follow.
   spans: Area = Area {},
   chooser: Chooser = Chooser {},  // A case has its choice's.
   results_before: Size = 0,       // How many of the plan's `results` are earlier steps.
@@ -184,6 +184,11 @@ pub spec fn Step.fits_in(self, bytes: Int, spans: Int, slots: Int) -> Bool {
     } else {
       @kind is not :case(some(_)) or @slot + @copies() <= slots
     }
+}
+
+// The item whose slot a record is under. scratch.stet explains both words.
+pub spec fn Step.item_of(self, record: Int) -> Int {
+  if @kind is :structure_list(_, _, _) { 0 } else { record }
 }
 
 pub spec fn Step.end_of_bytes(self) -> Int {
