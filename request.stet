@@ -332,6 +332,9 @@ pub fn Request.put(edit self, name: Name, bytes: [u8], item: Size = 0) -> Size {
   step = @table.step(@call, @output_position(name, item))
   spec (before, steps) = (@scratch, @steps())
   prove before.suits(steps) and before.is_ready(steps)
+
+  // This is `put_at` at the result's end, where there's no offset to check and no gap to clear, and
+  // `filled` can only grow. Sharing that one's copying costs a short put 2 to 4% more instructions.
   edit slot = @scratch.slots[step.slot + item]
   size = min(bytes.size, room_in(step, slot))
   edit area = part_of(edit @scratch.bytes, step.bytes, item)
@@ -386,6 +389,8 @@ pub fn Request.put_at(edit self, name: Name, offset: i128, bytes: [u8], item: Si
   spec (before, steps) = (@scratch, @steps())
   edit slot = @scratch.slots[step.slot + item]
   limit = limit_of(step, slot)
+
+  // If no byte fits, the result mustn't grow to the offset.
   if offset >= limit or bytes.is_empty() { return 0 }
 
   start = Size(offset)
@@ -398,6 +403,8 @@ pub fn Request.put_at(edit self, name: Name, offset: i128, bytes: [u8], item: Si
   }
 
   area[start..start + size].copy_from(bytes[..size])
+
+  // Unlike `put`'s, these bytes may end before the result does.
   slot.filled = max(slot.filled, start + size)
 
   // Only this buffer's slot has changed, and no other argument shares it.
