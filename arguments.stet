@@ -24,11 +24,13 @@ pub data Call<Op: Plain, Name: Plain> {
   case_ops: List<CaseOp<Op>> = [],
 }
 
-// Stands for one of a call's `case_ops`, so that a description needn't name the type of the
-// operations unless it gives one. Arguments can be moved to another call, which may have a
-// different operation at that position, so this also has a hash of the operation's spelling.
+// What a case holds in place of its operation, so that a description needn't name the type of the
+// operations unless it gives one. It's a position in the call's `case_ops`. Arguments can be moved
+// to another call, which may have a different operation there, so this also has a hash of the
+// operation's spelling.
 pub type ListedOp { internal position: Size, internal fingerprint: u64 }
 
+// An entry of a call's `case_ops`: the operation itself, and the `ListedOp` that its case holds.
 pub type CaseOp<Op: Plain> { internal op: Op, internal listed: ListedOp }
 
 // A choice has its selector's name, and no place of its own.

@@ -202,7 +202,7 @@ inline fn Scratch.check_least_size(self, opener: Step, item: Size, least_size: S
 }
 
 inline fn Scratch.choose(edit self, step: Step, item: Size, choices: [Choice]) fails Reason {
-  selector = @word(step.length, item)
+  selector = @word(step.selector, item)
   @picks[step.chooser.pick + item] =
     choices[step.chooser.choice].case_for(selector) else fail :unknown_case
 }

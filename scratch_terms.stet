@@ -71,7 +71,7 @@ internal spec fn Scratch.has_chosen(self, steps: [Step], choices: [Choice]) -> B
 spec fn Scratch.has_right_pick(self, step: Step, item: Int, choices: [Choice]) -> Bool {
   step.kind is not :choice(_)
     or (choices.get(step.chooser.choice) is some(choice)
-      and choice.case_for(@fetched(step, item).length) is some(case)
+      and choice.case_for(@fetched(step, item).selector) is some(case)
       and step.chooser.case_in(@picks, item) == case)
 }
 
@@ -230,9 +230,9 @@ internal spec fn Scratch.count_of(self, step: Step) -> Int {
 internal spec fn Scratch.fetched(self, step: Step, item: Int) -> Fetched {
   word = word_at(@bytes, step.cell, item)
   if not step.is_pointer() {
-    length = if step.kind is :choice(_) { word_at(@bytes, step.length, item) } else { 0 }
+    selector = if step.kind is :choice(_) { word_at(@bytes, step.selector, item) } else { 0 }
     holder = if step.kind is :case(some(_)) { @slot_of(step, item) } else { unused_slot }
-    return Fetched { word, length, slot: holder, bytes: [], spans: [] }
+    return Fetched { word, length: 0, selector, slot: holder, bytes: [], spans: [] }
   }
 
   slot = @slot_of(step, item)

@@ -67,22 +67,26 @@ pub fn part_of<T>(whole: [T], area: Area, record: Size) -> edit [T] {
 // A list of structures, as the arguments inside it need to know it.
 pub data Enclosure { slot: Size, max_count: Size }
 
-// How to fetch one argument, make a choice or open a case. A number only has the first five fields.
-// A case with a least size has its structure's slot.
+// How to fetch one argument, make a choice or open a case.
 pub data Step {
   kind: Kind,
-  cell: Cell,
+  cell: Cell,        // Where an argument's number or pointer is. A choice or a case has none.
   holder: Size?,     // The step of the structure or list that it's a field of.
   list: Enclosure?,  // The list of structures that it's inside, at any depth.
   conditions: List<Condition>,
+  results_before: Size = 0,  // How many of the plan's `results` are earlier steps.
+
+  // These are for a pointer. But a case with a least size has its structure's `slot`.
   may_be_null: Bool = false,
-  length: Cell = Cell {},  // The number that gives its size or its count, or a choice's selector.
-  length_step: Size? = none,  // Where a pointer's `length` is among the steps.
-  slot: Size = 0,  // Inside a list, this is the first item's, and the others follow.
-  bytes: Area = Area {},  // This is its first record's, and the others follow.
+  length: Cell = Cell {},     // The number that gives its size or its count, if it has one.
+  length_step: Size? = none,  // That number's step.
+  slot: Size = 0,             // This is its first item's, and the others follow.
+  bytes: Area = Area {},
   spans: Area = Area {},
-  chooser: Chooser = Chooser {},  // A case has its choice's.
-  results_before: Size = 0,       // How many of the plan's `results` are earlier steps.
+
+  // These are for a choice. Each of its cases has its `chooser` too.
+  selector: Cell = Cell {},
+  chooser: Chooser = Chooser {},
 }
 
 pub fn Step.is_argument(self) -> Bool { @kind is not :choice(_) | :case(_) }
@@ -199,6 +203,7 @@ pub spec fn Step.end_of_bytes(self) -> Int {
 pub spec fn Step.reads_within(self, bytes: Int, slots: Int) -> Bool {
   @cell.fits_in(bytes, @copies())
     and @length.fits_in(bytes, @copies())
+    and @selector.fits_in(bytes, @copies())
     and (@list?.slot else -1) < slots
 }
 

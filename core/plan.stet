@@ -29,8 +29,8 @@ pub type Plan<Op: Plain, Name: Plain + Equal> {
   pub readonly footprint: Footprint = Footprint {},
 
   // What replaces `op` and `counted`, by the step that opens the case.
-  pub readonly case_ops: Map<Size, Op> = Map(),
-  pub readonly case_counts: Map<Size, Counted> = Map(),
+  pub readonly op_by_case: Map<Size, Op> = Map(),
+  pub readonly counted_by_case: Map<Size, Counted> = Map(),
 }
   claim @names.size == @steps.size
   claim every position, step in @steps {
@@ -52,14 +52,14 @@ pub type Plan<Op: Plain, Name: Plain + Equal> {
     every step in @steps { step.conditions.is_empty() }
   }
   claim if @counted is some(counted) { @can_count(counted, []) }
-  claim every case, counted in @case_counts {
+  claim every case, counted in @counted_by_case {
     case < @steps.size and @can_count(counted, @steps[case].conditions)
   }
 
 // Returns the operation of a call that made these picks.
 pub inline fn Plan.op_for(self, picks: [Size]) -> Op {
-  if not @case_ops.is_empty() and @last_chosen(@case_ops, picks) is some(case) {
-    @case_ops[case]
+  if not @op_by_case.is_empty() and @last_chosen(@op_by_case, picks) is some(case) {
+    @op_by_case[case]
   } else {
     @op
   }
@@ -73,8 +73,8 @@ pub inline fn Plan.counted_for(self, picks: [Size]) -> Counted? {
     counted.suits(@steps, @results) and meets(picks, @steps[counted.position].conditions, 0)
   }
 
-  if not @case_counts.is_empty() and @last_chosen(@case_counts, picks) is some(case) {
-    @case_counts[case]
+  if not @counted_by_case.is_empty() and @last_chosen(@counted_by_case, picks) is some(case) {
+    @counted_by_case[case]
   } else {
     @counted
   }
@@ -159,12 +159,13 @@ fn Plan.find_visible(self, name: Name, conditions: [Condition]) -> Size? {
 
 type Planner<Op: Plain, Name: Plain + Equal> {
   plan: Plan<Op, Name>,
-  case_ops: List<CaseOp<Op>>,
+  case_ops: List<CaseOp<Op>>,  // The call's, in which each case's operation is looked up.
   max_scratch: Size,
   used: Footprint = Footprint {},  // The scratch space that the next step has to keep clear of.
 
-  // What each case counts. That may be a later argument, so it's only looked up at the end.
-  case_counts: Map<Size, Name> = Map(),
+  // The name of what each case counts, by the step that opens it. That may be a later argument, so
+  // it's only looked up at the end.
+  counted_name_by_case: Map<Size, Name> = Map(),
 }
 
 pub fn plan_call<Op: Plain, Name: Plain + Equal>(
@@ -206,10 +207,10 @@ pub fn plan_call<Op: Plain, Name: Plain + Equal>(
   }
 
   spec counting = plan
-  for case, name in planner.case_counts {
-    invariant identical(plan, Plan { ..counting, case_counts: plan.case_counts })
+  for case, name in planner.counted_name_by_case {
+    invariant identical(plan, Plan { ..counting, counted_by_case: plan.counted_by_case })
 
-    plan.case_counts[case] = plan.find_counted(name, plan.steps[case].conditions)
+    plan.counted_by_case[case] = plan.find_counted(name, plan.steps[case].conditions)
       else fail Mistake<Name> { call: call.number, argument: name, problem: :not_countable }
   }
 
@@ -413,7 +414,7 @@ fn Planner.open_choice(
   pick = @used.picks
   chooser = Chooser { choice: @plan.choices.size, pick, is_per_item: step.list is not none }
   @grow_to(Footprint { ..@used, picks: grown(pick, 1, step.copies()) })
-  (step.length, step.chooser) = (number.cell, chooser)
+  (step.selector, step.chooser) = (number.cell, chooser)
   @plan.choices.push(Choice {})
   @push(choice.name, step)
   (chooser, selector)
@@ -448,9 +449,9 @@ fn Planner.open_case(
     fail :not_for_an_item
   }
 
-  if case.counts is some(counted) { @case_counts[@plan.steps.size] = counted }
+  if case.counts is some(counted) { @counted_name_by_case[@plan.steps.size] = counted }
   if case.op is some(listed) {
-    @plan.case_ops[@plan.steps.size] = find_op(listed, @case_ops) else fail :op_of_other_call
+    @plan.op_by_case[@plan.steps.size] = find_op(listed, @case_ops) else fail :op_of_other_call
   }
 
   @push(name, step)

@@ -67,9 +67,13 @@ spec fn Plan.has_step_for(
   has_words = if step.is_argument() {
     step.cell.offset == start + argument.place.offset
       and step.cell.width == argument.place.width
-      and if argument.length is some(name) { @takes_number(position, name) } else { true }
+      and if argument.length is some(name) {
+        @takes_number(position, name, step.length)
+      } else {
+        true
+      }
   } else {
-    @takes_number(position, argument.name)
+    @takes_number(position, argument.name, step.selector)
   }
 
   has_words
@@ -80,11 +84,11 @@ spec fn Plan.has_step_for(
     and step.conditions == conditions
 }
 
-// A step's size, count or selector is an earlier one of this name, which is there whenever it is.
-spec fn Plan.takes_number(self, position: Int, name: Name) -> Bool {
+// This cell of a step's is that of an earlier one of this name, which is there whenever it is.
+spec fn Plan.takes_number(self, position: Int, name: Name, cell: Cell) -> Bool {
   position < @steps.size and any source in 0..position {
     @names.get(source) == name
-      and @steps[source].cell == @steps[position].length
+      and @steps[source].cell == cell
       and @steps[source].conditions.is_prefix_of(@steps[position].conditions)
   }
 }
@@ -145,8 +149,8 @@ spec fn uses_at_most(step: Step, footprint: Footprint) -> Bool {
 // What's counted hasn't been looked up yet.
 spec fn Planner.is_unfinished(self) -> Bool {
   @plan.counted is none
-    and @plan.case_counts.is_empty()
-    and every case, _ in @case_counts { case < @plan.steps.size }
+    and @plan.counted_by_case.is_empty()
+    and every case, _ in @counted_name_by_case { case < @plan.steps.size }
 }
 
 // The next step can be a field of this holder, inside these cases.
@@ -223,7 +227,7 @@ spec fn Plan.is_first_of_its_choice(self, position: Size) -> Bool {
 // The plan's claims would still hold with this as its next step.
 spec fn Plan.can_take(self, name: Name, step: Step) -> Bool {
   @counted is none
-    and @case_counts.is_empty()
+    and @counted_by_case.is_empty()
     and uses_at_most(step, @footprint)
     and have_marks([step], @footprint.marks)
     and step.has_room()

@@ -28,6 +28,7 @@ proof fn fetched_is_kept(
   end = step.bytes.start_of(item)
   word_is_kept(before.bytes, after.bytes, end, other.cell, at, other.copies())
   word_is_kept(before.bytes, after.bytes, end, other.length, at, other.copies())
+  word_is_kept(before.bytes, after.bytes, end, other.selector, at, other.copies())
   if other.is_pointer() {
     slot = before.slot_of(other, at)
     prove identical(after.slot_of(other, at), slot)
