@@ -78,7 +78,10 @@ pub fn Table.new(calls: [Call<Op, Name>], options: Options = Options {}) -> Tabl
       fail Mistake<Name> { call: call.number, argument: none, problem: :number_used_twice }
     }
 
-    plan = plan_call(call, options.max_scratch)
+    plan = plan_call(call, options.max_scratch) catch flaw {
+      fail Mistake<Name> { call: call.number, argument: flaw.argument, problem: flaw.problem }
+    }
+
     contents.footprint = contents.footprint.union(plan.footprint)
     if contents.footprint.size() > options.max_scratch {
       fail Mistake<Name> { call: call.number, argument: none, problem: :scratch_too_small }

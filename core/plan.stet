@@ -4,7 +4,7 @@
 part plan_terms
 
 import ../arguments { Argument, Call, Case, CaseOp, Versions }
-import ../mistakes { Mistake, Problem }
+import ../mistakes { Problem }
 import ./choices { Choice, Chooser, Condition, are_exclusive, are_met, are_rivals, diverge, meets }
 import ./kinds { Kind, Selection }
 import ./layout {
@@ -168,10 +168,13 @@ type Planner<Op: Plain, Name: Plain + Equal> {
   counted_name_by_case: Map<Size, Name> = Map(),
 }
 
+// What's wrong with one of a call's arguments. `Table.new` adds the call's number.
+pub data Flaw<Name: Plain> { argument: Name, problem: Problem }
+
 pub fn plan_call<Op: Plain, Name: Plain + Equal>(
   call: Call<Op, Name>,
   max_scratch: Size,
-) -> Plan<Op, Name> fails Mistake<Name> {
+) -> Plan<Op, Name> fails Flaw<Name> {
   // No argument is left out or changed, at any depth.
   claim if succeeds {
     identical(result.op, call.op)
@@ -191,40 +194,29 @@ pub fn plan_call<Op: Plain, Name: Plain + Equal>(
     max_scratch,
   }
 
-  planner.add_all(call.arguments, holder: none, conditions: []) catch flaw {
-    fail Mistake<Name> { call: call.number, argument: flaw.argument, problem: flaw.problem }
-  }
-
+  planner.add_all(call.arguments, holder: none, conditions: [])
   var plan = take planner.plan
-  if plan.flaw_in_versions() is some(flaw) {
-    fail Mistake<Name> { call: call.number, argument: flaw.argument, problem: flaw.problem }
-  }
+  plan.check_versions()
 
   spec complete = plan
-  if call.counts is some(name) {
-    plan.counted = plan.find_counted(name, conditions: [])
-      else fail Mistake<Name> { call: call.number, argument: name, problem: :not_countable }
-  }
+  if call.counts is some(name) { plan.counted = plan.counted_named(name, conditions: []) }
 
   spec counting = plan
   for case, name in planner.counted_name_by_case {
     invariant identical(plan, Plan { ..counting, counted_by_case: plan.counted_by_case })
 
-    plan.counted_by_case[case] = plan.find_counted(name, plan.steps[case].conditions)
-      else fail Mistake<Name> { call: call.number, argument: name, problem: :not_countable }
+    plan.counted_by_case[case] = plan.counted_named(name, plan.steps[case].conditions)
   }
 
   proof steps_are_kept(complete, plan, call.arguments, holder: none, conditions: [])
   plan
 }
 
-data Flaw<Name: Plain> { argument: Name, problem: Problem }
-
-fn Plan.flaw_in_versions(self) -> Flaw<Name>? {
+fn Plan.check_versions(self) fails Flaw<Name> {
   claim never panics
 
-  (position, problem) = try problem_in_versions(@steps)
-  Flaw { argument: @names[position], problem }
+  (position, problem) = problem_in_versions(@steps) else return
+  fail Flaw { argument: @names[position], problem }
 }
 
 // A structure's fields come straight after it, so they're checked in its copy.
@@ -484,6 +476,7 @@ fn Planner.add(edit self, argument: Argument<Name>, holder: Size?, conditions: [
   }
 
   var step = @step_for(argument, holder, conditions)
+  check_kind(step)
   @make_room(edit step)
   @push(argument.name, step)
 }
@@ -539,24 +532,30 @@ fn Planner.step_for(self, argument: Argument<Name>, holder: Size?, conditions: [
   step
 }
 
+// Refuses a description that makes no sense for its kind of argument.
+fn check_kind(step: Step) fails Problem {
+  match step.kind {
+    :number(rule) if rule.has_empty_range() => fail :empty_range
+    :number(_) if step.may_be_null => fail :not_a_pointer
+    :stream(_, :both) => fail :stream_both_ways
+    :structure(_, sizing, Versions { oldest, current, largest }) => {
+      if not (sizing.leading_size() <= oldest <= current <= largest) { fail :bad_versions }
+    }
+    :structure_list(_, _, _) if step.list is not none => fail :list_in_list
+    else => {}
+  }
+}
+
+// Gives a step its parts of the scratch area. It only fails if that would be too large.
 fn Planner.make_room(edit self, edit step: Step) fails Problem {
   match step.kind {
-    :number(rule) => {
-      if rule.has_empty_range() { fail :empty_range }
-      if step.may_be_null { fail :not_a_pointer }
-    }
-    :choice(_) | :case(_) => {}
+    :number(_) | :choice(_) | :case(_) => {}
     :string(max_length) => @reserve(edit step, bytes: max_length + 1)
     :string_list(max_size) => @reserve(edit step, bytes: max_size)
     :buffer(pieces, _, max_size) => @reserve(edit step, bytes: max_size, spans: pieces.max_count())
-    :stream(_, :both) => fail :stream_both_ways
     :stream(pieces, _) => @reserve(edit step, spans: pieces.max_count())
-    :structure(_, sizing, Versions { oldest, current, largest }) => {
-      if not (sizing.leading_size() <= oldest <= current <= largest) { fail :bad_versions }
-      @reserve(edit step, bytes: current, spans: 1)
-    }
+    :structure(_, _, versions) => @reserve(edit step, bytes: versions.current, spans: 1)
     :structure_list(_, max_count, item_size) => {
-      if step.list is not none { fail :list_in_list }
       bytes = max_count.checked_mul(item_size) else fail :scratch_too_small
       @reserve(edit step, bytes, spans: 1)
       step.bytes.size = item_size
@@ -618,14 +617,20 @@ fn grown(total: Size, size: Int, copies: Size) -> Size fails Problem {
   Size.of(i128(total) + i128(size) * copies) else fail :scratch_too_small
 }
 
-// Returns none unless a result can count the argument that this name means inside these cases.
-fn Plan.find_counted(self, name: Name, conditions: [Condition]) -> Counted? {
+// Returns the position of the argument that this name means inside these cases, if a result can
+// count it.
+fn Plan.find_countable(self, name: Name, conditions: [Condition]) -> Size? {
   position = try @find_visible(name, conditions)
   step = @steps[position]
   is_countable =
     step.kind is :buffer(_, :output | :both, _) | :stream(_, _) | :structure_list(_, _, _)
-  if not is_countable or step.list is not none { return none }
+  if is_countable and step.list is none { position } else { none }
+}
 
+fn Plan.counted_named(self, name: Name, conditions: [Condition]) -> Counted fails Flaw<Name> {
+  position = @find_countable(name, conditions)
+    else fail Flaw { argument: name, problem: :not_countable }
+  step = @steps[position]
   last = @results.find_last_where(other => @is_in_list(other, step))
     else return Counted { position, first_result: 0, end_of_results: 0 }
   first_result = @results[..last].find_where(other => @is_in_list(other, step)) else last
