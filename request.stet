@@ -334,7 +334,7 @@ pub fn Request.put(edit self, name: Name, bytes: [u8], item: Size = 0) -> Size {
   prove before.suits(steps) and before.is_ready(steps)
 
   // This is `put_at` at the result's end, where there's no offset to check and no gap to clear, and
-  // `filled` can only grow. Sharing that one's copying costs a short put 2 to 4% more instructions.
+  // `filled` can only grow. Sharing that one's copying and bookkeeping makes a short put slower.
   edit slot = @scratch.slots[step.slot + item]
   size = min(bytes.size, room_in(step, slot))
   edit area = part_of(edit @scratch.bytes, step.bytes, item)
