@@ -3,12 +3,8 @@ import callgate/arguments { Argument, Call, Direction, buffer, register, signed,
 import callgate/memory { AddressSpace }
 import callgate/outcome { Outcome, Partial }
 import callgate/registers { x86_64 }
+import ./descriptions { one_buffer }
 import ./rig { Name, Op, Rig, problem_with }
-
-// The call takes a pointer and a size, and holds at most 8 bytes.
-fn one_buffer(direction: Direction) -> List<Argument<Name>> {
-  [unsigned(:size, register(1)), buffer(:data, register(0), direction, size: :size, max_size: 8)]
-}
 
 fn Rig.give(edit self, arguments: [u64], bytes: [u8]) -> Outcome<Name> {
   @call(arguments, (edit request, edit _) => request.put(:data, bytes))
@@ -99,7 +95,7 @@ test "a buffer can go both ways" {
 }
 
 test "a null output that may be null has no room, whatever its size" {
-  var rig = Rig([one_buffer(:output)[0], one_buffer(:output)[1].or_null()])
+  var rig = Rig(one_buffer(:output, may_be_null: true))
   expect rig.give([0, 8], "abc") == :done(0)
 }
 

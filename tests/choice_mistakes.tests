@@ -6,6 +6,7 @@ import callgate/arguments {
   structure, structure_list, unsigned, versioned,
 }
 import callgate/mistakes { Mistake, Problem }
+import ./descriptions { at_least, self_sized }
 import ./rig { Name, Op, problem_with }
 
 const kind = unsigned(Name.kind, register(0, 1))
@@ -115,32 +116,35 @@ test "a case's arguments are checked as any others are" {
     == :scratch_too_small
 }
 
-fn at_least(least_size: Size, arguments: List<Argument<Name>> = []) -> Argument<Name> {
-  choice(:kind, [Case { values: [1], arguments, least_size }])
-}
+const up_to_64 = Versions { oldest: 8, current: 32, largest: 64 }
 
-fn grown(fields: List<Argument<Name>>) -> Argument<Name> {
-  versions = Versions { oldest: 8, current: 32, largest: 64 }
-  versioned(:header, register(1), :input, :first_field(8), versions, fields)
+// A choice whose only case has a least size.
+fn needing(least_size: Size, arguments: List<Argument<Name>> = []) -> Argument<Name> {
+  choice(:kind, [at_least(least_size, arguments, value: 1)])
 }
 
 test "a least size is among a versioned structure's own fields, and at most its largest" {
-  expect choice_problem([kind, grown([at_least(64)])]) is none
-  expect choice_problem([kind, grown([at_least(65)])]) == :bad_least_size
-  expect choice_problem([kind, at_least(0)]) == :bad_least_size
-  expect choice_problem([kind, grown([structure(:data, field(0), :input, 8, [at_least(8)])])])
-    == :bad_least_size
+  expect choice_problem([kind, self_sized(up_to_64, [needing(64)])]) is none
+  expect choice_problem([kind, self_sized(up_to_64, [needing(65)])]) == :bad_least_size
+  expect choice_problem([kind, needing(0)]) == :bad_least_size
+  expect choice_problem([
+    kind,
+    self_sized(up_to_64, [structure(:data, field(0), :input, 8, [needing(8)])]),
+  ]) == :bad_least_size
 }
 
 test "a program can't leave out what's below its case's least size" {
   (fd, option) = (unsigned(Name.fd, field(8), low: 1), unsigned(Name.option, field(8)))
-  expect problem_with([kind, grown([at_least(16, [fd])])]) is none
-  expect problem_with([kind, grown([at_least(8, [fd])])]) == :refuses_zero
-  expect problem_with([kind, grown([at_least(16), fd])]) == :refuses_zero
-  expect problem_with([kind, grown([at_least(16, [fd])]).or_null()]) == :refuses_zero
-  expect problem_with([kind, grown([at_least(16, [option, choice(:option, [on(1)])])])]) is none
+  expect problem_with([kind, self_sized(up_to_64, [needing(16, [fd])])]) is none
+  expect problem_with([kind, self_sized(up_to_64, [needing(8, [fd])])]) == :refuses_zero
+  expect problem_with([kind, self_sized(up_to_64, [needing(16), fd])]) == :refuses_zero
+  expect problem_with([kind, self_sized(up_to_64, [needing(16, [fd])]).or_null()]) == :refuses_zero
+  expect problem_with([
+    kind,
+    self_sized(up_to_64, [needing(16, [option, choice(:option, [on(1)])])]),
+  ]) is none
 
   pair = [unsigned(Name.size, field(8)), buffer(Name.data, field(16), :input, :size, 8)].list()
-  expect problem_with([kind, grown([at_least(24, pair)])]) is none
-  expect problem_with([kind, grown([at_least(16, pair)])]) == :split_from_length
+  expect problem_with([kind, self_sized(up_to_64, [needing(24, pair)])]) is none
+  expect problem_with([kind, self_sized(up_to_64, [needing(16, pair)])]) == :split_from_length
 }

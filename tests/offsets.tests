@@ -7,16 +7,15 @@ import callgate/arguments {
   structure, structure_list, unsigned,
 }
 import callgate/outcome { Partial }
+import ./descriptions { one_buffer }
 import ./rig { Name, Rig, addresses, words }
 
-// The call takes a pointer and a size. The pointer may be null.
-fn one_buffer(direction: Direction, max_size: Size = 64) -> List<Argument<Name>> {
-  data: Argument<Name> = buffer(:data, register(0), direction, :size, max_size)
-  [unsigned(:size, register(1)), data.or_null()]
+fn nullable_buffer(direction: Direction, max_size: Size = 64) -> List<Argument<Name>> {
+  one_buffer(direction, max_size, may_be_null: true)
 }
 
 test "bytes may be put in any order, and an ordinary put goes on from the furthest" {
-  var rig = Rig(one_buffer(:output))
+  var rig = Rig(nullable_buffer(:output))
   (outcome, writes) = rig.record([0x1000, 32], (edit request, edit _) => {
     expect request.put_at(:data, 6, "world") == 5 and request.room(:data) == 21
     expect request.put_at(:data, 0, "hello ") == 6 and request.room(:data) == 21
@@ -29,7 +28,7 @@ test "bytes may be put in any order, and an ordinary put goes on from the furthe
 }
 
 test "later bytes replace earlier ones" {
-  var rig = Rig(one_buffer(:output))
+  var rig = Rig(nullable_buffer(:output))
   (_, writes) = rig.record([0x1000, 32], (edit request, edit _) => {
     expect request.put(:data, "????abcd") == 8
     expect request.put_at(:data, 0, "0008") == 4
@@ -42,7 +41,7 @@ test "later bytes replace earlier ones" {
 
 test "bytes past the program's size or the table's limit are dropped" {
   (size, max_size) = each((u64(8), 64), (100, 8))
-  var rig = Rig(one_buffer(:output, max_size))
+  var rig = Rig(nullable_buffer(:output, max_size))
   (_, writes) = rig.record([0x1000, size], (edit request, edit _) => {
     expect request.put(:data, "abcdef") == 6
     expect request.put_at(:data, 7, "") == 0
@@ -56,7 +55,7 @@ test "bytes past the program's size or the table's limit are dropped" {
 }
 
 test "nothing fits in a null buffer" {
-  var rig = Rig(one_buffer(each(Direction.output, :both)))
+  var rig = Rig(nullable_buffer(each(Direction.output, :both)))
   (outcome, writes) = rig.record([0, 8], (edit request, edit _) => {
     expect request.put(:data, "abcdef") == 0 and request.put_at(:data, 7, "") == 0
     for offset in [0, 6, 8, 1 << 40] { expect request.put_at(:data, offset, "WXYZ") == 0 }
@@ -67,7 +66,7 @@ test "nothing fits in a null buffer" {
 }
 
 test "a program's own number is safe as an offset, however large it is" {
-  var rig = Rig(one_buffer(:output) + [unsigned(:offset, register(2))])
+  var rig = Rig(nullable_buffer(:output) + [unsigned(:offset, register(2))])
   offset = each(u64(8), 1 << 57, 1 << 63, u64.max_value())
   (outcome, writes) = rig.record([0x1000, 8, offset], (edit request, edit _) => {
     request.put_at(:data, request.uint(:offset), "Q")
@@ -78,7 +77,7 @@ test "a program's own number is safe as an offset, however large it is" {
 
 test "a missing page gives a short count from the buffer's start, or EFAULT" {
   (is_counted, told) = each((true, 4), (false, -14))
-  var rig = Rig(one_buffer(:output), counts: if is_counted { Name.data } else { none })
+  var rig = Rig(nullable_buffer(:output), counts: if is_counted { Name.data } else { none })
   (outcome, writes) = rig.record([0x2ffc, 16], (edit request, edit _) => {
     request.put_at(:data, 4, "456789") + request.put_at(:data, 0, "0123")
   })
@@ -105,7 +104,7 @@ test "a list of buffers counts as one" {
 }
 
 test "a handler reads back what it put in a buffer that goes both ways" {
-  var rig = Rig(one_buffer(:both))
+  var rig = Rig(nullable_buffer(:both))
   rig.space.poke(0x1000, "abcdef")
   (_, writes) = rig.record([0x1000, 6], (edit request, edit _) => {
     expect request.put(:data, "12") == 2 and request.put_at(:data, 1, "XYZ") == 3
@@ -134,7 +133,7 @@ test "each item of a list has its own offsets" {
 }
 
 test "a gap in an output has zeros, and not what an earlier call left" {
-  var rig = Rig(one_buffer(:output))
+  var rig = Rig(nullable_buffer(:output))
   _ = rig.call([0x2000, 12], (edit request, edit _) => request.put(:data, "a big secret"))
   rig.space.poke(0x1000, "............")
   (_, writes) = rig.record([0x1000, 12], (edit request, edit _) => {
@@ -145,7 +144,7 @@ test "a gap in an output has zeros, and not what an earlier call left" {
 }
 
 test "a gap in a buffer that goes both ways keeps the bytes that were copied in" {
-  var rig = Rig(one_buffer(:both))
+  var rig = Rig(nullable_buffer(:both))
   rig.space.poke(0x1000, "abcdef")
   (_, writes) = rig.record([0x1000, 6], (edit request, edit user) => {
     expect request.put_at(:data, 3, "X") == 1 and request.bytes(:data) == "abcXef".bytes
@@ -199,7 +198,7 @@ test "a buffer's result replaces what its handler streamed there, as far as the 
   (offset, told, expected) =
     each((some(7), 1, ".......X"), (none, 1, "Xello..."), (8, 0, "hello..."))
   var rig = Rig(
-    one_buffer(:both)
+    nullable_buffer(:both)
       + [unsigned(:count, register(3)), stream(:extra, register(2), :output, :count)]
   )
 

@@ -7,7 +7,7 @@ fn one_stream(direction: Direction) -> List<Argument<Name>> {
   [unsigned(:size, register(1)), stream(:data, register(0), direction, size: :size)]
 }
 
-fn one_list(direction: Direction) -> List<Argument<Name>> {
+fn one_stream_list(direction: Direction) -> List<Argument<Name>> {
   [
     unsigned(:count, register(1)),
     stream_list(:data, register(0), direction, count: :count, max_count: 4),
@@ -67,7 +67,7 @@ test "a missing page that the handler doesn't reach is no fault" {
 }
 
 test "writes carry on across a list's buffers, and stop at its end" {
-  var rig = Rig(one_list(:output))
+  var rig = Rig(one_stream_list(:output))
   rig.space.poke(0x1000, "..........")
   rig.space.poke(0x2000, words([0x1006, 4, 0, 0, 0x1000, 4]))
   outcome = rig.call([0x2000, 3], (edit request, edit space) => {
@@ -80,7 +80,7 @@ test "writes carry on across a list's buffers, and stop at its end" {
 }
 
 test "each call's stream starts afresh" {
-  var rig = Rig(one_list(:input)), piece = [u8(0); 8]
+  var rig = Rig(one_stream_list(:input)), piece = [u8(0); 8]
   rig.space.poke(0x2000, words([0x1000, 2, 0x3000, 2]))
   for (count, expected) in [(u64(2), -14), (1, 2), (0, 0)] {
     outcome = rig.call([0x2000, count], (edit request, edit space) => {
