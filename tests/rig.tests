@@ -7,7 +7,7 @@ import callgate/mistakes { Mistake, Problem }
 import callgate/outcome { Outcome, Reason, Refusal }
 import callgate/registers { x86_64 }
 
-pub type Op = only | other
+pub type Op = only | other | get_size | set_size
 
 pub type Name =
   | fd
@@ -25,21 +25,21 @@ pub type Name =
   | option
 
 // `loaded` has the addresses that the last call of `record` tried to read.
-pub data Rig { gate: Gate<Op, Name>, space: AddressSpace, loaded: List<Int> = [] }
-
-fn table_of(arguments: List<Argument<Name>>, options: Options, counts: Name?) -> Table<Op, Name> {
-  Table.new([Call { number: 1, op: Op.only, arguments, counts }], options)
-}
+pub data Rig { gate: Gate<Op, Name>, number: u64, space: AddressSpace, loaded: List<Int> = [] }
 
 // The program has the pages at 0x1000 and 0x2000, and no others.
+pub fn Rig.of(call: Call<Op, Name>, options: Options = Options {}) -> Rig {
+  var space = AddressSpace.new()
+  space.map(0x1000, 0x2000)
+  Rig { gate: Gate.new(Table.new([call], options)), number: call.number, space }
+}
+
 pub fn Rig.new(
   arguments: List<Argument<Name>>,
   options: Options = Options {},
   counts: Name? = none,
 ) -> Rig {
-  var space = AddressSpace.new()
-  space.map(0x1000, 0x2000)
-  Rig { gate: Gate.new(table_of(arguments, options, counts)), space }
+  Rig.of(Call { number: 1, op: :only, arguments, counts }, options)
 }
 
 pub fn Rig.call(
@@ -47,26 +47,40 @@ pub fn Rig.call(
   arguments: [u64],
   handler: fn(edit Request<Op, Name>, edit AddressSpace) -> Int,
 ) -> Outcome<Name> {
-  var saved = x86_64.registers(1, arguments)
+  var saved = x86_64.registers(@number, arguments)
   outcome = @gate.dispatch(edit saved, edit @space, handler)
   expect Int.wrap(saved[0]) == outcome.return_value()
   outcome
 }
 
-// Memory that lists the address of each byte that's loaded or stored, in order.
-pub data Recorder { space: AddressSpace, loaded: List<Int> = [], stored: List<Int> = [] }
+// One load or store. It isn't done if its page is missing or read-only.
+pub data Transfer { address: Address, size: Size, is_done: Bool }
+
+// Memory that lists each load and store that it's asked for, in order.
+pub data Recorder { space: AddressSpace, loads: List<Transfer> = [], stores: List<Transfer> = [] }
 
 pub Recorder is UserMemory {
   fn load(edit self, address: Address, edit into: [u8]) -> Bool {
-    @loaded.append(addresses(address, into.size))
-    @space.load(address, edit into)
+    is_done = @space.load(address, edit into)
+    @loads.push(Transfer { address, size: into.size, is_done })
+    is_done
   }
 
   fn store(edit self, address: Address, bytes: [u8]) -> Bool {
-    if not @space.store(address, bytes) { return false }
-    @stored.append(addresses(address, bytes.size))
-    true
+    is_done = @space.store(address, bytes)
+    @stores.push(Transfer { address, size: bytes.size, is_done })
+    is_done
   }
+}
+
+// Returns the address of each byte that these asked for.
+fn tried(transfers: [Transfer]) -> List<Int> {
+  transfers.flat_map(transfer => addresses(transfer.address, transfer.size))
+}
+
+// The same, of just those that were done.
+pub fn moved(transfers: [Transfer]) -> List<Int> {
+  tried(transfers.filter(transfer => transfer.is_done))
 }
 
 pub fn addresses(start: Int, count: Size) -> List<Int> { List.filled_by(count, at => start + at) }
@@ -77,11 +91,11 @@ pub fn Rig.record(
   arguments: [u64],
   handler: fn(edit Request<Op, Name>, edit Recorder) -> Int,
 ) -> (Outcome<Name>, List<Int>) {
-  var saved = x86_64.registers(1, arguments), recorder = Recorder { space: @space }
+  var saved = x86_64.registers(@number, arguments), recorder = Recorder { space: @space }
   outcome = @gate.dispatch(edit saved, edit recorder, handler)
   expect Int.wrap(saved[0]) == outcome.return_value()
-  (@space, @loaded) = (recorder.space, recorder.loaded)
-  (outcome, recorder.stored)
+  (@space, @loaded) = (recorder.space, tried(recorder.loads))
+  (outcome, moved(recorder.stores))
 }
 
 // Makes a call that mustn't reach its handler, and returns which argument was refused and why.
@@ -98,6 +112,6 @@ pub fn words(numbers: [u64], width: Size = 8) -> List<u8> {
 
 // Returns what's wrong with a call's description.
 pub fn problem_with(arguments: List<Argument<Name>>, counts: Name? = none) -> Problem? {
-  _ = table_of(arguments, Options {}, counts) catch mistake { return mistake.problem }
+  _ = Rig(arguments, counts: counts) catch mistake { return mistake.problem }
   none
 }
