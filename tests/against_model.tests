@@ -248,7 +248,7 @@ fn compare_kernel(
 
 test "the gate agrees with the plain version" (seed: u64) { _ = compare_kernel(seed) }
 
-test "it does on a fixed sample too, which has every kind of outcome" {
+test "the gate agrees with the plain version on a fixed sample that has every kind of outcome" {
   set_time_limit(120s)
   outcomes = List.filled_by(200, seed => compare_kernel(u64(seed))).flatten()
   expect outcomes.count(outcome => outcome is :done(_)) > 1000
@@ -263,11 +263,11 @@ test "it does on a fixed sample too, which has every kind of outcome" {
   expect outcomes.count(outcome => outcome is :refused(refusal) and refusal.item > 0) > 10
 }
 
-test "they agree on calls that count a list's items" (seed: u64) {
+test "the gate agrees with the plain version on calls that count a list's items" (seed: u64) {
   _ = compare_kernel(seed, counts_items: true)
 }
 
-test "they do on a fixed sample too, in which lists are stopped at each of their items" {
+test "the gate agrees with the plain version on a fixed sample of lists that stop at each item" {
   set_time_limit(120s)
   outcomes = List.filled_by(200, seed => compare_kernel(u64(seed), counts_items: true)).flatten()
   for items in 0..3 {
@@ -277,11 +277,14 @@ test "they do on a fixed sample too, in which lists are stopped at each of their
   }
 }
 
-test "they agree on calls with choices" (seed: u64, counts_items: Bool) {
+test "the gate agrees with the plain version on calls with choices" (
+  seed: u64,
+  counts_items: Bool,
+) {
   _ = compare_kernel(seed, counts_items, makes_choices: true)
 }
 
-test "they do on a fixed sample too, in which choices are refused in calls and in items" {
+test "the gate agrees with the plain version on a fixed sample of choices in calls and items" {
   set_time_limit(120s)
   outcomes = List
     .filled_by(300, seed => {

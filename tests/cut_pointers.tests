@@ -42,7 +42,7 @@ test "a size that cuts a pointer is too small, whatever the pointer holds" {
   expect outcome.return_value() == -22 and stored.is_empty()
 }
 
-test "that's only found when the pointer's turn comes" {
+test "a cut pointer is only found when its turn comes" {
   var rig = rig_with([unsigned(:count, field(8), high: 4), output])
   expect rig.refusal([0x1000, 20]) == (:count, :out_of_range)
 
@@ -58,7 +58,7 @@ test "a number that's cut keeps its low bytes" {
     == :done(0x2000)
 }
 
-test "in a list, the refusal has the structure's item" {
+test "a cut pointer in a list is refused with its structure's item" {
   versions = Versions { oldest: 8, current: 24 }
   header = versioned(Name.header, field(0), :input, :first_field(8), versions, [count, output])
   var rig = Rig([
@@ -82,7 +82,7 @@ test "a table's oldest size can't cut a pointer, unless the pointer's case needs
   expect problem_with(sized_call(20, 24, [count, unsigned(:offset, field(16))])) is none
 }
 
-test "nor can the least size of a case that a call may have with the pointer" {
+test "a case's least size can't cut a pointer that a call may have with it" {
   path = string(Name.path, field(16), 8).or_null()
   short = choice(Name.kind, [at_least(20)])
   fields: List<Argument<Name>> = each(

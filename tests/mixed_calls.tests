@@ -81,7 +81,7 @@ test "a handler only gets the operation that its case was written with" (seed: u
   expect try_mixture(seed) succeeds
 }
 
-test "it does in a fixed sample too, in which many tables are accepted" {
+test "cases keep their operations in a fixed sample of mixed calls, many of them accepted" {
   expect List.filled_by(3000, seed => try_mixture(u64(seed))).count(is_good => is_good) > 400
 }
 

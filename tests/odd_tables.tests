@@ -182,15 +182,15 @@ test "no table panics, and no call depends on an earlier one" (seed: u64) {
   expect try_table(seed) succeeds
 }
 
-test "none does in a fixed sample, in which many calls reach their handlers" {
+test "a used gate agrees with a new one on a fixed sample of tables, with many calls handled" {
   expect List.filled_by(2000, seed => try_table(u64(seed))).sum() > 1000
 }
 
-test "nor does one with choices" (seed: u64) {
+test "no table with choices panics, and no call depends on an earlier one" (seed: u64) {
   expect try_table(seed, makes_choices: true) succeeds
 }
 
-test "nor does one in a fixed sample with choices" {
+test "a used gate agrees with a new one on a fixed sample of tables with choices" {
   set_time_limit(120s)
   expect List.filled_by(4000, seed => try_table(u64(seed), makes_choices: true)).sum() > 1000
 }

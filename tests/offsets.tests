@@ -178,7 +178,7 @@ fn output_if_kind_is(value: i128) -> Argument<Name> {
   choice(:kind, [Case { values: [value], arguments: [output] }], Fallback {})
 }
 
-test "it's a slip in anything but a chosen output buffer, even if nothing would be put" {
+test "put_at is a slip in anything but a chosen output buffer, even if nothing would be put" {
   (offset, bytes) = each((0, "Q"), (0, ""), (1 << 40, "Q"))
   (data, expected) = each<(Argument<Name>, Bool)>(
     (output, false),

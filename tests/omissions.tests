@@ -83,7 +83,7 @@ test "a third version's buffer can't share the count of a second version's" {
   expect Rig(arguments) fails Mistake { argument: some(:extra), problem: :split_from_length, .. }
 }
 
-test "it can if it may be null, and the second version's programs then pass null" {
+test "a third version's buffer can share a second version's count if it may be null" {
   var rig = Rig(sized_call(8, 32, [count_at(8), keys_at(16), values_at(24).or_null()]))
   rig.space.poke(0x1000, words([0, 5, 0x2000, 0x2008]))
   rig.space.poke(0x2000, "hello")

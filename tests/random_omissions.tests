@@ -161,16 +161,16 @@ test "a program may pass any structure's oldest version, or null where that's al
   expect make_calls(seed) succeeds
 }
 
-test "it may on a fixed sample too, in which most tables are accepted" {
+test "old and null structures are served on a fixed sample of tables, most of them accepted" {
   expect List.filled_by(2000, seed => make_calls(u64(seed))).count(is_accepted => is_accepted)
     > 1000
 }
 
-test "it may pass its case's least size, and leave out a selector" (seed: u64) {
+test "a program may pass its case's least size, and leave out a selector" (seed: u64) {
   expect make_calls(seed, makes_choices: true) succeeds
 }
 
-test "it may on a fixed sample with choices too" {
+test "least sizes and left-out selectors are served on a fixed sample of tables with choices" {
   accepted = List.filled_by(4000, seed => make_calls(u64(seed), makes_choices: true))
   expect accepted.count(is_accepted => is_accepted) > 2000
 }

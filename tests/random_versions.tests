@@ -160,6 +160,6 @@ test "a table is refused unless it serves the programs of every version" (seed: 
   expect try_layout(seed) succeeds
 }
 
-test "it is in a fixed sample too, in which many are accepted and many refused" {
+test "a fixed sample has many tables that serve every version, and many that are refused" {
   expect 500 < List.filled_by(3000, seed => try_layout(u64(seed))).count(is_good => is_good) < 2500
 }
