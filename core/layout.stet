@@ -150,6 +150,11 @@ pub spec fn is_laid_out(steps: [Step], bytes: Int, spans: Int, slots: Int, picks
   }
 }
 
+// Each of these cases has its step already.
+pub spec fn are_opened(conditions: [Condition], steps: [Step]) -> Bool {
+  every condition in conditions { condition.case < steps.size }
+}
+
 // This many marks are enough for every byte that may need one.
 pub spec fn have_marks(steps: [Step], marks: Int) -> Bool {
   every step in steps { not step.kind.has_marks() or step.end_of_bytes() <= marks }

@@ -13,7 +13,7 @@
 import ../arguments { Argument, Versions }
 import ../mistakes { Problem }
 import ./choices { Condition, diverge }
-import ./layout { Step }
+import ./layout { Step, are_opened }
 
 // Says whether a program could leave out this field of `holder`, and be refused for its zeros.
 internal inline fn refuses_omission<Name: Plain>(
@@ -22,11 +22,15 @@ internal inline fn refuses_omission<Name: Plain>(
   holder: Size,
   conditions: [Condition],
 ) -> Bool {
+  proved require holder < steps.size and are_opened(conditions, steps)
+
   field.place.offset >= supplied_size(steps, holder, conditions) and not accepts_zero(field)
 }
 
 // Says whether a program that chooses these cases could leave out this earlier number.
 internal inline fn may_be_left_out(steps: [Step], number: Step, conditions: [Condition]) -> Bool {
+  proved require are_opened(conditions, steps)
+
   number.holder is some(holder)
     and number.offset_in(steps[holder]) >= supplied_size(steps, holder, conditions)
 }
@@ -159,8 +163,7 @@ fn accepts_zero<Name: Plain>(field: Argument<Name>) -> Bool {
 // Returns how many of a structure's bytes every program supplies, if it chooses these cases. The
 // rest may be left as zeros.
 fn supplied_size(steps: [Step], position: Size, conditions: [Condition]) -> Size {
-  proved require position < steps.size
-  proved require every condition in conditions { condition.case < steps.size }
+  proved require position < steps.size and are_opened(conditions, steps)
   claim never panics
 
   holder = steps[position]

@@ -8,8 +8,8 @@ import ../mistakes { Problem }
 import ./choices { Choice, Chooser, Condition, are_exclusive, are_met, are_rivals, diverge, meets }
 import ./kinds { Kind, Selection }
 import ./layout {
-  Area, Cell, Counted, Enclosure, Footprint, Step, conditions_fit_in, have_marks, is_laid_out,
-  registers_size,
+  Area, Cell, Counted, Enclosure, Footprint, Step, are_opened, conditions_fit_in, have_marks,
+  is_laid_out, registers_size,
 }
 import ./listed_ops { find_op }
 import ./numbers { NumberRule }

@@ -171,7 +171,7 @@ spec fn Planner.is_at(self, holder: Size?, conditions: [Condition]) -> Bool {
 }
 
 spec fn Planner.has_opened(self, conditions: [Condition]) -> Bool {
-  every condition in conditions { condition.case < @plan.steps.size }
+  are_opened(conditions, @plan.steps)
 }
 
 // Nothing has changed, but that steps and choices have been added inside these cases and this
