@@ -1,14 +1,26 @@
 # callgate
 
-A table-driven system call dispatcher. You describe each call's arguments once. The gate then
-decodes the saved registers, copies strings, buffers, lists and structures out of paged user memory,
-checks them, and gives your handler a request that it can trust. Afterward it copies the results
-back, and reports how far it got if a page is missing. All of that happens in one fixed scratch
-area, with no allocation.
+This Stet package is a table-driven system call dispatcher, for people who write kernels. Everything
+that a program hands to a kernel may be wrong, so you describe each call's arguments once, in a
+table. The gate then decodes the saved registers, copies strings, buffers, lists and structures out
+of paged user memory, checks them, and gives your handler a request that it can trust. Afterward it
+copies the results back, and reports how far it got if a page is missing. All of that happens in one
+fixed scratch area, with no allocation.
 
-Add it to a program with `stet add PATH/TO/THIS/FOLDER os/callgate`.
+## Making a first call
 
-```stet
+Open a shell in the folder that has this README, with `stet` on your PATH, and run these commands.
+They make an empty folder, start a program there, and add this package to it. The program serves one
+`readlink` call from simulated user memory.
+
+```sh
+package=$PWD
+cd "$(mktemp -d)"
+stet new kernel tool empty
+cd kernel
+stet add "$package" os/callgate
+
+cat > src/main.stet <<'EOF'
 import os/callgate { Gate, Table }
 import os/callgate/arguments { Call, buffer, register, string, unsigned }
 import os/callgate/memory { AddressSpace }
@@ -48,14 +60,19 @@ fn main() {
     }
   })
 
-  // This prints "4 usr/", since the rest of the result fell on a missing page.
   Console.print("{outcome.return_value()} {space.peek(0x1ffc, 4).utf8_lossy()}")
 }
+EOF
+
+stet run src/main.stet
 ```
 
+The last command prints `4 usr/`. The handler put seven bytes, but only four came before a missing
+page, so the program is told of those four.
+
 [demo/kernel.stet](demo/kernel.stet) is a small kernel to start from, with a pipe, a structure that
-has grown and an ioctl. [demo/main.stet](demo/main.stet) makes good and bad calls to it. Build that
-with `stet build demo/main.stet -o tmp/demo`, and run `tmp/demo`.
+has grown and an ioctl. [demo/main.stet](demo/main.stet) makes good and bad calls to it. To see
+them, run `stet run demo/main.stet` in this package's folder.
 
 ## Describing a call
 

@@ -1,7 +1,7 @@
 #!/bin/sh
-# A program can add the package, and prove and run README.md's example, without having to prove the
-# package's claims again. It would have to if a `pub` function had a `proved require`, or if a guard
-# under `must not panic` rested on a claim.
+# README.md's commands run as shown, and the program that they make can be proved without having to
+# prove the package's claims again. It would have to if a `pub` function had a `proved require`, or
+# if a guard under `must not panic` rested on a claim.
 set -eu
 
 work=$(mktemp -d)
@@ -14,11 +14,12 @@ sed 's/^  claim after.is_ready(steps)$/& and item == 0/' proofs/scratch.stet \
   > "$work/callgate/proofs/scratch.stet"
 grep -q 'and item == 0$' "$work/callgate/proofs/scratch.stet"
 
-example=$(sed -n '/^```stet$/,/^```$/p' README.md | grep -v '^```')
-cd "$work"
-stet new kernel tool empty
-cd kernel
-stet add ../callgate os/callgate
-printf '%s\n' "$example" > src/main.stet
+commands=$(sed -n '/^```sh$/,/^```$/p' README.md | grep -v '^```')
+cd "$work/callgate"
+export TMPDIR="$work"
+eval "$commands" > "$work/printed"
+[ "$(tail -n 1 "$work/printed")" = "4 usr/" ]
+
+# The commands leave this shell in the new program's folder.
 stet prove
 [ "$(stet run src/main.stet)" = "4 usr/" ]
